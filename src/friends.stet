@@ -1,14 +1,53 @@
 // A member's friends, who are the people that they may pair in a duel.
+import calls
 import unicode
-import server/backend { User }
+import server/backend { Tx, User }
 import ./access
 import ./account
 import ./state { State }
 
 pub data Friend { key id: Text, name: Text }
 
+// Whose link someone has opened.
+pub data Inviter { name: Text, relation: access.Relation }
+
 export query list(user: User, db: State) -> List<Friend> {
   access.friend_ids(db, user)
     .map(id => Friend { id, name: account.name_of(db, id) })
     .sorted_by(friend => unicode.lower(friend.name))
+}
+
+export query my_link(user: User, db: State) -> Text? { access.own_link(db, user) }
+
+// Any link that the user had before stops working.
+export mutation make_link(user: User, edit db: State, edit tx: Tx) {
+  db.links.put(user.id, tx.new_id())
+}
+
+export query inviter(user: User, db: State, code: Text) -> Inviter {
+  id = access.link_owner_id(db, code)
+  Inviter { name: account.name_of(db, id), relation: access.relation(db, user, id) }
+}
+
+export mutation add(user: User, edit db: State, edit tx: Tx, code: Text) {
+  id = access.link_owner_id(db, code)
+  match access.relation(db, user, id) {
+    :yourself => fail calls.invalid("That's your own link. Send it to a friend.")
+    :friend => return
+    :stranger => {
+      db.friendships.put((user.id, id), tx.now)
+      db.friendships.put((id, user.id), tx.now)
+    }
+  }
+}
+
+// The user's link goes too, or whoever was removed could use it to come straight back.
+export mutation remove(user: User, edit db: State, id: Text) {
+  if access.relation(db, user, id) is not :friend {
+    fail calls.not_found("You two are no longer friends.")
+  }
+
+  db.friendships.remove((user.id, id))
+  db.friendships.remove((id, user.id))
+  db.links.remove(user.id)
 }

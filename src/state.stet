@@ -9,12 +9,21 @@ import ./roles { Role }
 pub type UserName = Text
   where not it.is_blank() and it.char_count() <= 100, "Enter a name of up to 100 characters."
 
+pub data LinkIndexes { code: store.Index<Text> }
+
+pub LinkIndexes is store.Indexes<Text, Text> {
+  fn add_keys(edit self, _user_id: Text, code: Text) { @code.add_unique(code) }
+}
+
 pub type State {
   // By user id. Show these to others, and not email addresses.
   pub names: store.Table<Text, UserName> = store.Table(),
 
   // When two people became friends, by their ids. Each friendship has a row in each direction.
   pub friendships: store.Table<(Text, Text), Moment> = store.Table(),
+
+  // The code in each member's link for making friends, by user id.
+  pub links: store.Table<Text, Text, store.InMemory, LinkIndexes> = store.Table(),
 }
 
 pub State is store.Tables
@@ -41,7 +50,7 @@ pub State is saved_state.Stored {
   // nothing is saved.
   fn rules(before: State, after: State, edit tx: saved_state.Tx) {
     // A new table won't compile until it's listed here. Give it a rule, or write `name: _`.
-    State { names, friendships } = after
+    State { names, friendships, links } = after
 
     only_own_name = names.all_changes(before.names, (member_id, _, _) => member_id == tx.user_id)
     tx.guard_rule(
@@ -55,5 +64,18 @@ pub State is saved_state.Stored {
 
     kept_friendships = tx.keeps_rule("nobody makes or ends others' friendships", own_friendships)
     proved require kept_friendships
+
+    own_link = links.all_changes(before.links, (owner_id, _, _) => owner_id == tx.user_id)
+    kept_links = tx.keeps_rule("only its owner can change a link", own_link)
+    proved require kept_links
+  }
+
+  fn invariants(before: State, after: State, edit checks: saved_state.Checks) {
+    is_mutual = after.friendships.all_changes(before.friendships, (pair, _, _) => {
+      after.friendships.has(pair) == after.friendships.has((pair.1, pair.0))
+    })
+
+    kept_mutual = checks.keeps_rule("friendship goes both ways", is_mutual)
+    proved require kept_mutual
   }
 }

@@ -31,3 +31,13 @@ test "nobody makes or ends others' friendships" {
     current.friendships.remove(("bo", "ann"))
   })
 }
+
+test "friendship goes both ways" {
+  expect not is_allowed("cy", current => current.friendships.put(("cy", "ann"), Moment.epoch()))
+  expect not is_allowed("ann", current => current.friendships.remove(("ann", "bo")))
+}
+
+test "only its owner can change a link" {
+  expect is_allowed("ann", current => current.links.put("ann", "a-code"))
+  expect not is_allowed("bo", current => current.links.put("ann", "a-code"))
+}

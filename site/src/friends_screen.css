@@ -1,0 +1,1 @@
+.own-link input { flex: 1; min-width: 0 }
