@@ -1,0 +1,42 @@
+// In the order of the treats: dragon, rocket, bunny, bus, boat, twinkle, glass, cup and drop.
+pub fn sample(patience: Int = 39, sleep_point: Int = 48) -> Secrets {
+  Secrets { drowsiness: Drowsiness { yawns: [9, 3, 6, 2, 7, 4, 5, 1, 3] }, patience, sleep_point }
+}
+
+// These take 17 minutes and cause 27 yawns. The dragon then makes it 23 minutes and 36 yawns.
+const nine_treats: List<Treat> = [:cup, :cup, :drop, :drop, :bus, :bus, :twinkle, :boat, :twinkle]
+
+test "on the tenth treat, patience is checked before sleep, and sleep before victory" {
+  ten = nine_treats + [Treat.dragon]
+  expect sample(patience: 23, sleep_point: 36).verdict(ten) == some(:meltdown)
+  expect sample(patience: 23, sleep_point: 37).verdict(ten) == some(:meltdown)
+  expect sample(patience: 24, sleep_point: 36).verdict(ten) == some(:asleep)
+  expect sample(patience: 24, sleep_point: 37).verdict(ten) == some(:still_awake)
+  expect sample().verdict(nine_treats) is none and sample().verdict([]) is none
+}
+
+test "a bundle's order decides who wins, and the treats after the end aren't given" {
+  var rocket_first = nine_treats, dragon_first = nine_treats
+  expect sample(sleep_point: 36).give(edit rocket_first, [:rocket, :dragon]) == some(:still_awake)
+  expect rocket_first == nine_treats + [Treat.rocket]
+  expect sample(sleep_point: 36).give(edit dragon_first, [:dragon, :rocket]) == some(:asleep)
+  expect dragon_first == nine_treats + [Treat.dragon]
+}
+
+test "sleep that comes in time isn't undone by a long treat that's listed after it" {
+  var given = List<Treat>()
+  expect sample(patience: 5, sleep_point: 7).give(edit given, [:boat, :dragon]) == some(:asleep)
+}
+
+test "the deals cover just the ranges and amounts that the players are told of" {
+  deals = List.filled_by(500, _ => deal())
+  expect Set.of(deals.map(it => it.patience)) == Set.of(List.filled_by(13, i => 27 + i))
+  expect Set.of(deals.map(it => it.sleep_point)) == Set.of(List.filled_by(13, i => 36 + i))
+  for kind in Kind.all {
+    orders = Set.of(deals.map(it => kind.treats().map(treat => it.drowsiness.from(treat))))
+    expect orders.size == 6
+    for order in orders {
+      expect order.sorted() == kind.yawns().map(amount => Int(amount))
+    }
+  }
+}
