@@ -1,0 +1,107 @@
+// The bargaining: whose turn it is, what may be offered, and what accepting does. A Bedtime holds
+// only what everyone in the duel may see.
+import ./secrets { Secrets, Verdict }
+import ./treats { Treat, minutes_for }
+
+pub const max_bundle_size = 4
+pub const servings_of_each = 2
+pub const max_offers = 60
+
+pub type Side = toddler | parent
+
+pub table Side.other(self) -> Side {
+  :toddler => :parent
+  :parent  => :toddler
+}
+
+pub type Bundle = List<Treat> where 1 <= it.size <= max_bundle_size, "Offer one to four treats."
+pub type Remark = Text where it.char_count() <= 80, "Keep it to 80 characters."
+
+pub data Offer { treats: Bundle, remark: Remark, is_accepted: Bool = false }
+
+pub type Ending = decided(Verdict) | called_off
+
+// Offers are numbered from 1, in the order that they were made.
+pub data Bedtime { offers: List<Offer> = [], given: List<Treat> = [], ending: Ending? = none }
+
+pub table Refusal  | message: Str {
+  over             | "This duel is over."
+  not_your_turn    | "It isn't your turn. Wait for an answer to your offer."
+  not_latest       | "That isn't the latest offer, so it can't be accepted."
+  already_accepted | "That offer has already been accepted."
+  out_of_offers    | "This duel has had all of its 60 offers."
+  repeated_treat   | "A bundle can't have the same treat twice."
+  used_up          | "One of those treats has been had twice already tonight."
+}
+
+pub fn maker_of(offer_number: Int) -> Side {
+  if offer_number % 2 == 1 { :toddler } else { :parent }
+}
+
+// Whoever didn't make the latest offer. They may accept it, and either way they make the next.
+pub fn Bedtime.turn(self) -> Side {
+  claim if @offers.is_empty() { result == :toddler } else { result != maker_of(@offers.size) }
+
+  maker_of(@offers.size + 1)
+}
+
+// The offer that's waiting for an answer, if there is one.
+pub fn Bedtime.open_offer(self) -> Offer? {
+  latest = try @offers.last()
+  if latest.is_accepted or @ending is not none { none } else { latest }
+}
+
+pub fn Bedtime.minutes(self) -> Int { minutes_for(@given) }
+
+// The toddler gets a point for each treat, apart from one that ends in sleep or a meltdown.
+pub fn Bedtime.points(self) -> Int {
+  if @ending is some(:decided(:asleep | :meltdown)) { @given.size - 1 } else { @given.size }
+}
+
+pub fn Bedtime.servings_left(self, treat: Treat) -> Int {
+  servings_of_each - @given.count(it => it == treat)
+}
+
+pub fn Bedtime.propose(edit self, side: Side, treats: Bundle, remark: Remark) {
+  claim if fails { identical(self, old self) }
+  claim if succeeds {
+    old @ending is none and side == old @turn() and @turn() == side.other()
+  }
+
+  // An offer uses no time and earns no points.
+  claim @given == old @given and @ending == old @ending
+
+  if @ending is not none { fail Refusal.over }
+  if side != @turn() { fail Refusal.not_your_turn }
+  if @offers.size >= max_offers { fail Refusal.out_of_offers }
+  if Set.of(treats).size < treats.size { fail Refusal.repeated_treat }
+  if treats.any(treat => @servings_left(treat) <= 0) { fail Refusal.used_up }
+
+  @offers.push(Offer { treats, remark })
+}
+
+pub fn Bedtime.accept(edit self, side: Side, offer_number: Int, hidden: Secrets) {
+  spec is_latest = offer_number == old @offers.size and old @open_offer() is not none
+  claim succeeds == (is_latest and side != maker_of(offer_number))
+  claim if fails { identical(self, old self) }
+
+  // Nobody wins once patience has run out, and the toddler never wins asleep or short of ten.
+  claim if succeeds and @ending != some(:decided(:meltdown)) { @minutes() < hidden.patience }
+  claim if succeeds and @ending == some(:decided(:still_awake)) {
+    @points() >= 10 and hidden.drowsiness.after(@given) < hidden.sleep_point
+  }
+
+  if @ending is not none { fail Refusal.over }
+  if @offers.is_empty() or offer_number != @offers.size { fail Refusal.not_latest }
+  if side != @turn() { fail Refusal.not_your_turn }
+  edit offer = @offers[offer_number - 1]
+  if offer.is_accepted { fail Refusal.already_accepted }
+
+  offer.is_accepted = true
+  if hidden.give(edit @given, offer.treats) is some(verdict) { @ending = :decided(verdict) }
+}
+
+pub fn Bedtime.call_off(edit self) {
+  if @ending is not none { fail Refusal.over }
+  @ending = :called_off
+}
