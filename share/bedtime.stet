@@ -1,5 +1,6 @@
 // The bargaining: whose turn it is, what may be offered, and what accepting does. A Bedtime holds
 // only what everyone in the duel may see.
+import json { Json }
 import ./secrets { Secrets, Verdict }
 import ./treats { Treat, minutes_for }
 
@@ -18,11 +19,13 @@ pub type Bundle = List<Treat> where 1 <= it.size <= max_bundle_size, "Offer one 
 pub type Remark = Text where it.char_count() <= 80, "Keep it to 80 characters."
 
 pub data Offer { treats: Bundle, remark: Remark, is_accepted: Bool = false }
+pub Offer is Json
 
 pub type Ending = decided(Verdict) | called_off
 
 // Offers are numbered from 1, in the order that they were made.
 pub data Bedtime { offers: List<Offer> = [], given: List<Treat> = [], ending: Ending? = none }
+pub Bedtime is Json
 
 pub table Refusal  | message: Str {
   over             | "This duel is over."

@@ -1,4 +1,5 @@
 // The hidden numbers of a duel, and what they decide.
+import json { Json }
 import ./treats { Kind, Treat, minutes_for }
 
 pub const treats_to_win = 10
@@ -11,6 +12,7 @@ pub const most_sleep_point = 48
 
 // How many yawns each treat causes.
 pub data Drowsiness { yawns: List<u8> } where yawns.size == Treat.all.size
+pub Drowsiness is Json
 
 pub fn Drowsiness.from(self, treat: Treat) -> Int { @yawns[Int(treat)] }
 pub fn Drowsiness.after(self, treats: [Treat]) -> Int { treats.sum(treat => @from(treat)) }

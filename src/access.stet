@@ -2,7 +2,9 @@
 // test the user themselves.
 import calls
 import server/backend { User }
-import ./state { State }
+import server/private_rows { Private }
+import ../share/seat { Seat }
+import ./state { Duel, People, State }
 
 // ## Friends
 
@@ -24,4 +26,45 @@ pub type Relation = yourself | friend | stranger
 pub fn relation(db: State, user: User, other_id: Text) -> Relation {
   if other_id == user.id { return :yourself }
   if db.friendships.has((user.id, other_id)) { :friend } else { :stranger }
+}
+
+// ## Duels
+
+pub fn check_may_pair(db: State, people: People) {
+  People { host_id, parent_id, toddler_id } = people
+  if not (db.may_seat(host_id, parent_id) and db.may_seat(host_id, toddler_id)) {
+    fail calls.forbidden("You can only pair people who are your friends.")
+  }
+}
+
+// A stranger is told the same as if there were no such duel.
+pub fn duel(db: State, user_id: Str, id: Str) -> Duel {
+  claim if succeeds {
+    user_id == result.people.host_id
+      or user_id == result.people.parent_id
+      or user_id == result.people.toddler_id
+  }
+
+  if db.duels.get(id) is some(found) and found.people.has(user_id) { return found }
+  fail calls.not_found("There's no such duel, or you aren't in it.")
+}
+
+// By id.
+pub fn running_duels(db: State, user: User) -> Map<Text, Duel> {
+  db.duels.all_with_key(it => it.running, user.id).to_map()
+}
+
+// ## Secrets
+
+pub fn seat(db: State, user: User, duel_id: Str) -> Seat {
+  if own(user, db.drowsiness.get(duel_id)) is some(drowsiness) { return :toddler(drowsiness) }
+  if own(user, db.patience.get(duel_id)) is some(patience) { return :parent(patience) }
+  :host
+}
+
+// Returns none if the secret is someone else's.
+pub fn own<T: Copy + Owned>(user: User, secret: Private<T>?) -> T? {
+  claim if result is not none { secret?.owner == user.id }
+
+  copy (try secret).read(private_rows.read_as(user.id))
 }

@@ -2,7 +2,8 @@ import server/access_test { Customer }
 import server/scenarios { anonymous }
 import server/two_worlds
 import ./account { joined, signed_in }
-import ./friends { befriend }
+import ./friends { befriend, friend_id }
+import ./hosting
 import ./main { play }
 import ./people { invited }
 
@@ -47,7 +48,9 @@ fn set_up_users(name: Str) -> Customer {
   expect signed_out.post("/_calls/sign_out", "").status() == 204
   ((clerk, _), (leaver, leaver_id)) =
     (invited("clerk-{name}", :staff), invited("left-{name}", :staff))
-  befriend(user, joined("friend-{name}"))
+  friend = joined("friend-{name}")
+  befriend(user, friend)
+  _ = user.send(Server.hosting.start(friend_id(user, "friend-{name}"), friend_id(friend, name)))
   Customer {
     people: [user],
     staff: [copy admin, copy clerk],  // They may see every user's data.

@@ -1,8 +1,11 @@
 // What the server saves, and the rules that it follows. Rows are held in memory, and each change is
 // synced to a log on disk before the reply is sent.
 import server/members
+import server/private_rows { Private }
 import server/saved_state
 import server/store
+import ../share/bedtime { Bedtime, Side }
+import ../share/secrets { Drowsiness }
 import ./roles { Role }
 
 // A form shows the message that follows each `where`.
@@ -15,6 +18,29 @@ pub LinkIndexes is store.Indexes<Text, Text> {
   fn add_keys(edit self, _user_id: Text, code: Text) { @code.add_unique(code) }
 }
 
+pub data People { host_id: Text, parent_id: Text, toddler_id: Text } where parent_id != toddler_id
+
+pub fn People.has(self, user_id: Str) -> Bool {
+  user_id == @host_id or user_id == @parent_id or user_id == @toddler_id
+}
+
+pub data Duel { people: People, bedtime: Bedtime = Bedtime {}, moved_at: Moment }
+
+// Each person's duels that haven't ended.
+pub data DuelIndexes { running: store.Index<Text> }
+
+pub DuelIndexes is store.Indexes<Text, Duel> {
+  fn add_keys(edit self, _id: Text, duel: Duel) {
+    People { host_id, parent_id, toddler_id } = duel.people
+    for user_id in Set.of([host_id, parent_id, toddler_id]) {
+      if duel.bedtime.ending is none { @running.add(user_id) }
+    }
+  }
+}
+
+// The owner of a secret that no user may see.
+pub const nobody = "nobody"
+
 pub type State {
   // By user id. Show these to others, and not email addresses.
   pub names: store.Table<Text, UserName> = store.Table(),
@@ -24,9 +50,19 @@ pub type State {
 
   // The code in each member's link for making friends, by user id.
   pub links: store.Table<Text, Text, store.InMemory, LinkIndexes> = store.Table(),
+  pub duels: store.Table<Text, Duel, store.InMemory, DuelIndexes> = store.Table(),  // by id
+
+  // A duel's secrets, by its id. They belong to its toddler, to its parent and to nobody.
+  pub drowsiness: store.Table<Text, Private<Drowsiness>> = store.Table(),
+  pub patience: store.Table<Text, Private<Int>> = store.Table(),
+  pub sleep_points: store.Table<Text, Private<Int>> = store.Table(),
 }
 
 pub State is store.Tables
+
+pub fn State.may_seat(self, host_id: Text, player_id: Text) -> Bool {
+  player_id == host_id or @friendships.has((host_id, player_id))
+}
 
 pub const database = saved_state.Database<State>.new()
 
@@ -50,7 +86,7 @@ pub State is saved_state.Stored {
   // nothing is saved.
   fn rules(before: State, after: State, edit tx: saved_state.Tx) {
     // A new table won't compile until it's listed here. Give it a rule, or write `name: _`.
-    State { names, friendships, links } = after
+    State { names, friendships, links, duels, drowsiness, patience, sleep_points } = after
 
     only_own_name = names.all_changes(before.names, (member_id, _, _) => member_id == tx.user_id)
     tx.guard_rule(
@@ -68,6 +104,33 @@ pub State is saved_state.Stored {
     own_link = links.all_changes(before.links, (owner_id, _, _) => owner_id == tx.user_id)
     kept_links = tx.keeps_rule("only its owner can change a link", own_link)
     proved require kept_links
+
+    pairs_friends = duels.all_changes(before.duels, (_, old_duel, new_duel) => {
+      people = new_duel?.people else return false
+      if old_duel is some(earlier) { return people == earlier.people }
+      people.host_id == tx.user_id
+        and before.may_seat(people.host_id, people.parent_id)
+        and before.may_seat(people.host_id, people.toddler_id)
+    })
+
+    kept_pairs = tx.keeps_rule("a host pairs their own friends, who then stay", pairs_friends)
+    proved require kept_pairs
+
+    right_owners = drowsiness.all_changes(before.drowsiness, (id, _, row) => {
+      row?.owner == duels.get(id)?.people.toddler_id
+    })
+      and patience.all_changes(before.patience, (id, _, row) => {
+        row?.owner == duels.get(id)?.people.parent_id
+      })
+      and sleep_points.all_new_values(before.sleep_points, row => row.owner, id => id == nobody)
+    kept_owners = tx.keeps_rule("each secret is dealt to the right player", right_owners)
+    proved require kept_owners
+
+    are_fixed = drowsiness.all_old_rows(before.drowsiness, _ => false)
+      and patience.all_old_rows(before.patience, _ => false)
+      and sleep_points.all_old_rows(before.sleep_points, _ => false)
+    kept_fixed = tx.keeps_rule("a duel's secrets never change", are_fixed)
+    proved require kept_fixed
   }
 
   fn invariants(before: State, after: State, edit checks: saved_state.Checks) {

@@ -1,11 +1,14 @@
 // These tests break each rule in `State.rules` on purpose. The mutations never do, so nothing else
 // would notice if a rule were weakened or removed.
+import ../share/secrets { sample }
 
 // Returns whether the rules let `user_id` make this edit, starting from a State in which Ann and
-// Bo are friends.
+// Bo are friends, and Hana has paired them in duel 1.
 fn is_allowed(user_id: Str, role: Int = 0, make_edit: fn(edit State)) -> Bool {
   var before = State {}
   befriend(edit before, "ann", "bo")
+  put_duel(edit before, "1", "hana", "ann", "bo")
+  before.patience.put("1", Private("ann", 30))
   var after = copy before, tx = saved_state.fake_tx(user_id, Moment.epoch(), role)
   make_edit(edit after)
   saved_state.run_rules(before, after, edit tx)
@@ -40,4 +43,33 @@ test "friendship goes both ways" {
 test "only its owner can change a link" {
   expect is_allowed("ann", current => current.links.put("ann", "a-code"))
   expect not is_allowed("bo", current => current.links.put("ann", "a-code"))
+}
+
+fn put_duel(edit current: State, id: Str, host_id: Str, parent_id: Str, toddler_id: Str) {
+  people = People { host_id, parent_id, toddler_id }
+  current.duels.put(id, Duel { people, moved_at: Moment.epoch() })
+}
+
+test "a host pairs their own friends, who then stay" {
+  expect is_allowed("ann", current => put_duel(edit current, "2", "ann", "ann", "bo"))
+  expect not is_allowed("bo", current => put_duel(edit current, "2", "ann", "ann", "bo"))
+  expect not is_allowed("ann", current => put_duel(edit current, "2", "ann", "cy", "bo"))
+  expect not is_allowed("ann", current => put_duel(edit current, "2", "ann", "bo", "cy"))
+  expect not is_allowed("ann", current => put_duel(edit current, "1", "hana", "bo", "ann"))
+  expect not is_allowed("hana", current => current.duels.remove("1"))
+}
+
+test "each secret is dealt to the right player" {
+  yawns = sample().drowsiness
+  expect is_allowed("hana", current => current.drowsiness.put("1", Private("bo", yawns)))
+  expect not is_allowed("hana", current => current.drowsiness.put("1", Private("ann", yawns)))
+  expect not is_allowed("hana", current => current.sleep_points.put("1", Private("hana", 40)))
+  expect not is_allowed("ann", current => {
+    put_duel(edit current, "2", "ann", "ann", "bo")
+    current.patience.put("2", Private("bo", 30))
+  })
+}
+
+test "a duel's secrets never change" {
+  expect not is_allowed("ann", current => current.patience.put("1", Private("ann", 39)))
 }

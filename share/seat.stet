@@ -1,0 +1,12 @@
+import ./bedtime { Side }
+import ./secrets { Drowsiness }
+
+// Someone's place in a duel, with the one secret that comes with it. A host who plays has a
+// player's seat.
+pub type Seat = toddler(Drowsiness) | parent(patience: Int) | host
+
+pub table Seat.side(self) -> Side? {
+  :toddler(_) => :toddler
+  :parent(_)  => :parent
+  :host       => none
+}

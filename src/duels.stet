@@ -1,0 +1,27 @@
+// One duel, as the people in it see it.
+import server/backend { User }
+import ../share/bedtime { Bedtime }
+import ../share/seat { Seat }
+import ./access
+import ./account
+import ./state { People, State }
+
+pub data Member { id: Text, name: Text }
+pub data Cast { host: Member, parent: Member, toddler: Member }
+pub data ShownDuel { id: Text, cast: Cast, bedtime: Bedtime, seat: Seat }
+
+fn member(db: State, id: Str) -> Member { Member { id, name: account.name_of(db, id) } }
+
+pub fn cast_of(db: State, people: People) -> Cast {
+  Cast {
+    host: member(db, people.host_id),
+    parent: member(db, people.parent_id),
+    toddler: member(db, people.toddler_id),
+  }
+}
+
+export query show(user: User, db: State, id: Text) -> ShownDuel {
+  duel = access.duel(db, user.id, id)
+  seat = access.seat(db, user, id)
+  ShownDuel { id, cast: cast_of(db, duel.people), bedtime: duel.bedtime, seat }
+}

@@ -1,0 +1,43 @@
+// Pairing two friends in a new duel.
+import calls
+import server/backend { After, Tx, User }
+import server/private_rows { Private }
+import ../share/secrets { Secrets }
+import ./access
+import ./state { Duel, People, State }
+
+// If the user is already in a duel with the same parent and toddler, they get that one. So two
+// friends who both ask for a rematch end up in the same duel.
+pub data Started { id: Text, is_new: Bool }
+
+// A transaction can't draw random numbers, so they're dealt first, and Pairing's `save` follows.
+export mutation start(_user: User, parent_id: Text, toddler_id: Text) -> After<Pairing, Started> {
+  After(Pairing { parent_id, toddler_id, dealt: secrets.deal() })
+}
+
+data Pairing { parent_id: Text, toddler_id: Text, dealt: Secrets }
+
+Pairing is backend.Change {
+  fn save(self, user: User, edit db: State, edit tx: Tx) -> Started {
+    if @parent_id == @toddler_id { fail calls.invalid("Choose two different people.") }
+    people = People { host_id: tx.user_id, parent_id: @parent_id, toddler_id: @toddler_id }
+    access.check_may_pair(db, people)
+    if find_running(db, user, people) is some(id) { return Started { id, is_new: false } }
+
+    id = tx.new_id()
+    db.duels.insert(id, Duel { people, moved_at: tx.now })
+    db.drowsiness.insert(id, Private(@toddler_id, @dealt.drowsiness))
+    db.patience.insert(id, Private(@parent_id, @dealt.patience))
+    db.sleep_points.insert(id, Private(state.nobody, @dealt.sleep_point))
+    Started { id, is_new: true }
+  }
+}
+
+fn find_running(db: State, user: User, wanted: People) -> Text? {
+  for id, duel in access.running_duels(db, user) {
+    People { parent_id, toddler_id, .. } = duel.people
+    if parent_id == wanted.parent_id and toddler_id == wanted.toddler_id { return id }
+  }
+
+  none
+}

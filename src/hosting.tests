@@ -1,0 +1,62 @@
+import tasks
+import server/scenarios { TestClient, anonymous }
+import ./account { joined, signed_in }
+import ./duels
+import ./friends { befriend, friend_id }
+import ./main { play }
+
+// Hana is a friend of both Pat and Tod, who aren't friends with each other.
+pub data Trio { hana: TestClient, pat: TestClient, tod: TestClient, pat_id: Text, tod_id: Text }
+
+pub fn trio() -> Trio {
+  (hana, pat, tod) = (joined("Hana"), joined("Pat"), joined("Tod"))
+  befriend(hana, pat)
+  befriend(hana, tod)
+  (pat_id, tod_id) = (friend_id(hana, "Pat"), friend_id(hana, "Tod"))
+  Trio { hana, pat, tod, pat_id, tod_id }
+}
+
+// Hana pairs Pat as the parent and Tod as the toddler. Returns the duel's id.
+pub fn start_duel(group: Trio) -> Text {
+  group.hana.send(Server.hosting.start(group.pat_id, group.tod_id)).id
+}
+
+test "each player gets their own secret, the host gets none, and others see nothing"
+    with scenarios {
+  play(() => {
+    group = trio()
+    showing = Server.duels.show(start_duel(group))
+    expect group.pat.send(showing).seat is :parent(patience) and 27 <= patience <= 39
+    expect group.tod.send(showing).seat is :toddler(_)
+    expect group.hana.send(showing).seat is :host
+    expect joined("Mal").send(showing) fails e and e.kind is :not_found
+    expect signed_in("admin").send(showing) fails e and e.kind is :not_found
+    expect anonymous().send(showing) fails e and e.kind is :signed_out
+  })
+}
+
+test "a host may take a seat, but can't pair a stranger, or someone with themselves"
+    with scenarios {
+  play(() => {
+    Trio { hana, pat, pat_id, tod_id, .. } = trio()
+    own = pat.send(Server.hosting.start(friend_id(pat, "Hana"), pat_id))
+    expect pat.send(Server.duels.show(own.id)).seat is :toddler(_)
+    expect pat.send(Server.hosting.start(pat_id, tod_id)) fails e and e.kind is :forbidden
+    expect pat.send(Server.hosting.start(tod_id, pat_id)) fails e and e.kind is :forbidden
+    expect hana.send(Server.hosting.start(pat_id, pat_id)) fails e
+      and e.message == "Choose two different people."
+  })
+}
+
+test "two friends who start the same pairing at once get one duel" with scenarios {
+  play(() => {
+    group = trio()
+    befriend(group.pat, group.tod)
+    players = [copy group.pat, copy group.tod]
+    starting = Server.hosting.start(group.pat_id, group.tod_id)
+    simulate(only: [], () => {
+      started = tasks.map_index(players.size, i => players[i].send(starting))
+      expect started.count(it => it.is_new) == 1 and started.all(it => it.id == started[0].id)
+    })
+  })
+}
