@@ -54,6 +54,9 @@ pub fn Bedtime.open_offer(self) -> Offer? {
   if latest.is_accepted or @ending is not none { none } else { latest }
 }
 
+// Each offer counts as a move, and so does accepting one.
+pub fn Bedtime.move_count(self) -> Int { @offers.size + @offers.count(offer => offer.is_accepted) }
+
 pub fn Bedtime.minutes(self) -> Int { minutes_for(@given) }
 
 // The toddler gets a point for each treat, apart from one that ends in sleep or a meltdown.

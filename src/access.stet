@@ -3,6 +3,7 @@
 import calls
 import server/backend { User }
 import server/private_rows { Private }
+import ../share/bedtime { Side }
 import ../share/seat { Seat }
 import ./state { Duel, People, State }
 
@@ -47,6 +48,12 @@ pub fn duel(db: State, user_id: Str, id: Str) -> Duel {
 
   if db.duels.get(id) is some(found) and found.people.has(user_id) { return found }
   fail calls.not_found("There's no such duel, or you aren't in it.")
+}
+
+pub fn side_of(people: People, user_id: Str) -> Side {
+  if user_id == people.toddler_id { return :toddler }
+  if user_id == people.parent_id { return :parent }
+  fail calls.forbidden("You're hosting this duel, so you can only watch.")
 }
 
 // By id.

@@ -13,12 +13,13 @@ import server/http
 import server/private_rows
 import server/saved_state
 import ./access
+import ./moves
 import ./people
 import ./routes
 import ./state { database }
 
-// Only access.own can look inside a saved secret.
-claim never uses private_rows.read_as except [access.own]
+// A saved secret is only opened for its owner, or to judge a bundle that has been accepted.
+claim never uses private_rows.read_as except [access.own, moves.accept]
 
 fn main() {
   system.private_file_modes()  // so that this machine's other users can't read what it saves

@@ -4,8 +4,9 @@ import server/members
 import server/private_rows { Private }
 import server/saved_state
 import server/store
-import ../share/bedtime { Bedtime, Side }
+import ../share/bedtime { Bedtime }
 import ../share/secrets { Drowsiness }
+import ./fair_play
 import ./roles { Role }
 
 // A form shows the message that follows each `where`.
@@ -24,7 +25,12 @@ pub fn People.has(self, user_id: Str) -> Bool {
   user_id == @host_id or user_id == @parent_id or user_id == @toddler_id
 }
 
-pub data Duel { people: People, bedtime: Bedtime = Bedtime {}, moved_at: Moment }
+pub data Duel {
+  people: People,
+  bedtime: Bedtime = Bedtime {},
+  moved_at: Moment,
+  called_off_by: Text? = none,
+}
 
 // Each person's duels that haven't ended.
 pub data DuelIndexes { running: store.Index<Text> }
@@ -131,6 +137,26 @@ pub State is saved_state.Stored {
       and sleep_points.all_old_rows(before.sleep_points, _ => false)
     kept_fixed = tx.keeps_rule("a duel's secrets never change", are_fixed)
     proved require kept_fixed
+
+    stays_ended = all_moves(before, after, fair_play.stays_ended)
+    kept_ended = tx.keeps_rule("a duel that has ended never changes", stays_ended)
+    proved require kept_ended
+
+    in_turn = all_moves(before, after, (a, b) => fair_play.offers_in_turn(a, b, tx.user_id))
+    kept_turns = tx.keeps_rule("the players take turns to make offers", in_turn)
+    proved require kept_turns
+
+    keeps_offers = all_moves(before, after, fair_play.keeps_offers)
+    kept_offers = tx.keeps_rule("nobody changes or withdraws an offer", keeps_offers)
+    proved require kept_offers
+
+    is_latest = all_moves(before, after, (a, b) => fair_play.accepts_only_latest(a, b, tx.user_id))
+    kept_latest = tx.keeps_rule("only the latest offer is accepted, by the other player", is_latest)
+    proved require kept_latest
+
+    as_agreed = all_moves(before, after, fair_play.gives_only_what_was_accepted)
+    kept_agreed = tx.keeps_rule("only an accepted offer gives treats or decides a duel", as_agreed)
+    proved require kept_agreed
   }
 
   fn invariants(before: State, after: State, edit checks: saved_state.Checks) {
@@ -141,4 +167,12 @@ pub State is saved_state.Stored {
     kept_mutual = checks.keeps_rule("friendship goes both ways", is_mutual)
     proved require kept_mutual
   }
+}
+
+// Tests each duel that has changed. A new one is compared with one in which nothing has happened.
+fn all_moves(before: State, after: State, is_fair: fn(Duel, Duel) -> Bool) -> Bool {
+  after.duels.all_changes(before.duels, (_, old_duel, new_duel) => {
+    later = new_duel else return true
+    is_fair(old_duel else Duel { people: later.people, moved_at: later.moved_at }, later)
+  })
 }

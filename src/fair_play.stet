@@ -1,0 +1,47 @@
+// The ways that one change may alter a duel, for `State.rules`. These use none of Bedtime's
+// methods, so that a mistake in one of those isn't in the rules too.
+import ./state { Duel }
+
+pub fn stays_ended(before: Duel, after: Duel) -> Bool {
+  before.bedtime.ending is none or after == before
+}
+
+fn is_turn_of(duel: Duel, user_id: Str) -> Bool {
+  is_toddlers = duel.bedtime.offers.size % 2 == 0
+  user_id == if is_toddlers { duel.people.toddler_id } else { duel.people.parent_id }
+}
+
+pub fn offers_in_turn(before: Duel, after: Duel, user_id: Str) -> Bool {
+  (earlier, later) = (before.bedtime.offers, after.bedtime.offers)
+  if later.size == earlier.size { return true }
+  later.size == earlier.size + 1
+    and not later[earlier.size].is_accepted
+    and is_turn_of(before, user_id)
+}
+
+pub fn keeps_offers(before: Duel, after: Duel) -> Bool {
+  (earlier, later) = (before.bedtime.offers, after.bedtime.offers)
+  later.size >= earlier.size and every i in 0..earlier.size {
+    later[i].treats == earlier[i].treats and later[i].remark == earlier[i].remark
+  }
+}
+
+pub fn accepts_only_latest(before: Duel, after: Duel, user_id: Str) -> Bool {
+  (earlier, later) = (before.bedtime.offers, after.bedtime.offers)
+  every i in 0..min(earlier.size, later.size) {
+    later[i].is_accepted == earlier[i].is_accepted
+      or (later[i].is_accepted and i == later.size - 1 and is_turn_of(before, user_id))
+  }
+}
+
+pub fn gives_only_what_was_accepted(before: Duel, after: Duel) -> Bool {
+  (earlier, later) = (before.bedtime, after.bedtime)
+  if earlier.offers.last() is some(offer)
+    and not offer.is_accepted
+    and later.offers.get(earlier.offers.size - 1)?.is_accepted == true {
+    count = later.given.size - earlier.given.size
+    return 1 <= count <= offer.treats.size and later.given == earlier.given + offer.treats[..count]
+  }
+
+  later.given == earlier.given and (later.ending == earlier.ending or later.ending == some(:called_off))
+}
