@@ -3,13 +3,13 @@ import server/scenarios { anonymous }
 import server/two_worlds
 import ./account { joined, signed_in }
 import ./friends { befriend, friend_id }
-import ./hosting
+import ./hosting { trio }
+import ./moves { offer }
 import ./main { play }
 import ./people { invited }
 
 // This fails if a user can see or change what's another's, or use what's only for staff. It finds
-// each export by itself, so keep it when you replace the example. If the app is meant to share
-// something, list that here.
+// each export by itself. If the app is meant to share something, list that here.
 test "each route keeps users apart" with scenarios {
   set_time_limit(5m)
   access_test.run(play, set_up_users, [
@@ -20,8 +20,7 @@ test "each route keeps users apart" with scenarios {
 }
 
 // The test above lets a `:shared` route send anything. This one plays a scene twice, changing only
-// a secret, and fails if any route then sends an outsider something different. Copy it for each
-// thing that your app hides, such as a private title or a bid.
+// a secret, and fails if any route then sends an outsider something different.
 test "only staff can tell what a member's email address is" with scenarios {
   set_time_limit(5m)
   two_worlds.run(play, worlds => {
@@ -32,6 +31,22 @@ test "only staff can tell what a member's email address is" with scenarios {
       () => admin.post_call(Server.people.invite("Ann", "ann@example.com", :member)),
       () => admin.post_call(Server.people.invite("Ann", "amy@example.com", :member)),
     )
+  })
+}
+
+test "nobody outside a duel can tell that it exists, even an admin or a friend" with scenarios {
+  set_time_limit(5m)
+  two_worlds.run(play, worlds => {
+    (group, nosy) = (trio(), joined("Nosy"))
+    befriend(group.pat, nosy)
+    befriend(group.tod, nosy)
+    pairing = Server.hosting.start(group.pat_id, group.tod_id)
+    _ = worlds.secretly(
+      owner: group.hana,
+      outsiders: [copy nosy, signed_in("admin"), anonymous()],
+      () => group.hana.post_call(pairing),
+    )
+    expect nosy.send(pairing).is_new
   })
 }
 
@@ -50,7 +65,12 @@ fn set_up_users(name: Str) -> Customer {
     (invited("clerk-{name}", :staff), invited("left-{name}", :staff))
   friend = joined("friend-{name}")
   befriend(user, friend)
-  _ = user.send(Server.hosting.start(friend_id(user, "friend-{name}"), friend_id(friend, name)))
+  pairing = Server.hosting.start(friend_id(friend, name), friend_id(user, "friend-{name}"))
+  id = user.send(pairing).id
+  offer(friend, id, [:cup], "Please, {name}?")
+  offer(user, id, [:dragon], "No, says {name}.")
+  offer(friend, id, [:bus])
+  user.send(Server.moves.accept(id, 3))
   Customer {
     people: [user],
     staff: [copy admin, copy clerk],  // They may see every user's data.

@@ -37,11 +37,12 @@ pub fn accepts_only_latest(before: Duel, after: Duel, user_id: Str) -> Bool {
 pub fn gives_only_what_was_accepted(before: Duel, after: Duel) -> Bool {
   (earlier, later) = (before.bedtime, after.bedtime)
   if earlier.offers.last() is some(offer)
-    and not offer.is_accepted
-    and later.offers.get(earlier.offers.size - 1)?.is_accepted == true {
+      and not offer.is_accepted
+      and later.offers.get(earlier.offers.size - 1)?.is_accepted == true {
     count = later.given.size - earlier.given.size
     return 1 <= count <= offer.treats.size and later.given == earlier.given + offer.treats[..count]
   }
 
-  later.given == earlier.given and (later.ending == earlier.ending or later.ending == some(:called_off))
+  later.given == earlier.given
+    and (later.ending == earlier.ending or later.ending == some(:called_off))
 }

@@ -16,6 +16,7 @@ import ./access
 import ./moves
 import ./people
 import ./routes
+import ./secrecy
 import ./state { database }
 
 // A saved secret is only opened for its owner, or to judge a bundle that has been accepted.

@@ -1,6 +1,8 @@
+import random
 import tasks
 import server/scenarios { TestClient, kill, start, wait }
-import ../share/bedtime { Bedtime }
+import ../share/bedtime { Bedtime, Ending }
+import ../share/treats { Treat, minutes_for }
 import ./account { joined }
 import ./duels
 import ./hosting { Trio, start_duel, trio }
@@ -24,6 +26,40 @@ pub fn strike_deal(group: Trio, id: Str, treats: Bundle) {
   players = [copy group.tod, copy group.pat]
   offer(players[count % 2], id, treats)
   players[1 - count % 2].send(Server.moves.accept(id, count + 1))
+}
+
+// Agrees on one treat at a time, in this order and then again, until the duel ends.
+pub fn play_out(group: Trio, id: Str, treats: [Treat]) {
+  for treat in treats + treats {
+    if bedtime_of(group, id).ending is none { strike_deal(group, id, [treat]) }
+  }
+}
+
+test "the server judges a duel by the numbers that it showed the players" {
+  play(() => {
+    group = trio()
+    var rng = random.new(1), endings = Set<Ending?>()
+    for _ in 0..20 {
+      id = start_duel(group)
+      :parent(patience) = group.pat.send(Server.duels.show(id)).seat else never
+      :toddler(drowsiness) = group.tod.send(Server.duels.show(id)).seat else never
+      play_out(group, id, rng.sample(Treat.all, 5))
+
+      played = bedtime_of(group, id)
+      yawns = drowsiness.after(played.given)
+      match played.ending {
+        some(:decided(:meltdown)) => expect played.minutes() >= patience
+        some(:decided(:asleep)) => expect played.minutes() < patience and yawns >= 36
+        else => expect played.minutes() < patience and yawns < 48 and played.points() == 10
+      }
+
+      all_but_last = played.given[..played.given.size - 1]
+      expect minutes_for(all_but_last) < patience and drowsiness.after(all_but_last) < 48
+      endings.add(played.ending)
+    }
+
+    expect endings.size == 3
+  })
 }
 
 test "a countered offer can't be accepted, and nor can one's own" {
