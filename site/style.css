@@ -1,7 +1,11 @@
 @import "stet/look";
 
-/* The build works out the page's colors from this one. `stet doc PAGE-PARTS.look` has the other settings, and the classes. */
 @palette { color: #5b4bc4 }
+
+:root {
+  --radius: .8rem;
+  --font-heading: ui-serif, "Iowan Old Style", Palatino, Georgia, "Liberation Serif", serif;
+}
 
 .sign-in { width: 100%; max-width: 24rem; margin-inline: auto }
 .signed-out { visibility: hidden }

@@ -7,6 +7,7 @@ import ./hosting { trio }
 import ./moves { offer }
 import ./main { play }
 import ./people { invited }
+import ./reset
 
 // This fails if a user can see or change what's another's, or use what's only for staff. It finds
 // each export by itself. If the app is meant to share something, list that here.
@@ -41,12 +42,16 @@ test "nobody outside a duel can tell that it exists, even an admin or a friend" 
     befriend(group.pat, nosy)
     befriend(group.tod, nosy)
     pairing = Server.hosting.start(group.pat_id, group.tod_id)
+    outsiders = [copy nosy, signed_in("admin"), anonymous()]
     _ = worlds.secretly(
       owner: group.hana,
-      outsiders: [copy nosy, signed_in("admin"), anonymous()],
+      outsiders: outsiders,
       () => group.hana.post_call(pairing),
     )
     expect nosy.send(pairing).is_new
+    for outsider in outsiders {
+      expect outsider.send(Server.reset.set_password("a-guess", "a-password")) fails _
+    }
   })
 }
 
@@ -72,7 +77,7 @@ fn set_up_users(name: Str) -> Customer {
   offer(friend, id, [:bus])
   user.send(Server.moves.accept(id, 3))
   Customer {
-    people: [user],
+    people: [user, friend],
     staff: [copy admin, copy clerk],  // They may see every user's data.
     staff_only: ["/_calls/people/*"],
     refused: [(signed_out, "/_calls/account/my_name"), (clerk, only_for_admins)],

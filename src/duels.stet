@@ -3,14 +3,11 @@ import server/backend { User }
 import ../share/bedtime { Bedtime }
 import ../share/seat { Seat }
 import ./access
-import ./account
+import ./account { Member, member }
 import ./state { People, State }
 
-pub data Member { id: Text, name: Text }
 pub data Cast { host: Member, parent: Member, toddler: Member }
 pub data ShownDuel { id: Text, cast: Cast, bedtime: Bedtime, seat: Seat }
-
-fn member(db: State, id: Str) -> Member { Member { id, name: account.name_of(db, id) } }
 
 pub fn cast_of(db: State, people: People) -> Cast {
   Cast {

@@ -3,17 +3,15 @@ import calls
 import unicode
 import server/backend { Tx, User }
 import ./access
-import ./account
+import ./account { Member }
 import ./state { State }
-
-pub data Friend { key id: Text, name: Text }
 
 // Whose link someone has opened.
 pub data Inviter { name: Text, relation: access.Relation }
 
-export query list(user: User, db: State) -> List<Friend> {
+export query list(user: User, db: State) -> List<Member> {
   access.friend_ids(db, user)
-    .map(id => Friend { id, name: account.name_of(db, id) })
+    .map(id => account.member(db, id))
     .sorted_by(friend => unicode.lower(friend.name))
 }
 

@@ -4,7 +4,14 @@ import server/backend { After, Tx, User }
 import server/private_rows { Private }
 import ../share/secrets { Secrets }
 import ./access
+import ./account { Member }
+import ./friends
 import ./state { Duel, People, State }
+
+// Whom the user may pair: themselves, and then their friends.
+export query candidates(user: User, db: State) -> List<Member> {
+  [account.member(db, user.id)] + friends.list(user, db)
+}
 
 // If the user is already in a duel with the same parent and toddler, they get that one. So two
 // friends who both ask for a rematch end up in the same duel.

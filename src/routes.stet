@@ -6,6 +6,7 @@ import ./account_mail
 import ./duels
 import ./friends
 import ./hosting
+import ./lobby
 import ./moves
 import ./people
 import ./reset
@@ -24,6 +25,7 @@ pub fn add(edit router: backend.Router) {
   duels.add_routes(edit router)
   friends.add_routes(edit router)
   hosting.add_routes(edit router)
+  lobby.add_routes(edit router)
   moves.add_routes(edit router)
   people.add_routes(edit router)
   reset.add_routes(edit router)

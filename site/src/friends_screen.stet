@@ -5,7 +5,8 @@ import icons { Icon }
 import router
 import widgets/dialog
 import widgets/toasts
-import ../../src/friends { Friend }
+import ../../src/account { Member }
+import ../../src/friends
 import ./layout { Shell }
 
 view FriendsScreen() at "/friends" in Shell {
@@ -62,7 +63,7 @@ view OwnLink(code: Str) {
   </p>
 }
 
-view FriendRow(friend: Friend) {
+view FriendRow(friend: Member) {
   fn remove() {
     is_sure = await dialog.confirm(
       "Remove {friend.name}?",

@@ -1,6 +1,59 @@
-// The first screen.
+// The first screen has the duels that are going on, and the form that starts another.
+import icons { Icon }
+import widgets/relative_time { RelativeTime }
+import ../../share/secrets { treats_to_win }
+import ../../src/hosting
+import ../../src/lobby { Summary }
+import ./host_form { HostForm }
 import ./layout { Shell }
 
 view HomeScreen() at "/" in Shell {
-  <main class="flow"><a href="/friends">"Friends"</a></main>
+  live duels = await Server.lobby.running()
+  live candidates = await Server.hosting.candidates()
+
+  <main class="flow">
+    <hgroup>
+      <h1>"Tonight's duels"</h1>
+      <p>"One of you wants lights out. The other wants just one more story."</p>
+    </hgroup>
+    <div class="columns home">
+      <div class="wide">
+        if @duels.is_empty() {
+          <div class="empty">
+            <Icon name={icons.moon_star}/>
+            <h2>"All quiet upstairs"</h2>
+            <p>"Duels that you host or play in will appear here."</p>
+          </div>
+        }
+        <ul class="duels">
+          for duel in @duels { <DuelCard duel={duel}/> }
+        </ul>
+      </div>
+      <HostForm candidates={@candidates}/>
+    </div>
+  </main>
+}
+
+view DuelCard(duel: Summary) {
+  live cast = duel.cast
+  live is_own_move = duel.side == duel.turn
+
+  <li>
+    <a class="card duel" class.own-move={@is_own_move} href="/duels/{duel.id}">
+      <h2>"{@cast.parent.name} puts {@cast.toddler.name} to bed"</h2>
+      if @is_own_move {
+        <span class="badge primary">"Your move"</span>
+      } else {
+        <span class="badge">"Waiting for the {duel.turn.name}"</span>
+      }
+      <p>
+        "{duel.points} of {treats_to_win} treats in {duel.minutes.with_noun("minute", "minutes")}"
+      </p>
+      <small class="muted">
+        if duel.side is some(side) { "You're the {side.name}" } else { "You're hosting" }
+        " · "
+        <RelativeTime at={duel.moved_at} is_past={true}/>
+      </small>
+    </a>
+  </li>
 }

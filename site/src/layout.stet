@@ -1,6 +1,7 @@
 // What the screens share.
 import avatar { Avatar }
 import icons { Icon }
+import router
 import widgets/dialog
 import widgets/toasts
 import ../../src/account
@@ -27,6 +28,10 @@ pub view Shell(children: view()) in Layout {
   <div class="shell">
     <header>
       <a class="brand" href="/"><Icon name={icons.moon_star}/>"Just One More Story"</a>
+      <nav>
+        <NavLink to="/" icon={icons.bed}>"Duels"</NavLink>
+        <NavLink to="/friends" icon={icons.users}>"Friends"</NavLink>
+      </nav>
       <div class="row end">
         <a class="button ghost" href="/account" aria-label="Your account">
           <Avatar name={@name}/>
@@ -41,6 +46,13 @@ pub view Shell(children: view()) in Layout {
   </div>
   <dialog.ConfirmDialog/>
   <toasts.ToastList/>
+}
+
+view NavLink(to: Href, icon: icons.Drawing, children: view()) {
+  <a href={to} aria-current={if router.shown_url() == "{to}" { "page" }}>
+    <Icon name={icon}/>
+    children()
+  </a>
 }
 
 // One column, for the screens about accounts.

@@ -1,0 +1,43 @@
+// The form in which a host chooses a parent and a toddler.
+import router
+import widgets/toasts
+import ../../src/account { Member }
+import ../../src/hosting
+
+// Starts a duel and goes to it.
+pub fn start_duel(parent_id: Text, toddler_id: Text) {
+  started = await Server.hosting.start(parent_id, toddler_id)
+  if not started.is_new { toasts.show("That duel has already begun, so here it is.") }
+  router.push("/duels/{started.id}")
+}
+
+// The first candidate is the user.
+pub view HostForm(candidates: [Member]) {
+  <div class="card stack">
+    <h2>"Host a duel"</h2>
+    if candidates is [user, friend, ..] {
+      <p class="muted">"Pair two friends and watch, or take a seat yourself."</p>
+      <form on.submit={await start_duel(form)}>
+        <SeatPicker label="Parent" candidates={candidates} name="parent_id" value={user.id}/>
+        <SeatPicker label="Toddler" candidates={candidates} name="toddler_id" value={friend.id}/>
+        <button class="primary">"Start bedtime"</button>
+      </form>
+    } else {
+      <p class="muted">"It takes two to argue about bedtime, so add a friend first."</p>
+      <a class="button primary" href="/friends">"Add a friend"</a>
+    }
+  </div>
+}
+
+view SeatPicker(label: Str, candidates: [Member], ...select) {
+  <label>
+    {label}
+    <select ...>
+      for i, member in candidates key member.id {
+        <option value={member.id}>
+          if i == 0 { "{member.name} (you)" } else { {member.name} }
+        </option>
+      }
+    </select>
+  </label>
+}

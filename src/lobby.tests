@@ -1,0 +1,56 @@
+import test_tabs { css }
+import server/scenarios { becomes_true, wait }
+import ./account { joined }
+import ./friends { friend_id }
+import ./hosting { start_duel, trio }
+import ./main { play }
+import ./moves { strike_deal }
+
+with scenarios
+
+test "a newcomer has no duels, and is sent to add a friend" with test_tabs {
+  play(() => {
+    tab = joined("ann").open_tab("/")
+    expect tab.is_visible("All quiet upstairs")
+    tab.click("Add a friend")
+    expect tab.address() == "/friends"
+  })
+}
+
+test "a host pairs two friends, and the duel appears for each" with test_tabs {
+  play(() => {
+    group = trio()
+    (hana, pat, tod) = (group.hana.open_tab("/"), group.pat.open_tab("/"), group.tod.open_tab("/"))
+    hana.type("Parent", "Pat")
+    hana.click("Start bedtime")
+    expect hana.is_visible("Choose two different people.")
+    hana.type("Toddler", "Tod")
+    hana.click("Start bedtime")
+    expect hana.address().starts_with("/duels/")
+    expect becomes_true(2s, () => tod.is_visible("Your move"))
+    expect becomes_true(2s, () => pat.is_visible("Waiting for the toddler"))
+    expect pat.is_visible("Pat puts Tod to bed")
+  })
+}
+
+test "one's own move is listed first, then the newest, and no duel that has ended" with test_tabs {
+  play(() => {
+    group = trio()
+    hana_id = friend_id(group.pat, "Hana")
+    _ = group.hana.send(Server.hosting.start(group.tod_id, hana_id))
+    group.tod.send(Server.moves.call_off(start_duel(group)))
+    id = start_duel(group)
+    _ = group.hana.send(Server.hosting.start(hana_id, group.pat_id))
+    wait(1m)
+    strike_deal(group, id, [:dragon, :cup])
+
+    tab = group.hana.open_tab("/")
+    expect tab.texts(css(".duel h2"))
+      == ["Tod puts Hana to bed", "Pat puts Tod to bed", "Hana puts Pat to bed"]
+    expect tab.texts(css(".duel .badge"))
+      == ["Your move", "Waiting for the parent", "Waiting for the toddler"]
+    expect tab.texts(css(".duel p"))[1] == "2 of 10 treats in 7 minutes"
+    expect tab.texts(css(".duel small")).map(line => Text(line.cut_text(" · ").0))
+      == ["You're the toddler", "You're hosting", "You're the parent"]
+  })
+}
