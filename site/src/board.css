@@ -1,0 +1,12 @@
+.board { overflow-wrap: anywhere }
+.bargaining { display: grid; gap: .8rem; outline: none }
+.stack { --gap: .8rem }
+
+.turn { padding: .55rem 1rem; border-radius: var(--radius); background: var(--muted) }
+.turn.own { background: light-dark(#fdeeb8, #4a3c10); font-weight: 600 }
+
+.open-offer { border-color: var(--primary) }
+.open-offer q { font: italic 1.1rem var(--font-heading); color: var(--primary-text) }
+.open-offer ol { display: flex; flex-wrap: wrap; gap: .6rem; margin: 0; padding: 0; list-style: none }
+.open-offer li { display: flex; align-items: center; gap: .6rem; margin: 0 }
+.open-offer li:not(:last-child)::after { content: "→" / ""; color: var(--muted-foreground) }

@@ -1,0 +1,56 @@
+// Putting an offer together: which treats, in what order, and what to say about them.
+import calls
+import extra/sortable { Sortable }
+import ../../share/bedtime { Bedtime, Bundle, Offer, Remark, Side }
+import ../../share/seat { Seat }
+import ../../share/treats { Treat }
+import ./shelves { Shelves }
+import ./treat_views { TreatIcon }
+
+table stock_lines(side: Side) -> List<Text> {
+  :toddler => ["Pleeease?", "I'm not even tired.", "Just ONE more.", "Not that one!"]
+  :parent => ["This is the last one.", "I've got all night.", "I'm counting to three."]
+}
+
+pub view Composer(bedtime: Bedtime, seat: Seat, side: Side, on.propose: Offer) {
+  var bundle: List<Treat> = []
+  var remark = ""
+  live is_counter = bedtime.open_offer() is not none
+
+  fn composed() -> Offer {
+    Offer {
+      treats: Bundle.of(@bundle) else fail calls.invalid("Pick at least one treat."),
+      remark: Remark.of(@remark.trim()) else fail calls.invalid("Keep it to 80 characters."),
+    }
+  }
+
+  <form class="card" on.submit={await on.propose(composed())}>
+    <h2>if @is_counter { "Or make a counter-offer" } else { "Make an offer" }</h2>
+    <Shelves bedtime={bedtime} seat={seat} may_pick={true} bundle={edit @bundle}/>
+    <div class="tray">
+      if @bundle.is_empty() {
+        <p class="muted">"Pick up to four treats. They take effect in the order that you list them."</p>
+      } else {
+        <Sortable
+          items={@bundle}
+          id={treat => Int(treat)}
+          name={treat => Text(treat.title)}
+          label="Your bundle"
+          flow={:across}
+          on.move={value.apply(edit @bundle, treat => Int(treat))}
+        >
+          view row(treat) { <span class="picked"><TreatIcon treat={treat}/>{treat.title}</span> }
+        </Sortable>
+      }
+    </div>
+    <div class="row send">
+      <input aria-label="Say something" placeholder="Say something (optional)" maxlength="80" value={edit @remark}/>
+      <button class="primary" disabled={@bundle.is_empty()}>"Send offer"</button>
+    </div>
+    <div class="row lines">
+      for line in stock_lines(side) {
+        <button type="button" class="small ghost" on.click={@remark = line}>"“{line}”"</button>
+      }
+    </div>
+  </form>
+}

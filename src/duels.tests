@@ -1,0 +1,107 @@
+// Scenes in which people play through the page, each in a browser of their own.
+import test_tabs { BrowserTab, css }
+import server/scenarios { becomes_true, wait }
+import ../share/treats { Treat }
+import ./hosting { start_duel, trio }
+import ./main { play }
+import ./moves { bedtime_of, offer, strike_deal }
+
+with scenarios, test_tabs
+
+pub fn tile(treat: Treat) -> Text { css("[data-treat={treat.name}]") }
+
+pub fn pick(tab: BrowserTab, treats: [Treat]) {
+  for treat in treats { tab.click(tile(treat)) }
+}
+
+test "an offer is countered and the counter accepted, while the host watches" {
+  play(() => {
+    group = trio()
+    id = start_duel(group)
+    address = "/duels/{id}"
+    (hana, pat, tod) =
+      (group.hana.open_tab(address), group.pat.open_tab(address), group.tod.open_tab(address))
+    expect pat.is_visible("Waiting for Tod to make an offer.") and pat.is_disabled(tile(:cup))
+    expect tod.is_disabled("Send offer")
+    pick(tod, [:cup, :dragon, :bus, :dragon])
+    tod.click("“Pleeease?”")
+    tod.click("Send offer")
+    wait(2s)
+    expect pat.texts(css(".open-offer strong")) == ["The Blue Cup", "Wheels on the Bus"]
+    expect hana.is_visible("Tod offers") and hana.texts(css(".open-offer q")) == ["Pleeease?"]
+    expect not hana.is_visible("Accept") and not tod.is_visible("Accept")
+
+    pick(pat, [:bunny])
+    pat.click("Send offer")
+    wait(2s)
+    tod.click("Accept")
+    expect bedtime_of(group, id).given == [:bunny] and tod.is_visible("Your move. What's next?")
+  })
+}
+
+test "only the toddler's shelves say how drowsy each treat makes them" {
+  play(() => {
+    group = trio()
+    id = start_duel(group)
+    :toddler(drowsiness) = group.tod.send(Server.duels.show(id)).seat else never
+    lengths = [6, 5, 4, 3, 3, 2, 2, 1, 1].map(minutes => "{minutes} min")
+    for i, shown in group.tod.open_tab("/duels/{id}").texts(css(".tile small")) {
+      expect shown.starts_with("{lengths[i]} · {drowsiness.yawns[i]} yawn")
+    }
+
+    for other in [group.pat, group.hana] {
+      expect other.open_tab("/duels/{id}").texts(css(".tile small")) == lengths
+    }
+  })
+}
+
+test "a bundle can be reordered, stops at four, and can't have a treat that's all gone" {
+  play(() => {
+    group = trio()
+    id = start_duel(group)
+    strike_deal(group, id, [:cup, :bus])
+    strike_deal(group, id, [:cup])
+    tod = group.tod.open_tab("/duels/{id}")
+    expect tod.has_text(tile(:bus), "1 left") and tod.has_text(tile(:cup), "All gone")
+    expect tod.is_disabled(tile(:cup))
+    pick(tod, [:bus, :drop, :boat, :glass])
+    expect tod.is_disabled(tile(:dragon))
+
+    tod.press_in(css(".tray li:first-child button"), "space")
+    tod.press("right")
+    tod.press("space")
+    tod.click("Send offer")
+    expect bedtime_of(group, id).offers[2].treats == [:drop, :bus, :boat, :glass]
+  })
+}
+
+test "an offer is made once, whatever the network does" {
+  play(() => {
+    group = trio()
+    id = start_duel(group)
+    tod = group.tod.open_tab("/duels/{id}")
+    pick(tod, [:cup])
+    tod.set_network(each(:lost_request(1), :lost_reply(1), :repeat(5s)))
+    tod.click("Send offer")
+    wait(45s)
+    expect bedtime_of(group, id).offers.size == 1 and tod.is_visible("Waiting for Pat to answer.")
+    expect not tod.has_text(css("body"), "moved on")
+  })
+}
+
+test "Accept on a screen that's behind doesn't take the newer offer, and says why" {
+  play(() => {
+    group = trio()
+    id = start_duel(group)
+    offer(group.tod, id, [:cup])
+    laptop = group.pat.open_tab("/duels/{id}")
+    laptop.set_network(:late_request(1s))
+    laptop.click("Accept")
+    offer(group.pat, id, [:bus])
+    offer(group.tod, id, [:dragon])
+    refusal = "That isn't the latest offer, so it can't be accepted."
+    expect becomes_true(5s, () => laptop.is_visible(refusal))
+    expect laptop.texts(css(".open-offer strong")) == ["The Long Dragon"]
+    expect bedtime_of(group, id).given.is_empty()
+  })
+}
