@@ -75,6 +75,48 @@ test "a bundle can be reordered, stops at four, and can't have a treat that's al
   })
 }
 
+test "each player's meter and forecast come from their own secret" {
+  play(() => {
+    group = trio()
+    id = start_duel(group)
+    :parent(patience) = group.pat.send(Server.duels.show(id)).seat else never
+    :toddler(drowsiness) = group.tod.send(Server.duels.show(id)).seat else never
+    strike_deal(group, id, [:dragon, :cup])
+    offer(group.pat, id, [:bus, :twinkle])
+    (yawns, shared) = (drowsiness.yawns, ["Takes 5 minutes", "Makes 4 of 10"].map(it => Text(it)))
+
+    pat = group.pat.open_tab("/duels/{id}")
+    expect pat.is_visible("{patience - 7} of {patience} minutes of patience left")
+    expect pat.texts(css(".forecast span"))
+      == shared + ["Leaves {patience - 12} minutes of patience"]
+    expect gauge(pat).contains(" {100 * (patience - 7) / patience}%")
+
+    (tod, so_far) = (group.tod.open_tab("/duels/{id}"), Int(yawns[0] + yawns[7]))
+    expect tod.is_visible("{so_far} yawns so far") and gauge(tod).contains(" {100 * so_far / 48}%")
+    expect tod.texts(css(".forecast span"))
+      == shared + ["Still awake at {so_far + yawns[3] + yawns[5]} yawns"]
+
+    hana = group.hana.open_tab("/duels/{id}")
+    expect hana.texts(css(".forecast span")) == shared and hana.count(css(".gauge")) == 0
+  })
+}
+
+fn gauge(tab: BrowserTab) -> Text { tab.attribute(css(".gauge .filled"), "style") else "" }
+
+test "the story so far has each answered offer, newest first" {
+  play(() => {
+    group = trio()
+    id = start_duel(group)
+    offer(group.tod, id, [:cup], "Pleeease?")
+    strike_deal(group, id, [:bunny, :bus])
+    offer(group.tod, id, [:drop])
+    tab = group.hana.open_tab("/duels/{id}")
+    expect tab.texts(css(".history small")) == ["Pat · accepted", "Tod · turned down"]
+    expect tab.texts(css(".history li p")) == ["Brave Bunny → Wheels on the Bus", "The Blue Cup"]
+    expect tab.texts(css(".history q")) == ["Pleeease?"] and tab.count(css("del")) == 0
+  })
+}
+
 test "an offer is made once, whatever the network does" {
   play(() => {
     group = trio()

@@ -1,5 +1,19 @@
-.board { overflow-wrap: anywhere }
-.bargaining { display: grid; gap: .8rem; outline: none }
+.board {
+  display: grid;
+  grid-template: "state" "bargaining" "history" / minmax(0, 1fr);
+  align-items: start;
+  gap: 1rem 1.5rem;
+  overflow-wrap: anywhere;
+}
+
+@media (width >= 60rem) {
+  .board {
+    grid-template: "state bargaining" auto "history bargaining" 1fr / minmax(0, 3fr) minmax(0, 5fr);
+  }
+}
+
+.state { grid-area: state }
+.bargaining { grid-area: bargaining; display: grid; gap: .8rem; outline: none }
 .stack { --gap: .8rem }
 
 .turn { padding: .55rem 1rem; border-radius: var(--radius); background: var(--muted) }

@@ -3,23 +3,34 @@ import ../../share/bedtime { Bedtime, Offer, Side, max_offers }
 import ../../share/seat { Seat }
 import ../../share/treats { Treat }
 import ./composer { Composer }
+import ./history { History }
+import ./secret_views { Forecast, SecretCard }
 import ./shelves { Shelves }
 import ./treat_views { TreatLabel }
 
 pub data Names { parent: Text, toddler: Text }
 
-pub fn Names.for_side(self, side: Side) -> Text { if side is :parent { @parent } else { @toddler } }
+pub fn Names.for_side(self, side: Side) -> Text {
+  if side is :parent { @parent } else { @toddler }
+}
 
 pub view Board(names: Names, bedtime: Bedtime, seat: Seat, on.propose: Offer, on.accept: Int) {
-  live may_offer = seat.side() == bedtime.turn() and bedtime.ending is none and bedtime.offers.size < max_offers
+  live may_offer =
+    seat.side() == bedtime.turn() and bedtime.ending is none and bedtime.offers.size < max_offers
 
   <div class="board">
+    <div class="state stack"><SecretCard bedtime={bedtime} seat={seat}/></div>
     <div class="bargaining" tabindex="-1">
-      <p role="status" class="turn" class.own={seat.side() == bedtime.turn()}>{turn_text(names, bedtime, seat)}</p>
+      <p role="status" class="turn" class.own={seat.side() == bedtime.turn()}>
+        {turn_text(names, bedtime, seat)}
+      </p>
       if bedtime.open_offer() is some(offer) {
         <OpenOffer offer={offer} maker={names.for_side(bedtime.turn().other())} seat={seat}>
+          <Forecast bedtime={bedtime} seat={seat} bundle={offer.treats}/>
           if seat.side() == bedtime.turn() {
-            <button class="primary end" on.click={await on.accept(bedtime.offers.size)}>"Accept"</button>
+            <button class="primary end" on.click={await on.accept(bedtime.offers.size)}>
+              "Accept"
+            </button>
           }
         </OpenOffer>
       }
@@ -35,13 +46,17 @@ pub view Board(names: Names, bedtime: Bedtime, seat: Seat, on.propose: Offer, on
         <IdleShelves bedtime={bedtime} seat={seat}/>
       }
     </div>
+    <History names={names} bedtime={bedtime}/>
   </div>
 }
 
 fn turn_text(names: Names, bedtime: Bedtime, seat: Seat) -> Text {
   has_offer = bedtime.open_offer() is not none
   is_last = bedtime.offers.size >= max_offers
-  if is_last and not has_offer { return "There are no offers left, so this duel can only be called off." }
+  if is_last and not has_offer {
+    return "There are no offers left, so this duel can only be called off."
+  }
+
   if seat.side() != bedtime.turn() {
     return "Waiting for {names.for_side(bedtime.turn())} to {if has_offer { "answer" } else { "make an offer" }}."
   }

@@ -4,12 +4,13 @@ import extra/sortable { Sortable }
 import ../../share/bedtime { Bedtime, Bundle, Offer, Remark, Side }
 import ../../share/seat { Seat }
 import ../../share/treats { Treat }
+import ./secret_views { Forecast }
 import ./shelves { Shelves }
 import ./treat_views { TreatIcon }
 
 table stock_lines(side: Side) -> List<Text> {
   :toddler => ["Pleeease?", "I'm not even tired.", "Just ONE more.", "Not that one!"]
-  :parent => ["This is the last one.", "I've got all night.", "I'm counting to three."]
+  :parent  => ["This is the last one.", "I've got all night.", "I'm counting to three."]
 }
 
 pub view Composer(bedtime: Bedtime, seat: Seat, side: Side, on.propose: Offer) {
@@ -25,11 +26,15 @@ pub view Composer(bedtime: Bedtime, seat: Seat, side: Side, on.propose: Offer) {
   }
 
   <form class="card" on.submit={await on.propose(composed())}>
-    <h2>if @is_counter { "Or make a counter-offer" } else { "Make an offer" }</h2>
+    <h2>
+      if @is_counter { "Or make a counter-offer" } else { "Make an offer" }
+    </h2>
     <Shelves bedtime={bedtime} seat={seat} may_pick={true} bundle={edit @bundle}/>
     <div class="tray">
       if @bundle.is_empty() {
-        <p class="muted">"Pick up to four treats. They take effect in the order that you list them."</p>
+        <p class="muted">
+          "Pick up to four treats. They take effect in the order that you list them."
+        </p>
       } else {
         <Sortable
           items={@bundle}
@@ -39,12 +44,20 @@ pub view Composer(bedtime: Bedtime, seat: Seat, side: Side, on.propose: Offer) {
           flow={:across}
           on.move={value.apply(edit @bundle, treat => Int(treat))}
         >
-          view row(treat) { <span class="picked"><TreatIcon treat={treat}/>{treat.title}</span> }
+          view row(treat) {
+            <span class="picked"><TreatIcon treat={treat}/>{treat.title}</span>
+          }
         </Sortable>
+        <Forecast bedtime={bedtime} seat={seat} bundle={@bundle}/>
       }
     </div>
     <div class="row send">
-      <input aria-label="Say something" placeholder="Say something (optional)" maxlength="80" value={edit @remark}/>
+      <input
+        aria-label="Say something"
+        placeholder="Say something (optional)"
+        maxlength="80"
+        value={edit @remark}
+      />
       <button class="primary" disabled={@bundle.is_empty()}>"Send offer"</button>
     </div>
     <div class="row lines">

@@ -25,7 +25,11 @@ pub view Shelves(bedtime: Bedtime, seat: Seat, may_pick: Bool, edit bundle: List
           on.click={toggle(treat)}
         >
           <TreatLabel treat={treat} seat={seat}/>
-          if left <= 1 { <span class="servings">if left == 1 { "1 left" } else { "All gone" }</span> }
+          if left <= 1 {
+            <span class="servings">
+              if left == 1 { "1 left" } else { "All gone" }
+            </span>
+          }
         </button>
       }
     </div>

@@ -4,15 +4,15 @@ import ../../share/seat { Seat }
 import ../../share/treats { Treat }
 
 table picture(treat: Treat) -> icons.Drawing {
-  :dragon => icons.castle
-  :rocket => icons.rocket
-  :bunny => icons.rabbit
-  :bus => icons.bus
-  :boat => icons.sailboat
+  :dragon  => icons.castle
+  :rocket  => icons.rocket
+  :bunny   => icons.rabbit
+  :bus     => icons.bus
+  :boat    => icons.sailboat
   :twinkle => icons.sparkles
-  :glass => icons.glass_water
-  :cup => icons.cup_soda
-  :drop => icons.droplet
+  :glass   => icons.glass_water
+  :cup     => icons.cup_soda
+  :drop    => icons.droplet
 }
 
 pub fn minutes_text(count: Int) -> Text { count.with_noun("minute", "minutes") }

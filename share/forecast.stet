@@ -1,0 +1,35 @@
+// What a player can work out about a bundle, from their own secret and what's public.
+import ./bedtime { Bedtime }
+import ./secrets { least_sleep_point, most_sleep_point, treats_to_win }
+import ./treats { Treat }
+
+// All the treats that will have been given if this bundle is accepted and nothing cuts it short.
+// Those after the tenth are never given.
+pub fn given_after(bedtime: Bedtime, bundle: [Treat]) -> List<Treat> {
+  var given = bedtime.given + bundle
+  given.truncate(treats_to_win)
+  given
+}
+
+// The chance, in percent, that a toddler who is awake at `from` yawns is asleep at `to`.
+pub fn sleep_risk(from: Int, to: Int) -> Int { risk(least_sleep_point, most_sleep_point, from, to) }
+
+// The chance, in percent, that a limit which was dealt from a range is no higher than `to`, given
+// that it's higher than `from`.
+pub fn risk(least: Int, most: Int, from: Int, to: Int) -> Int {
+  lowest = max(least, from + 1)
+  if to < lowest { return 0 }
+  if to >= most { return 100 }
+  (reached, possible) = (to - lowest + 1, most - lowest + 1)
+  (100 * reached + possible / 2) / possible
+}
+
+test "the risk of sleep leaves out the sleep points that have already been passed" {
+  expect [35, 36, 42, 47, 48, 60].map(to => sleep_risk(10, to)) == [0, 8, 54, 92, 100, 100]
+  expect sleep_risk(44, 45) == 25
+}
+
+test "treats after the tenth aren't counted" {
+  nine_given = Bedtime { given: List.filled(9, Treat.cup) }
+  expect given_after(nine_given, [:bus, :dragon]) == nine_given.given + [Treat.bus]
+}

@@ -1,0 +1,89 @@
+// What only one player is shown: their own number, and what it means for a bundle.
+import icons { Icon }
+import ../../share/bedtime { Bedtime }
+import ../../share/forecast
+import ../../share/seat { Seat }
+import ../../share/secrets {
+  least_patience, least_sleep_point, most_patience, most_sleep_point, treats_to_win,
+}
+import ../../share/treats { Treat, minutes_for }
+import ./treat_views { minutes_text, yawns_text }
+
+const patience_range = "{least_patience} to {most_patience} minutes"
+const sleep_range = "{least_sleep_point} to {most_sleep_point} yawns"
+
+pub view SecretCard(bedtime: Bedtime, seat: Seat) {
+  <div class="card stack secret">
+    if seat is not :host {
+      <small class="private"><Icon name={icons.lock}/>"Only you can see this"</small>
+    }
+    match seat {
+      :toddler(drowsiness) => {
+        yawns = drowsiness.after(bedtime.given)
+        <h2>"{yawns_text(yawns)} so far"</h2>
+        <Gauge amount={yawns} full={most_sleep_point} risky_from={least_sleep_point}/>
+        <p class="muted">
+          "You'll nod off somewhere from {sleep_range}. Their patience is somewhere from {patience_range}."
+        </p>
+      }
+      :parent(patience) => {
+        left = max(0, patience - bedtime.minutes())
+        <h2>"{left} of {patience} minutes of patience left"</h2>
+        <Gauge amount={left} full={patience}/>
+        <p class="muted">
+          "At zero you both lose. They'll nod off somewhere from {sleep_range}, so watch which treats they dodge."
+        </p>
+      }
+      :host => {
+        <h2>"You're listening at the door"</h2>
+        <p class="muted">
+          "Patience lasts {patience_range}, and sleep comes at {sleep_range}. The real numbers are hidden from you too."
+        </p>
+      }
+    }
+  </div>
+}
+
+// The heading above it has the same figure in words.
+view Gauge(amount: Int, full: Int, risky_from: Int? = none) {
+  <div class="gauge" aria-hidden="true">
+    if risky_from is some(start) {
+      <div class="risky" style.width="{100 * (full - start) / full}%"></div>
+    }
+    <div class="filled" style.width="{100 * min(amount, full) / full}%"></div>
+  </div>
+}
+
+pub view Forecast(bedtime: Bedtime, seat: Seat, bundle: [Treat]) {
+  live given = forecast.given_after(bedtime, bundle)
+  live minutes = minutes_for(@given)
+
+  <p class="forecast">
+    <span class="badge">"Takes {minutes_text(@minutes - bedtime.minutes())}"</span>
+    <span class="badge">"Makes {@given.size} of {treats_to_win}"</span>
+    match seat {
+      :toddler(drowsiness) => <SleepForecast
+        from={drowsiness.after(bedtime.given)}
+        to={drowsiness.after(@given)}
+      />
+      :parent(patience) => <PatienceForecast left={patience - @minutes}/>
+      :host => {}
+    }
+  </p>
+}
+
+view SleepForecast(from: Int, to: Int) {
+  match forecast.sleep_risk(from, to) {
+    0 => <span class="badge success">"Still awake at {yawns_text(to)}"</span>
+    100 => <span class="badge danger">"Sure to be asleep by {yawns_text(to)}"</span>
+    percent => <span class="badge warning">"{percent}% chance of sleep by {yawns_text(to)}"</span>
+  }
+}
+
+view PatienceForecast(left: Int) {
+  if left > 0 {
+    <span class="badge success">"Leaves {minutes_text(left)} of patience"</span>
+  } else {
+    <span class="badge danger">"A meltdown, unless they nod off first"</span>
+  }
+}
