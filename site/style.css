@@ -5,7 +5,21 @@
 :root {
   --radius: .8rem;
   --font-heading: ui-serif, "Iowan Old Style", Palatino, Georgia, "Liberation Serif", serif;
+
+  /* A storybook's paper by day, and the nursery's walls by night. */
+  --background: light-dark(#fbf7ef, #15122b);
+  --card: light-dark(#fff, #1d1939);
+  --popover: light-dark(#fff, #241f45);
+  --muted: light-dark(#f2eee8, #272248);
+  --accent: light-dark(#f0ebf7, #2b2650);
+  --border: light-dark(#e5dfd6, #363060);
 }
+
+h2 { font-family: var(--font-heading); font-size: 1.25rem; letter-spacing: 0 }
+h1 { letter-spacing: 0 }
+
+/* These are grids, whose gaps space what's in them. */
+:where(.board, .duel) :where(p, h2, h3) { margin: 0; max-width: none }
 
 .sign-in { width: 100%; max-width: 24rem; margin-inline: auto }
 .signed-out { visibility: hidden }

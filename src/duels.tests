@@ -103,6 +103,21 @@ test "each player's meter and forecast come from their own secret" {
 
 fn gauge(tab: BrowserTab) -> Text { tab.attribute(css(".gauge .filled"), "style") else "" }
 
+test "the score, the stars and the clock count only what was accepted" {
+  play(() => {
+    group = trio()
+    id = start_duel(group)
+    offer(group.tod, id, [:rocket])
+    strike_deal(group, id, [:dragon, :cup, :bus])
+    offer(group.tod, id, [:drop])
+    tab = group.pat.open_tab("/duels/{id}")
+    expect tab.texts(css(".score dd")) == ["3 of 10", "10"]
+    expect tab.count(css(".star")) == 10 and tab.count(css(".star.lit")) == 3
+    expect tab.attribute(css(".minute-hand"), "transform") == "rotate(60)"
+    expect tab.name_of(css(".bedroom")) == "At 8:10, the toddler is wide awake."
+  })
+}
+
 test "the story so far has each answered offer, newest first" {
   play(() => {
     group = trio()

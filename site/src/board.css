@@ -16,6 +16,11 @@
 .bargaining { grid-area: bargaining; display: grid; gap: .8rem; outline: none }
 .stack { --gap: .8rem }
 
+.score { display: flex; flex-wrap: wrap; justify-content: space-between; margin: 0 .25rem }
+.score div { display: flex; align-items: baseline; gap: .5rem }
+.score dt { color: var(--muted-foreground); font-size: .85rem; font-weight: 400 }
+.score dd { margin: 0; font: 700 1.4rem var(--font-heading) }
+
 .turn { padding: .55rem 1rem; border-radius: var(--radius); background: var(--muted) }
 .turn.own { background: light-dark(#fdeeb8, #4a3c10); font-weight: 600 }
 

@@ -1,7 +1,9 @@
 // A duel as one seat sees it. The screen that draws this says what becomes of each move.
 import ../../share/bedtime { Bedtime, Offer, Side, max_offers }
 import ../../share/seat { Seat }
+import ../../share/secrets { treats_to_win }
 import ../../share/treats { Treat }
+import ./bedroom { Bedroom, Mood }
 import ./composer { Composer }
 import ./history { History }
 import ./secret_views { Forecast, SecretCard }
@@ -19,7 +21,14 @@ pub view Board(names: Names, bedtime: Bedtime, seat: Seat, on.propose: Offer, on
     seat.side() == bedtime.turn() and bedtime.ending is none and bedtime.offers.size < max_offers
 
   <div class="board">
-    <div class="state stack"><SecretCard bedtime={bedtime} seat={seat}/></div>
+    <div class="state stack">
+      <Bedroom mood={mood(bedtime, seat)} points={bedtime.points()} minutes={bedtime.minutes()}/>
+      <dl class="score">
+        <div><dt>"Treats collected"</dt><dd>"{bedtime.points()} of {treats_to_win}"</dd></div>
+        <div><dt>"Minutes used"</dt><dd>{bedtime.minutes()}</dd></div>
+      </dl>
+      <SecretCard bedtime={bedtime} seat={seat}/>
+    </div>
     <div class="bargaining" tabindex="-1">
       <p role="status" class="turn" class.own={seat.side() == bedtime.turn()}>
         {turn_text(names, bedtime, seat)}
@@ -48,6 +57,19 @@ pub view Board(names: Names, bedtime: Bedtime, seat: Seat, on.propose: Offer, on
     </div>
     <History names={names} bedtime={bedtime}/>
   </div>
+}
+
+const visible_yawns = 24
+
+// Only the toddler's own screen can show them flagging, since no other knows.
+fn mood(bedtime: Bedtime, seat: Seat) -> Mood {
+  match (bedtime.ending, seat) {
+    (some(:decided(:asleep)), _) => :asleep
+    (some(:decided(:meltdown)), _) => :wailing
+    (some(:decided(:still_awake)), _) => :gleeful
+    (_, :toddler(drowsiness)) if drowsiness.after(bedtime.given) >= visible_yawns => :drowsy
+    else => :lively
+  }
 }
 
 fn turn_text(names: Names, bedtime: Bedtime, seat: Seat) -> Text {

@@ -3,14 +3,14 @@
 
 .duel {
   display: grid;
-  grid-template-columns: 1fr auto;
-  align-items: start;
-  gap: .25rem 1rem;
+  grid-template-columns: min(13rem, 36%) 1fr;
+  align-items: center;
+  gap: 1rem;
+  padding: .75rem;
   color: inherit;
   text-decoration: none;
 }
 
-.duel h2 { overflow-wrap: anywhere }
-.duel p, .duel small { grid-column: 1 / -1 }
+.details { display: grid; justify-items: start; gap: .3rem; overflow-wrap: anywhere }
 .duel:hover { background: var(--accent) }
 .duel.own-move { border-color: var(--primary) }

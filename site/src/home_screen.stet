@@ -4,8 +4,10 @@ import widgets/relative_time { RelativeTime }
 import ../../share/secrets { treats_to_win }
 import ../../src/hosting
 import ../../src/lobby { Summary }
+import ./bedroom { Bedroom }
 import ./host_form { HostForm }
 import ./layout { Shell }
+import ./treat_views { minutes_text }
 
 view HomeScreen() at "/" in Shell {
   live duels = await Server.lobby.running()
@@ -40,20 +42,21 @@ view DuelCard(duel: Summary) {
 
   <li>
     <a class="card duel" class.own-move={@is_own_move} href="/duels/{duel.id}">
-      <h2>"{@cast.parent.name} puts {@cast.toddler.name} to bed"</h2>
-      if @is_own_move {
-        <span class="badge primary">"Your move"</span>
-      } else {
-        <span class="badge">"Waiting for the {duel.turn.name}"</span>
-      }
-      <p>
-        "{duel.points} of {treats_to_win} treats in {duel.minutes.with_noun("minute", "minutes")}"
-      </p>
-      <small class="muted">
-        if duel.side is some(side) { "You're the {side.name}" } else { "You're hosting" }
-        " · "
-        <RelativeTime at={duel.moved_at} is_past={true}/>
-      </small>
+      <Bedroom mood={:lively} points={duel.points} minutes={duel.minutes}/>
+      <div class="details">
+        if @is_own_move {
+          <span class="badge primary">"Your move"</span>
+        } else {
+          <span class="badge">"Waiting for the {duel.turn.name}"</span>
+        }
+        <h2>"{@cast.parent.name} puts {@cast.toddler.name} to bed"</h2>
+        <p>"{duel.points} of {treats_to_win} treats in {minutes_text(duel.minutes)}"</p>
+        <small class="muted">
+          if duel.side is some(side) { "You're the {side.name}" } else { "You're hosting" }
+          " · "
+          <RelativeTime at={duel.moved_at} is_past={true}/>
+        </small>
+      </div>
     </a>
   </li>
 }

@@ -17,6 +17,7 @@ pub view HostForm(candidates: [Member]) {
     <h2>"Host a duel"</h2>
     if candidates is [user, friend, ..] {
       <p class="muted">"Pair two friends and watch, or take a seat yourself."</p>
+      // allow(unchecked-edit): The fields only suggest a pairing, and replace nothing.
       <form on.submit={await start_duel(form)}>
         <SeatPicker label="Parent" candidates={candidates} name="parent_id" value={user.id}/>
         <SeatPicker label="Toddler" candidates={candidates} name="toddler_id" value={friend.id}/>

@@ -1,12 +1,12 @@
 .shelf { display: grid; grid-template-columns: repeat(3, 1fr); gap: .5rem }
 
-h3 { grid-column: 1 / -1; display: flex; align-items: baseline; gap: .6rem; font-size: 1rem }
+h3 { grid-column: 1 / -1; display: flex; align-items: baseline; gap: .6rem; font-size: .875rem }
 h3 small { color: var(--muted-foreground); font: .78rem var(--font-sans) }
 
 .tile {
   container: tile / inline-size;
   position: relative;
-  display: block;
+  display: grid;
   padding: .55rem;
   border: 1px solid var(--border);
   border-radius: var(--radius);

@@ -30,7 +30,10 @@
 
 /* A tile on a phone's shelf has no room for the picture beside the words. */
 @container tile (width < 9.5rem) {
-  .treat { grid-template-columns: 1fr; justify-items: center; gap: .2rem; text-align: center }
+  .treat { grid-template: auto 1fr auto / 1fr; justify-items: center; gap: .2rem; text-align: center }
   .treat strong { font-size: .8rem }
   .treat small { font-size: .75rem }
+  .treat .treat-icon { grid-row: auto }
+  .treat b { display: block }
+  .dot { display: none }
 }

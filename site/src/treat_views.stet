@@ -29,7 +29,9 @@ pub view TreatLabel(treat: Treat, seat: Seat) {
     <strong>{treat.title}</strong>
     <small>
       "{treat.minutes} min"
-      if seat is :toddler(drowsiness) { " · " <b>{yawns_text(drowsiness.from(treat))}</b> }
+      if seat is :toddler(drowsiness) {
+        <span class="dot">" · "</span> <b>{yawns_text(drowsiness.from(treat))}</b>
+      }
     </small>
   </span>
 }
