@@ -1,4 +1,4 @@
-import ./bedtime { Side }
+import ./bedtime { Bedtime, Side }
 import ./secrets { Drowsiness }
 
 // Someone's place in a duel, with the one secret that comes with it. A host who plays has a
@@ -9,4 +9,8 @@ pub table Seat.side(self) -> Side? {
   :toddler(_) => :toddler
   :parent(_)  => :parent
   :host       => none
+}
+
+pub fn Seat.is_to_move(self, bedtime: Bedtime) -> Bool {
+  bedtime.ending is none and @side() == bedtime.turn()
 }

@@ -31,11 +31,9 @@ pub fn relation(db: State, user: User, other_id: Text) -> Relation {
 
 // ## Duels
 
-pub fn check_may_pair(db: State, people: People) {
+pub fn may_pair(db: State, people: People) -> Bool {
   People { host_id, parent_id, toddler_id } = people
-  if not (db.may_seat(host_id, parent_id) and db.may_seat(host_id, toddler_id)) {
-    fail calls.forbidden("You can only pair people who are your friends.")
-  }
+  db.may_seat(host_id, parent_id) and db.may_seat(host_id, toddler_id)
 }
 
 // A stranger is told the same as if there were no such duel.

@@ -7,7 +7,7 @@ import ./account { Member, member }
 import ./state { People, State }
 
 pub data Cast { host: Member, parent: Member, toddler: Member }
-pub data ShownDuel { id: Text, cast: Cast, bedtime: Bedtime, seat: Seat }
+pub data ShownDuel { id: Text, cast: Cast, bedtime: Bedtime, seat: Seat, called_off_by: Text? }
 
 pub fn cast_of(db: State, people: People) -> Cast {
   Cast {
@@ -20,5 +20,6 @@ pub fn cast_of(db: State, people: People) -> Cast {
 export query show(user: User, db: State, id: Text) -> ShownDuel {
   duel = access.duel(db, user.id, id)
   seat = access.seat(db, user, id)
-  ShownDuel { id, cast: cast_of(db, duel.people), bedtime: duel.bedtime, seat }
+  called_off_by = duel.called_off_by.map(user_id => account.name_of(db, user_id))
+  ShownDuel { id, cast: cast_of(db, duel.people), bedtime: duel.bedtime, seat, called_off_by }
 }

@@ -4,7 +4,7 @@ import server/scenarios { becomes_true, wait }
 import ../share/treats { Treat }
 import ./hosting { start_duel, trio }
 import ./main { play }
-import ./moves { bedtime_of, offer, strike_deal }
+import ./moves { bedtime_of, offer, play_out, strike_deal }
 
 with scenarios, test_tabs
 
@@ -160,5 +160,39 @@ test "Accept on a screen that's behind doesn't take the newer offer, and says wh
     expect becomes_true(5s, () => laptop.is_visible(refusal))
     expect laptop.texts(css(".open-offer strong")) == ["The Long Dragon"]
     expect bedtime_of(group, id).given.is_empty()
+  })
+}
+
+test "a duel is played to its end, and the host's rematch swaps the roles" {
+  play(() => {
+    group = trio()
+    id = start_duel(group)
+    play_out(group, id, [:dragon, :rocket, :bunny, :bus, :boat])
+    (pat, hana) = (group.pat.open_tab("/duels/{id}"), group.hana.open_tab("/duels/{id}"))
+    expect pat.texts(css(".finale li")) == bedtime_of(group, id).given.map(it => Text(it.title))
+    for button in ["Send offer", "Accept", "Call off", "Swap roles and play again"] {
+      expect not pat.is_visible(button)
+    }
+
+    hana.click("Swap roles and play again")
+    wait(2s)
+    pat.click("Go to the rematch")
+    expect pat.address() == hana.address() and pat.title() == "Your move · Tod puts Pat to bed"
+  })
+}
+
+test "a player calls a duel off, once they're sure, and the other is told who did" {
+  play(() => {
+    group = trio()
+    id = start_duel(group)
+    offer(group.tod, id, [:cup])
+    (pat, tod) = (group.pat.open_tab("/duels/{id}"), group.tod.open_tab("/duels/{id}"))
+    pat.click("Call off")
+    pat.click("Keep playing")
+    expect bedtime_of(group, id).ending is none
+    pat.click("Call off")
+    pat.click("Call it off")
+    expect becomes_true(2s, () => tod.is_visible("Pat called it off."))
+    expect tod.texts(css(".history small")) == ["Tod · never answered"]
   })
 }

@@ -28,7 +28,7 @@ Pairing is backend.Change {
   fn save(self, user: User, edit db: State, edit tx: Tx) -> Started {
     if @parent_id == @toddler_id { fail calls.invalid("Choose two different people.") }
     people = People { host_id: tx.user_id, parent_id: @parent_id, toddler_id: @toddler_id }
-    access.check_may_pair(db, people)
+    if not access.may_pair(db, people) { fail calls.forbidden("You can only pair your friends.") }
     if find_running(db, user, people) is some(id) { return Started { id, is_new: false } }
 
     id = tx.new_id()
@@ -38,6 +38,16 @@ Pairing is backend.Change {
     db.sleep_points.insert(id, Private(state.nobody, @dealt.sleep_point))
     Started { id, is_new: true }
   }
+}
+
+// Where the user stands with a duel that has this one's players in each other's seats.
+pub type Rematch = begun(id: Text) | may_start | not_friends
+
+export query rematch(user: User, db: State, id: Text) -> Rematch {
+  People { parent_id, toddler_id, .. } = access.duel(db, user.id, id).people
+  swapped = People { host_id: user.id, parent_id: toddler_id, toddler_id: parent_id }
+  if find_running(db, user, swapped) is some(next_id) { return :begun(next_id) }
+  if access.may_pair(db, swapped) { :may_start } else { :not_friends }
 }
 
 fn find_running(db: State, user: User, wanted: People) -> Text? {

@@ -21,7 +21,7 @@
 .score dt { color: var(--muted-foreground); font-size: .85rem; font-weight: 400 }
 .score dd { margin: 0; font: 700 1.4rem var(--font-heading) }
 
-.turn { padding: .55rem 1rem; border-radius: var(--radius); background: var(--muted) }
+.turn:where(:not(.sr-only)) { padding: .55rem 1rem; border-radius: var(--radius); background: var(--muted) }
 .turn.own { background: light-dark(#fdeeb8, #4a3c10); font-weight: 600 }
 
 .open-offer { border-color: var(--primary) }

@@ -5,6 +5,7 @@ import ../../share/secrets { treats_to_win }
 import ../../share/treats { Treat }
 import ./bedroom { Bedroom, Mood }
 import ./composer { Composer }
+import ./finale { Finale }
 import ./history { History }
 import ./secret_views { Forecast, SecretCard }
 import ./shelves { Shelves }
@@ -16,9 +17,16 @@ pub fn Names.for_side(self, side: Side) -> Text {
   if side is :parent { @parent } else { @toddler }
 }
 
-pub view Board(names: Names, bedtime: Bedtime, seat: Seat, on.propose: Offer, on.accept: Int) {
-  live may_offer =
-    seat.side() == bedtime.turn() and bedtime.ending is none and bedtime.offers.size < max_offers
+// `children` is drawn once the duel has ended.
+pub view Board(
+  names: Names,
+  bedtime: Bedtime,
+  seat: Seat,
+  on.propose: Offer,
+  on.accept: Int,
+  children: view(),
+) {
+  live may_offer = seat.is_to_move(bedtime) and bedtime.offers.size < max_offers
 
   <div class="board">
     <div class="state stack">
@@ -30,13 +38,21 @@ pub view Board(names: Names, bedtime: Bedtime, seat: Seat, on.propose: Offer, on
       <SecretCard bedtime={bedtime} seat={seat}/>
     </div>
     <div class="bargaining" tabindex="-1">
-      <p role="status" class="turn" class.own={seat.side() == bedtime.turn()}>
+      <p
+        role="status"
+        class="turn"
+        class.own={seat.is_to_move(bedtime)}
+        class.sr-only={bedtime.ending is not none}
+      >
         {turn_text(names, bedtime, seat)}
       </p>
+      if bedtime.ending is not none {
+        <Finale names={names} bedtime={bedtime}>children()</Finale>
+      }
       if bedtime.open_offer() is some(offer) {
         <OpenOffer offer={offer} maker={names.for_side(bedtime.turn().other())} seat={seat}>
           <Forecast bedtime={bedtime} seat={seat} bundle={offer.treats}/>
-          if seat.side() == bedtime.turn() {
+          if seat.is_to_move(bedtime) {
             <button class="primary end" on.click={await on.accept(bedtime.offers.size)}>
               "Accept"
             </button>
@@ -73,18 +89,17 @@ fn mood(bedtime: Bedtime, seat: Seat) -> Mood {
 }
 
 fn turn_text(names: Names, bedtime: Bedtime, seat: Seat) -> Text {
-  has_offer = bedtime.open_offer() is not none
-  is_last = bedtime.offers.size >= max_offers
-  if is_last and not has_offer {
-    return "There are no offers left, so this duel can only be called off."
+  if bedtime.ending is not none { return "The duel is over." }
+  mover = names.for_side(bedtime.turn())
+  (has_offer, is_last) = (bedtime.open_offer() is not none, bedtime.offers.size >= max_offers)
+  match (seat.is_to_move(bedtime), has_offer, is_last) {
+    (_, false, true) => "There are no offers left, so this duel can only be called off."
+    (false, true, _) => "Waiting for {mover} to answer."
+    (false, false, _) => "Waiting for {mover} to make an offer."
+    (true, true, true) => "Your move. This is the last offer of the night."
+    (true, true, false) => "Your move. Accept, or make a counter-offer."
+    (true, false, _) => "Your move. What's next?"
   }
-
-  if seat.side() != bedtime.turn() {
-    return "Waiting for {names.for_side(bedtime.turn())} to {if has_offer { "answer" } else { "make an offer" }}."
-  }
-
-  if is_last { return "Your move. This is the last offer of the night." }
-  if has_offer { "Your move. Accept, or make a counter-offer." } else { "Your move. What's next?" }
 }
 
 view OpenOffer(offer: Offer, maker: Str, seat: Seat, children: view()) {

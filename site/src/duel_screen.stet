@@ -1,12 +1,16 @@
 // A duel between two friends, for either of them or for its host.
+import widgets/dialog
 import ../../share/bedtime { Offer }
-import ../../src/duels
+import ../../src/duels { Cast }
+import ../../src/hosting { Rematch }
 import ../../src/moves
 import ./board { Board, Names }
+import ./host_form { start_duel }
 import ./layout { Shell }
 
 view DuelScreen(id: Text) at "/duels/{id}" in Shell {
   live duel = await Server.duels.show(id)
+  live rematch = await Server.hosting.rematch(id)
   live names = Names { parent: @duel.cast.parent.name, toddler: @duel.cast.toddler.name }
   live heading = "{@names.parent} puts {@names.toddler} to bed"
 
@@ -14,7 +18,20 @@ view DuelScreen(id: Text) at "/duels/{id}" in Shell {
     await Server.moves.propose(id, @duel.bedtime.move_count(), offer.treats, offer.remark)
   }
 
-  <title>{@heading}</title>
+  fn call_off() {
+    is_sure = await dialog.confirm(
+      "Call off this duel?",
+      detail: "It ends for everyone, and nobody wins or loses.",
+      accept: "Call it off",
+      decline: "Keep playing",
+      is_destructive: true,
+    )
+    if is_sure { await Server.moves.call_off(id) }
+  }
+
+  <title>
+    {if @duel.seat.is_to_move(@duel.bedtime) { "Your move · {@heading}" } else { @heading }}
+  </title>
   <main class="flow">
     <header>
       <hgroup>
@@ -27,6 +44,9 @@ view DuelScreen(id: Text) at "/duels/{id}" in Shell {
           }
         </p>
       </hgroup>
+      if @duel.bedtime.ending is none {
+        <button class="ghost" on.click={await call_off()}>"Call off"</button>
+      }
     </header>
     <Board
       names={@names}
@@ -34,6 +54,24 @@ view DuelScreen(id: Text) at "/duels/{id}" in Shell {
       seat={@duel.seat}
       on.propose={await propose(value)}
       on.accept={await Server.moves.accept(id, value)}
-    />
+    >
+      if @duel.called_off_by is some(name) { <p>"{name} called it off."</p> }
+      <NextDuel cast={@duel.cast} rematch={@rematch}/>
+    </Board>
   </main>
+}
+
+view NextDuel(cast: Cast, rematch: Rematch) {
+  match rematch {
+    :begun(id) => <a class="button primary" href="/duels/{id}">"Go to the rematch"</a>
+    :may_start => <button
+      class="primary"
+      on.click={await start_duel(cast.toddler.id, cast.parent.id)}
+    >
+      "Swap roles and play again"
+    </button>
+    :not_friends => <small class="muted">
+      "For a rematch, ask someone who is friends with both players."
+    </small>
+  }
 }
