@@ -25,8 +25,8 @@ pub fn risk(least: Int, most: Int, from: Int, to: Int) -> Int {
 }
 
 test "the risk of sleep leaves out the sleep points that have already been passed" {
-  expect [35, 36, 42, 47, 48, 60].map(to => sleep_risk(10, to)) == [0, 8, 54, 92, 100, 100]
-  expect sleep_risk(44, 45) == 25
+  expect [31, 32, 38, 43, 44, 60].map(to => sleep_risk(10, to)) == [0, 8, 54, 92, 100, 100]
+  expect sleep_risk(40, 41) == 25
 }
 
 test "treats after the tenth aren't counted" {

@@ -5,10 +5,10 @@ import ./treats { Kind, Treat, minutes_for }
 pub const treats_to_win = 10
 
 // Both players know these ranges.
-pub const least_patience = 27
-pub const most_patience = 39
-pub const least_sleep_point = 36
-pub const most_sleep_point = 48
+pub const least_patience = 24
+pub const most_patience = 36
+pub const least_sleep_point = 32
+pub const most_sleep_point = 44
 
 // How many yawns each treat causes.
 pub data Drowsiness { yawns: List<u8> } where yawns.size == Treat.all.size

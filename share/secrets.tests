@@ -30,8 +30,8 @@ test "sleep that comes in time isn't undone by a long treat that's listed after 
 
 test "the deals cover just the ranges and amounts that the players are told of" {
   deals = List.filled_by(500, _ => deal())
-  expect Set.of(deals.map(it => it.patience)) == Set.of(List.filled_by(13, i => 27 + i))
-  expect Set.of(deals.map(it => it.sleep_point)) == Set.of(List.filled_by(13, i => 36 + i))
+  expect Set.of(deals.map(it => it.patience)) == Set.of(List.filled_by(13, i => 24 + i))
+  expect Set.of(deals.map(it => it.sleep_point)) == Set.of(List.filled_by(13, i => 32 + i))
   for kind in Kind.all {
     orders = Set.of(deals.map(it => kind.treats().map(treat => it.drowsiness.from(treat))))
     expect orders.size == 6

@@ -92,7 +92,7 @@ test "each player's meter and forecast come from their own secret" {
     expect gauge(pat).contains(" {100 * (patience - 7) / patience}%")
 
     (tod, so_far) = (group.tod.open_tab("/duels/{id}"), Int(yawns[0] + yawns[7]))
-    expect tod.is_visible("{so_far} yawns so far") and gauge(tod).contains(" {100 * so_far / 48}%")
+    expect tod.is_visible("{so_far} yawns so far") and gauge(tod).contains(" {100 * so_far / 44}%")
     expect tod.texts(css(".forecast span"))
       == shared + ["Still awake at {so_far + yawns[3] + yawns[5]} yawns"]
 

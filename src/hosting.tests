@@ -26,7 +26,7 @@ test "each player gets their own secret, the host gets none, and others see noth
   play(() => {
     group = trio()
     showing = Server.duels.show(start_duel(group))
-    expect group.pat.send(showing).seat is :parent(patience) and 27 <= patience <= 39
+    expect group.pat.send(showing).seat is :parent(patience) and 24 <= patience <= 36
     expect group.tod.send(showing).seat is :toddler(_)
     expect group.hana.send(showing).seat is :host
     expect joined("Mal").send(showing) fails e and e.kind is :not_found

@@ -49,12 +49,12 @@ test "the server judges a duel by the numbers that it showed the players" {
       yawns = drowsiness.after(played.given)
       match played.ending {
         some(:decided(:meltdown)) => expect played.minutes() >= patience
-        some(:decided(:asleep)) => expect played.minutes() < patience and yawns >= 36
-        else => expect played.minutes() < patience and yawns < 48 and played.points() == 10
+        some(:decided(:asleep)) => expect played.minutes() < patience and yawns >= 32
+        else => expect played.minutes() < patience and yawns < 44 and played.points() == 10
       }
 
       all_but_last = played.given[..played.given.size - 1]
-      expect minutes_for(all_but_last) < patience and drowsiness.after(all_but_last) < 48
+      expect minutes_for(all_but_last) < patience and drowsiness.after(all_but_last) < 44
       endings.add(played.ending)
     }
 

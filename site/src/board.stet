@@ -75,7 +75,7 @@ pub view Board(
   </div>
 }
 
-const visible_yawns = 24
+const visible_yawns = 20
 
 // Only the toddler's own screen can show them flagging, since no other knows.
 fn mood(bedtime: Bedtime, seat: Seat) -> Mood {
