@@ -21,6 +21,7 @@ h1 { letter-spacing: 0 }
 /* These are grids, whose gaps space what's in them. */
 :where(.board, .duel) :where(p, h2, h3) { margin: 0; max-width: none }
 
+.own-name { max-width: 9rem; overflow: hidden; text-overflow: ellipsis; white-space: nowrap }
 .sign-in { width: 100%; max-width: 24rem; margin-inline: auto }
 .signed-out { visibility: hidden }
 .sign-in-again { width: 26rem; border: 0; background: none; box-shadow: none }

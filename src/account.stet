@@ -17,6 +17,10 @@ pub fn member(db: State, id: Str) -> Member { Member { id, name: name_of(db, id)
 
 export query my_name(user: User, db: State) -> Text { name_of(db, user.id) }
 
+export query name_if_signed_in(user: User?, db: State) -> Text? by anyone {
+  user.map(it => name_of(db, it.id))
+}
+
 export query is_staff(user: User) -> Bool { user.role >= Role.staff.rank() }
 export query is_admin(user: User) -> Bool { user.role >= Role.admin.rank() }
 

@@ -8,6 +8,7 @@ import ./duel_screen
 import ./friends_screen
 import ./home_screen
 import ./people_screen
+import ./practice_screen
 import ./reset_screens
 import ./sign_in { SignInForm }
 

@@ -8,7 +8,7 @@ import ./secret_views { Forecast }
 import ./shelves { Shelves }
 import ./treat_views { TreatIcon }
 
-table stock_lines(side: Side) -> List<Text> {
+pub table stock_lines(side: Side) -> List<Remark> {
   :toddler => ["Pleeease?", "I'm not even tired.", "Just ONE more.", "Not that one!"]
   :parent  => ["This is the last one.", "I've got all night.", "I'm counting to three."]
 }

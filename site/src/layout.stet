@@ -21,9 +21,13 @@ pub view Layout(children: view()) {
 
 // The app's frame. Each screen in it draws its own <main>.
 pub view Shell(children: view()) in Layout {
-  live name = await Server.account.my_name()
+  live name = await Server.account.name_if_signed_in()
 
-  task live { await Server.follow_changes() }
+  task live {
+    run while @name is not none
+
+    await Server.follow_changes()
+  }
 
   <div class="shell">
     <header>
@@ -31,21 +35,30 @@ pub view Shell(children: view()) in Layout {
       <nav>
         <NavLink to="/" icon={icons.bed}>"Duels"</NavLink>
         <NavLink to="/friends" icon={icons.users}>"Friends"</NavLink>
+        <NavLink to="/practice" icon={icons.paw_print}>"Practice"</NavLink>
       </nav>
       <div class="row end">
-        <a class="button ghost" href="/account" aria-label="Your account">
-          <Avatar name={@name}/>
-          <span class="wide-only">{@name}</span>
-        </a>
-        <button class="ghost icon" aria-label="Sign out" on.click={Server.sign_out("/")}>
-          <Icon name={icons.log_out}/>
-        </button>
+        if @name is some(name) {
+          <AccountButtons name={name}/>
+        } else {
+          <a class="button" href="/">"Join in"</a>
+        }
       </div>
     </header>
     children()
   </div>
   <dialog.ConfirmDialog/>
   <toasts.ToastList/>
+}
+
+view AccountButtons(name: Str) {
+  <a class="button ghost" href="/account" aria-label="Your account">
+    <Avatar name={name}/>
+    <span class="wide-only own-name">{name}</span>
+  </a>
+  <button class="ghost icon" aria-label="Sign out" on.click={Server.sign_out("/")}>
+    <Icon name={icons.log_out}/>
+  </button>
 }
 
 view NavLink(to: Href, icon: icons.Drawing, children: view()) {

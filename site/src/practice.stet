@@ -1,0 +1,37 @@
+// A duel against Teddy. It's played in the page by the same rules as the server's, and isn't saved.
+import random { Rng }
+import ../../share/bedtime { Bedtime, Offer, Side, max_offers }
+import ../../share/seat { Seat }
+import ../../share/secrets { Secrets }
+import ./composer { stock_lines }
+import ./teddy
+
+// `side` is the person's.
+pub data Practice { side: Side, dealt: Secrets, bedtime: Bedtime = Bedtime {} }
+
+pub fn Practice.seat_of(self, side: Side) -> Seat {
+  if side is :toddler { :toddler(@dealt.drowsiness) } else { :parent(@dealt.patience) }
+}
+
+pub fn Practice.is_teddys_move(self) -> Bool { @seat_of(@side.other()).is_to_move(@bedtime) }
+
+pub fn Practice.propose(edit self, offer: Offer) {
+  @bedtime.propose(@side, offer.treats, offer.remark)
+}
+
+pub fn Practice.accept(edit self, offer_number: Int) {
+  @bedtime.accept(@side, offer_number, @dealt)
+}
+
+pub fn Practice.let_teddy_move(edit self, edit rng: Rng) {
+  if @bedtime.offers.size >= max_offers and @bedtime.open_offer() is none {
+    return @bedtime.call_off()
+  }
+
+  his_side = @side.other()
+  match teddy.choose(@bedtime, @seat_of(his_side), edit rng) {
+    :accept => @bedtime.accept(his_side, @bedtime.offers.size, @dealt)
+    :propose(treats) =>
+      @bedtime.propose(his_side, treats, rng.choice(stock_lines(his_side)) else "")
+  }
+}
