@@ -59,6 +59,11 @@ pub fn running_duels(db: State, user: User) -> Map<Text, Duel> {
   db.duels.all_with_key(it => it.running, user.id).to_map()
 }
 
+// By id, with the latest first.
+pub fn ended_duels(db: State, user: User, limit: Size) -> Map<Text, Duel> {
+  db.duels.all_by(it => it.ended).under(user.id).reversed().limit(limit).to_map()
+}
+
 // ## Secrets
 
 pub fn seat(db: State, user: User, duel_id: Str) -> Seat {

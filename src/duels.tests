@@ -1,10 +1,11 @@
 // Scenes in which people play through the page, each in a browser of their own.
 import test_tabs { BrowserTab, css }
 import server/scenarios { becomes_true, wait }
+import ../share/secrets { Verdict }
 import ../share/treats { Treat }
 import ./hosting { start_duel, trio }
 import ./main { play }
-import ./moves { bedtime_of, offer, play_out, strike_deal }
+import ./moves { bedtime_of, duel_that_ends, offer, play_out, strike_deal }
 
 with scenarios, test_tabs
 
@@ -194,5 +195,32 @@ test "a player calls a duel off, once they're sure, and the other is told who di
     pat.click("Call it off")
     expect becomes_true(2s, () => tod.is_visible("Pat called it off."))
     expect tod.texts(css(".history small")) == ["Tod · never answered"]
+  })
+}
+
+test "each ending names the right winner, and has its own picture" {
+  play(() => {
+    (verdict, headline, picture) = each(
+      (Verdict.meltdown, "Meltdown! Both lose", "wailing."),
+      (Verdict.asleep, "Fast asleep. Pat wins!", "fast asleep."),
+      (Verdict.still_awake, "Still awake! Tod wins!", "bouncing with glee."),
+    )
+    group = trio()
+    tab = group.tod.open_tab("/duels/{duel_that_ends(group, verdict)}")
+    expect tab.is_visible(headline) and tab.name_of(css(".bedroom")).ends_with(picture)
+    expect not tab.is_visible("Send offer")
+  })
+}
+
+test "the treats that came after the end are struck out" {
+  play(() => {
+    group = trio()
+    id = start_duel(group)
+    agreed: List<Treat> = [
+      :cup, :drop, :glass, :bus, :cup, :drop, :twinkle, :bus, :boat, :bunny, :rocket, :dragon,
+    ]
+    for bundle in agreed.chunks(4) { strike_deal(group, id, bedtime.Bundle.of(bundle) else never) }
+    skipped = agreed[bedtime_of(group, id).given.size..].map(treat => Text(treat.title))
+    expect skipped.size >= 2 and group.hana.open_tab("/duels/{id}").texts(css("del")) == skipped
   })
 }

@@ -2,6 +2,7 @@ import random
 import tasks
 import server/scenarios { TestClient, kill, start, wait }
 import ../share/bedtime { Bedtime, Ending }
+import ../share/secrets { Verdict }
 import ../share/treats { Treat, minutes_for }
 import ./account { joined }
 import ./duels
@@ -33,6 +34,31 @@ pub fn play_out(group: Trio, id: Str, treats: [Treat]) {
   for treat in treats + treats {
     if bedtime_of(group, id).ending is none { strike_deal(group, id, [treat]) }
   }
+}
+
+// The players pool their secrets to find treats that end a duel this way whatever the sleep point
+// is. If a deal has none, they call it off and try another. Returns the duel's id.
+pub fn duel_that_ends(group: Trio, verdict: Verdict) -> Text {
+  var rng = random.new(1)
+  loop {
+    id = start_duel(group)
+    :parent(patience) = group.pat.send(Server.duels.show(id)).seat else never
+    :toddler(drowsiness) = group.tod.send(Server.duels.show(id)).seat else never
+    extremes = [32, 44].map(sleep_point => Secrets { drowsiness, patience, sleep_point })
+    for plan in List.filled_by(50, _ => rng.sample(Treat.all, 5)) {
+      if extremes.all(hidden => verdict_of(hidden, plan + plan) == verdict) {
+        play_out(group, id, plan)
+        return id
+      }
+    }
+
+    group.hana.send(Server.moves.call_off(id))
+  }
+}
+
+fn verdict_of(hidden: Secrets, treats: [Treat]) -> Verdict? {
+  var given = List<Treat>()
+  hidden.give(edit given, treats)
 }
 
 test "the server judges a duel by the numbers that it showed the players" {

@@ -32,14 +32,18 @@ pub data Duel {
   called_off_by: Text? = none,
 }
 
-// Each person's duels that haven't ended.
-pub data DuelIndexes { running: store.Index<Text> }
+// Each person's duels that are going on, and the rest by when they ended.
+pub data DuelIndexes { running: store.Index<Text>, ended: store.Index<(Text, Moment)> }
 
 pub DuelIndexes is store.Indexes<Text, Duel> {
   fn add_keys(edit self, _id: Text, duel: Duel) {
     People { host_id, parent_id, toddler_id } = duel.people
     for user_id in Set.of([host_id, parent_id, toddler_id]) {
-      if duel.bedtime.ending is none { @running.add(user_id) }
+      if duel.bedtime.ending is none {
+        @running.add(user_id)
+      } else {
+        @ended.add((user_id, duel.moved_at))
+      }
     }
   }
 }

@@ -10,6 +10,7 @@ import ./home_screen
 import ./people_screen
 import ./practice_screen
 import ./reset_screens
+import ./scores_screen
 import ./sign_in { SignInForm }
 
 // The page's settings, which an ordinary app leaves as they are.

@@ -35,6 +35,7 @@ pub view Shell(children: view()) in Layout {
       <nav>
         <NavLink to="/" icon={icons.bed}>"Duels"</NavLink>
         <NavLink to="/friends" icon={icons.users}>"Friends"</NavLink>
+        <NavLink to="/scores" icon={icons.star}>"Scores"</NavLink>
         <NavLink to="/practice" icon={icons.paw_print}>"Practice"</NavLink>
       </nav>
       <div class="row end">

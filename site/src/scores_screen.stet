@@ -1,0 +1,85 @@
+// The standings among the people that a member has played or hosted, and their past duels.
+import fields { Fields }
+import extra/data_table { column }
+import widgets/relative_time { RelativeTime }
+import ../../src/scores { PastDuel, Standing }
+import ./layout { Shell }
+
+view ScoresScreen() at "/scores" in Shell {
+  live recent = await Server.scores.recent()
+
+  <title>"Scores"</title>
+  <main class="flow">
+    <hgroup>
+      <h1>"The sticker chart"</h1>
+      <p>"From the duels that you've played or hosted, up to the latest 200."</p>
+    </hgroup>
+    <Standings standings={@recent.standings}/>
+    <h2>"Past bedtimes"</h2>
+    <PastDuels past={@recent.past}/>
+  </main>
+}
+
+view Standings(standings: List<Standing>) {
+  live columns = [
+    column("player.name", "Player"),
+    column("wins", "Wins"),
+    column("meltdowns", "Meltdowns"),
+    column("points", "Treat points"),
+    column("played", "Played"),
+  ]
+  live table =
+    data_table.table(standings, standing => standing.player.id, @columns, is_paged: false)
+
+  <data_table.Table
+    table={@table}
+    label="Standings"
+    empty="Finish a duel to get on the chart."
+    class="standings"
+    style.max-height="60vh"
+  />
+}
+
+data PastRow { id: Text, players: Text, outcome: Text, points: Int, minutes: Int, ended_at: Moment }
+PastRow is Fields
+
+fn PastRow.new(duel: PastDuel) -> PastRow {
+  PastDuel { id, cast, ending, points, minutes, ended_at } = duel
+  outcome = match ending {
+    :decided(:asleep) => "{cast.parent.name} won"
+    :decided(:still_awake) => "{cast.toddler.name} won"
+    :decided(:meltdown) => "Both lost"
+    :called_off => "Called off"
+  }
+
+  players = "{cast.parent.name} put {cast.toddler.name} to bed"
+  PastRow { id, players, outcome, points, minutes, ended_at }
+}
+
+view PastDuels(past: List<PastDuel>) {
+  live columns = [
+    column("players", "Duel"),
+    column("outcome", "Outcome"),
+    column("points", "Treat points"),
+    column("minutes", "Minutes"),
+    column("ended_at", "Ended"),
+  ]
+  live rows = past.map(PastRow.new)
+  live table = data_table.table(@rows, row => row.id, @columns)
+
+  <data_table.Table
+    table={@table}
+    label="Past bedtimes"
+    empty="No duel has ended yet."
+    class="past"
+  >
+    view cell(row, field) {
+      match field {
+        "players" => <a class="row-link" href="/duels/{row.id}">{row.players}</a>
+        "ended_at" => <RelativeTime at={row.ended_at} is_past={true}/>
+        else => "{@table.cell_text(row, field)}"
+      }
+    }
+  </data_table.Table>
+  if @table.page_count > 1 { <data_table.Footer table={@table}/> }
+}

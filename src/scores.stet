@@ -1,0 +1,71 @@
+// How a member's duels have ended, and who is ahead in them.
+import fields { Fields }
+import unicode
+import server/backend { User }
+import ../share/bedtime { Ending, Side }
+import ./access
+import ./account { Member }
+import ./duels { Cast }
+import ./state { State }
+
+// This keeps the query's work from growing with the app's history.
+const duels_counted = 200
+
+pub data PastDuel {
+  id: Text,
+  cast: Cast,
+  ending: Ending,
+  points: Int,
+  minutes: Int,
+  ended_at: Moment,
+}
+
+// `points` are those that they've earned as the toddler.
+pub data Standing {
+  player: Member,
+  played: Int = 0,
+  wins: Int = 0,
+  meltdowns: Int = 0,
+  points: Int = 0,
+}
+
+pub Standing is Fields
+
+pub data Scores { standings: List<Standing>, past: List<PastDuel> }
+
+export query recent(user: User, db: State) -> Scores {
+  past = access.ended_duels(db, user, duels_counted).map((id, duel) => PastDuel {
+    id,
+    cast: duels.cast_of(db, duel.people),
+    ending: duel.bedtime.ending else panic("it's in the index of those that have ended"),
+    points: duel.bedtime.points(),
+    minutes: duel.bedtime.minutes(),
+    ended_at: duel.moved_at,
+  })
+
+  Scores { standings: standings(past), past }
+}
+
+// A duel that was called off counts for nothing.
+fn standings(past: [PastDuel]) -> List<Standing> {
+  var by_player = Map<Text, Standing>()
+  for duel in past.filter(it => it.ending is :decided(_)) {
+    for side in Side.all {
+      player = if side is :parent { duel.cast.parent } else { duel.cast.toddler }
+      by_player.get_or_insert(player.id, Standing { player }).add(duel, side)
+    }
+  }
+
+  by_player.values()
+    .sorted_by(it => (-it.wins, it.meltdowns, -it.points, unicode.lower(it.player.name)))
+}
+
+fn Standing.add(edit self, duel: PastDuel, side: Side) {
+  @played += 1
+  if side is :toddler { @points += duel.points }
+  match (duel.ending, side) {
+    (:decided(:asleep), :parent) | (:decided(:still_awake), :toddler) => @wins += 1
+    (:decided(:meltdown), _) => @meltdowns += 1
+    else => {}
+  }
+}

@@ -1,0 +1,55 @@
+import test_tabs { css }
+import server/scenarios
+import ../share/secrets { Verdict }
+import ./account { joined }
+import ./hosting { start_duel, trio }
+import ./main { play }
+import ./moves { bedtime_of, duel_that_ends, strike_deal }
+import ./scores
+
+fn past(parent: Str, toddler: Str, ending: Ending, points: Int) -> PastDuel {
+  [host, as_parent, as_toddler] =
+    ["host", parent, toddler].map(id => Member { id, name: id }) else never
+  cast = Cast { host, parent: as_parent, toddler: as_toddler }
+  PastDuel { id: "", cast, ending, points, minutes: 20, ended_at: Moment.epoch() }
+}
+
+test "players are ranked by wins, then by fewest meltdowns, then by points" {
+  chart = standings([
+    past("ann", "bo", :decided(:asleep), 7),
+    past("cy", "bo", :decided(:still_awake), 10),
+    past("ann", "cy", :decided(:still_awake), 10),
+    past("di", "bo", :decided(:meltdown), 8),
+    past("ed", "ann", :called_off, 9),
+  ])
+
+  expect chart.map(it => "{it.player.name} {it.wins} {it.meltdowns} {it.points} {it.played}")
+    == ["cy 1 0 10 2", "ann 1 0 0 2", "bo 1 1 25 3", "di 0 1 0 1"]
+}
+
+test "the chart and the list have each way that a duel can end" with scenarios, test_tabs {
+  play(() => {
+    group = trio()
+    [meltdown, asleep, awake] =
+      Verdict.all.map(it => bedtime_of(group, duel_that_ends(group, it))) else never
+    last_id = start_duel(group)
+    strike_deal(group, last_id, [:dragon])
+    group.hana.send(Server.moves.call_off(last_id))
+    _ = start_duel(group)
+
+    tab = group.pat.open_tab("/scores")
+    points = (meltdown.given.size - 1) + (asleep.given.size - 1) + 10
+    expect tab.texts(css(".standings td")).filter(it => it != "").join(" ")
+      == "Tod 1 1 {points} 3 Pat 1 1 0 3"
+    rows = tab.texts(css(".past td")).chunks(5).map(cells => cells[1..4].join(", "))
+    expect rows[0] == "Called off, 1, 6"
+    expect rows.filter(row => not row.starts_with("Called off")) == [
+      "Tod won, 10, {awake.minutes()}",
+      "Pat won, {asleep.given.size - 1}, {asleep.minutes()}",
+      "Both lost, {meltdown.given.size - 1}, {meltdown.minutes()}",
+    ]
+    tab.click(css(".past tbody tr:first-child a"))
+    expect tab.address() == "/duels/{last_id}"
+    expect joined("Mal").open_tab("/scores").is_visible("No duel has ended yet.")
+  })
+}
