@@ -216,9 +216,10 @@ test "the treats that came after the end are struck out" {
   play(() => {
     group = trio()
     id = start_duel(group)
-    agreed: List<Treat> = [
-      :cup, :drop, :glass, :bus, :cup, :drop, :twinkle, :bus, :boat, :bunny, :rocket, :dragon,
-    ]
+
+    // No deal can end a duel within these eight.
+    harmless: List<Treat> = [:cup, :drop, :glass, :bus, :cup, :drop, :glass, :boat]
+    agreed = harmless + [Treat.twinkle, Treat.bunny, Treat.rocket, Treat.dragon]
     for bundle in agreed.chunks(4) { strike_deal(group, id, bedtime.Bundle.of(bundle) else never) }
     skipped = agreed[bedtime_of(group, id).given.size..].map(treat => Text(treat.title))
     expect skipped.size >= 2 and group.hana.open_tab("/duels/{id}").texts(css("del")) == skipped

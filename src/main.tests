@@ -40,3 +40,16 @@ test "a visitor plays a practice duel to its end, on either side" with scenarios
     expect tab.texts(css(".score dd")) == ["0 of 10", "0"]
   })
 }
+
+test "a visitor reads the rules, and their practice duel waits for them" with scenarios, test_tabs {
+  play(() => {
+    tab = open_tab("/")
+    tab.click("Play Teddy without an account")
+    tab.click("Be the toddler")
+    tab.click("Rules")
+    expect tab.has_text(css("main"), "24 to 36 minutes")
+      and tab.has_text(css("main"), "32 to 44 yawns")
+    tab.click("Try it against Teddy")
+    expect tab.is_visible("Teddy puts Guest to bed")
+  })
+}

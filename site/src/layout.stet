@@ -37,6 +37,7 @@ pub view Shell(children: view()) in Layout {
         <NavLink to="/friends" icon={icons.users}>"Friends"</NavLink>
         <NavLink to="/scores" icon={icons.star}>"Scores"</NavLink>
         <NavLink to="/practice" icon={icons.paw_print}>"Practice"</NavLink>
+        <NavLink to="/rules" icon={icons.book_open}>"Rules"</NavLink>
       </nav>
       <div class="row end">
         if @name is some(name) {
@@ -68,9 +69,6 @@ view NavLink(to: Href, icon: icons.Drawing, children: view()) {
     children()
   </a>
 }
-
-// One column, for the screens about accounts.
-pub view Narrow(children: view()) in Layout { <main class="flow narrow">children()</main> }
 
 // An input and its label. If what's typed is refused, Stet puts the reason after the label, inside
 // the div.

@@ -9,8 +9,8 @@ import ../../share/secrets {
 import ../../share/treats { Treat, minutes_for }
 import ./treat_views { minutes_text, yawns_text }
 
-const patience_range = "{least_patience} to {most_patience} minutes"
-const sleep_range = "{least_sleep_point} to {most_sleep_point} yawns"
+pub const patience_range = "{least_patience} to {most_patience} minutes"
+pub const sleep_range = "{least_sleep_point} to {most_sleep_point} yawns"
 
 pub view SecretCard(bedtime: Bedtime, seat: Seat) {
   <div class="card stack secret">

@@ -1,0 +1,64 @@
+// How to play.
+import ../../share/bedtime { max_offers }
+import ./bedroom { Bedroom, Mood }
+import ./layout { Shell }
+import ./secret_views { patience_range, sleep_range }
+
+view RulesScreen() at "/rules" in Shell {
+  <title>"How to play"</title>
+  <main class="flow">
+    <hgroup>
+      <h1>"How to play"</h1>
+      <p>"It's eight o'clock. A host has made one of you the parent, and the other the toddler."</p>
+    </hgroup>
+    <div class="columns">
+      <Outcome mood={:asleep} points={6} minutes={21} heading="The parent wins">
+        "If the toddler falls asleep, even on the tenth treat."
+      </Outcome>
+      <Outcome mood={:gleeful} points={10} minutes={24} heading="The toddler wins">
+        "By collecting ten treats and still being awake."
+      </Outcome>
+      <Outcome mood={:wailing} points={8} minutes={33} heading="You both lose">
+        "If the parent's patience gets down to zero."
+      </Outcome>
+    </div>
+    <div class="columns">
+      <section>
+        <h2>"Who knows what"</h2>
+        <p><b>"The toddler"</b>" alone sees how many yawns each story, song and sip causes."</p>
+        <p>
+          <b>"The parent"</b>" alone sees their patience, which is dealt from {patience_range}."
+        </p>
+        <p><b>"Nobody"</b>" knows just when sleep comes. It's somewhere from {sleep_range}."</p>
+        <p>"Say what you like. Bluffing is encouraged, and the secrets are never revealed."</p>
+      </section>
+      <section>
+        <h2>"Bargaining"</h2>
+        <p>"Take turns to offer a bundle of one to four different treats. The toddler starts."</p>
+        <p>
+          "Accept the latest offer and then make the next, or turn it down by making a counter-offer. An offer that's turned down is gone."
+        </p>
+        <p>
+          "Each treat can be had twice a night. There can be {max_offers} offers in all, and any of you can call a duel off."
+        </p>
+      </section>
+      <section>
+        <h2>"When you agree"</h2>
+        <p>"The treats are given in their listed order. After each one:"</p>
+        <ol>
+          <li>"Has patience run out? You both lose."</li>
+          <li>"Is the toddler asleep? The parent wins."</li>
+          <li>"If not, the toddler gets a point, and wins at ten."</li>
+        </ol>
+        <p><a class="button primary" href="/practice">"Try it against Teddy"</a></p>
+      </section>
+    </div>
+  </main>
+}
+
+view Outcome(mood: Mood, points: Int, minutes: Int, heading: Str, children: view()) {
+  <div class="stack">
+    <Bedroom mood={mood} points={points} minutes={minutes}/>
+    <hgroup><h2>{heading}</h2><p>children()</p></hgroup>
+  </div>
+}
