@@ -12,6 +12,7 @@
   --popover: light-dark(#fff, #241f45);
   --muted: light-dark(#f2eee8, #272248);
   --accent: light-dark(#f0ebf7, #2b2650);
+  --secondary: light-dark(#efeaf6, #332d5e);
   --border: light-dark(#e5dfd6, #363060);
 }
 
@@ -20,6 +21,9 @@ h1 { letter-spacing: 0 }
 
 /* These are grids, whose gaps space what's in them. */
 :where(.board, .duel) :where(p, h2, h3) { margin: 0; max-width: none }
+
+/* A duel's one button stays beside its heading, even on a phone. */
+.duel-header { display: grid; grid-template-columns: 1fr auto; overflow-wrap: anywhere }
 
 .own-name { max-width: 9rem; overflow: hidden; text-overflow: ellipsis; white-space: nowrap }
 .sign-in { width: 100%; max-width: 24rem; margin-inline: auto }

@@ -36,7 +36,8 @@ test "an offer is countered and the counter accepted, while the host watches" {
     pat.click("Send offer")
     wait(2s)
     tod.click("Accept")
-    expect bedtime_of(group, id).given == [:bunny] and tod.is_visible("Your move. What's next?")
+    expect bedtime_of(group, id).given == [:bunny] and tod.is_visible("Your move. Make an offer.")
+    expect becomes_true(2s, () => pat.is_visible("It's a deal! Waiting for Tod's next offer."))
   })
 }
 
@@ -127,7 +128,8 @@ test "the story so far has each answered offer, newest first" {
     strike_deal(group, id, [:bunny, :bus])
     offer(group.tod, id, [:drop])
     tab = group.hana.open_tab("/duels/{id}")
-    expect tab.texts(css(".history small")) == ["Pat · accepted", "Tod · turned down"]
+    expect tab.texts(css(".history small"))
+      == ["Pat's offer · accepted", "Tod's offer · turned down"]
     expect tab.texts(css(".history li p")) == ["Brave Bunny → Wheels on the Bus", "The Blue Cup"]
     expect tab.texts(css(".history q")) == ["Pleeease?"] and tab.count(css("del")) == 0
   })
@@ -194,7 +196,7 @@ test "a player calls a duel off, once they're sure, and the other is told who di
     pat.click("Call off")
     pat.click("Call it off")
     expect becomes_true(2s, () => tod.is_visible("Pat called it off."))
-    expect tod.texts(css(".history small")) == ["Tod · never answered"]
+    expect tod.texts(css(".history small")) == ["Tod's offer · never answered"]
   })
 }
 

@@ -39,7 +39,7 @@ test "the chart and the list have each way that a duel can end" with scenarios, 
 
     tab = group.pat.open_tab("/scores")
     points = (meltdown.given.size - 1) + (asleep.given.size - 1) + 10
-    expect tab.texts(css(".standings td")).filter(it => it != "").join(" ")
+    expect tab.texts(css(".standings b, .standings .figure")).join(" ")
       == "Tod 1 1 {points} 3 Pat 1 1 0 3"
     rows = tab.texts(css(".past td")).chunks(5).map(cells => cells[1..4].join(", "))
     expect rows[0] == "Called off, 1, 6"

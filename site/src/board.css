@@ -21,7 +21,16 @@
 .score dt { color: var(--muted-foreground); font-size: .85rem; font-weight: 400 }
 .score dd { margin: 0; font: 700 1.4rem var(--font-heading) }
 
-.turn:where(:not(.sr-only)) { padding: .55rem 1rem; border-radius: var(--radius); background: var(--muted) }
+/* This stays in view, since an answer may come while the person is down among the shelves. */
+.turn:where(:not(.sr-only)) {
+  position: sticky;
+  top: 3.6rem;
+  z-index: 1;
+  padding: .55rem 1rem;
+  border-radius: var(--radius);
+  background: var(--secondary);
+}
+
 .turn.own { background: light-dark(#fdeeb8, #4a3c10); font-weight: 600 }
 
 .open-offer { border-color: var(--primary) }

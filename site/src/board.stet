@@ -95,10 +95,11 @@ fn turn_text(names: Names, bedtime: Bedtime, seat: Seat) -> Text {
   match (seat.is_to_move(bedtime), has_offer, is_last) {
     (_, false, true) => "There are no offers left, so this duel can only be called off."
     (false, true, _) => "Waiting for {mover} to answer."
-    (false, false, _) => "Waiting for {mover} to make an offer."
+    (false, false, _) if bedtime.offers.is_empty() => "Waiting for {mover} to make an offer."
+    (false, false, _) => "It's a deal! Waiting for {mover}'s next offer."
     (true, true, true) => "Your move. This is the last offer of the night."
     (true, true, false) => "Your move. Accept, or make a counter-offer."
-    (true, false, _) => "Your move. What's next?"
+    (true, false, _) => "Your move. Make an offer."
   }
 }
 

@@ -33,7 +33,7 @@ view DuelScreen(id: Text) at "/duels/{id}" in Shell {
     {if @duel.seat.is_to_move(@duel.bedtime) { "Your move · {@heading}" } else { @heading }}
   </title>
   <main class="flow">
-    <header>
+    <header class="duel-header">
       <hgroup>
         <h1>{@heading}</h1>
         <p>

@@ -18,7 +18,7 @@ pub view History(names: Names, bedtime: Bedtime) {
       for i in reverse 0..@settled {
         (offer, side) = (bedtime.offers[i], maker_of(i + 1))
         <li class={side.name} class.accepted={offer.is_accepted}>
-          <small>"{names.for_side(side)} · {fate(bedtime, i)}"</small>
+          <small>"{names.for_side(side)}'s offer · {fate(bedtime, i)}"</small>
           <Treats offer={offer} skipped_from={skipped_from(bedtime, i)}/>
           if not offer.remark.is_empty() { <q>{offer.remark}</q> }
         </li>

@@ -50,12 +50,16 @@ view SideChooser() {
     <div class="card stack">
       <Bedroom mood={:gleeful} points={10} minutes={24}/>
       <p>"You know which treats make you sleepy. Wheedle ten of them, and keep your eyes open."</p>
-      <button on.click={begin(:toddler)}><Icon name={icons.baby}/>"Be the toddler"</button>
+      <button class="primary" on.click={begin(:toddler)}>
+        <Icon name={icons.baby}/>"Be the toddler"
+      </button>
     </div>
     <div class="card stack">
       <Bedroom mood={:asleep} points={6} minutes={21}/>
       <p>"You know how long you can last. Find the treats that work before your patience goes."</p>
-      <button on.click={begin(:parent)}><Icon name={icons.coffee}/>"Be the parent"</button>
+      <button class="primary" on.click={begin(:parent)}>
+        <Icon name={icons.coffee}/>"Be the parent"
+      </button>
     </div>
   </div>
 }
@@ -66,7 +70,7 @@ view PracticeDuel(shown: Practice, name: Text) {
     :toddler => Names { parent: "Teddy", toddler: name }
   }
 
-  <header>
+  <header class="duel-header">
     <hgroup>
       <h1>"{@names.parent} puts {@names.toddler} to bed"</h1>
       <p>"You're the {shown.side.name}. This is only practice."</p>

@@ -1,4 +1,5 @@
 // The standings among the people that a member has played or hosted, and their past duels.
+import avatar { Avatar }
 import fields { Fields }
 import extra/data_table { column }
 import widgets/relative_time { RelativeTime }
@@ -37,10 +38,32 @@ view Standings(standings: List<Standing>) {
     empty="Finish a duel to get on the chart."
     class="standings"
     style.max-height="60vh"
-  />
+  >
+    view cell(standing, field) {
+      match field {
+        "player.name" => <span class="row">
+          <Avatar name={standing.player.name}/><b>{standing.player.name}</b>
+        </span>
+        "wins" => <span>
+          <span class="stickers" aria-hidden="true">{"★".repeat(min(standing.wins, 10))}</span>
+          <b>{standing.wins}</b>
+        </span>
+        else => <span class="figure">"{@table.cell_text(standing, field)}"</span>
+      }
+    }
+  </data_table.Table>
 }
 
-data PastRow { id: Text, players: Text, outcome: Text, points: Int, minutes: Int, ended_at: Moment }
+data PastRow {
+  id: Text,
+  players: Text,
+  outcome: Text,
+  is_meltdown: Bool,
+  points: Int,
+  minutes: Int,
+  ended_at: Moment,
+}
+
 PastRow is Fields
 
 fn PastRow.new(duel: PastDuel) -> PastRow {
@@ -53,7 +76,15 @@ fn PastRow.new(duel: PastDuel) -> PastRow {
   }
 
   players = "{cast.parent.name} put {cast.toddler.name} to bed"
-  PastRow { id, players, outcome, points, minutes, ended_at }
+  PastRow {
+    id,
+    players,
+    outcome,
+    is_meltdown: ending is :decided(:meltdown),
+    points,
+    minutes,
+    ended_at,
+  }
 }
 
 view PastDuels(past: List<PastDuel>) {
@@ -76,6 +107,7 @@ view PastDuels(past: List<PastDuel>) {
     view cell(row, field) {
       match field {
         "players" => <a class="row-link" href="/duels/{row.id}">{row.players}</a>
+        "outcome" => <span class="badge" class.danger={row.is_meltdown}>{row.outcome}</span>
         "ended_at" => <RelativeTime at={row.ended_at} is_past={true}/>
         else => "{@table.cell_text(row, field)}"
       }

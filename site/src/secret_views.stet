@@ -22,26 +22,24 @@ pub view SecretCard(bedtime: Bedtime, seat: Seat) {
         yawns = drowsiness.after(bedtime.given)
         <h2>"{yawns_text(yawns)} so far"</h2>
         <Gauge amount={yawns} full={most_sleep_point} risky_from={least_sleep_point}/>
-        <p class="muted">
-          "You'll nod off somewhere from {sleep_range}. Their patience is somewhere from {patience_range}."
-        </p>
       }
       :parent(patience) => {
         left = max(0, patience - bedtime.minutes())
         <h2>"{left} of {patience} minutes of patience left"</h2>
         <Gauge amount={left} full={patience}/>
-        <p class="muted">
-          "At zero you both lose. They'll nod off somewhere from {sleep_range}, so watch which treats they dodge."
-        </p>
       }
-      :host => {
-        <h2>"You're listening at the door"</h2>
-        <p class="muted">
-          "Patience lasts {patience_range}, and sleep comes at {sleep_range}. The real numbers are hidden from you too."
-        </p>
-      }
+      :host => <h2>"You're listening at the door"</h2>
     }
+    if bedtime.ending is none or seat is :host { <p class="muted">{hint(seat)}</p> }
   </div>
+}
+
+fn hint(seat: Seat) -> Text {
+  match seat {
+    :toddler(_) => "You'll nod off somewhere from {sleep_range}. Their patience is somewhere from {patience_range}."
+    :parent(_) => "At zero you both lose. They'll nod off somewhere from {sleep_range}, so watch which treats they dodge."
+    :host => "Patience lasts {patience_range}, and sleep comes at {sleep_range}. The real numbers are hidden from you too."
+  }
 }
 
 // The heading above it has the same figure in words.

@@ -7,6 +7,8 @@ h3 small { color: var(--muted-foreground); font: .78rem var(--font-sans) }
   container: tile / inline-size;
   position: relative;
   display: grid;
+  grid-template: 1fr / 1fr;
+  align-items: stretch;
   padding: .55rem;
   border: 1px solid var(--border);
   border-radius: var(--radius);
@@ -19,7 +21,7 @@ h3 small { color: var(--muted-foreground); font: .78rem var(--font-sans) }
 
 .tile:enabled:hover { border-color: var(--primary) }
 .tile[aria-pressed=true] { border-color: var(--primary); box-shadow: 0 0 0 1px var(--primary) }
-.tile.used-up { border-style: dashed; filter: grayscale(1); opacity: .6 }
+.tile.used-up { border-style: dashed; background: none; filter: grayscale(1); opacity: .7 }
 
 .servings {
   position: absolute;
