@@ -4,7 +4,7 @@ import ./account { joined }
 import ./friends { friend_id }
 import ./hosting { start_duel, trio }
 import ./main { play }
-import ./moves { strike_deal }
+import ./moves { duel_that_ends, strike_deal }
 
 with scenarios
 
@@ -52,5 +52,15 @@ test "one's own move is listed first, then the newest, and no duel that has ende
     expect tab.texts(css(".duel p"))[1] == "2 of 10 treats in 7 minutes"
     expect tab.texts(css(".duel small")).map(line => Text(line.cut_text(" · ").0))
       == ["You're the toddler", "You're hosting", "You're the parent"]
+  })
+}
+
+test "someone who was away sees how their latest three duels ended" with test_tabs {
+  play(() => {
+    group = trio()
+    for _ in 0..3 { group.hana.send(Server.moves.call_off(start_duel(group))) }
+    _ = duel_that_ends(group, :asleep)
+    expect group.tod.open_tab("/").texts(css(".results .badge"))
+      == ["Pat won", "Called off", "Called off"]
   })
 }

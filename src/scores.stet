@@ -34,7 +34,15 @@ pub Standing is Fields
 pub data Scores { standings: List<Standing>, past: List<PastDuel> }
 
 export query recent(user: User, db: State) -> Scores {
-  past = access.ended_duels(db, user, duels_counted).map((id, duel) => PastDuel {
+  past = past_duels(db, user, duels_counted)
+  Scores { standings: standings(past), past }
+}
+
+// For the first screen, so that someone who was away finds out how their duels ended.
+export query latest_results(user: User, db: State) -> List<PastDuel> { past_duels(db, user, 3) }
+
+fn past_duels(db: State, user: User, limit: Size) -> List<PastDuel> {
+  access.ended_duels(db, user, limit).map((id, duel) => PastDuel {
     id,
     cast: duels.cast_of(db, duel.people),
     ending: duel.bedtime.ending else panic("it's in the index of those that have ended"),
@@ -42,8 +50,6 @@ export query recent(user: User, db: State) -> Scores {
     minutes: duel.bedtime.minutes(),
     ended_at: duel.moved_at,
   })
-
-  Scores { standings: standings(past), past }
 }
 
 // A duel that was called off counts for nothing.

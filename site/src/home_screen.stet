@@ -4,13 +4,16 @@ import widgets/relative_time { RelativeTime }
 import ../../share/secrets { treats_to_win }
 import ../../src/hosting
 import ../../src/lobby { Summary }
+import ../../src/scores { PastDuel }
 import ./bedroom { Bedroom }
 import ./host_form { HostForm }
 import ./layout { Shell }
+import ./scores_screen { PastRow }
 import ./treat_views { minutes_text }
 
 view HomeScreen() at "/" in Shell {
   live duels = await Server.lobby.running()
+  live results = await Server.scores.latest_results()
   live candidates = await Server.hosting.candidates()
 
   <main class="flow">
@@ -19,7 +22,7 @@ view HomeScreen() at "/" in Shell {
       <p>"One of you wants lights out. The other wants just one more story."</p>
     </hgroup>
     <div class="columns home">
-      <div class="wide">
+      <div class="wide stack">
         if @duels.is_empty() {
           <div class="empty">
             <Icon name={icons.moon_star}/>
@@ -30,6 +33,7 @@ view HomeScreen() at "/" in Shell {
         <ul class="duels">
           for duel in @duels { <DuelCard duel={duel}/> }
         </ul>
+        if not @results.is_empty() { <LatestResults results={@results}/> }
       </div>
       <HostForm candidates={@candidates}/>
     </div>
@@ -59,4 +63,19 @@ view DuelCard(duel: Summary) {
       </div>
     </a>
   </li>
+}
+
+view LatestResults(results: [PastDuel]) {
+  <h2>"Latest results"</h2>
+  <ul class="list results">
+    for row in results.map(PastRow.new) key row.id {
+      <li>
+        <div>
+          <a href="/duels/{row.id}">{row.players}</a>
+          <small><RelativeTime at={row.ended_at} is_past={true}/></small>
+        </div>
+        <span class="badge" class.danger={row.is_meltdown}>{row.outcome}</span>
+      </li>
+    }
+  </ul>
 }

@@ -54,7 +54,7 @@ view Standings(standings: List<Standing>) {
   </data_table.Table>
 }
 
-data PastRow {
+pub data PastRow {
   id: Text,
   players: Text,
   outcome: Text,
@@ -64,9 +64,9 @@ data PastRow {
   ended_at: Moment,
 }
 
-PastRow is Fields
+pub PastRow is Fields
 
-fn PastRow.new(duel: PastDuel) -> PastRow {
+pub fn PastRow.new(duel: PastDuel) -> PastRow {
   PastDuel { id, cast, ending, points, minutes, ended_at } = duel
   outcome = match ending {
     :decided(:asleep) => "{cast.parent.name} won"
