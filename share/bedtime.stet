@@ -91,6 +91,16 @@ pub fn Bedtime.accept(edit self, side: Side, offer_number: Int, hidden: Secrets)
   claim succeeds == (is_latest and side != maker_of(offer_number))
   claim if fails { identical(self, old self) }
 
+  // The duel ends at the first treat that has a verdict, and with that verdict.
+  claim if succeeds {
+    match hidden.verdict(@given) {
+      some(verdict) => @ending == some(:decided(verdict))
+      none => @ending is none and @given == old @given + @offers[offer_number - 1].treats
+    }
+  }
+
+  claim every count in old @given.size + 1..@given.size { hidden.verdict(@given[..count]) is none }
+
   // Nobody wins once patience has run out, and the toddler never wins asleep or short of ten.
   claim if succeeds and @ending != some(:decided(:meltdown)) { @minutes() < hidden.patience }
   claim if succeeds and @ending == some(:decided(:still_awake)) {

@@ -12,15 +12,11 @@ pub fn given_after(bedtime: Bedtime, bundle: [Treat]) -> List<Treat> {
 }
 
 // The chance, in percent, that a toddler who is awake at `from` yawns is asleep at `to`.
-pub fn sleep_risk(from: Int, to: Int) -> Int { risk(least_sleep_point, most_sleep_point, from, to) }
-
-// The chance, in percent, that a limit which was dealt from a range is no higher than `to`, given
-// that it's higher than `from`.
-pub fn risk(least: Int, most: Int, from: Int, to: Int) -> Int {
-  lowest = max(least, from + 1)
+pub fn sleep_risk(from: Int, to: Int) -> Int {
+  lowest = max(least_sleep_point, from + 1)
   if to < lowest { return 0 }
-  if to >= most { return 100 }
-  (reached, possible) = (to - lowest + 1, most - lowest + 1)
+  if to >= most_sleep_point { return 100 }
+  (reached, possible) = (to - lowest + 1, most_sleep_point - lowest + 1)
   (100 * reached + possible / 2) / possible
 }
 

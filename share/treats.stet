@@ -1,9 +1,9 @@
 // The treats that the players bargain over. All of this is public.
 
-pub table Kind | shelf: Str      | noun: Str {
-  story        | "Stories"       | "story"
-  song         | "Songs"         | "song"
-  sip          | "Sips of water" | "sip"
+pub table Kind | shelf: Str {
+  story        | "Stories"
+  song         | "Songs"
+  sip          | "Sips of water"
 }
 
 pub table Treat | kind: Kind | title: Str          | minutes: u8 {

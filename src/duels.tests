@@ -227,3 +227,43 @@ test "the treats that came after the end are struck out" {
     expect skipped.size >= 2 and group.hana.open_tab("/duels/{id}").texts(css("del")) == skipped
   })
 }
+
+test "the forecasts warn of sleep and of a meltdown" {
+  play(() => {
+    group = trio()
+    id = start_duel(group)
+
+    // However they're dealt, the three stories take 15 minutes and cause 18 yawns.
+    strike_deal(group, id, [:dragon, :rocket, :bunny])
+    offer(group.pat, id, [:dragon, :rocket, :bunny])
+    tod = group.tod.open_tab("/duels/{id}")
+    expect tod.is_visible("38% chance of sleep by 36 yawns")
+
+    // The three songs take 8 minutes and cause 13 yawns.
+    strike_deal(group, id, [:bus, :boat, :twinkle])
+    offer(group.pat, id, [:dragon, :rocket, :bunny])
+    expect becomes_true(2s, () => tod.is_visible("Sure to be asleep by 49 yawns"))
+    pat = group.pat.open_tab("/duels/{id}")
+    expect pat.is_visible("A meltdown, unless they nod off first")
+    expect tod.name_of(css(".bedroom")).ends_with("yawning.")
+    expect pat.name_of(css(".bedroom")).ends_with("wide awake.")
+  })
+}
+
+test "the sixtieth offer can only be accepted, and the page says so" {
+  play(() => {
+    group = trio()
+    id = start_duel(group)
+    for _ in 0..30 {
+      offer(group.tod, id, [:cup])
+      offer(group.pat, id, [:dragon])
+    }
+
+    tod = group.tod.open_tab("/duels/{id}")
+    expect tod.is_visible("Your move. This is the last offer of the night.")
+    expect not tod.is_visible("Send offer")
+    expect offer(group.tod, id, [:cup]) fails e and e.message.contains("60 offers")
+    tod.click("Accept")
+    expect tod.is_visible("There are no offers left, so this duel can only be called off.")
+  })
+}

@@ -27,7 +27,7 @@ export mutation propose(
   save(edit db, tx, id, duel)
 }
 
-// This is the only code that sees all three secrets. All that it lets out is how many of the
+// This is the only code that opens all three saved secrets. All that it lets out is how many of the
 // treats were given, and how the duel ended if it did.
 export mutation accept(edit db: State, edit tx: Tx, id: Text, offer_number: Int) {
   var duel = access.duel(db, tx.user_id, id)
