@@ -12,7 +12,7 @@
   --popover: light-dark(#fff, #241f45);
   --muted: light-dark(#f2eee8, #272248);
   --accent: light-dark(#f0ebf7, #2b2650);
-  --secondary: light-dark(#efeaf6, #332d5e);
+  --secondary: light-dark(#efeaf6, #2c2753);
   --border: light-dark(#e5dfd6, #363060);
 }
 

@@ -4,10 +4,11 @@ import server/scenarios { TestClient, kill, start, wait }
 import ../share/bedtime { Bedtime, Ending }
 import ../share/secrets { Verdict }
 import ../share/treats { Treat, minutes_for }
-import ./account { joined }
+import ./account { joined, signed_in }
 import ./duels
 import ./hosting { Trio, start_duel, trio }
 import ./main { play }
+import ./people
 
 with scenarios
 
@@ -171,5 +172,15 @@ test "a duel goes on with the same secrets after a restart and a day's break" {
     start([])
     expect players.map(player => player.send(Server.duels.show(id))) == before
     group.pat.send(Server.moves.accept(id, 1))
+  })
+}
+
+test "a player whose account is disabled can't move, and the other can still call it off" {
+  play(() => {
+    group = trio()
+    id = start_duel(group)
+    signed_in("admin").send(Server.people.set_disabled(group.tod_id, true))
+    expect group.tod.send(Server.moves.propose(id, 0, [:cup], "")) fails e and e.kind is :signed_out
+    group.pat.send(Server.moves.call_off(id))
   })
 }
