@@ -31,7 +31,7 @@
   background: var(--secondary);
 }
 
-.turn.own { background: light-dark(#fdeeb8, #4a3c10); font-weight: 600 }
+.turn.own { background: light-dark(#fdeeb8, #f0d078); color: #2b2560; font-weight: 600 }
 
 .open-offer { border-color: var(--primary) }
 .open-offer q { font: italic 1.1rem var(--font-heading); color: var(--primary-text) }
