@@ -31,3 +31,16 @@ The brief leaves these open. Each has the answer that the app gives today.
 - No treat is given after the one that ends the duel, and a duel that has ended never changes.
 
 ## Other rules
+- There are three stories, three songs and three sips, and everyone knows how many minutes each takes.
+- Drowsiness is counted in yawns. The stories cause 3, 6 and 9, the songs 2, 4 and 7, and the sips 1, 3 and 5. Which treat has which is shuffled for each duel.
+- Patience is dealt from 24 to 36 minutes. The toddler falls asleep on reaching a number that's dealt from 32 to 44 yawns.
+- A bundle has one to four different treats, and each treat can be given twice in a duel. An offer may have a remark of up to 80 characters.
+- A counter-offer turns down the latest offer. Whoever accepts an offer makes the next one.
+- An offer is refused if the duel has moved on since its maker's screen showed it.
+- A duel has at most 60 offers, and no deadline. Once the offers are used up, it can only be called off.
+- Each treat earns the toddler a point, apart from one that ends in sleep or a meltdown.
+- Starting a duel that has the same parent and toddler as one that you're already in opens that one.
+- A rematch swaps the roles, and takes someone who could host it.
+- Removing a friend ends your link too, so that they can't come back by it. Your duels with them stay.
+- Your scores count the latest 200 duels that have ended, among those that you played or hosted. Players are ranked by wins, then by fewest meltdowns, and then by points. A duel that was called off is listed, but adds nothing.
+- A practice duel is played in the page. It isn't saved or scored, and a reload ends it.
