@@ -25,6 +25,7 @@ test "an offer is countered and the counter accepted, while the host watches" {
     expect pat.is_visible("Waiting for Tod to make an offer.") and pat.is_disabled(tile(:cup))
     expect tod.is_disabled("Send offer")
     pick(tod, [:cup, :dragon, :bus, :dragon])
+    expect tod.texts(css(".tray .badge"))[..2] == ["Takes 4 minutes", "Makes 2 of 10"]
     tod.click("“Pleeease?”")
     tod.click("Send offer")
     wait(2s)
@@ -208,7 +209,11 @@ test "each ending names the right winner, and has its own picture" {
       (Verdict.still_awake, "Still awake! Tod wins!", "bouncing with glee."),
     )
     group = trio()
-    tab = group.tod.open_tab("/duels/{duel_that_ends(group, verdict)}")
+    id = duel_that_ends(group, verdict)
+    (tab, played) = (group.tod.open_tab("/duels/{id}"), bedtime_of(group, id))
+    expect tab.has_text(css(".finale"), "{played.minutes()} minutes")
+    last_treat = played.given[played.given.size - 1]
+    expect verdict is :still_awake or tab.has_text(css(".finale"), "“{last_treat.title}”")
     expect tab.is_visible(headline) and tab.name_of(css(".bedroom")).ends_with(picture)
     expect not tab.is_visible("Send offer")
   })

@@ -71,6 +71,9 @@ pub type State {
 pub State is store.Tables
 
 pub fn State.may_seat(self, host_id: Text, player_id: Text) -> Bool {
+  // The rules and the code both call this, so only this claim would notice a mistake in it.
+  claim result == (player_id == host_id or @friendships.row((host_id, player_id)) is not none)
+
   player_id == host_id or @friendships.has((host_id, player_id))
 }
 
@@ -82,7 +85,7 @@ pub const store_options: saved_state.Options = saved_state.Options {
     token_transport: :cookie,
     names: :confirmed_emails,
     // So that an admin who leaves can be removed by another. Any admin can then demote or disable
-    // the rest, so say that in your README.
+    // the rest.
     top_role: Role.admin.rank(),
   },
 }
