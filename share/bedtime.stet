@@ -61,6 +61,11 @@ pub fn Bedtime.minutes(self) -> Int { minutes_for(@given) }
 
 // The toddler gets a point for each treat, apart from one that ends in sleep or a meltdown.
 pub fn Bedtime.points(self) -> Int {
+  claim result == match @ending {
+    none | some(:called_off) | some(:decided(:still_awake)) => @given.size
+    some(:decided(:asleep)) | some(:decided(:meltdown)) => @given.size - 1
+  }
+
   if @ending is some(:decided(:asleep | :meltdown)) { @given.size - 1 } else { @given.size }
 }
 
@@ -106,6 +111,10 @@ pub fn Bedtime.accept(edit self, side: Side, offer_number: Int, hidden: Secrets)
   claim if succeeds and @ending == some(:decided(:still_awake)) {
     @points() >= 10 and hidden.drowsiness.after(@given) < hidden.sleep_point
   }
+
+  // A deal never costs the toddler a point, or takes them past ten.
+  claim @points() >= old @points()
+  claim if old @points() < 10 { @points() <= 10 }
 
   if @ending is not none { fail Refusal.over }
   if @offers.is_empty() or offer_number != @offers.size { fail Refusal.not_latest }

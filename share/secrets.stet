@@ -15,7 +15,13 @@ pub data Drowsiness { yawns: List<u8> } where yawns.size == Treat.all.size
 pub Drowsiness is Json
 
 pub fn Drowsiness.from(self, treat: Treat) -> Int { @yawns[Int(treat)] }
-pub fn Drowsiness.after(self, treats: [Treat]) -> Int { treats.sum(treat => @from(treat)) }
+
+pub fn Drowsiness.after(self, treats: [Treat]) -> Int {
+  // The verdict and its claims both call this, so only this claim would notice a mistake in it.
+  claim result == treats.map(treat => Int(@yawns[Int(treat)])).sum()
+
+  treats.sum(treat => @from(treat))
+}
 
 // `patience` is in minutes, and `sleep_point` is in yawns.
 pub data Secrets { drowsiness: Drowsiness, patience: Int, sleep_point: Int }

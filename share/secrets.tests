@@ -32,11 +32,9 @@ test "the deals cover just the ranges and amounts that the players are told of" 
   deals = List.filled_by(500, _ => deal())
   expect Set.of(deals.map(it => it.patience)) == Set.of(List.filled_by(13, i => 24 + i))
   expect Set.of(deals.map(it => it.sleep_point)) == Set.of(List.filled_by(13, i => 32 + i))
-  for kind in Kind.all {
+  for (kind, amounts) in [(Kind.story, [3, 6, 9]), (Kind.song, [2, 4, 7]), (Kind.sip, [1, 3, 5])] {
     orders = Set.of(deals.map(it => kind.treats().map(treat => it.drowsiness.from(treat))))
     expect orders.size == 6
-    for order in orders {
-      expect order.sorted() == kind.yawns().map(amount => Int(amount))
-    }
+    for order in orders { expect order.sorted() == amounts }
   }
 }

@@ -28,7 +28,13 @@ pub table Kind.yawns(self) -> List<u8> {
 
 pub fn Kind.treats(self) -> List<Treat> { Treat.all.filter(treat => treat.kind == self) }
 
-pub fn minutes_for(treats: [Treat]) -> Int { treats.sum(treat => Int(treat.minutes)) }
+pub fn minutes_for(treats: [Treat]) -> Int {
+  // The verdict and its claims both call this, so only these would notice a mistake in it.
+  claim result == treats.map(treat => Int(treat.minutes)).sum()
+  claim result >= treats.size  // No treat is free.
+
+  treats.sum(treat => Int(treat.minutes))
+}
 
 expect Kind.all.all(kind => kind.treats().size == kind.yawns().size)
 expect minutes_for([:dragon, :cup, :dragon]) == 13
