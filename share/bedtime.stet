@@ -74,9 +74,18 @@ pub fn Bedtime.servings_left(self, treat: Treat) -> Int {
 }
 
 pub fn Bedtime.propose(edit self, side: Side, treats: Bundle, remark: Remark) {
+  spec may_offer = old @ending is none and side == old @turn() and old @offers.size < 60
+  spec are_different = every i in 0..treats.size {
+    every j in 0..i { treats[i] != treats[j] }
+  }
+
+  spec are_left = every treat in treats { (old @given).count(it => it == treat) < 2 }
+  claim succeeds == (may_offer and are_different and are_left)
   claim if fails { identical(self, old self) }
+
+  // It's saved as it was listed, and then waits for the other side.
   claim if succeeds {
-    old @ending is none and side == old @turn() and @turn() == side.other()
+    @offers == old @offers + [Offer { treats, remark, is_accepted: false }] and @turn() != side
   }
 
   // An offer uses no time and earns no points.
@@ -92,9 +101,10 @@ pub fn Bedtime.propose(edit self, side: Side, treats: Bundle, remark: Remark) {
 }
 
 pub fn Bedtime.accept(edit self, side: Side, offer_number: Int, hidden: Secrets) {
-  spec is_latest = offer_number == old @offers.size and old @open_offer() is not none
-  claim succeeds == (is_latest and side != maker_of(offer_number))
-  claim if fails { identical(self, old self) }
+  spec is_open = old @ending is none and (old @offers).last()?.is_accepted == false
+  claim succeeds
+    == (is_open and offer_number == old @offers.size and side != maker_of(offer_number))
+  claim if fails { identical(self, old self) } else { @offers.last()?.is_accepted == true }
 
   // The duel ends at the first treat that has a verdict, and with that verdict.
   claim if succeeds {
@@ -127,6 +137,9 @@ pub fn Bedtime.accept(edit self, side: Side, offer_number: Int, hidden: Secrets)
 }
 
 pub fn Bedtime.call_off(edit self) {
+  claim succeeds == (old @ending is none)
+  claim identical(self, Bedtime { ..old self, ending: some((old @ending) else :called_off) })
+
   if @ending is not none { fail Refusal.over }
   @ending = :called_off
 }
