@@ -1,13 +1,14 @@
 // These tests break each rule in `State.rules` on purpose. The mutations never do, so nothing else
-// would notice if a rule were weakened or removed.
+// would notice if a rule were weakened or removed. Each names the rule that has to object, since
+// another rule might happen to refuse the same edit.
 import ../share/bedtime { Offer }
 import ../share/secrets { sample }
 
 const an_offer = Offer { treats: [:cup, :bus], remark: "" }
 
-// Returns whether the rules let `user_id` make this edit, starting from a State in which Ann and
+// Returns the first rule that `user_id` breaks by this edit, starting from a State in which Ann and
 // Bo are friends, and Hana has paired them in duel 1. There Bo, the toddler, has just made offer 3.
-fn is_allowed(user_id: Str, role: Int = 0, make_edit: fn(edit State)) -> Bool {
+fn broken_by(user_id: Str, role: Int = 0, make_edit: fn(edit State)) -> Text? {
   var before = State {}
   befriend(edit before, "ann", "bo")
   put_duel(edit before, "1", "hana", "ann", "bo")
@@ -17,76 +18,91 @@ fn is_allowed(user_id: Str, role: Int = 0, make_edit: fn(edit State)) -> Bool {
 
   put_duel(edit before, "ended", "hana", "ann", "bo")
   _ = before.duels.update("ended", duel => { duel.bedtime.ending = :called_off })
-  before.patience.put("1", Private("ann", 30))
   var after = copy before, tx = saved_state.fake_tx(user_id, Moment.epoch(), role)
   make_edit(edit after)
   saved_state.run_rules(before, after, edit tx)
-  tx.broken_rule is none  // It's an Error, whose text() is the rule's message, or else its name.
+  tx.broken_rule.map(rule => "{rule.text()}")
 }
 
 test "only staff can set someone else's name" {
-  expect is_allowed("ann", current => current.names.put("ann", "Ann"))
-  expect not is_allowed("bo", current => current.names.put("ann", "Ann"))
-  expect is_allowed("bo", Role.staff.rank(), current => current.names.put("ann", "Ann"))
+  rule = "only staff can set someone else's name"
+  expect broken_by("ann", db => db.names.put("ann", "Ann")) is none
+  expect broken_by("bo", db => db.names.put("ann", "Ann")) == rule
+  expect broken_by("bo", Role.staff.rank(), db => db.names.put("ann", "Ann")) is none
 }
 
-fn befriend(edit current: State, one: Str, other: Str) {
-  current.friendships.put((one, other), Moment.epoch())
-  current.friendships.put((other, one), Moment.epoch())
+fn befriend(edit db: State, one: Str, other: Str) {
+  db.friendships.put((one, other), Moment.epoch())
+  db.friendships.put((other, one), Moment.epoch())
+}
+
+fn unfriend(edit db: State, one: Str, other: Str) {
+  db.friendships.remove((one, other))
+  db.friendships.remove((other, one))
 }
 
 test "nobody makes or ends others' friendships" {
-  expect is_allowed("cy", current => befriend(edit current, "ann", "cy"))
-  expect not is_allowed("bo", current => befriend(edit current, "ann", "cy"))
-  expect not is_allowed("cy", current => {
-    current.friendships.remove(("ann", "bo"))
-    current.friendships.remove(("bo", "ann"))
-  })
+  rule = "nobody makes or ends others' friendships"
+  expect broken_by("cy", db => befriend(edit db, "ann", "cy")) is none
+  expect broken_by("bo", db => befriend(edit db, "ann", "cy")) == rule
+  expect broken_by("cy", db => unfriend(edit db, "ann", "bo")) == rule
 }
 
 test "friendship goes both ways" {
-  expect not is_allowed("cy", current => current.friendships.put(("cy", "ann"), Moment.epoch()))
-  expect not is_allowed("ann", current => current.friendships.remove(("ann", "bo")))
+  rule = "friendship goes both ways"
+  expect broken_by("cy", db => db.friendships.put(("cy", "ann"), Moment.epoch())) == rule
+  expect broken_by("bo", db => db.friendships.remove(("ann", "bo"))) == rule
 }
 
 test "only its owner can change a link" {
-  expect is_allowed("ann", current => current.links.put("ann", "a-code"))
-  expect not is_allowed("bo", current => current.links.put("ann", "a-code"))
+  expect broken_by("ann", db => db.links.put("ann", "a-code")) is none
+  expect broken_by("bo", db => db.links.put("ann", "a-code")) == "only its owner can change a link"
 }
 
-fn put_duel(edit current: State, id: Str, host_id: Str, parent_id: Str, toddler_id: Str) {
-  people = People { host_id, parent_id, toddler_id }
-  current.duels.put(id, Duel { people, moved_at: Moment.epoch() })
+fn put_duel(edit db: State, id: Str, host_id: Str, parent_id: Str, toddler_id: Str) {
+  (people, dealt) = (People { host_id, parent_id, toddler_id }, sample())
+  db.duels.put(id, Duel { people, moved_at: Moment.epoch() })
+  db.drowsiness.put(id, Private(toddler_id, dealt.drowsiness))
+  db.patience.put(id, Private(parent_id, dealt.patience))
+  db.sleep_points.put(id, Private(nobody, dealt.sleep_point))
 }
 
 test "a host pairs their own friends, who then stay" {
-  expect is_allowed("ann", current => put_duel(edit current, "2", "ann", "ann", "bo"))
-  expect not is_allowed("bo", current => put_duel(edit current, "2", "ann", "ann", "bo"))
-  expect not is_allowed("ann", current => put_duel(edit current, "2", "ann", "cy", "bo"))
-  expect not is_allowed("ann", current => put_duel(edit current, "2", "ann", "bo", "cy"))
-  expect not is_allowed("ann", current => put_duel(edit current, "1", "hana", "bo", "ann"))
-  expect not is_allowed("hana", current => current.duels.remove("1"))
+  rule = "a host pairs their own friends, who then stay"
+  expect broken_by("ann", db => put_duel(edit db, "2", "ann", "ann", "bo")) is none
+  expect broken_by("bo", db => put_duel(edit db, "2", "ann", "ann", "bo")) == rule
+  expect broken_by("ann", db => put_duel(edit db, "2", "ann", "cy", "bo")) == rule
+  expect broken_by("ann", db => put_duel(edit db, "2", "ann", "bo", "cy")) == rule
+  expect broken_by("ann", db => put_duel(edit db, "1", "hana", "bo", "ann")) == rule
+  expect broken_by("hana", db => db.duels.remove("1")) == rule
+}
+
+// Ann starts duel 2 as Bo's parent, and makes this edit in the same change.
+fn broken_by_deal(make_edit: fn(edit State)) -> Text? {
+  broken_by("ann", db => {
+    put_duel(edit db, "2", "ann", "ann", "bo")
+    make_edit(edit db)
+  })
 }
 
 test "each secret is dealt to the right player" {
-  yawns = sample().drowsiness
-  expect is_allowed("hana", current => current.drowsiness.put("1", Private("bo", yawns)))
-  expect not is_allowed("hana", current => current.drowsiness.put("1", Private("ann", yawns)))
-  expect not is_allowed("hana", current => current.sleep_points.put("1", Private("hana", 40)))
-  expect not is_allowed("ann", current => {
-    put_duel(edit current, "2", "ann", "ann", "bo")
-    current.patience.put("2", Private("bo", 30))
-  })
+  rule = "each secret is dealt to the right player"
+  expect broken_by_deal(db => db.drowsiness.put("2", Private("ann", sample().drowsiness))) == rule
+  expect broken_by_deal(db => db.patience.put("2", Private("bo", 30))) == rule
+  expect broken_by_deal(db => db.sleep_points.put("2", Private("ann", 40))) == rule
 }
 
 test "a duel's secrets never change" {
-  expect not is_allowed("ann", current => current.patience.put("1", Private("ann", 39)))
+  rule = "a duel's secrets never change"
+  wide_awake = Drowsiness { yawns: List.filled(9, u8(0)) }
+  expect broken_by("bo", db => db.drowsiness.put("1", Private("bo", wide_awake))) == rule
+  expect broken_by("ann", db => db.patience.put("1", Private("ann", 30))) == rule
+  expect broken_by("ann", db => db.sleep_points.put("1", Private(nobody, 1))) == rule
+  expect broken_by("ann", db => db.sleep_points.remove("1")) == rule
 }
 
-fn may_move(user_id: Str, move: fn(edit Bedtime)) -> Bool {
-  is_allowed(user_id, current => {
-    _ = current.duels.update("1", duel => move(edit duel.bedtime))
-  })
+fn broken_by_move(user_id: Str, move: fn(edit Bedtime)) -> Text? {
+  broken_by(user_id, db => { _ = db.duels.update("1", duel => move(edit duel.bedtime)) })
 }
 
 fn force_accept(edit bedtime: Bedtime, number: Int) {
@@ -95,32 +111,41 @@ fn force_accept(edit bedtime: Bedtime, number: Int) {
 }
 
 test "a duel that has ended never changes" {
-  expect not is_allowed("ann", current => put_duel(edit current, "ended", "hana", "ann", "bo"))
+  expect broken_by("ann", db => put_duel(edit db, "ended", "hana", "ann", "bo"))
+    == "a duel that has ended never changes"
 }
 
 test "the players take turns to make offers" {
-  expect may_move("ann", it => it.offers.push(an_offer))
-  expect not may_move(each("bo", "hana"), it => it.offers.push(an_offer))
-  expect not may_move("ann", it => it.offers.extend([an_offer, an_offer]))
-  expect not may_move("ann", it => it.offers.push(Offer { ..an_offer, is_accepted: true }))
+  rule = "the players take turns to make offers"
+  expect broken_by_move("ann", it => it.offers.push(an_offer)) is none
+  expect broken_by_move(each("bo", "hana"), it => it.offers.push(an_offer)) == rule
+  expect broken_by_move("ann", it => it.offers.extend([an_offer, an_offer])) == rule
+  expect broken_by_move("ann", it => it.offers.push(Offer { ..an_offer, is_accepted: true }))
+    == rule
 }
 
 test "nobody changes or withdraws an offer" {
-  expect not may_move("bo", it => { it.offers[2].treats = [:bus, :cup] })
-  expect not may_move("bo", it => it.offers.truncate(2))
+  rule = "nobody changes or withdraws an offer"
+  expect broken_by_move("bo", it => { it.offers[2].treats = [:bus, :cup] }) == rule
+  expect broken_by_move("bo", it => { it.offers[0].remark = "I never said that." }) == rule
+  expect broken_by_move("bo", it => it.offers.truncate(2)) is not none  // The turns' rule is first.
 }
 
 test "only the latest offer is accepted, by the other player" {
-  expect may_move("ann", it => force_accept(edit it, 3))
-  expect not may_move("ann", it => { it.offers[0].is_accepted = true })
-  expect not may_move(each("bo", "hana"), it => force_accept(edit it, 3))
+  rule = "only the latest offer is accepted, by the other player"
+  expect broken_by_move("ann", it => force_accept(edit it, 3)) is none
+  expect broken_by_move("ann", it => { it.offers[0].is_accepted = true }) == rule
+  expect broken_by_move(each("bo", "hana"), it => force_accept(edit it, 3)) == rule
 }
 
 test "only an accepted offer gives treats or decides a duel" {
-  expect not may_move("ann", it => it.given.push(:cup))
-  expect not may_move("ann", it => { it.ending = :decided(:asleep) })
-  expect not may_move("ann", it => {
+  rule = "only an accepted offer gives treats or decides a duel"
+  expect broken_by_move("ann", it => it.given.push(:cup)) == rule
+  expect broken_by_move("ann", it => { it.ending = :decided(:asleep) }) == rule
+  reordering = broken_by_move("ann", it => {
     force_accept(edit it, 3)
     it.given.reverse()
   })
+
+  expect reordering == rule
 }
