@@ -1,5 +1,6 @@
 // The ways that one change may alter a duel, for `State.rules`. These use none of Bedtime's
 // methods, so that a mistake in one of those isn't in the rules too.
+import ../share/secrets { Secrets }
 import ./state { Duel }
 
 pub fn stays_ended(before: Duel, after: Duel) -> Bool {
@@ -45,4 +46,18 @@ pub fn gives_only_what_was_accepted(before: Duel, after: Duel) -> Bool {
 
   later.given == earlier.given
     and (later.ending == earlier.ending or later.ending == some(:called_off))
+}
+
+// A bundle is given up to the first treat that has a verdict, and the duel ends with that verdict.
+pub fn is_judged_by(hidden: Secrets, before: Duel, after: Duel) -> Bool {
+  (earlier, later) = (before.bedtime, after.bedtime)
+  stops_in_time = every count in earlier.given.size + 1..later.given.size {
+    hidden.verdict(later.given[..count]) is none
+  }
+
+  stops_in_time and match hidden.verdict(later.given) {
+    some(verdict) => later.ending == some(:decided(verdict))
+    none => later.ending is none
+      and earlier.offers.last()?.treats.size == later.given.size - earlier.given.size
+  }
 }

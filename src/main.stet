@@ -19,8 +19,9 @@ import ./routes
 import ./secrecy
 import ./state { database }
 
-// A saved secret is only opened for its owner, or to judge a bundle that has been accepted.
-claim never uses private_rows.read_as except [access.own, moves.accept]
+// A saved secret is only opened for its owner, to judge a bundle that has been accepted, or by the
+// rule that checks that judgment.
+claim never uses private_rows.read_as except [access.own, moves.accept, state.State.rules]
 
 fn main() {
   system.private_file_modes()  // so that this machine's other users can't read what it saves

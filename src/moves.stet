@@ -1,9 +1,7 @@
 // What people do in a duel. share/bedtime.stet decides whether each move is allowed.
 import calls
 import server/backend { Tx }
-import server/private_rows { Private }
 import ../share/bedtime { Bundle, Refusal, Remark }
-import ../share/secrets { Secrets }
 import ./access
 import ./state { Duel, State }
 
@@ -27,17 +25,12 @@ export mutation propose(
   save(edit db, tx, id, duel)
 }
 
-// This is the only code that opens all three saved secrets. All that it lets out is how many of the
-// treats were given, and how the duel ended if it did.
+// This is the only export that opens all three saved secrets. All that it lets out is how many of
+// the treats were given, and how the duel ended if it did.
 export mutation accept(edit db: State, edit tx: Tx, id: Text, offer_number: Int) {
   var duel = access.duel(db, tx.user_id, id)
   side = access.side_of(duel.people, tx.user_id)
-  hidden = Secrets {
-    drowsiness: unseal(db.drowsiness.get(id)),
-    patience: unseal(db.patience.get(id)),
-    sleep_point: unseal(db.sleep_points.get(id)),
-  }
-
+  hidden = db.open_secrets(id) else panic("a duel's secrets are saved with it")
   duel.bedtime.accept(side, offer_number, hidden) catch refusal { refuse(refusal) }
   save(edit db, tx, id, duel)
 }
@@ -47,11 +40,6 @@ export mutation call_off(edit db: State, edit tx: Tx, id: Text) {
   duel.bedtime.call_off() catch refusal { refuse(refusal) }
   duel.called_off_by = tx.user_id
   save(edit db, tx, id, duel)
-}
-
-fn unseal<T: Copy + Owned>(secret: Private<T>?) -> T {
-  sealed = secret else panic("a duel's secrets are saved with it")
-  sealed.read(private_rows.read_as(sealed.owner)) else never
 }
 
 fn refuse(refusal: Refusal) -> never { fail calls.invalid(refusal.message) }

@@ -2,7 +2,7 @@ import random
 import tasks
 import server/scenarios { TestClient, kill, start, wait }
 import ../share/bedtime { Bedtime, Ending }
-import ../share/secrets { Verdict }
+import ../share/secrets { Secrets, Verdict }
 import ../share/treats { Treat, minutes_for }
 import ./account { joined, signed_in }
 import ./duels

@@ -5,7 +5,7 @@ import server/private_rows { Private }
 import server/saved_state
 import server/store
 import ../share/bedtime { Bedtime }
-import ../share/secrets { Drowsiness }
+import ../share/secrets { Drowsiness, Secrets }
 import ./fair_play
 import ./roles { Role }
 
@@ -75,6 +75,30 @@ pub fn State.may_seat(self, host_id: Text, player_id: Text) -> Bool {
   claim result == (player_id == host_id or @friendships.row((host_id, player_id)) is not none)
 
   player_id == host_id or @friendships.has((host_id, player_id))
+}
+
+// A claim in main.stet lists who may call this.
+pub fn State.open_secrets(self, duel_id: Str) -> Secrets? {
+  // The rules and the code both call this, so only these claims would notice a mistake in it.
+  claim if result is some(hidden) {
+    holds(@drowsiness.row(duel_id), hidden.drowsiness)
+      and holds(@patience.row(duel_id), hidden.patience)
+      and holds(@sleep_points.row(duel_id), hidden.sleep_point)
+  }
+
+  Secrets {
+    drowsiness: unseal(try @drowsiness.get(duel_id)),
+    patience: unseal(try @patience.get(duel_id)),
+    sleep_point: unseal(try @sleep_points.get(duel_id)),
+  }
+}
+
+spec fn holds<T: Copy + Owned>(row: Private<T>?, secret: T) -> Bool {
+  row is some(sealed) and identical(sealed, Private(sealed.owner, secret))
+}
+
+fn unseal<T: Copy + Owned>(sealed: Private<T>) -> T {
+  sealed.read(private_rows.read_as(sealed.owner)) else never
 }
 
 pub const database = saved_state.Database<State>.new()
@@ -164,6 +188,15 @@ pub State is saved_state.Stored {
     as_agreed = all_moves(before, after, fair_play.gives_only_what_was_accepted)
     kept_agreed = tx.keeps_rule("only an accepted offer gives treats or decides a duel", as_agreed)
     proved require kept_agreed
+
+    is_judged = duels.all_changes(before.duels, (id, old_duel, new_duel) => {
+      (some(earlier), some(later)) = (old_duel, new_duel) else return true
+      if later.bedtime.given == earlier.bedtime.given { return true }
+      before.open_secrets(id) is some(hidden) and fair_play.is_judged_by(hidden, earlier, later)
+    })
+
+    kept_judged = tx.keeps_rule("a duel's own secrets decide when and how it ends", is_judged)
+    proved require kept_judged
   }
 
   fn invariants(before: State, after: State, edit checks: saved_state.Checks) {

@@ -1,17 +1,22 @@
 // These tests break each rule in `State.rules` on purpose. The mutations never do, so nothing else
 // would notice if a rule were weakened or removed. Each names the rule that has to object, since
 // another rule might happen to refuse the same edit.
-import ../share/bedtime { Offer }
+import ../share/bedtime { Ending, Offer }
 import ../share/secrets { sample }
 
 const an_offer = Offer { treats: [:cup, :bus], remark: "" }
 
 // Returns the first rule that `user_id` breaks by this edit, starting from a State in which Ann and
 // Bo are friends, and Hana has paired them in duel 1. There Bo, the toddler, has just made offer 3.
-fn broken_by(user_id: Str, role: Int = 0, make_edit: fn(edit State)) -> Text? {
+fn broken_by(
+  user_id: Str,
+  role: Int = 0,
+  dealt: Secrets = sample(),
+  make_edit: fn(edit State),
+) -> Text? {
   var before = State {}
   befriend(edit before, "ann", "bo")
-  put_duel(edit before, "1", "hana", "ann", "bo")
+  put_duel(edit before, "1", "hana", "ann", "bo", dealt)
   for _ in 1..=3 {
     _ = before.duels.update("1", duel => duel.bedtime.offers.push(an_offer))
   }
@@ -59,8 +64,15 @@ test "only its owner can change a link" {
   expect broken_by("bo", db => db.links.put("ann", "a-code")) == "only its owner can change a link"
 }
 
-fn put_duel(edit db: State, id: Str, host_id: Str, parent_id: Str, toddler_id: Str) {
-  (people, dealt) = (People { host_id, parent_id, toddler_id }, sample())
+fn put_duel(
+  edit db: State,
+  id: Str,
+  host_id: Str,
+  parent_id: Str,
+  toddler_id: Str,
+  dealt: Secrets = sample(),
+) {
+  people = People { host_id, parent_id, toddler_id }
   db.duels.put(id, Duel { people, moved_at: Moment.epoch() })
   db.drowsiness.put(id, Private(toddler_id, dealt.drowsiness))
   db.patience.put(id, Private(parent_id, dealt.patience))
@@ -148,4 +160,36 @@ test "only an accepted offer gives treats or decides a duel" {
   })
 
   expect reordering == rule
+}
+
+test "a duel's own secrets decide when and how it ends" {
+  // The cup takes 1 minute and causes 1 yawn. The bus then makes it 4 minutes and 3 yawns.
+  (dealt, right_count, right_ending): (Secrets, Int, Ending?) = each(
+    (sample(patience: 5, sleep_point: 4), 2, none),
+    (sample(patience: 5, sleep_point: 3), 2, some(:decided(:asleep))),
+    (sample(patience: 4, sleep_point: 3), 2, some(:decided(:meltdown))),
+    (sample(patience: 4, sleep_point: 1), 1, some(:decided(:asleep))),
+  )
+
+  endings: List<Ending?> = [
+    none, some(:called_off), some(:decided(:meltdown)), some(:decided(:asleep)),
+    some(:decided(:still_awake)),
+  ]
+  for count in 1..=2 {
+    for ending in endings {
+      broken = broken_by("ann", dealt: dealt, db => {
+        _ = db.duels.update("1", duel => {
+          force_accept(edit duel.bedtime, 3)
+          duel.bedtime.given.truncate(count)
+          duel.bedtime.ending = ending
+        })
+      })
+
+      if count == right_count and ending == right_ending {
+        expect broken is none
+      } else {
+        expect broken == "a duel's own secrets decide when and how it ends"
+      }
+    }
+  }
 }
