@@ -1,10 +1,23 @@
-// The ways that one change may alter a duel, for `State.rules`. These use none of Bedtime's
-// methods, so that a mistake in one of those isn't in the rules too.
+// The ways that one change may alter a duel, for `State.rules`. These use no method of Bedtime
+// or of People, so that a mistake in one of those isn't in the rules too.
 import ../share/secrets { Secrets }
-import ./state { Duel }
+import ./state { Duel, People }
 
 pub fn stays_ended(before: Duel, after: Duel) -> Bool {
   before.bedtime.ending is none or after == before
+}
+
+pub fn is_in_duel(duel: Duel, user_id: Str) -> Bool {
+  People { host_id, parent_id, toddler_id } = duel.people
+  user_id == host_id or user_id == parent_id or user_id == toddler_id
+}
+
+pub fn names_who_called_off(before: Duel, after: Duel, user_id: Str) -> Bool {
+  if before.bedtime.ending is none and after.bedtime.ending == some(:called_off) {
+    return after.called_off_by == user_id
+  }
+
+  after.called_off_by == before.called_off_by
 }
 
 fn is_turn_of(duel: Duel, user_id: Str) -> Bool {

@@ -126,10 +126,11 @@ pub State is saved_state.Stored {
     State { names, friendships, links, duels, drowsiness, patience, sleep_points } = after
 
     only_own_name = names.all_changes(before.names, (member_id, _, _) => member_id == tx.user_id)
-    tx.guard_rule(
+    kept_names = tx.keeps_rule(
       "only staff can set someone else's name",
       only_own_name or tx.role >= Role.staff.rank(),
     )
+    proved require kept_names
 
     own_friendships = friendships.all_changes(before.friendships, (pair, _, _) => {
       pair.0 == tx.user_id or pair.1 == tx.user_id
@@ -173,6 +174,14 @@ pub State is saved_state.Stored {
     kept_ended = tx.keeps_rule("a duel that has ended never changes", stays_ended)
     proved require kept_ended
 
+    by_its_people = all_moves(before, after, (duel, _) => fair_play.is_in_duel(duel, tx.user_id))
+    kept_people = tx.keeps_rule("only its host and its players change a duel", by_its_people)
+    proved require kept_people
+
+    is_named = all_moves(before, after, (a, b) => fair_play.names_who_called_off(a, b, tx.user_id))
+    kept_named = tx.keeps_rule("a duel names whoever called it off", is_named)
+    proved require kept_named
+
     in_turn = all_moves(before, after, (a, b) => fair_play.offers_in_turn(a, b, tx.user_id))
     kept_turns = tx.keeps_rule("the players take turns to make offers", in_turn)
     proved require kept_turns
@@ -206,6 +215,17 @@ pub State is saved_state.Stored {
 
     kept_mutual = checks.keeps_rule("friendship goes both ways", is_mutual)
     proved require kept_mutual
+
+    // Only a new duel is tested, since `rules` keeps its people and its secrets from changing.
+    are_dealt = after.duels.all_changes(before.duels, (id, old_duel, new_duel) => {
+      (none, some(duel)) = (old_duel, new_duel) else return true
+      after.drowsiness.get(id)?.owner == duel.people.toddler_id
+        and after.patience.get(id)?.owner == duel.people.parent_id
+        and after.sleep_points.get(id)?.owner == nobody
+    })
+
+    kept_dealt = checks.keeps_rule("every duel has its three secrets", are_dealt)
+    proved require kept_dealt
   }
 }
 

@@ -104,6 +104,13 @@ test "each secret is dealt to the right player" {
   expect broken_by_deal(db => db.sleep_points.put("2", Private("ann", 40))) == rule
 }
 
+test "every duel has its three secrets" {
+  rule = "every duel has its three secrets"
+  expect broken_by_deal(db => db.drowsiness.remove("2")) == rule
+  expect broken_by_deal(db => db.patience.remove("2")) == rule
+  expect broken_by_deal(db => db.sleep_points.remove("2")) == rule
+}
+
 test "a duel's secrets never change" {
   rule = "a duel's secrets never change"
   wide_awake = Drowsiness { yawns: List.filled(9, u8(0)) }
@@ -125,6 +132,33 @@ fn force_accept(edit bedtime: Bedtime, number: Int) {
 test "a duel that has ended never changes" {
   expect broken_by("ann", db => put_duel(edit db, "ended", "hana", "ann", "bo"))
     == "a duel that has ended never changes"
+}
+
+fn force_call_off(edit db: State, blamed_id: Text?) {
+  _ = db.duels.update("1", duel => {
+    duel.bedtime.ending = :called_off
+    duel.called_off_by = blamed_id
+  })
+}
+
+test "only its host and its players change a duel" {
+  insider = each("hana", "ann", "bo")
+  expect broken_by(insider, db => force_call_off(edit db, insider)) is none
+  for role in Role.all {
+    expect broken_by("cy", role.rank(), db => force_call_off(edit db, "cy"))
+      == "only its host and its players change a duel"
+  }
+}
+
+test "a duel names whoever called it off" {
+  rule = "a duel names whoever called it off"
+  expect broken_by("ann", db => force_call_off(edit db, "bo")) == rule
+  expect broken_by("ann", db => force_call_off(edit db, none)) == rule
+  naming_too_soon = broken_by("ann", db => {
+    _ = db.duels.update("1", duel => { duel.called_off_by = "ann" })
+  })
+
+  expect naming_too_soon == rule
 }
 
 test "the players take turns to make offers" {
@@ -182,6 +216,7 @@ test "a duel's own secrets decide when and how it ends" {
           force_accept(edit duel.bedtime, 3)
           duel.bedtime.given.truncate(count)
           duel.bedtime.ending = ending
+          if ending is some(:called_off) { duel.called_off_by = "ann" }
         })
       })
 
