@@ -73,14 +73,22 @@ pub fn Bedtime.servings_left(self, treat: Treat) -> Int {
   servings_of_each - @given.count(it => it == treat)
 }
 
-pub fn Bedtime.propose(edit self, side: Side, treats: Bundle, remark: Remark) {
-  spec may_offer = old @ending is none and side == old @turn() and old @offers.size < 60
-  spec are_different = every i in 0..treats.size {
+pub spec fn Bedtime.allows_offer(self, treats: [Treat]) -> Bool {
+  are_different = every i in 0..treats.size {
     every j in 0..i { treats[i] != treats[j] }
   }
 
-  spec are_left = every treat in treats { (old @given).count(it => it == treat) < 2 }
-  claim succeeds == (may_offer and are_different and are_left)
+  are_left = every treat in treats { @given.count(it => it == treat) < 2 }
+  @ending is none and @offers.size < 60 and are_different and are_left
+}
+
+pub spec fn Bedtime.allows_accepting(self, offer_number: Int) -> Bool {
+  @ending is none and offer_number == @offers.size and @offers.last()?.is_accepted == false
+}
+
+pub fn Bedtime.propose(edit self, side: Side, treats: Bundle, remark: Remark) {
+  claim succeeds == (side == old @turn() and (old self).allows_offer(treats))
+  claim if succeeds { @move_count() == old @move_count() + 1 }
   claim if fails { identical(self, old self) }
 
   // It's saved as it was listed, and then waits for the other side.
@@ -101,9 +109,8 @@ pub fn Bedtime.propose(edit self, side: Side, treats: Bundle, remark: Remark) {
 }
 
 pub fn Bedtime.accept(edit self, side: Side, offer_number: Int, hidden: Secrets) {
-  spec is_open = old @ending is none and (old @offers).last()?.is_accepted == false
-  claim succeeds
-    == (is_open and offer_number == old @offers.size and side != maker_of(offer_number))
+  claim succeeds == (side != maker_of(offer_number) and (old self).allows_accepting(offer_number))
+  claim if succeeds { @move_count() == old @move_count() + 1 }
   claim if fails { identical(self, old self) } else { @offers.last()?.is_accepted == true }
 
   // The duel ends at the first treat that has a verdict, and with that verdict.

@@ -20,7 +20,7 @@ pub fn names_who_called_off(before: Duel, after: Duel, user_id: Str) -> Bool {
   after.called_off_by == before.called_off_by
 }
 
-fn is_turn_of(duel: Duel, user_id: Str) -> Bool {
+pub fn is_turn_of(duel: Duel, user_id: Str) -> Bool {
   is_toddlers = duel.bedtime.offers.size % 2 == 0
   user_id == if is_toddlers { duel.people.toddler_id } else { duel.people.parent_id }
 }
@@ -31,6 +31,15 @@ pub fn offers_in_turn(before: Duel, after: Duel, user_id: Str) -> Bool {
   later.size == earlier.size + 1
     and not later[earlier.size].is_accepted
     and is_turn_of(before, user_id)
+}
+
+pub fn offers_within_limits(before: Duel, after: Duel) -> Bool {
+  (earlier, later) = (before.bedtime, after.bedtime)
+  offer = later.offers.get(earlier.offers.size) else return true
+  later.offers.size <= 60 and every i in 0..offer.treats.size {
+    treat = offer.treats[i]
+    not offer.treats[..i].has(treat) and later.given.count(it => it == treat) < 2
+  }
 }
 
 pub fn keeps_offers(before: Duel, after: Duel) -> Bool {

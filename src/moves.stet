@@ -1,8 +1,9 @@
 // What people do in a duel. share/bedtime.stet decides whether each move is allowed.
 import calls
 import server/backend { Tx }
-import ../share/bedtime { Bundle, Refusal, Remark }
+import ../share/bedtime { Bundle, Offer, Refusal, Remark }
 import ./access
+import ./fair_play { is_in_duel, is_turn_of }
 import ./state { Duel, State }
 
 // `moves_seen` is the duel's `move_count` as the player's screen showed it, so that nobody turns
@@ -15,6 +16,17 @@ export mutation propose(
   treats: Bundle,
   remark: Remark,
 ) {
+  spec found = (old db).duels.row(id)
+  claim succeeds
+    == (found is some(it)
+      and is_turn_of(it, tx.user_id)
+      and moves_seen == it.bedtime.move_count()
+      and it.bedtime.allows_offer(treats))
+  claim if succeeds and found is some(it) {
+    db.duels.row(id) is some(saved)
+      and saved.bedtime.offers == it.bedtime.offers + [Offer { treats, remark }]
+  }
+
   var duel = access.duel(db, tx.user_id, id)
   side = access.side_of(duel.people, tx.user_id)
   if moves_seen != duel.bedtime.move_count() {
@@ -28,6 +40,15 @@ export mutation propose(
 // This is the only export that opens all three saved secrets. All that it lets out is how many of
 // the treats were given, and how the duel ended if it did.
 export mutation accept(edit db: State, edit tx: Tx, id: Text, offer_number: Int) {
+  spec found = (old db).duels.row(id)
+  claim succeeds
+    == (found is some(it)
+      and is_turn_of(it, tx.user_id)
+      and it.bedtime.allows_accepting(offer_number))
+  claim if succeeds {
+    db.duels.row(id)?.bedtime.offers.get(offer_number - 1)?.is_accepted == true
+  }
+
   var duel = access.duel(db, tx.user_id, id)
   side = access.side_of(duel.people, tx.user_id)
   hidden = db.open_secrets(id) else panic("a duel's secrets are saved with it")
@@ -36,6 +57,10 @@ export mutation accept(edit db: State, edit tx: Tx, id: Text, offer_number: Int)
 }
 
 export mutation call_off(edit db: State, edit tx: Tx, id: Text) {
+  spec found = (old db).duels.row(id)
+  claim succeeds == (found is some(it) and is_in_duel(it, tx.user_id) and it.bedtime.ending is none)
+  claim if succeeds { db.duels.row(id)?.bedtime.ending == some(:called_off) }
+
   var duel = access.duel(db, tx.user_id, id)
   duel.bedtime.call_off() catch refusal { refuse(refusal) }
   duel.called_off_by = tx.user_id

@@ -80,6 +80,10 @@ pub fn State.may_seat(self, host_id: Text, player_id: Text) -> Bool {
 // A claim in main.stet lists who may call this.
 pub fn State.open_secrets(self, duel_id: Str) -> Secrets? {
   // The rules and the code both call this, so only these claims would notice a mistake in it.
+  claim (result is none)
+    == (@drowsiness.row(duel_id) is none
+      or @patience.row(duel_id) is none
+      or @sleep_points.row(duel_id) is none)
   claim if result is some(hidden) {
     holds(@drowsiness.row(duel_id), hidden.drowsiness)
       and holds(@patience.row(duel_id), hidden.patience)
@@ -185,6 +189,10 @@ pub State is saved_state.Stored {
     in_turn = all_moves(before, after, (a, b) => fair_play.offers_in_turn(a, b, tx.user_id))
     kept_turns = tx.keeps_rule("the players take turns to make offers", in_turn)
     proved require kept_turns
+
+    within_limits = all_moves(before, after, fair_play.offers_within_limits)
+    kept_limits = tx.keeps_rule("an offer keeps to the limits", within_limits)
+    proved require kept_limits
 
     keeps_offers = all_moves(before, after, fair_play.keeps_offers)
     kept_offers = tx.keeps_rule("nobody changes or withdraws an offer", keeps_offers)

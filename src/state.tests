@@ -3,24 +3,27 @@
 // another rule might happen to refuse the same edit.
 import ../share/bedtime { Ending, Offer }
 import ../share/secrets { sample }
+import ../share/treats { Treat }
 
 const an_offer = Offer { treats: [:cup, :bus], remark: "" }
+
+fn haggled(offers: Size, given: List<Treat> = []) -> Bedtime {
+  Bedtime { offers: List.filled(offers, an_offer), given }
+}
 
 // Returns the first rule that `user_id` breaks by this edit, starting from a State in which Ann and
 // Bo are friends, and Hana has paired them in duel 1. There Bo, the toddler, has just made offer 3.
 fn broken_by(
   user_id: Str,
   role: Int = 0,
+  so_far: Bedtime = haggled(3),
   dealt: Secrets = sample(),
   make_edit: fn(edit State),
 ) -> Text? {
   var before = State {}
   befriend(edit before, "ann", "bo")
   put_duel(edit before, "1", "hana", "ann", "bo", dealt)
-  for _ in 1..=3 {
-    _ = before.duels.update("1", duel => duel.bedtime.offers.push(an_offer))
-  }
-
+  _ = before.duels.update("1", duel => { duel.bedtime = so_far })
   put_duel(edit before, "ended", "hana", "ann", "bo")
   _ = before.duels.update("ended", duel => { duel.bedtime.ending = :called_off })
   var after = copy before, tx = saved_state.fake_tx(user_id, Moment.epoch(), role)
@@ -120,8 +123,10 @@ test "a duel's secrets never change" {
   expect broken_by("ann", db => db.sleep_points.remove("1")) == rule
 }
 
-fn broken_by_move(user_id: Str, move: fn(edit Bedtime)) -> Text? {
-  broken_by(user_id, db => { _ = db.duels.update("1", duel => move(edit duel.bedtime)) })
+fn broken_by_move(user_id: Str, so_far: Bedtime = haggled(3), move: fn(edit Bedtime)) -> Text? {
+  broken_by(user_id, so_far: so_far, db => {
+    _ = db.duels.update("1", duel => move(edit duel.bedtime))
+  })
 }
 
 fn force_accept(edit bedtime: Bedtime, number: Int) {
@@ -168,6 +173,17 @@ test "the players take turns to make offers" {
   expect broken_by_move("ann", it => it.offers.extend([an_offer, an_offer])) == rule
   expect broken_by_move("ann", it => it.offers.push(Offer { ..an_offer, is_accepted: true }))
     == rule
+}
+
+test "an offer keeps to the limits" {
+  rule = "an offer keeps to the limits"
+  repeating = Offer { ..an_offer, treats: [:cup, :bus, :cup] }
+  expect broken_by_move("ann", it => it.offers.push(repeating)) == rule
+  expect broken_by_move("ann", haggled(3, given: [:bus]), it => it.offers.push(an_offer)) is none
+  expect broken_by_move("ann", haggled(3, given: [:bus, :bus]), it => it.offers.push(an_offer))
+    == rule
+  expect broken_by_move("ann", haggled(59), it => it.offers.push(an_offer)) is none
+  expect broken_by_move("bo", haggled(60), it => it.offers.push(an_offer)) == rule
 }
 
 test "nobody changes or withdraws an offer" {
