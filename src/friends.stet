@@ -28,24 +28,39 @@ export query inviter(user: User, db: State, code: Text) -> Inviter {
 }
 
 export mutation add(user: User, edit db: State, edit tx: Tx, code: Text) {
+  // The user gains one friend, whose link has this code, and nobody else.
+  claim every other_id: Text {
+    are_friends(db, user.id, other_id)
+      == (are_friends(old db, user.id, other_id)
+        or (other_id != user.id and (old db).links.row(other_id) == code))
+  }
+
   id = access.link_owner_id(db, code)
   match access.relation(db, user, id) {
     :yourself => fail calls.invalid("That's your own link. Send it to a friend.")
     :friend => return
-    :stranger => {
-      db.friendships.put((user.id, id), tx.now)
-      db.friendships.put((id, user.id), tx.now)
-    }
+    :stranger => db.befriend(user.id, id, tx.now)
   }
 }
 
 // The user's link goes too, or whoever was removed could use it to come straight back.
 export mutation remove(user: User, edit db: State, id: Text) {
+  claim succeeds == (id != user.id and are_friends(old db, user.id, id))
+  claim if succeeds {
+    every other_id: Text {
+      are_friends(db, user.id, other_id)
+        == (other_id != id and are_friends(old db, user.id, other_id))
+    }
+  }
+
   if access.relation(db, user, id) is not :friend {
     fail calls.not_found("You two are no longer friends.")
   }
 
-  db.friendships.remove((user.id, id))
-  db.friendships.remove((id, user.id))
+  db.unfriend(user.id, id)
   db.links.remove(user.id)
+}
+
+spec fn are_friends(db: State, one_id: Text, other_id: Text) -> Bool {
+  db.friendships.row((one_id, other_id)) is not none
 }

@@ -13,6 +13,7 @@ import server/http
 import server/private_rows
 import server/saved_state
 import ./access
+import ./friends
 import ./moves
 import ./people
 import ./routes
@@ -22,6 +23,9 @@ import ./state { database }
 // A saved secret is only opened for its owner, to judge a bundle that has been accepted, or by the
 // rule that checks that judgment.
 claim never uses private_rows.read_as except [access.own, moves.accept, state.State.rules]
+
+// A friendship is only made by opening a link.
+claim never uses state.State.befriend except [friends.add]
 
 fn main() {
   system.private_file_modes()  // so that this machine's other users can't read what it saves

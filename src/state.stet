@@ -56,7 +56,8 @@ pub type State {
   pub names: store.Table<Text, UserName> = store.Table(),
 
   // When two people became friends, by their ids. Each friendship has a row in each direction.
-  pub friendships: store.Table<(Text, Text), Moment> = store.Table(),
+  // Other modules can only edit it by `befriend` and `unfriend`.
+  pub readonly friendships: store.Table<(Text, Text), Moment> = store.Table(),
 
   // The code in each member's link for making friends, by user id.
   pub links: store.Table<Text, Text, store.InMemory, LinkIndexes> = store.Table(),
@@ -69,6 +70,17 @@ pub type State {
 }
 
 pub State is store.Tables
+
+// A claim in main.stet lists who may call this.
+pub fn State.befriend(edit self, one_id: Str, other_id: Str, now: Moment) {
+  @friendships.put((one_id, other_id), now)
+  @friendships.put((other_id, one_id), now)
+}
+
+pub fn State.unfriend(edit self, one_id: Str, other_id: Str) {
+  @friendships.remove((one_id, other_id))
+  @friendships.remove((other_id, one_id))
+}
 
 pub fn State.may_seat(self, host_id: Text, player_id: Text) -> Bool {
   // The rules and the code both call this, so only this claim would notice a mistake in it.
@@ -142,6 +154,21 @@ pub State is saved_state.Stored {
 
     kept_friendships = tx.keeps_rule("nobody makes or ends others' friendships", own_friendships)
     proved require kept_friendships
+
+    // A rule can't see which code was sent. `friends.add` claims that it was that link's.
+    by_link = friendships.all_changes(before.friendships, (pair, _, since) => {
+      since is none or (pair.0 != pair.1 and (pair.0 == tx.user_id or before.links.has(pair.0)))
+    })
+
+    kept_by_link = tx.keeps_rule("a new friend is someone else, who has a link", by_link)
+    proved require kept_by_link
+
+    ends_link = friendships.all_changes(before.friendships, (_, _, since) => {
+      since is not none or not links.has(tx.user_id)
+    })
+
+    kept_ends_link = tx.keeps_rule("removing a friend ends one's link", ends_link)
+    proved require kept_ends_link
 
     own_link = links.all_changes(before.links, (owner_id, _, _) => owner_id == tx.user_id)
     kept_links = tx.keeps_rule("only its owner can change a link", own_link)

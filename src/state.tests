@@ -12,7 +12,8 @@ fn haggled(offers: Size, given: List<Treat> = []) -> Bedtime {
 }
 
 // Returns the first rule that `user_id` breaks by this edit, starting from a State in which Ann and
-// Bo are friends, and Hana has paired them in duel 1. There Bo, the toddler, has just made offer 3.
+// Bo are friends, only Ann has a link, and Hana has paired them in duel 1. There Bo, the toddler,
+// has just made offer 3, unless `so_far` says otherwise.
 fn broken_by(
   user_id: Str,
   role: Int = 0,
@@ -21,7 +22,8 @@ fn broken_by(
   make_edit: fn(edit State),
 ) -> Text? {
   var before = State {}
-  befriend(edit before, "ann", "bo")
+  before.befriend("ann", "bo", Moment.epoch())
+  before.links.put("ann", "anns-code")
   put_duel(edit before, "1", "hana", "ann", "bo", dealt)
   _ = before.duels.update("1", duel => { duel.bedtime = so_far })
   put_duel(edit before, "ended", "hana", "ann", "bo")
@@ -39,21 +41,23 @@ test "only staff can set someone else's name" {
   expect broken_by("bo", Role.staff.rank(), db => db.names.put("ann", "Ann")) is none
 }
 
-fn befriend(edit db: State, one: Str, other: Str) {
-  db.friendships.put((one, other), Moment.epoch())
-  db.friendships.put((other, one), Moment.epoch())
-}
-
-fn unfriend(edit db: State, one: Str, other: Str) {
-  db.friendships.remove((one, other))
-  db.friendships.remove((other, one))
-}
-
 test "nobody makes or ends others' friendships" {
   rule = "nobody makes or ends others' friendships"
-  expect broken_by("cy", db => befriend(edit db, "ann", "cy")) is none
-  expect broken_by("bo", db => befriend(edit db, "ann", "cy")) == rule
-  expect broken_by("cy", db => unfriend(edit db, "ann", "bo")) == rule
+  expect broken_by("cy", db => db.befriend("ann", "cy", Moment.epoch())) is none
+  expect broken_by("bo", db => db.befriend("ann", "cy", Moment.epoch())) == rule
+  expect broken_by("cy", db => db.unfriend("ann", "bo")) == rule
+}
+
+test "a new friend is someone else, who has a link" {
+  rule = "a new friend is someone else, who has a link"
+  expect broken_by("cy", db => db.befriend("cy", "bo", Moment.epoch())) == rule
+  expect broken_by("ann", db => db.befriend("ann", "cy", Moment.epoch())) == rule
+  expect broken_by("ann", db => db.befriend("ann", "ann", Moment.epoch())) == rule
+}
+
+test "removing a friend ends one's link" {
+  expect broken_by("ann", db => db.unfriend("ann", "bo")) == "removing a friend ends one's link"
+  expect broken_by("bo", db => db.unfriend("ann", "bo")) is none
 }
 
 test "friendship goes both ways" {
