@@ -22,7 +22,7 @@ export mutation start(_user: User, parent_id: Text, toddler_id: Text) -> After<P
   After(Pairing { parent_id, toddler_id, dealt: secrets.deal() })
 }
 
-data Pairing { parent_id: Text, toddler_id: Text, dealt: Secrets }
+pub data Pairing { parent_id: Text, toddler_id: Text, dealt: Secrets }
 
 Pairing is backend.Change {
   fn save(self, user: User, edit db: State, edit tx: Tx) -> Started {

@@ -1,17 +1,20 @@
-// Proves that a duel's screen gives away nobody else's secret. Nothing calls this.
-import server/backend { User }
+// Proves that the server gives away nobody else's secret. Each proof makes one call in two worlds,
+// which differ only in secrets, and compares what comes of it. Nothing calls these.
+import server/backend { Tx, User }
 import server/private_rows { Private }
 import server/store
 import ../share/secrets { Secrets }
-import ./duels { ShownDuel }
+import ./duels
+import ./hosting { Pairing }
+import ./lobby
+import ./moves
+import ./scores
 import ./state { State }
 
-type Outcome<E> = replied(ShownDuel) | refused(E)
-
-// Whichever duel a user asks for, they get the same reply or refusal if those of a duel's secrets
+// A user gets the same reply or refusal from each query about duels, if those of any duel's secrets
 // that aren't theirs are swapped for any others.
 pub fn shows_only_own_secret(
-  edit db: State,
+  db: State,
   user: User,
   asked_id: Text,
   id: Text,
@@ -19,25 +22,47 @@ pub fn shows_only_own_secret(
 ) -> ProofOnly<Bool> fails nothing {
   claim result
 
-  before = outcome(() => duels.show(user, db, asked_id))
-  swap_unless_own(edit db.drowsiness, user, id, others.drowsiness)
-  swap_unless_own(edit db.patience, user, id, others.patience)
-  swap_unless_own(edit db.sleep_points, user, id, others.sleep_point)
-  after = outcome(() => duels.show(user, db, asked_id))
-  proof_only(identical(before, after))
+  other_db = with_secrets(db, id, others, kept_for: user.id)
+  shown = ask_both(db, other_db, it => duels.show(user, it, asked_id))
+  rematch = ask_both(db, other_db, it => hosting.rematch(user, it, asked_id))
+  running = ask_both(db, other_db, it => lobby.running(user, it))
+  recent = ask_both(db, other_db, it => scores.recent(user, it))
+  latest = ask_both(db, other_db, it => scores.latest_results(user, it))
+  proof_only(agree(shown) and agree(rematch) and agree(running) and agree(recent) and agree(latest))
 }
 
-fn outcome<E>(ask: fn() -> ShownDuel fails E) -> Outcome<E> {
-  :replied(ask() catch refusal { return :refused(refusal) })
+spec fn agree<T>(pair: (T, T)) -> Bool { identical(pair.0, pair.1) }
+
+fn ask_both<T, E>(
+  one: State,
+  other: State,
+  ask: fn(State) -> T fails E,
+) -> (Outcome<T, E>, Outcome<T, E>) {
+  (outcome(() => ask(one)), outcome(() => ask(other)))
 }
 
-fn swap_unless_own<T: store.Row + Copy + Owned>(
+type Outcome<T, E> = replied(T) | refused(E)
+
+fn outcome<T, E>(call: fn() -> T fails E) -> Outcome<T, E> {
+  :replied(call() catch refusal { return :refused(refusal) })
+}
+
+// A copy of `db` in which one duel has other secrets, apart from any that `kept_for` owns.
+fn with_secrets(db: State, id: Text, others: Secrets, kept_for: Text? = none) -> State {
+  var other_db = copy db
+  swap(edit other_db.drowsiness, id, others.drowsiness, kept_for)
+  swap(edit other_db.patience, id, others.patience, kept_for)
+  swap(edit other_db.sleep_points, id, others.sleep_point, kept_for)
+  other_db
+}
+
+fn swap<T: store.Row + Copy + Owned>(
   edit table: store.Table<Text, Private<T>>,
-  user: User,
   id: Text,
   other: T,
+  kept_for: Text?,
 ) {
-  if table.get(id) is some(secret) and secret.owner != user.id {
+  if table.get(id) is some(secret) and kept_for != secret.owner {
     table.put(id, Private(secret.owner, other))
   }
 }
