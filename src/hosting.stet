@@ -24,7 +24,7 @@ export mutation start(_user: User, parent_id: Text, toddler_id: Text) -> After<P
 
 pub data Pairing { parent_id: Text, toddler_id: Text, dealt: Secrets }
 
-Pairing is backend.Change {
+pub Pairing is backend.Change {
   fn save(self, user: User, edit db: State, edit tx: Tx) -> Started {
     if @parent_id == @toddler_id { fail calls.invalid("Choose two different people.") }
     people = People { host_id: tx.user_id, parent_id: @parent_id, toddler_id: @toddler_id }
