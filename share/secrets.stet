@@ -27,6 +27,8 @@ pub fn Drowsiness.after(self, treats: [Treat]) -> Int {
 pub data Secrets { drowsiness: Drowsiness, patience: Int, sleep_point: Int }
 
 pub fn deal() -> Secrets {
+  claim 24 <= result.patience <= 36 and 32 <= result.sleep_point <= 44
+
   Secrets {
     drowsiness: deal_drowsiness(),
     patience: random_between(least_patience, most_patience),

@@ -38,3 +38,12 @@ test "the deals cover just the ranges and amounts that the players are told of" 
     for order in orders { expect order.sorted() == amounts }
   }
 }
+
+test "knowing one of a deal's secrets rules out no value of another" {
+  deals = List.filled_by(5000, _ => deal())
+  expect Set.of(deals.map(it => (it.patience, it.sleep_point))).size == 13 * 13
+  for treat in Treat.all {
+    expect Set.of(deals.map(it => (it.drowsiness.from(treat), it.patience))).size == 3 * 13
+    expect Set.of(deals.map(it => (it.drowsiness.from(treat), it.sleep_point))).size == 3 * 13
+  }
+}

@@ -5,7 +5,7 @@ import server/backend { User }
 import server/private_rows { Private }
 import ../share/bedtime { Side }
 import ../share/seat { Seat }
-import ./state { Duel, People, State }
+import ./state { Duel, People, State, holds }
 
 // ## Friends
 
@@ -67,6 +67,15 @@ pub fn ended_duels(db: State, user: User, limit: Size) -> Map<Text, Duel> {
 // ## Secrets
 
 pub fn seat(db: State, user: User, duel_id: Str) -> Seat {
+  // What a player is shown is what they're judged by.
+  spec drowsiness_row = db.drowsiness.row(duel_id)
+  spec patience_row = db.patience.row(duel_id)
+  claim match result {
+    :toddler(shown) => holds(drowsiness_row, shown)
+    :parent(shown) => holds(patience_row, shown)
+    :host => drowsiness_row?.owner != user.id and patience_row?.owner != user.id
+  }
+
   if own(user, db.drowsiness.get(duel_id)) is some(drowsiness) { return :toddler(drowsiness) }
   if own(user, db.patience.get(duel_id)) is some(patience) { return :parent(patience) }
   :host

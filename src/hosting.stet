@@ -19,6 +19,9 @@ pub data Started { id: Text, is_new: Bool }
 
 // A transaction can't draw random numbers, so they're dealt first, and Pairing's `save` follows.
 export mutation start(_user: User, parent_id: Text, toddler_id: Text) -> After<Pairing, Started> {
+  // The deal can't be given away here, by a refusal or by who gets which seat.
+  claim succeeds and result.value.parent_id == parent_id and result.value.toddler_id == toddler_id
+
   After(Pairing { parent_id, toddler_id, dealt: secrets.deal() })
 }
 
@@ -26,6 +29,18 @@ pub data Pairing { parent_id: Text, toddler_id: Text, dealt: Secrets }
 
 pub Pairing is backend.Change {
   fn save(self, user: User, edit db: State, edit tx: Tx) -> Started {
+    claim succeeds
+      == (@parent_id != @toddler_id
+        and (old db).may_seat(tx.user_id, @parent_id)
+        and (old db).may_seat(tx.user_id, @toddler_id))
+
+    // The players get the seats that were asked for, and each secret is saved in its own row.
+    claim if succeeds and result.is_new {
+      db.duels.row(result.id)?.people
+          == People { host_id: tx.user_id, parent_id: @parent_id, toddler_id: @toddler_id }
+        and db.has_secrets(result.id, @dealt)
+    }
+
     if @parent_id == @toddler_id { fail calls.invalid("Choose two different people.") }
     people = People { host_id: tx.user_id, parent_id: @parent_id, toddler_id: @toddler_id }
     if not access.may_pair(db, people) { fail calls.forbidden("You can only pair your friends.") }

@@ -96,11 +96,7 @@ pub fn State.open_secrets(self, duel_id: Str) -> Secrets? {
     == (@drowsiness.row(duel_id) is none
       or @patience.row(duel_id) is none
       or @sleep_points.row(duel_id) is none)
-  claim if result is some(hidden) {
-    holds(@drowsiness.row(duel_id), hidden.drowsiness)
-      and holds(@patience.row(duel_id), hidden.patience)
-      and holds(@sleep_points.row(duel_id), hidden.sleep_point)
-  }
+  claim if result is some(hidden) { @has_secrets(duel_id, hidden) }
 
   Secrets {
     drowsiness: unseal(try @drowsiness.get(duel_id)),
@@ -109,7 +105,13 @@ pub fn State.open_secrets(self, duel_id: Str) -> Secrets? {
   }
 }
 
-spec fn holds<T: Copy + Owned>(row: Private<T>?, secret: T) -> Bool {
+pub spec fn State.has_secrets(self, duel_id: Str, hidden: Secrets) -> Bool {
+  holds(@drowsiness.row(duel_id), hidden.drowsiness)
+    and holds(@patience.row(duel_id), hidden.patience)
+    and holds(@sleep_points.row(duel_id), hidden.sleep_point)
+}
+
+pub spec fn holds<T: Copy + Owned>(row: Private<T>?, secret: T) -> Bool {
   row is some(sealed) and identical(sealed, Private(sealed.owner, secret))
 }
 
