@@ -3,6 +3,24 @@ pub fn sample(patience: Int = 39, sleep_point: Int = 48) -> Secrets {
   Secrets { drowsiness: Drowsiness { yawns: [9, 3, 6, 2, 7, 4, 5, 1, 3] }, patience, sleep_point }
 }
 
+// Loads the dice, so that the next deal is this one. It has to be one that could be dealt.
+pub fn deal_next(wanted: Secrets) {
+  for kind in Kind.all {
+    amounts = kind.treats().map(treat => wanted.drowsiness.from(treat))
+    for i, amount in amounts {
+      Random.below.answer_next(amounts[i..].count(later => later < amount))
+    }
+  }
+
+  Random.below.answer_next(wanted.patience - least_patience)
+  Random.below.answer_next(wanted.sleep_point - least_sleep_point)
+}
+
+test "loaded dice deal what was asked for" {
+  deal_next(sample(patience: 25, sleep_point: 43))
+  expect deal() == sample(patience: 25, sleep_point: 43)
+}
+
 // These take 17 minutes and cause 27 yawns. The dragon then makes it 23 minutes and 36 yawns.
 const nine_treats: List<Treat> = [:cup, :cup, :drop, :drop, :bus, :bus, :twinkle, :boat, :twinkle]
 

@@ -2,7 +2,7 @@ import random
 import tasks
 import server/scenarios { TestClient, kill, start, wait }
 import ../share/bedtime { Bedtime, Ending }
-import ../share/secrets { Secrets, Verdict }
+import ../share/secrets { Secrets, Verdict, deal_next, sample }
 import ../share/treats { Treat, minutes_for }
 import ./account { joined, signed_in }
 import ./duels
@@ -86,6 +86,40 @@ test "the server judges a duel by the numbers that it showed the players" {
     }
 
     expect endings.size == 3
+  })
+}
+
+test "a duel ends at the very minute or yawn that was dealt" {
+  // Minutes so far: 6, 12, 15, 20, 22, 23, 24, 27, 30, 32
+  // Yawns so far:   9, 18, 25, 28, 32, 33, 34, 36, 38, 43
+  bundles: List<Bundle> = [
+    [:dragon],
+    [:dragon, :boat],
+    [:rocket, :twinkle, :cup],
+    [:cup, :bus],
+    [:bus, :glass, :drop],
+  ]
+
+  (patience, sleep_point, count, verdict) = each(
+    (36, 32, 5, Verdict.asleep),
+    (36, 33, 6, Verdict.asleep),
+    (24, 34, 7, Verdict.meltdown),
+    (25, 34, 7, Verdict.asleep),
+    (32, 44, 10, Verdict.meltdown),
+    (33, 43, 10, Verdict.asleep),
+    (33, 44, 10, Verdict.still_awake),
+  )
+
+  play(() => {
+    group = trio()
+    deal_next(sample(patience, sleep_point))
+    id = start_duel(group)
+    for bundle in bundles {
+      if bedtime_of(group, id).ending is none { strike_deal(group, id, bundle) }
+    }
+
+    played = bedtime_of(group, id)
+    expect (played.given.size, played.ending) == (count, some(:decided(verdict)))
   })
 }
 
