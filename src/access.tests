@@ -37,7 +37,7 @@ test "only staff can tell what a member's email address is" with scenarios {
 test "nobody outside a duel can tell that it exists, even an admin or a friend" with scenarios {
   set_time_limit(5m)
   two_worlds.run(play, worlds => {
-    (group, nosy) = (trio(), joined("Nosy"))
+    (group, (nosy, _)) = (trio(), invited("nosy"))
     befriend(group.pat, nosy)
     befriend(group.tod, nosy)
     pairing = Server.hosting.start(group.pat_id, group.tod_id)

@@ -1,0 +1,55 @@
+// secrecy.stet covers the exports that it names. This tries every route, even one added later.
+import server/scenarios { Reply }
+import server/two_worlds
+import ../share/secrets { Drowsiness, deal_next, sample }
+import ./hosting { Trio, trio }
+import ./main { play }
+import ./moves { offer, strike_deal }
+import ./people { invited }
+
+with scenarios
+
+const other_drowsiness = Drowsiness { yawns: [6, 9, 3, 7, 4, 2, 1, 3, 5] }
+
+fn start_with(group: Trio, dealt: Secrets) -> Reply {
+  deal_next(dealt)
+  group.hana.post_call(Server.hosting.start(group.pat_id, group.tod_id))
+}
+
+// The sleep point differs each time too, so it's kept from both players.
+test "neither the other player nor the host can tell a player's numbers" {
+  set_time_limit(5m)
+  is_toddlers = each(true, false)
+  dealt = sample(patience: 24, sleep_point: 32)
+  otherwise = if is_toddlers {
+    Secrets { ..dealt, drowsiness: other_drowsiness, sleep_point: 44 }
+  } else {
+    Secrets { ..dealt, patience: 36, sleep_point: 44 }
+  }
+
+  two_worlds.run(play, worlds => {
+    group = trio()
+    _ = invited("bystander")  // This shows two_worlds how to call `set_password`.
+    started = worlds.secretly_either(
+      owner: if is_toddlers { group.tod } else { group.pat },
+      outsiders: [copy if is_toddlers { group.pat } else { group.tod }, copy group.hana],
+      () => start_with(group, dealt),
+      () => start_with(group, otherwise),
+    )
+
+    // These come within a minute and a yawn of the end, in one of the worlds.
+    id = started.text_at("id")
+    strike_deal(group, id, [:dragon, :boat, :bus])
+    strike_deal(group, id, [:dragon, :bus, :cup])
+
+    // This would end the duel in that world, but it's countered.
+    offer(group.tod, id, [:bunny])
+    offer(group.pat, id, [:cup])
+    for player in [copy group.pat, copy group.tod] {
+      expect player.send(Server.moves.accept(id, 3)) fails e and e.kind is :invalid
+    }
+
+    // It's left for the other player to move, since two_worlds then has them try each write.
+    if is_toddlers { offer(group.tod, id, [:cup]) }
+  })
+}
