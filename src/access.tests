@@ -71,6 +71,11 @@ fn set_up_users(name: Str) -> Customer {
   offer(user, id, [:dragon], "No, says {name}.")
   offer(friend, id, [:bus])
   user.send(Server.moves.accept(id, 3))
+
+  // The leaver is the parent in another duel, and has an offer to answer.
+  befriend(user, leaver)
+  leavers_duel = user.send(Server.hosting.start(leaver_id, friend_id(friend, name))).id
+  offer(user, leavers_duel, [:cup], "Don't go, says {name}.")
   Customer {
     people: [user, friend],
     staff: [copy admin, copy clerk],  // They may see every user's data.

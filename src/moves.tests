@@ -209,12 +209,22 @@ test "a duel goes on with the same secrets after a restart and a day's break" {
   })
 }
 
-test "a player whose account is disabled can't move, and the other can still call it off" {
+test "a player whose account is disabled is shut out of their duel, and the other can still call it off" {
   play(() => {
     group = trio()
     id = start_duel(group)
+    offer(group.tod, id, [:cup])
+    offer(group.pat, id, [:bus])
     signed_in("admin").send(Server.people.set_disabled(group.tod_id, true))
-    expect group.tod.send(Server.moves.propose(id, 0, [:cup], "")) fails e and e.kind is :signed_out
+    expect group.tod.send(Server.duels.show(id)) fails e and e.kind is :signed_out
+    for move in [
+      Server.moves.propose(id, 2, [:cup], ""),
+      Server.moves.accept(id, 2),
+      Server.moves.call_off(id),
+    ] {
+      expect group.tod.send(move) fails e and e.kind is :signed_out
+    }
+
     group.pat.send(Server.moves.call_off(id))
   })
 }
