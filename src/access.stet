@@ -5,6 +5,7 @@ import server/backend { User }
 import server/private_rows { Private }
 import ../share/bedtime { Side }
 import ../share/seat { Seat }
+import ./fair_play { is_in_duel }
 import ./state { Duel, People, State, holds }
 
 // ## Friends
@@ -56,11 +57,15 @@ pub fn side_of(people: People, user_id: Str) -> Side {
 
 // By id.
 pub fn running_duels(db: State, user: User) -> Map<Text, Duel> {
+  claim every _, found in result { is_in_duel(found, user.id) }
+
   db.duels.all_with_key(it => it.running, user.id).to_map()
 }
 
 // By id, with the latest first.
 pub fn ended_duels(db: State, user: User, limit: Size) -> Map<Text, Duel> {
+  claim every _, found in result { is_in_duel(found, user.id) }
+
   db.duels.all_by(it => it.ended).under(user.id).reversed().limit(limit).to_map()
 }
 

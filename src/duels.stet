@@ -4,6 +4,7 @@ import ../share/bedtime { Bedtime }
 import ../share/seat { Seat }
 import ./access
 import ./account { Member, member }
+import ./fair_play { is_in_duel }
 import ./state { People, State }
 
 pub data Cast { host: Member, parent: Member, toddler: Member }
@@ -18,6 +19,9 @@ pub fn cast_of(db: State, people: People) -> Cast {
 }
 
 export query show(user: User, db: State, id: Text) -> ShownDuel {
+  claim succeeds == (db.duels.row(id) is some(it) and is_in_duel(it, user.id))
+  claim if succeeds { db.duels.row(id)?.bedtime == result.bedtime }
+
   duel = access.duel(db, user.id, id)
   seat = access.seat(db, user, id)
   called_off_by = duel.called_off_by.map(user_id => account.name_of(db, user_id))

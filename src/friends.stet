@@ -15,7 +15,11 @@ export query list(user: User, db: State) -> List<Member> {
     .sorted_by(friend => unicode.lower(friend.name))
 }
 
-export query my_link(user: User, db: State) -> Text? { access.own_link(db, user) }
+export query my_link(user: User, db: State) -> Text? {
+  claim succeeds and result == db.links.row(user.id)
+
+  access.own_link(db, user)
+}
 
 // Any link that the user had before stops working.
 export mutation make_link(user: User, edit db: State, edit tx: Tx) {

@@ -37,14 +37,19 @@ pub data DuelIndexes { running: store.Index<Text>, ended: store.Index<(Text, Mom
 
 pub DuelIndexes is store.Indexes<Text, Duel> {
   fn add_keys(edit self, _id: Text, duel: Duel) {
+    // With a loop here, a proof wouldn't know whose duels a walk of `ended` finds.
     People { host_id, parent_id, toddler_id } = duel.people
-    for user_id in Set.of([host_id, parent_id, toddler_id]) {
-      if duel.bedtime.ending is none {
-        @running.add(user_id)
-      } else {
-        @ended.add((user_id, duel.moved_at))
-      }
-    }
+    @add_for(parent_id, duel)
+    @add_for(toddler_id, duel)
+    if host_id != parent_id and host_id != toddler_id { @add_for(host_id, duel) }
+  }
+}
+
+fn DuelIndexes.add_for(edit self, user_id: Text, duel: Duel) {
+  if duel.bedtime.ending is none {
+    @running.add(user_id)
+  } else {
+    @ended.add((user_id, duel.moved_at))
   }
 }
 
