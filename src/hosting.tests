@@ -4,6 +4,7 @@ import ./account { joined, signed_in }
 import ./duels
 import ./friends { befriend, friend_id }
 import ./main { play }
+import ./moves
 
 // Hana is a friend of both Pat and Tod, who aren't friends with each other.
 pub data Trio { hana: TestClient, pat: TestClient, tod: TestClient, pat_id: Text, tod_id: Text }
@@ -58,5 +59,19 @@ test "two friends who start the same pairing at once get one duel" with scenario
       started = tasks.map_index(players.size, i => players[i].send(starting))
       expect started.count(it => it.is_new) == 1 and started.all(it => it.id == started[0].id)
     })
+  })
+}
+
+test "a duel goes on after its host removes a player, but they can't be paired again"
+    with scenarios {
+  play(() => {
+    group = trio()
+    id = start_duel(group)
+    expect group.hana.send(Server.hosting.rematch(id)) is :may_start
+    group.hana.send(Server.friends.remove(group.tod_id))
+    group.tod.send(Server.moves.propose(id, 0, [:cup], ""))
+    group.hana.send(Server.moves.call_off(id))
+    expect group.hana.send(Server.hosting.rematch(id)) is :not_friends
+    expect start_duel(group) fails e and e.kind is :forbidden
   })
 }

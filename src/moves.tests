@@ -1,3 +1,4 @@
+import json
 import random
 import tasks
 import server/scenarios { TestClient, kill, start, wait }
@@ -149,6 +150,24 @@ test "an offer from a screen that's out of date is refused" {
   })
 }
 
+test "a bundle of no treats or five, or a remark of 81 characters, is refused" {
+  play(() => {
+    group = trio()
+    id = start_duel(group)
+    (count, length, is_valid) = each((0, 0, false), (5, 0, false), (1, 81, false), (4, 80, true))
+    body = json.fill(
+      `{"id": ?, "moves_seen": 0, "treats": ?, "remark": ?}`,
+      id,
+      Treat.all[..count].map(treat => Text(treat.name)),
+      "é".repeat(length),
+    )
+
+    expect group.tod.post("/_calls/moves/propose", body).status()
+      == if is_valid { 200 } else { 400 }
+    expect bedtime_of(group, id).offers.size == if is_valid { 1 } else { 0 }
+  })
+}
+
 test "the host can't move, and a stranger can't even call it off" {
   play(() => {
     (group, mal) = (trio(), joined("Mal"))
@@ -178,6 +197,33 @@ test "of an acceptance, a second one and a counter-offer sent at once, just one 
       after = bedtime_of(group, id)
       expected = if replies[1].status() == 200 { (2, 0) } else { (1, 1) }
       expect (after.offers.size, after.given.size) == expected
+    })
+  })
+}
+
+test "of a deciding acceptance and two callings-off sent at once, just one ends the duel" {
+  play(() => {
+    group = trio()
+    deal_next(sample(patience: 36, sleep_point: 32))
+    id = start_duel(group)
+    strike_deal(group, id, [:dragon, :boat])
+    offer(group.pat, id, [:dragon, :boat])
+    moves = [
+      group.tod.new_call(Server.moves.accept(id, 2)),
+      group.pat.new_call(Server.moves.call_off(id)),
+      group.hana.new_call(Server.moves.call_off(id)),
+    ]
+
+    simulate(only: [], () => {
+      statuses = tasks.map_index(moves.size, i => moves[i].send().status())
+      expect statuses.sorted() == [200, 400, 400]
+      shown = group.hana.send(Server.duels.show(id))
+      expect (shown.bedtime.ending, shown.bedtime.given.size, shown.called_off_by)
+        == match statuses {
+          [200, _, _] => (some(:decided(:asleep)), 4, none)
+          [_, 200, _] => (some(:called_off), 2, some("Pat"))
+          else => (some(:called_off), 2, some("Hana"))
+        }
     })
   })
 }

@@ -53,3 +53,15 @@ test "the chart and the list have each way that a duel can end" with scenarios, 
     expect joined("Mal").open_tab("/scores").is_visible("No duel has ended yet.")
   })
 }
+
+test "a win counts until 200 later duels have ended" with scenarios {
+  play(() => {
+    group = trio()
+    _ = duel_that_ends(group, :asleep)
+    for _ in 0..199 { group.hana.send(Server.moves.call_off(start_duel(group))) }
+    expect group.pat.send(Server.scores.recent()).standings.map(it => it.wins) == [1, 0]
+    group.hana.send(Server.moves.call_off(start_duel(group)))
+    Scores { standings: chart, past: listed } = group.pat.send(Server.scores.recent())
+    expect chart.is_empty() and listed.size == 200
+  })
+}
