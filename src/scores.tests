@@ -2,6 +2,7 @@ import test_tabs { css }
 import server/scenarios
 import ../share/secrets { Verdict }
 import ./account { joined }
+import ./friends { friend_id }
 import ./hosting { start_duel, trio }
 import ./main { play }
 import ./moves { bedtime_of, duel_that_ends, strike_deal }
@@ -63,5 +64,20 @@ test "a win counts until 200 later duels have ended" with scenarios {
     group.hana.send(Server.moves.call_off(start_duel(group)))
     Scores { standings: chart, past: listed } = group.pat.send(Server.scores.recent())
     expect chart.is_empty() and listed.size == 200
+  })
+}
+
+test "a duel counts once for a host who also played in it" with scenarios {
+  play(() => {
+    group = trio()
+    hana_id = friend_id(group.pat, "Hana")
+    (parent_id, toddler_id) = each((hana_id, group.pat_id), (group.pat_id, hana_id))
+    ids = List.filled_by(3, _ => {
+      id = group.hana.send(Server.hosting.start(parent_id, toddler_id)).id
+      group.hana.send(Server.moves.call_off(id))
+      id
+    })
+
+    expect group.hana.send(Server.scores.latest_results()).map(it => it.id) == ids.reversed()
   })
 }

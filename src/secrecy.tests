@@ -1,4 +1,5 @@
 // secrecy.stet covers the exports that it names. This tries every route, even one added later.
+import json
 import server/scenarios { Reply }
 import server/two_worlds
 import ../share/secrets { Drowsiness, deal_next, sample }
@@ -13,7 +14,11 @@ const other_drowsiness = Drowsiness { yawns: [6, 9, 3, 7, 4, 2, 1, 3, 5] }
 
 fn start_with(group: Trio, dealt: Secrets) -> Reply {
   deal_next(dealt)
-  group.hana.post_call(Server.hosting.start(group.pat_id, group.tod_id))
+  reply = group.hana.post_call(Server.hosting.start(group.pat_id, group.tod_id))
+
+  // two_worlds doesn't compare this reply, since it's the step that makes the secret.
+  expect reply.body == json.fill(`{"id":?,"is_new":true}`, reply.text_at("id"))
+  reply
 }
 
 // The sleep point differs each time too, so it's kept from both players.
