@@ -10,26 +10,42 @@ A bedtime bargaining duel. A host pairs two friends as parent and toddler, and t
 Create an account with the code that's mailed to you, which the server prints if it has no mail settings. Send someone your link from Friends, and host a duel. To try it alone, Practice has a computer opponent, and needs no account.
 
 ## What's proved
-For every change that the server makes, including any that's added later (src/state.stet, src/fair_play.stet):
+For every change that the server makes, including any that's added later (src/state.stet, src/fair_play.stet). Each of these is also checked as the change is saved.
 - The players take turns to make offers, and nobody changes or withdraws one.
+- No offer has a treat twice, or one that has already been given twice, and a duel has at most 60 offers.
 - Only the latest offer can be accepted, and only by the player who didn't make it.
-- Only accepting an offer gives treats or decides a duel, and its treats are given in their listed order.
+- Only accepting an offer gives treats or decides a duel. Its treats are given in their listed order, up to the first that ends the duel by its own saved secrets, and that verdict is the one that's saved.
+- Only its host and its players can change a duel or call it off, and it names the one who called it off.
+- Every duel has its three secrets. The drowsiness belongs to the toddler, the patience to the parent, and the sleep point to nobody.
 - A duel's people and secrets never change, and nor does a duel that has ended.
-- A host pairs only their friends or themselves. The drowsiness belongs to the toddler, and the patience to the parent.
-- Friendship goes both ways, and nobody makes or ends one between two other people.
+- A host pairs only their friends or themselves.
+- Friendship goes both ways, nobody makes or ends one between two other people, and removing a friend ends your link.
+- Only you can change your link, and only you or staff your name.
 
-For the game's rules (share/bedtime.stet, share/secrets.stet):
-- The other player can always accept the latest offer, until it's accepted or the duel ends.
-- After each treat, patience is checked before sleep, and sleep before victory. The duel ends at the first treat that decides it.
+For the game's rules (share/):
+- The minutes and the yawns are the sums over the treats that were given. Each of those earns a point, apart from one that ends in sleep or a meltdown.
+- After each treat, patience is checked before sleep, and sleep before victory.
 - Nobody wins once patience has run out, and the toddler never wins asleep or with fewer than ten treats.
-- Adding up the minutes and yawns is only tested, and so is that the server hands these rules the right secrets.
 
-For the secrets (src/main.stet, src/access.stet, src/secrecy.stet):
-- A saved secret is opened only for its owner, or in the mutation that accepts an offer.
-- The query that shows a duel gives you the same reply whatever the secrets that aren't yours are. Play still gives clues, as it's meant to: a meltdown at minute 26 says that patience was 26 or less.
+For what people ask of the server (src/moves.stet, src/hosting.stet, src/duels.stet, src/friends.stet, src/access.stet):
+- A pairing, an offer, an acceptance or a calling-off is taken exactly when the rules allow it. An offer is saved as it was sent, and a new duel has the seats that were asked for.
+- A duel is shown to its host and its players, and refused to anyone else. The lookups behind your lists and scores find only duels that you're in.
+- A friendship is only made by sending a link's code, which makes you the friend of that link's owner and of nobody else. Either of you can end it.
+
+For the secrets (src/secrecy.stet, src/main.stet, src/access.stet):
+- A saved secret is opened only for its owner, by the mutation that accepts an offer, or by the store's rules. The number in a player's seat is the saved one, by which the duel is judged.
+- A duel's screen, its rematch, the lists of duels and the scores give you the same reply or refusal, whatever the secrets that aren't yours are.
+- Starting a duel, offering, accepting and calling off each get the same reply or refusal, whatever the secrets are. Outside the tables of secrets they save the same too, apart from how many treats an acceptance gives and how the duel ends.
+- So play still gives clues, as it's meant to: a meltdown at minute 26 says that patience was 26 or less.
+
+### Where the proofs stop
+- They trust Stet's store, and that sign-in finds the right user. They say nothing of a call that panics, of timing, or of the logs and the data folder.
+- The proofs of secrecy cover the exports that src/secrecy.stet names. Other code can't open someone else's secret, but could test a guess at one with `==`. A test tries every route for that, as the host and as the other player, with two pairs of deals.
+- Rows that another release saved are only checked as the server starts, and only for one-way friendships and for a duel's secrets being missing or someone else's.
+- A bundle's size and a remark's length are checked as each request is read.
 
 ## What's only tested
-Everything else, including who may see a duel or call it off, friends' links, the deal, the limits on a bundle, the scores, accounts, Teddy, and all that the page shows. The tests include stale screens, moves at the same time, lost replies, crashes and restarts.
+Everything else, including the shuffle of the drowsiness and that no dealt number gives away another, that outsiders can't tell that a duel exists, that a disabled player is shut out, that the lists leave no duel out, reopening a duel that's already going, the scores, accounts, practice and Teddy, and all that the page shows. The tests include stale screens, moves at the same time, lost replies, crashes and restarts.
 
 ## Finding your way
 NOTES.md has the rules, and the questions that the brief left open. share/ is the game, which the server and the practice screen both use. src/ is the server, where state.stet has the data and access.stet says who may do what. The page starts in site/src/app.stet.

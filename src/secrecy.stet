@@ -104,6 +104,8 @@ pub fn accepting_tells_only_the_verdict(
   proof_only(identical(one.outcome, other.outcome) and (not went_alike or look_alike(one, other)))
 }
 
+// ## Comparing the two worlds
+
 fn progress(db: State, id: Text) -> (Int, Ending?)? {
   bedtime = (try db.duels.get(id)).bedtime
   (bedtime.given.size, bedtime.ending)
