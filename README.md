@@ -41,6 +41,7 @@ For the secrets (src/secrecy.stet, src/main.stet, src/access.stet):
 ### Where the proofs stop
 - They trust Stet's store, and that sign-in finds the right user. They say nothing of a call that panics, of timing, or of the logs and the data folder.
 - The proofs of secrecy cover the exports that src/secrecy.stet names. Other code can't open someone else's secret, but could test a guess at one with `==`. A test tries every route for that, as the host and as the other player, with two pairs of deals.
+- Code in src/state.stet itself could make a friendship with no code, since the store's rule only asks that the new friend has a link.
 - Rows that another release saved are only checked as the server starts, and only for one-way friendships and for a duel's secrets being missing or someone else's.
 - A bundle's size and a remark's length are checked as each request is read.
 

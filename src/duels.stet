@@ -20,7 +20,9 @@ pub fn cast_of(db: State, people: People) -> Cast {
 
 export query show(user: User, db: State, id: Text) -> ShownDuel {
   claim succeeds == (db.duels.row(id) is some(it) and is_in_duel(it, user.id))
-  claim if succeeds { db.duels.row(id)?.bedtime == result.bedtime }
+  claim if succeeds {
+    db.duels.row(id)?.bedtime == result.bedtime and result.seat == access.seat(db, user, id)
+  }
 
   duel = access.duel(db, user.id, id)
   seat = access.seat(db, user, id)
