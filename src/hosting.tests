@@ -1,5 +1,5 @@
 import tasks
-import server/scenarios { TestClient, anonymous }
+import server/scenarios { TestClient, anonymous, wait }
 import ./account { joined, signed_in }
 import ./duels
 import ./friends { befriend, friend_id }
@@ -73,5 +73,27 @@ test "a duel goes on after its host removes a player, but they can't be paired a
     group.hana.send(Server.moves.call_off(id))
     expect group.hana.send(Server.hosting.rematch(id)) is :not_friends
     expect start_duel(group) fails e and e.kind is :forbidden
+  })
+}
+
+// In a class of 32, it takes 496 duels for everyone to meet everyone.
+test "a host may start 500 duels in a day, and then has to wait for the next" with scenarios {
+  set_time_limit(2m)
+  play(() => {
+    group = trio()
+    for _ in 0..499 { group.hana.send(Server.moves.call_off(start_duel(group))) }
+    last_id = start_duel(group)
+    swapping = Server.hosting.start(group.tod_id, group.pat_id)
+    expect group.hana.send(swapping) fails e and e.message.contains("Try again tomorrow")
+
+    // A duel that's going on still opens and plays, and its players can still host their own.
+    expect start_duel(group) == last_id
+    group.tod.send(Server.moves.propose(last_id, 0, [:cup], ""))
+    expect group.pat.send(Server.hosting.start(group.pat_id, friend_id(group.pat, "Hana"))).is_new
+
+    wait(14h)
+    expect group.hana.send(swapping) fails e and e.message.contains("Try again tomorrow")
+    wait(1h)  // The scene began at 09:00 UTC.
+    expect group.hana.send(swapping).is_new
   })
 }
