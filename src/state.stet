@@ -1,5 +1,6 @@
 // What the server saves, and the rules that it follows. Rows are held in memory, and each change is
 // synced to a log on disk before the reply is sent.
+import time
 import server/members
 import server/private_rows { Private }
 import server/saved_state
@@ -32,8 +33,14 @@ pub data Duel {
   called_off_by: Text? = none,
 }
 
-// Each person's duels that are going on, and the rest by when they ended.
-pub data DuelIndexes { running: store.Index<Text>, ended: store.Index<(Text, Moment)> }
+pub data DuelIndexes {
+  // Each person's duels that are going on, and the rest by when they ended.
+  running: store.Index<Text>,
+  ended: store.Index<(Text, Moment)>,
+
+  // Each host's duels, by the day in UTC of their start or their latest move.
+  hosted: store.Index<(Text, time.Date)>,
+}
 
 pub DuelIndexes is store.Indexes<Text, Duel> {
   fn add_keys(edit self, _id: Text, duel: Duel) {
@@ -42,6 +49,7 @@ pub DuelIndexes is store.Indexes<Text, Duel> {
     @add_for(parent_id, duel)
     @add_for(toddler_id, duel)
     if host_id != parent_id and host_id != toddler_id { @add_for(host_id, duel) }
+    @hosted.add((host_id, time.date(duel.moved_at)))
   }
 }
 
@@ -191,6 +199,17 @@ pub State is saved_state.Stored {
 
     kept_pairs = tx.keeps_rule("a host pairs their own friends, who then stay", pairs_friends)
     proved require kept_pairs
+
+    // A duel is never removed, so this is what keeps one member from filling the server.
+    within_quota = duels.all_changes(before.duels, (_, old_duel, new_duel) => {
+      duel = new_duel else return true
+      today = (duel.people.host_id, time.date(tx.now))
+      duel.moved_at == tx.now
+        and (old_duel is not none or duels.count_by(it => it.hosted, today) <= 500)
+    })
+
+    kept_quota = tx.keeps_rule("a host starts at most 500 duels in a day", within_quota)
+    proved require kept_quota
 
     right_owners = drowsiness.all_changes(before.drowsiness, (id, _, row) => {
       row?.owner == duels.get(id)?.people.toddler_id

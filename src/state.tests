@@ -96,6 +96,23 @@ test "a host pairs their own friends, who then stay" {
   expect broken_by("hana", db => db.duels.remove("1")) == rule
 }
 
+test "a host starts at most 500 duels in a day" {
+  rule = "a host starts at most 500 duels in a day"
+  count = each(500, 501)
+  broken = broken_by("ann", db => {
+    for i in 0..count { put_duel(edit db, "new-{i}", "ann", "ann", "bo") }
+  })
+
+  expect if count == 500 { broken is none } else { broken == rule }
+
+  // Nor can a duel be counted against another day.
+  misdating = broken_by("ann", db => {
+    _ = db.duels.update("1", duel => { duel.moved_at = Moment.epoch() + 24h })
+  })
+
+  expect misdating == rule
+}
+
 // Ann starts duel 2 as Bo's parent, and makes this edit in the same change.
 fn broken_by_deal(make_edit: fn(edit State)) -> Text? {
   broken_by("ann", db => {
