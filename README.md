@@ -18,7 +18,7 @@ For every change that the server makes, including any that's added later (src/st
 - Only its host and its players can change a duel or call it off, and it names the one who called it off.
 - Every duel has its three secrets. The drowsiness belongs to the toddler, the patience to the parent, and the sleep point to nobody.
 - A duel's people and secrets never change, and nor does a duel that has ended.
-- A host pairs only their friends or themselves.
+- A host pairs only their friends or themselves, and starts at most 500 duels in a day.
 - Friendship goes both ways, nobody makes or ends one between two other people, and removing a friend ends your link.
 - Only you can change your link, and only you or staff your name.
 
@@ -28,7 +28,7 @@ For the game's rules (share/):
 - Nobody wins once patience has run out, and the toddler never wins asleep or with fewer than ten treats.
 
 For what people ask of the server (src/moves.stet, src/hosting.stet, src/duels.stet, src/friends.stet, src/access.stet):
-- A pairing, an offer, an acceptance or a calling-off is taken exactly when the rules allow it. An offer is saved as it was sent, and a new duel has the seats that were asked for.
+- An offer, an acceptance or a calling-off is taken exactly when the rules allow it, and so is a pairing by a host who is under the day's limit. An offer is saved as it was sent, and a new duel has the seats that were asked for.
 - A duel is shown to its host and its players, and refused to anyone else. The lookups behind your lists and scores find only duels that you're in.
 - A friendship is only made by sending a link's code, which makes you the friend of that link's owner and of nobody else. Either of you can end it.
 

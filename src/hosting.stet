@@ -1,5 +1,6 @@
 // Pairing two friends in a new duel.
 import calls
+import time
 import server/backend { After, Tx, User }
 import server/private_rows { Private }
 import ../share/secrets { Secrets }
@@ -7,6 +8,8 @@ import ./access
 import ./account { Member }
 import ./friends
 import ./state { Duel, People, State }
+
+const max_duels_a_day = 500
 
 // Whom the user may pair: themselves, and then their friends.
 export query candidates(user: User, db: State) -> List<Member> {
@@ -29,10 +32,13 @@ pub data Pairing { parent_id: Text, toddler_id: Text, dealt: Secrets }
 
 pub Pairing is backend.Change {
   fn save(self, user: User, edit db: State, edit tx: Tx) -> Started {
-    claim succeeds
-      == (@parent_id != @toddler_id
-        and (old db).may_seat(tx.user_id, @parent_id)
-        and (old db).may_seat(tx.user_id, @toddler_id))
+    spec host_id = (old tx).user_id
+    spec today = time.date((old tx).now)
+    spec is_valid = @parent_id != @toddler_id
+      and (old db).may_seat(host_id, @parent_id)
+      and (old db).may_seat(host_id, @toddler_id)
+    spec has_room = (old db).duels.count_by(it => it.hosted, (host_id, today)) < 500
+    claim if has_room { succeeds == is_valid } else if succeeds { is_valid and not result.is_new }
 
     // The players get the seats that were asked for, and each secret is saved in its own row.
     claim if succeeds and result.is_new {
@@ -45,6 +51,9 @@ pub Pairing is backend.Change {
     people = People { host_id: tx.user_id, parent_id: @parent_id, toddler_id: @toddler_id }
     if not access.may_pair(db, people) { fail calls.forbidden("You can only pair your friends.") }
     if find_running(db, user, people) is some(id) { return Started { id, is_new: false } }
+    if db.duels.count_by(it => it.hosted, (tx.user_id, time.date(tx.now))) >= max_duels_a_day {
+      fail calls.forbidden("You've hosted {max_duels_a_day} duels today. Try again tomorrow.")
+    }
 
     id = tx.new_id()
     db.duels.insert(id, Duel { people, moved_at: tx.now })
