@@ -2,7 +2,7 @@ import test_tabs { css }
 import server/scenarios
 import ../share/secrets { Verdict }
 import ./account { joined }
-import ./friends { friend_id }
+import ./friends { befriend, friend_id }
 import ./hosting { start_duel, trio }
 import ./main { play }
 import ./moves { bedtime_of, duel_that_ends, strike_deal }
@@ -64,6 +64,20 @@ test "a win counts until 200 later duels have ended" with scenarios {
     group.hana.send(Server.moves.call_off(start_duel(group)))
     Scores { standings: chart, past: listed } = group.pat.send(Server.scores.recent())
     expect chart.is_empty() and listed.size == 200
+  })
+}
+
+test "the loser can't wipe a win off the chart by calling off other duels" with scenarios {
+  play(() => {
+    group = trio()
+    _ = duel_that_ends(group, :asleep)
+    befriend(group.pat, group.tod)
+    for _ in 0..200 {
+      id = group.tod.send(Server.hosting.start(group.pat_id, group.tod_id)).id
+      group.tod.send(Server.moves.call_off(id))
+    }
+
+    expect group.pat.send(Server.scores.recent()).standings.map(it => it.wins) == [1, 0]
   })
 }
 
