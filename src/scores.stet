@@ -33,8 +33,10 @@ pub Standing is Fields
 
 pub data Scores { standings: List<Standing>, past: List<PastDuel> }
 
-export query recent(user: User, db: State) -> Scores {
-  past = past_duels(db, user, duels_counted)
+export query recent(user: User, db: State) -> Scores { scores_of(db, user, duels_counted) }
+
+fn scores_of(db: State, user: User, limit: Size) -> Scores {
+  past = past_duels(db, user, limit)
   Scores { standings: standings(past), past }
 }
 

@@ -1,5 +1,6 @@
 import test_tabs { css }
 import server/scenarios
+import ../share/bedtime { Bedtime }
 import ../share/secrets { Verdict }
 import ./account { joined }
 import ./friends { befriend, friend_id }
@@ -7,6 +8,7 @@ import ./hosting { start_duel, trio }
 import ./main { play }
 import ./moves { bedtime_of, duel_that_ends, strike_deal }
 import ./scores
+import ./state { Duel, People, empty_state }
 
 fn past(parent: Str, toddler: Str, ending: Ending, points: Int) -> PastDuel {
   [host, as_parent, as_toddler] =
@@ -26,6 +28,34 @@ test "players are ranked by wins, then by fewest meltdowns, then by points" {
 
   expect chart.map(it => "{it.player.name} {it.wins} {it.meltdowns} {it.points} {it.played}")
     == ["cy 1 0 10 2", "ann 1 0 0 2", "bo 1 1 25 3", "di 0 1 0 1"]
+}
+
+test "the chart counts the latest duels that were decided, and the list has the latest of any kind" (
+  endings: List<Ending?>,
+  is_ann_the_parent: Bool,
+) {
+  (parent_id, toddler_id) = if is_ann_the_parent { ("ann", "bo") } else { ("bo", "ann") }
+  var db = empty_state()
+  for i, ending in endings {
+    db.duels.put("{i}", Duel {
+      people: People { host_id: "hana", parent_id, toddler_id },
+      bedtime: Bedtime { given: [:cup], ending },
+      moved_at: Moment.epoch() + 1h * i,
+    })
+  }
+
+  ended = endings.filter_map(it => it).reversed()
+  var counted = ended.filter(it => it is not :called_off)
+  counted.truncate(3)
+  for viewer_id in ["ann", "hana"] {
+    shown = scores_of(db, backend.fake_user(viewer_id), 3)
+    expect shown.past.map(it => it.ending) == ended[..min(3, ended.size)]
+
+    parent = shown.standings.first_where(it => it.player.id == parent_id)
+    expect (parent?.played else 0) == counted.size
+    expect (parent?.wins else 0) == counted.count(it => it is :decided(:asleep))
+    expect (parent?.meltdowns else 0) == counted.count(it => it is :decided(:meltdown))
+  }
 }
 
 test "the chart and the list have each way that a duel can end" with scenarios, test_tabs {

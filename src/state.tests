@@ -7,6 +7,8 @@ import ../share/treats { Treat }
 
 const an_offer = Offer { treats: [:cup, :bus], remark: "" }
 
+pub fn empty_state() -> State { State {} }
+
 fn haggled(offers: Size, given: List<Treat> = []) -> Bedtime {
   Bedtime { offers: List.filled(offers, an_offer), given }
 }
