@@ -69,6 +69,13 @@ pub fn ended_duels(db: State, user: User, limit: Size) -> Map<Text, Duel> {
   db.duels.all_by(it => it.ended).under(user.id).reversed().limit(limit).to_map()
 }
 
+// The same, without those that were called off.
+pub fn decided_duels(db: State, user: User, limit: Size) -> Map<Text, Duel> {
+  claim every _, found in result { is_in_duel(found, user.id) }
+
+  db.duels.all_by(it => it.decided).under(user.id).reversed().limit(limit).to_map()
+}
+
 // ## Secrets
 
 pub fn seat(db: State, user: User, duel_id: Str) -> Seat {

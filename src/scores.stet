@@ -6,7 +6,7 @@ import ../share/bedtime { Ending, Side }
 import ./access
 import ./account { Member }
 import ./duels { Cast }
-import ./state { State }
+import ./state { Duel, State }
 
 // This keeps the query's work from growing with the app's history.
 const duels_counted = 200
@@ -35,16 +35,21 @@ pub data Scores { standings: List<Standing>, past: List<PastDuel> }
 
 export query recent(user: User, db: State) -> Scores { scores_of(db, user, duels_counted) }
 
+// Any friend can put the user in duels and call them off, so those mustn't push wins off the chart.
 fn scores_of(db: State, user: User, limit: Size) -> Scores {
-  past = past_duels(db, user, limit)
-  Scores { standings: standings(past), past }
+  Scores {
+    standings: standings(past_duels(db, access.decided_duels(db, user, limit))),
+    past: past_duels(db, access.ended_duels(db, user, limit)),
+  }
 }
 
 // For the first screen, so that someone who was away finds out how their duels ended.
-export query latest_results(user: User, db: State) -> List<PastDuel> { past_duels(db, user, 3) }
+export query latest_results(user: User, db: State) -> List<PastDuel> {
+  past_duels(db, access.ended_duels(db, user, 3))
+}
 
-fn past_duels(db: State, user: User, limit: Size) -> List<PastDuel> {
-  access.ended_duels(db, user, limit).map((id, duel) => PastDuel {
+fn past_duels(db: State, ended: Map<Text, Duel>) -> List<PastDuel> {
+  ended.map((id, duel) => PastDuel {
     id,
     cast: duels.cast_of(db, duel.people),
     ending: duel.bedtime.ending else panic("it's in the index of those that have ended"),

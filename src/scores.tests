@@ -8,7 +8,7 @@ import ./hosting { start_duel, trio }
 import ./main { play }
 import ./moves { bedtime_of, duel_that_ends, strike_deal }
 import ./scores
-import ./state { Duel, People, empty_state }
+import ./state { People, empty_state }
 
 fn past(parent: Str, toddler: Str, ending: Ending, points: Int) -> PastDuel {
   [host, as_parent, as_toddler] =
@@ -30,11 +30,8 @@ test "players are ranked by wins, then by fewest meltdowns, then by points" {
     == ["cy 1 0 10 2", "ann 1 0 0 2", "bo 1 1 25 3", "di 0 1 0 1"]
 }
 
-test "the chart counts the latest duels that were decided, and the list has the latest of any kind" (
-  endings: List<Ending?>,
-  is_ann_the_parent: Bool,
-) {
-  (parent_id, toddler_id) = if is_ann_the_parent { ("ann", "bo") } else { ("bo", "ann") }
+// Hana has hosted a duel with each of these endings, an hour apart.
+fn with_duels(parent_id: Str, toddler_id: Str, endings: [Ending?]) -> State {
   var db = empty_state()
   for i, ending in endings {
     db.duels.put("{i}", Duel {
@@ -44,6 +41,15 @@ test "the chart counts the latest duels that were decided, and the list has the 
     })
   }
 
+  db
+}
+
+test "the chart counts the latest duels that were decided, and the list has the latest of any kind" (
+  endings: List<Ending?>,
+  is_ann_the_parent: Bool,
+) {
+  (parent_id, toddler_id) = if is_ann_the_parent { ("ann", "bo") } else { ("bo", "ann") }
+  db = with_duels(parent_id, toddler_id, endings)
   ended = endings.filter_map(it => it).reversed()
   var counted = ended.filter(it => it is not :called_off)
   counted.truncate(3)
@@ -85,16 +91,13 @@ test "the chart and the list have each way that a duel can end" with scenarios, 
   })
 }
 
-test "a win counts until 200 later duels have ended" with scenarios {
-  play(() => {
-    group = trio()
-    _ = duel_that_ends(group, :asleep)
-    for _ in 0..199 { group.hana.send(Server.moves.call_off(start_duel(group))) }
-    expect group.pat.send(Server.scores.recent()).standings.map(it => it.wins) == [1, 0]
-    group.hana.send(Server.moves.call_off(start_duel(group)))
-    Scores { standings: chart, past: listed } = group.pat.send(Server.scores.recent())
-    expect chart.is_empty() and listed.size == 200
-  })
+test "a win counts until 200 later duels have been decided" {
+  (later, wins) = each((199, 1), (200, 0))
+  endings: List<Ending?> =
+    [some(Ending.decided(:asleep))] + List.filled(later, some(Ending.decided(:meltdown)))
+  shown = recent(backend.fake_user("ann"), with_duels("ann", "bo", endings))
+  expect shown.standings.map(it => (it.wins, it.played)) == [(wins, 200), (0, 200)]
+  expect shown.past.size == 200
 }
 
 test "the loser can't wipe a win off the chart by calling off other duels" with scenarios {
@@ -107,7 +110,8 @@ test "the loser can't wipe a win off the chart by calling off other duels" with 
       group.tod.send(Server.moves.call_off(id))
     }
 
-    expect group.pat.send(Server.scores.recent()).standings.map(it => it.wins) == [1, 0]
+    Scores { standings: chart, past: listed } = group.pat.send(Server.scores.recent())
+    expect chart.map(it => it.wins) == [1, 0] and listed.size == 200
   })
 }
 

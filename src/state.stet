@@ -37,6 +37,7 @@ pub data DuelIndexes {
   // Each person's duels that are going on, and the rest by when they ended.
   running: store.Index<Text>,
   ended: store.Index<(Text, Moment)>,
+  decided: store.Index<(Text, Moment)>,  // those in `ended` that weren't called off
 
   // Each host's duels, by the day in UTC of their start or their latest move.
   hosted: store.Index<(Text, time.Date)>,
@@ -59,6 +60,8 @@ fn DuelIndexes.add_for(edit self, user_id: Text, duel: Duel) {
   } else {
     @ended.add((user_id, duel.moved_at))
   }
+
+  if duel.bedtime.ending is some(:decided(_)) { @decided.add((user_id, duel.moved_at)) }
 }
 
 // The owner of a secret that no user may see.
