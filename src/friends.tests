@@ -1,5 +1,5 @@
 import test_tabs { css, open_tab }
-import server/scenarios { TestClient, becomes_true }
+import server/scenarios { TestClient, becomes_true, wait }
 import ./account { join_by_form, joined }
 import ./main { play }
 
@@ -77,6 +77,20 @@ test "a friend who is removed can't come back by the same link" with scenarios, 
     tab.click("Remove bo")
     tab.click("Remove them")
     expect tab.count(css("li p")) == 0 and bo.send(Server.friends.list()).is_empty()
+    expect bo.send(Server.friends.add(code)) fails e and e.kind is :not_found
+  })
+}
+
+test "nor can one who leaves just before they're removed" with scenarios, test_tabs {
+  play(() => {
+    (ann, bo) = (joined("ann"), joined("bo"))
+    befriend(ann, bo)
+    (code, tab) = (link_of(ann), ann.open_tab("/friends"))
+    tab.click("Remove bo")
+    tab.set_network(:late_request(1s))
+    tab.click("Remove them")
+    bo.send(Server.friends.remove(friend_id(bo, "ann")))
+    wait(5s)
     expect bo.send(Server.friends.add(code)) fails e and e.kind is :not_found
   })
 }
