@@ -49,12 +49,11 @@ export mutation add(user: User, edit db: State, edit tx: Tx, code: Text) {
 
 // The user's link goes too, or whoever was removed could use it to come straight back.
 export mutation remove(user: User, edit db: State, id: Text) {
-  claim succeeds == (id != user.id and are_friends(old db, user.id, id))
-  claim if succeeds {
-    every other_id: Text {
-      are_friends(db, user.id, other_id)
-        == (other_id != id and are_friends(old db, user.id, other_id))
-    }
+  // Whatever the other has done meanwhile, they end up with no way back.
+  claim succeeds and db.links.row(user.id) is none
+  claim every other_id: Text {
+    are_friends(db, user.id, other_id)
+      == (other_id != id and are_friends(old db, user.id, other_id))
   }
 
   if access.relation(db, user, id) is not :friend {
