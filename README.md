@@ -30,7 +30,7 @@ For the game's rules (share/):
 For what people ask of the server (src/moves.stet, src/hosting.stet, src/duels.stet, src/friends.stet, src/access.stet):
 - An offer, an acceptance or a calling-off is taken exactly when the rules allow it, and so is a pairing by a host who is under the day's limit. An offer is saved as it was sent, and a new duel has the seats that were asked for.
 - A duel is shown to its host and its players, and refused to anyone else. The lookups behind your lists and scores find only duels that you're in.
-- A friendship is only made by sending a link's code, which makes you the friend of that link's owner and of nobody else. Either of you can end it.
+- A friendship is only made by sending a link's code, which makes you the friend of that link's owner and of nobody else. Either of you can end it, which always leaves that one without a link.
 
 For the secrets (src/secrecy.stet, src/main.stet, src/access.stet):
 - A saved secret is opened only for its owner, by the mutation that accepts an offer, or by the store's rules. The number in a player's seat is the saved one, by which the duel is judged.

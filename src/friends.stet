@@ -56,10 +56,6 @@ export mutation remove(user: User, edit db: State, id: Text) {
       == (other_id != id and are_friends(old db, user.id, other_id))
   }
 
-  if access.relation(db, user, id) is not :friend {
-    fail calls.not_found("You two are no longer friends.")
-  }
-
   db.unfriend(user.id, id)
   db.links.remove(user.id)
 }
