@@ -1,7 +1,8 @@
 import test_tabs { css, open_tab }
 import server/scenarios { TestClient, becomes_true, wait }
-import ./account { join_by_form, joined }
+import ./account { join_by_form, joined, signed_in }
 import ./main { play }
+import ./people { invited }
 
 fn link_of(member: TestClient) -> Text {
   if member.send(Server.friends.my_link()) is none { member.send(Server.friends.make_link()) }
@@ -92,5 +93,20 @@ test "nor can one who leaves just before they're removed" with scenarios, test_t
     bo.send(Server.friends.remove(friend_id(bo, "ann")))
     wait(5s)
     expect bo.send(Server.friends.add(code)) fails e and e.kind is :not_found
+  })
+}
+
+test "a member's link doesn't work while their account is disabled" with scenarios, test_tabs {
+  play(() => {
+    ((ann, ann_id), bo, admin) = (invited("ann"), joined("bo"), signed_in("admin"))
+    code = link_of(ann)
+    admin.send(Server.people.set_disabled(ann_id, true))
+    expect bo.send(Server.friends.add(code)) fails e and e.kind is :not_found
+    expect bo.open_tab("/invite/{code}")
+      .is_visible("That link no longer works. Ask your friend for a new one.")
+
+    admin.send(Server.people.set_disabled(ann_id, false))
+    bo.open_tab("/invite/{code}").click("Be friends with ann")
+    expect friend_id(bo, "ann") == ann_id
   })
 }
