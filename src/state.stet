@@ -181,6 +181,13 @@ pub State is saved_state.Stored {
     kept_by_link = tx.keeps_rule("a new friend is someone else, who has a link", by_link)
     proved require kept_by_link
 
+    are_enabled = friendships.all_changes(before.friendships, (pair, _, since) => {
+      since is none or pair.0 == tx.user_id or tx.members.get(pair.0)?.disabled != true
+    })
+
+    kept_enabled = tx.keeps_rule("nobody befriends a disabled member", are_enabled)
+    proved require kept_enabled
+
     ends_link = friendships.all_changes(before.friendships, (_, _, since) => {
       since is not none or not links.has(tx.user_id)
     })

@@ -57,6 +57,23 @@ test "a new friend is someone else, who has a link" {
   expect broken_by("ann", db => db.befriend("ann", "ann", Moment.epoch())) == rule
 }
 
+test "nobody befriends a disabled member" {
+  is_disabled = each(true, false)
+  var before = State {}, tx = saved_state.fake_tx("bo", Moment.epoch())
+  ann_id = members.add_account(edit tx, "ann@example.com", members.no_password(), database).id
+  if is_disabled {
+    members.disable(edit tx, ann_id, members.allowed_by_app(), database)
+  }
+
+  before.links.put(ann_id, "anns-code")
+
+  var after = copy before
+  after.befriend("bo", ann_id, Moment.epoch())
+  saved_state.run_rules(before, after, edit tx)
+  broken = tx.broken_rule.map(rule => "{rule.text()}")
+  expect if is_disabled { broken == "nobody befriends a disabled member" } else { broken is none }
+}
+
 test "removing a friend ends one's link" {
   expect broken_by("ann", db => db.unfriend("ann", "bo")) == "removing a friend ends one's link"
   expect broken_by("bo", db => db.unfriend("ann", "bo")) is none
