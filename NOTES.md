@@ -10,7 +10,7 @@ The brief leaves these open. Each has the answer that the app gives today.
 - **Does the parent choose their limit?** No, it's dealt, or they'd always choose the highest.
 - **Are the secrets shown once the duel is over?** No. The brief makes no exception.
 - **What if they never agree?** Haggling takes no time, since the brief only charges for accepted bundles. Either player or the host can call a duel off, and then nobody wins or loses.
-- **What becomes of a disabled member's link and friendships?** They stay. So their link still makes friends, and they can still be paired, though they can't see or play the duel until they're enabled again.
+- **What becomes of a disabled member's link and friendships?** Their link doesn't work until they're enabled again. Their friendships stay, so they can still be paired, and nobody is told why they never move. Refusing that pairing would tell their friends that they've been disabled.
 
 ## Rules that always hold
 ### Who may see and do what

@@ -19,7 +19,7 @@ For every change that the server makes, including any that's added later (src/st
 - Every duel has its three secrets. The drowsiness belongs to the toddler, the patience to the parent, and the sleep point to nobody.
 - A duel's people and secrets never change, and nor does a duel that has ended.
 - A host pairs only their friends or themselves, and starts at most 500 duels in a day.
-- Friendship goes both ways, nobody makes or ends one between two other people, and removing a friend ends your link.
+- Friendship goes both ways, nobody makes or ends one between two other people, nobody befriends a disabled member, and removing a friend ends your link.
 - Only you can change your link, and only you or staff your name.
 
 For the game's rules (share/):

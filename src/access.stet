@@ -2,6 +2,7 @@
 // test the user themselves.
 import calls
 import server/backend { User }
+import server/members { Members }
 import server/private_rows { Private }
 import ../share/bedtime { Side }
 import ../share/seat { Seat }
@@ -16,11 +17,14 @@ pub fn friend_ids(db: State, user: User) -> List<Text> {
 
 pub fn own_link(db: State, user: User) -> Text? { db.links.get(user.id) }
 
-// A link works for whoever has it.
-pub fn link_owner_id(db: State, code: Str) -> Text {
-  (owner_id, _) = db.links.find(it => it.code, code)
-    else fail calls.not_found("That link no longer works. Ask your friend for a new one.")
-  owner_id
+// A link works for whoever has it, unless its owner is disabled.
+pub fn link_owner_id(db: State, accounts: Members, code: Str) -> Text {
+  if db.links.find(it => it.code, code) is some((owner_id, _))
+      and accounts.get(owner_id)?.disabled != true {
+    return owner_id
+  }
+
+  fail calls.not_found("That link no longer works. Ask your friend for a new one.")
 }
 
 pub type Relation = yourself | friend | stranger

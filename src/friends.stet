@@ -4,7 +4,7 @@ import unicode
 import server/backend { Tx, User }
 import ./access
 import ./account { Member }
-import ./state { State }
+import ./state { State, database }
 
 // Whose link someone has opened.
 pub data Inviter { name: Text, relation: access.Relation }
@@ -26,20 +26,24 @@ export mutation make_link(user: User, edit db: State, edit tx: Tx) {
   db.links.put(user.id, tx.new_id())
 }
 
-export query inviter(user: User, db: State, code: Text) -> Inviter {
-  id = access.link_owner_id(db, code)
+// A query that takes `db` can't read the accounts too.
+export query inviter(user: User, code: Text) -> Inviter {
+  db = database.state()
+  id = access.link_owner_id(db, database.members(), code)
   Inviter { name: account.name_of(db, id), relation: access.relation(db, user, id) }
 }
 
 export mutation add(user: User, edit db: State, edit tx: Tx, code: Text) {
-  // The user gains one friend, whose link has this code, and nobody else.
+  // The user gains one friend, whose link has this code and who isn't disabled, and nobody else.
   claim every other_id: Text {
     are_friends(db, user.id, other_id)
       == (are_friends(old db, user.id, other_id)
-        or (other_id != user.id and (old db).links.row(other_id) == code))
+        or (other_id != user.id
+          and (old db).links.row(other_id) == code
+          and tx.members.get(other_id)?.disabled != true))
   }
 
-  id = access.link_owner_id(db, code)
+  id = access.link_owner_id(db, tx.members, code)
   match access.relation(db, user, id) {
     :yourself => fail calls.invalid("That's your own link. Send it to a friend.")
     :friend => return
