@@ -4,7 +4,7 @@ import ./account { joined }
 import ./friends { friend_id }
 import ./hosting { start_duel, trio }
 import ./main { play }
-import ./moves { duel_that_ends, strike_deal }
+import ./moves { duel_that_ends, offer, strike_deal }
 
 with scenarios
 
@@ -52,6 +52,24 @@ test "one's own move is listed first, then the newest, and no duel that has ende
     expect tab.texts(css(".duel p"))[1] == "2 of 10 treats in 7 minutes"
     expect tab.texts(css(".duel small")).map(line => Text(line.cut_text(" · ").0))
       == ["You're the toddler", "You're hosting", "You're the parent"]
+  })
+}
+
+test "a duel that has run out of offers isn't waiting for anyone" with test_tabs {
+  play(() => {
+    group = trio()
+    id = start_duel(group)
+    for _ in 0..30 {
+      offer(group.tod, id, [:cup])
+      offer(group.pat, id, [:dragon])
+    }
+
+    expect group.tod.open_tab("/").texts(css(".duel .badge")) == ["Your move"]
+    group.tod.send(Server.moves.accept(id, 60))
+    expect group.tod.open_tab("/duels/{id}").title() == "Pat puts Tod to bed"
+    for person in [group.tod, group.pat, group.hana] {
+      expect person.open_tab("/").texts(css(".duel .badge")) == ["No offers left"]
+    }
   })
 }
 
