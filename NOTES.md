@@ -45,4 +45,4 @@ The brief leaves these open. Each has the answer that the app gives today.
 - A rematch swaps the roles, and takes someone who could host it.
 - Removing a friend ends your link too, even if they've just left, so that they can't come back by it. Your duels with them stay.
 - Your scores count the latest 200 duels that were won or lost, among those that you played or hosted, and list the latest 200 that have ended. Players are ranked by wins, then by fewest meltdowns, and then by points. A duel that was called off is listed, but makes no difference to the standings.
-- A practice duel is played in the page. It isn't saved or scored, and a reload ends it.
+- A practice duel is played in the page. It isn't saved or scored, and a reload ends it. Teddy calls it off if the offers are used up.

@@ -25,6 +25,7 @@ For every change that the server makes, including any that's added later (src/st
 For the game's rules (share/):
 - The minutes and the yawns are the sums over the treats that were given. Each of those earns a point, apart from one that ends in sleep or a meltdown.
 - After each treat, patience is checked before sleep, and sleep before victory.
+- A seat is said to have the move just when its player can offer or accept.
 - Nobody wins once patience has run out, and the toddler never wins asleep or with fewer than ten treats.
 
 For what people ask of the server (src/moves.stet, src/hosting.stet, src/duels.stet, src/friends.stet, src/access.stet):

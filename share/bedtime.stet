@@ -54,6 +54,11 @@ pub fn Bedtime.open_offer(self) -> Offer? {
   if latest.is_accepted or @ending is not none { none } else { latest }
 }
 
+// Whether the offers are used up and none is open, so that the duel can only be called off.
+pub fn Bedtime.is_stuck(self) -> Bool {
+  @ending is none and @offers.size >= max_offers and @open_offer() is none
+}
+
 // Each offer counts as a move, and so does accepting one.
 pub fn Bedtime.move_count(self) -> Int { @offers.size + @offers.count(offer => offer.is_accepted) }
 

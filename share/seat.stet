@@ -17,5 +17,5 @@ pub fn Seat.is_to_move(self, bedtime: Bedtime) -> Bool {
   spec may_accept = bedtime.allows_accepting(bedtime.offers.size)
   claim result == (@side() == bedtime.turn() and (may_offer or may_accept))
 
-  bedtime.ending is none and @side() == bedtime.turn()
+  bedtime.ending is none and not bedtime.is_stuck() and @side() == bedtime.turn()
 }

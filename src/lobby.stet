@@ -5,12 +5,13 @@ import ./access
 import ./duels { Cast }
 import ./state { State }
 
-// `side` is the user's own, or none if they only host.
+// `side` is the user's own, or none if they only host. `turn` is none if nobody can move.
 pub data Summary {
   key id: Text,
   cast: Cast,
   side: Side?,
-  turn: Side,
+  turn: Side?,
+  is_own_move: Bool,
   points: Int,
   minutes: Int,
   moved_at: Moment,
@@ -18,15 +19,19 @@ pub data Summary {
 
 // Those that are waiting for the user come first, and then those with the latest moves.
 export query running(user: User, db: State) -> List<Summary> {
-  summaries = access.running_duels(db, user).map((id, duel) => Summary {
-    id,
-    cast: duels.cast_of(db, duel.people),
-    side: access.seat(db, user, id).side(),
-    turn: duel.bedtime.turn(),
-    points: duel.bedtime.points(),
-    minutes: duel.bedtime.minutes(),
-    moved_at: duel.moved_at,
+  summaries = access.running_duels(db, user).map((id, duel) => {
+    seat = access.seat(db, user, id)
+    Summary {
+      id,
+      cast: duels.cast_of(db, duel.people),
+      side: seat.side(),
+      turn: if duel.bedtime.is_stuck() { none } else { duel.bedtime.turn() },
+      is_own_move: seat.is_to_move(duel.bedtime),
+      points: duel.bedtime.points(),
+      minutes: duel.bedtime.minutes(),
+      moved_at: duel.moved_at,
+    }
   })
 
-  summaries.sorted_by(it => (it.side != it.turn, -it.moved_at.ms()))
+  summaries.sorted_by(it => (not it.is_own_move, -it.moved_at.ms()))
 }

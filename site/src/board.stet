@@ -90,10 +90,13 @@ fn mood(bedtime: Bedtime, seat: Seat) -> Mood {
 
 fn turn_text(names: Names, bedtime: Bedtime, seat: Seat) -> Text {
   if bedtime.ending is not none { return "The duel is over." }
+  if bedtime.is_stuck() {
+    return "There are no offers left, so this duel can only be called off."
+  }
+
   mover = names.for_side(bedtime.turn())
   (has_offer, is_last) = (bedtime.open_offer() is not none, bedtime.offers.size >= max_offers)
   match (seat.is_to_move(bedtime), has_offer, is_last) {
-    (_, false, true) => "There are no offers left, so this duel can only be called off."
     (false, true, _) => "Waiting for {mover} to answer."
     (false, false, _) if bedtime.offers.is_empty() => "Waiting for {mover} to make an offer."
     (false, false, _) => "It's a deal! Waiting for {mover}'s next offer."

@@ -42,16 +42,17 @@ view HomeScreen() at "/" in Shell {
 
 view DuelCard(duel: Summary) {
   live cast = duel.cast
-  live is_own_move = duel.side == duel.turn
 
   <li>
-    <a class="card duel" class.own-move={@is_own_move} href="/duels/{duel.id}">
+    <a class="card duel" class.own-move={duel.is_own_move} href="/duels/{duel.id}">
       <Bedroom mood={:lively} points={duel.points} minutes={duel.minutes}/>
       <div class="details">
-        if @is_own_move {
+        if duel.is_own_move {
           <span class="badge primary">"Your move"</span>
+        } else if duel.turn is some(turn) {
+          <span class="badge">"Waiting for the {turn.name}"</span>
         } else {
-          <span class="badge">"Waiting for the {duel.turn.name}"</span>
+          <span class="badge">"No offers left"</span>
         }
         <h2>"{@cast.parent.name} puts {@cast.toddler.name} to bed"</h2>
         <p>"{duel.points} of {treats_to_win} treats in {minutes_text(duel.minutes)}"</p>

@@ -1,6 +1,6 @@
 // A duel against Teddy. It's played in the page by the same rules as the server's, and isn't saved.
 import random { Rng }
-import ../../share/bedtime { Bedtime, Offer, Side, max_offers }
+import ../../share/bedtime { Bedtime, Offer, Side }
 import ../../share/seat { Seat }
 import ../../share/secrets { Secrets }
 import ./composer { stock_lines }
@@ -13,7 +13,9 @@ pub fn Practice.seat_of(self, side: Side) -> Seat {
   if side is :toddler { :toddler(@dealt.drowsiness) } else { :parent(@dealt.patience) }
 }
 
-pub fn Practice.is_teddys_move(self) -> Bool { @seat_of(@side.other()).is_to_move(@bedtime) }
+pub fn Practice.is_teddys_move(self) -> Bool {
+  @bedtime.is_stuck() or @seat_of(@side.other()).is_to_move(@bedtime)
+}
 
 pub fn Practice.propose(edit self, offer: Offer) {
   @bedtime.propose(@side, offer.treats, offer.remark)
@@ -24,9 +26,7 @@ pub fn Practice.accept(edit self, offer_number: Int) {
 }
 
 pub fn Practice.let_teddy_move(edit self, edit rng: Rng) {
-  if @bedtime.offers.size >= max_offers and @bedtime.open_offer() is none {
-    return @bedtime.call_off()
-  }
+  if @bedtime.is_stuck() { return @bedtime.call_off() }
 
   his_side = @side.other()
   match teddy.choose(@bedtime, @seat_of(his_side), edit rng) {
