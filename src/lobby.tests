@@ -1,7 +1,7 @@
 import test_tabs { css }
 import server/scenarios { becomes_true, wait }
 import ./account { joined }
-import ./friends { friend_id }
+import ./friends { befriend, friend_id }
 import ./hosting { start_duel, trio }
 import ./main { play }
 import ./moves { duel_that_ends, offer, strike_deal }
@@ -30,6 +30,18 @@ test "a host pairs two friends, and the duel appears for each" with test_tabs {
     expect becomes_true(2s, () => tod.is_visible("Your move"))
     expect becomes_true(2s, () => pat.is_visible("Waiting for the toddler"))
     expect pat.is_visible("Pat puts Tod to bed")
+  })
+}
+
+test "the host gets the pairing that the form showed, though their friends have changed since"
+    with test_tabs {
+  play(() => {
+    group = trio()
+    hana = group.hana.open_tab("/")
+    befriend(group.hana, joined("Al"))
+    wait(3s)
+    hana.click("Start bedtime")
+    expect hana.texts(css("h1")) == ["Hana puts Pat to bed"]
   })
 }
 
