@@ -38,10 +38,23 @@ test "the host gets the pairing that the form showed, though their friends have 
   play(() => {
     group = trio()
     hana = group.hana.open_tab("/")
-    befriend(group.hana, joined("Al"))
+    parent = each("Hana", "Tod")
+    if parent != "Hana" { hana.type("Parent", parent) }
+
+    change = each("Al", "Zed", "Pat leaves")
+    if change == "Pat leaves" {
+      group.hana.send(Server.friends.remove(group.pat_id))
+    } else {
+      befriend(group.hana, joined(change))
+    }
+
     wait(3s)
     hana.click("Start bedtime")
-    expect hana.texts(css("h1")) == ["Hana puts Pat to bed"]
+    if change == "Pat leaves" {
+      expect hana.is_visible("Choose one of the options.")
+    } else {
+      expect hana.texts(css("h1")) == ["{parent} puts Pat to bed"]
+    }
   })
 }
 
