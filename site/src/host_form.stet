@@ -17,17 +17,24 @@ pub view HostForm(candidates: [Member]) {
     <h2>"Host a duel"</h2>
     if candidates is [user, friend, ..] {
       <p class="muted">"Pair two friends and watch, or take a seat yourself."</p>
-      // allow(unchecked-edit): The fields only suggest a pairing, and replace nothing.
-      <form on.submit={await start_duel(form)}>
-        <SeatPicker label="Parent" candidates={candidates} name="parent_id" value={user.id}/>
-        <SeatPicker label="Toddler" candidates={candidates} name="toddler_id" value={friend.id}/>
-        <button class="primary">"Start bedtime"</button>
-      </form>
+      <PairingForm key={user.id} candidates={candidates} user={user} friend={friend}/>
     } else {
       <p class="muted">"It takes two to argue about bedtime, so add a friend first."</p>
       <a class="button primary" href="/friends">"Add a friend"</a>
     }
   </div>
+}
+
+view PairingForm(candidates: [Member], user: Member, friend: Member) {
+  // This keeps the first suggestion, so that a new friend doesn't take the seat unnoticed.
+  var suggested_id = friend.id
+
+  // allow(unchecked-edit): The fields only suggest a pairing, and replace nothing.
+  <form on.submit={await start_duel(form)}>
+    <SeatPicker label="Parent" candidates={candidates} name="parent_id" value={user.id}/>
+    <SeatPicker label="Toddler" candidates={candidates} name="toddler_id" value={@suggested_id}/>
+    <button class="primary">"Start bedtime"</button>
+  </form>
 }
 
 view SeatPicker(label: Str, candidates: [Member], ...select) {
