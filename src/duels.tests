@@ -272,3 +272,16 @@ test "the sixtieth offer can only be accepted, and the page says so" {
     expect tod.is_visible("There are no offers left, so this duel can only be called off.")
   })
 }
+
+test "a tab in the background says when it's the player's move" {
+  play(() => {
+    group = trio()
+    id = start_duel(group)
+    pat = group.pat.open_tab("/duels/{id}")
+    pat.hide()
+    wait(5m)
+    expect pat.title() == "Pat puts Tod to bed"
+    offer(group.tod, id, [:cup])
+    expect becomes_true(1m, () => pat.title() == "Your move · Pat puts Tod to bed")
+  })
+}
