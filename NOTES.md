@@ -42,6 +42,7 @@ The brief leaves these open. Each has the answer that the app gives today.
 - Each treat earns the toddler a point, apart from one that ends in sleep or a meltdown.
 - Starting a duel that has the same parent and toddler as one that you're already in opens that one.
 - A host can't start another duel once 500 of theirs have been started or played that day, which ends at midnight UTC. Those that are going on still open and play.
+- A duel's tab says "Your move" in its title. In the background, it checks about twice a minute.
 - A rematch swaps the roles, and takes someone who could host it.
 - Removing a friend ends your link too, even if they've just left, so that they can't come back by it. Your duels with them stay.
 - Your scores count the latest 200 duels that were won or lost, among those that you played or hosted, and list the latest 200 that have ended. Players are ranked by wins, then by fewest meltdowns, and then by points. A duel that was called off is listed, but makes no difference to the standings.

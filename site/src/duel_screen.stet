@@ -1,4 +1,5 @@
 // A duel between two friends, for either of them or for its host.
+import tab
 import widgets/dialog
 import ../../share/bedtime { Offer }
 import ../../src/duels { Cast }
@@ -13,6 +14,16 @@ view DuelScreen(id: Text) at "/duels/{id}" in Shell {
   live rematch = await Server.hosting.rematch(id)
   live names = Names { parent: @duel.cast.parent.name, toddler: @duel.cast.toddler.name }
   live heading = "{@names.parent} puts {@names.toddler} to bed"
+
+  // The layout stops following changes while the tab is hidden, when the title is all that shows.
+  task keep_title_fresh {
+    run while not tab.visible and @duel.bedtime.ending is none
+
+    loop {
+      await sleep(30s)
+      Server.refresh()
+    }
+  }
 
   fn propose(offer: Offer) {
     await Server.moves.propose(id, @duel.bedtime.move_count(), offer.treats, offer.remark)
