@@ -33,7 +33,7 @@ For what people ask of the server (src/moves.stet, src/hosting.stet, src/duels.s
 - A duel is shown to its host and its players, and refused to anyone else. The lookups behind your lists and scores find only duels that you're in.
 - A friendship is only made by sending a link's code, which makes you the friend of that link's owner and of nobody else. Either of you can end it, which always leaves that one without a link.
 
-For the secrets (src/secrecy.stet, src/main.stet, src/access.stet):
+For the secrets (src/secrecy.stet, src/main.stet, src/access.stet, package.stet):
 - A saved secret is opened only for its owner, by the mutation that accepts an offer, or by the store's rules. The number in a player's seat is the saved one, by which the duel is judged.
 - A duel's screen, its rematch, the lists of duels and the scores give you the same reply or refusal, whatever the secrets that aren't yours are.
 - Starting a duel, offering, accepting and calling off each get the same reply or refusal, whatever the secrets are. Outside the tables of secrets they save the same too, apart from how many treats an acceptance gives and how the duel ends.
@@ -41,7 +41,7 @@ For the secrets (src/secrecy.stet, src/main.stet, src/access.stet):
 
 ### Where the proofs stop
 - They trust Stet's store, and that sign-in finds the right user. They say nothing of a call that panics, of timing, or of the logs and the data folder.
-- The proofs of secrecy cover the exports that src/secrecy.stet names. Other code can't open someone else's secret, but could test a guess at one with `==`. A test tries every route for that, as the host and as the other player, with two pairs of deals.
+- The proofs of secrecy cover the exports that src/secrecy.stet names. Other code can't open someone else's secret, or seal a guess to compare with it. It could still compare two saved secrets with `==`, or learn one by trying moves on a copy of the data, through the store's rules or from within src/moves.stet. A test tries every route as the host and as the other player, but with only two pairs of deals, so it can miss those.
 - Code in src/state.stet itself could make a friendship with no code, since the store's rule only asks that the new friend has a link.
 - Rows that another release saved are only checked as the server starts, and only for one-way friendships and for a duel's secrets being missing or someone else's.
 - A bundle's size and a remark's length are checked as each request is read.

@@ -9,6 +9,10 @@ limits src/main.stet
   may edit ($DATA or data) including $MORE_DATA
   // So that no change is left out of the proofs of `State.rules`.
   nobody may use saved_state.Tx.skip_proof
+  // This opens a private row without `read_as`, so the claim in src/main.stet wouldn't see it.
+  nobody may use private_rows.Private.read_for_index
+  // This opens a duel's secrets, so a caller could learn them by trying it on a copy of the data.
+  only src/secrecy may use src/moves.accept
 
 // The sites that the page may load from or send to. It checks each address against this as it runs (stet doc NEEDS, Pages).
 limits site

@@ -14,6 +14,7 @@ import server/private_rows
 import server/saved_state
 import ./access
 import ./friends
+import ./hosting
 import ./moves
 import ./people
 import ./routes
@@ -23,6 +24,9 @@ import ./state { database }
 // A saved secret is only opened for its owner, to judge a bundle that has been accepted, or by the
 // rule that checks that judgment.
 claim never uses private_rows.read_as except [access.own, moves.accept, state.State.rules]
+
+// Only a deal makes a sealed secret, so no other code has one to test as a guess with `==`.
+claim never uses private_rows.Private.new except [hosting.Pairing.save]
 
 // A friendship is only made by opening a link.
 claim never uses state.State.befriend except [friends.add]

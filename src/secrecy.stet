@@ -32,20 +32,24 @@ pub fn shows_only_own_secret(
   proof_only(agree(shown) and agree(rematch) and agree(running) and agree(recent) and agree(latest))
 }
 
-// Whatever is dealt, the host gets the same reply or refusal, and only the secrets that are saved
-// differ.
+// Whatever is dealt, and whatever another duel's secrets are, the host gets the same reply or
+// refusal, and only the secrets that are saved differ.
 pub fn starting_tells_nothing(
   db: State,
   tx: Tx,
   user: User,
   pairing: Pairing,
+  other_deal: Secrets,
+  id: Text,
   others: Secrets,
 ) -> ProofOnly<Bool> fails nothing {
   claim result
 
-  other_pairing = Pairing { ..pairing, dealt: others }
+  other_pairing = Pairing { ..pairing, dealt: other_deal }
+  other_db = with_secrets(db, id, others)
   one = effect(db, tx, (edit it, edit change) => pairing.save(user, edit it, edit change))
-  other = effect(db, tx, (edit it, edit change) => other_pairing.save(user, edit it, edit change))
+  other =
+    effect(other_db, tx, (edit it, edit change) => other_pairing.save(user, edit it, edit change))
   proof_only(look_alike(one, other))
 }
 
