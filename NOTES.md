@@ -10,6 +10,10 @@ The brief leaves these open. Each has the answer that the app gives today.
 - **Does the parent choose their limit?** No, it's dealt, or they'd always choose the highest.
 - **Are the secrets shown once the duel is over?** No. The brief makes no exception.
 - **What if they never agree?** Haggling takes no time, since the brief only charges for accepted bundles. Either player or the host can call a duel off, and then nobody wins or loses.
+- **May a player call a duel off to dodge a loss, or to get a better deal?** Yes, at any time, and it costs nothing. So a parent who hosts can start over until their patience is 36, and nobody ever has to lose. The other player sees who called it off. The alternative is to count it as a forfeit, or to need both players' consent.
+- **Can someone who ends a friendship come back by the other's link?** Yes, until its owner replaces it. Only the link of the one who does the removing ends. Ending both would let anyone who has your link cancel it.
+- **How much may one member ask of the server?** They may host 500 duels a day, which is enough for a class of 32 to all meet. Nothing else is limited, and no duel is ever deleted. So many accounts together can still fill the server, or put one person in thousands of duels, which their first screen lists in full. One account can also fill the log with requests. The alternatives are to join by invitation only, to delete old duels, and to set `calls_per_tenant_per_second`.
+- **May two people have the same name?** Yes, and the lists of friends and the host's form then show nothing to tell them apart.
 - **What becomes of a disabled member's link and friendships?** Their link doesn't work until they're enabled again. Their friendships stay, so they can still be paired, and nobody is told why they never move. Refusing that pairing would tell their friends that they've been disabled.
 
 ## Rules that always hold
@@ -36,6 +40,7 @@ The brief leaves these open. Each has the answer that the app gives today.
 - Drowsiness is counted in yawns. The stories cause 3, 6 and 9, the songs 2, 4 and 7, and the sips 1, 3 and 5. Which treat has which is shuffled for each duel.
 - Patience is dealt from 24 to 36 minutes. The toddler falls asleep on reaching a number that's dealt from 32 to 44 yawns.
 - A bundle has one to four different treats, and each treat can be given twice in a duel. An offer may have a remark of up to 80 characters.
+- A bundle that hasn't been sent is forgotten on a reload, or on leaving the duel's screen.
 - A counter-offer turns down the latest offer. Whoever accepts an offer makes the next one.
 - An offer is refused if the duel has moved on since its maker's screen showed it.
 - A duel has at most 60 offers, and no deadline. Once the offers are used up, it can only be called off.

@@ -42,8 +42,9 @@ For the secrets (src/secrecy.stet, src/main.stet, src/access.stet, package.stet)
 ### Where the proofs stop
 - They trust Stet's store, and that sign-in finds the right user. They say nothing of a call that panics, of timing, or of the logs and the data folder.
 - The proofs of secrecy cover the exports that src/secrecy.stet names. Other code can't open someone else's secret, or seal a guess to compare with it. It could still compare two saved secrets with `==`, or learn one by trying moves on a copy of the data, through the store's rules or from within src/moves.stet. A test tries every route as the host and as the other player, but with only two pairs of deals, so it can miss those.
-- Code in src/state.stet itself could make a friendship with no code, since the store's rule only asks that the new friend has a link.
+- Code in src/state.stet itself could make a friendship with no code, since the store's rule only asks that the new friend has a link and isn't disabled. The access test looks for a route that does.
 - Rows that another release saved are only checked as the server starts, and only for one-way friendships and for a duel's secrets being missing or someone else's.
+- The day's limit counts a host's duels by an index. That each duel is in that index is only tested.
 - A bundle's size and a remark's length are checked as each request is read.
 
 ## What's only tested
