@@ -21,7 +21,7 @@ pub type Remark = Text where it.char_count() <= 80, "Keep it to 80 characters."
 pub data Offer { treats: Bundle, remark: Remark, is_accepted: Bool = false }
 pub Offer is Json
 
-pub type Ending = decided(Verdict) | called_off
+pub type Ending = decided(Verdict) | called_off | given_up(by: Side)
 
 // Offers are numbered from 1, in the order that they were made.
 pub data Bedtime { offers: List<Offer> = [], given: List<Treat> = [], ending: Ending? = none }
@@ -35,6 +35,7 @@ pub table Refusal  | message: Str {
   out_of_offers    | "This duel has had all of its 60 offers."
   repeated_treat   | "A bundle can't have the same treat twice."
   used_up          | "One of those treats has been had twice already tonight."
+  not_under_way    | "You can't give up until each player has made a move."
 }
 
 pub fn maker_of(offer_number: Int) -> Side {
@@ -62,12 +63,17 @@ pub fn Bedtime.is_stuck(self) -> Bool {
 // Each offer counts as a move, and so does accepting one.
 pub fn Bedtime.move_count(self) -> Int { @offers.size + @offers.count(offer => offer.is_accepted) }
 
+// Whether each player has moved. The toddler opens, and the parent then counters or accepts.
+pub fn Bedtime.is_under_way(self) -> Bool {
+  @offers.size >= 2 or @offers.first()?.is_accepted == true
+}
+
 pub fn Bedtime.minutes(self) -> Int { minutes_for(@given) }
 
 // The toddler gets a point for each treat, apart from one that ends in sleep or a meltdown.
 pub fn Bedtime.points(self) -> Int {
   claim result == match @ending {
-    none | some(:called_off) | some(:decided(:still_awake)) => @given.size
+    none | some(:called_off) | some(:given_up(_)) | some(:decided(:still_awake)) => @given.size
     some(:decided(:asleep)) | some(:decided(:meltdown)) => @given.size - 1
   }
 
@@ -154,4 +160,20 @@ pub fn Bedtime.call_off(edit self) {
 
   if @ending is not none { fail Refusal.over }
   @ending = :called_off
+}
+
+pub fn Bedtime.give_up(edit self, side: Side) {
+  claim succeeds == (old @ending is none and old @is_under_way())
+  claim if fails { identical(self, old self) }
+
+  // No treat is given, an open offer lapses, and the toddler keeps their points.
+  claim if succeeds {
+    identical(self, Bedtime { ..old self, ending: some(:given_up(side)) })
+  }
+
+  claim if succeeds { @open_offer() is none and @points() == old @points() }
+
+  if @ending is not none { fail Refusal.over }
+  if not @is_under_way() { fail Refusal.not_under_way }
+  @ending = :given_up(side)
 }

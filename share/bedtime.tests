@@ -44,11 +44,26 @@ test "a treat that ends in sleep or a meltdown takes its time, but earns no poin
 
 test "nothing can be done once it's over" {
   var bedtime = Bedtime {}
-  bedtime.propose(:toddler, [:cup], "")
-  bedtime.call_off()
-  expect bedtime.accept(:parent, 1, sample()) fails Refusal.over
+  for side in [Side.toddler, Side.parent, Side.toddler] { bedtime.propose(side, [:cup], "") }
+  if each(true, false) { bedtime.call_off() } else { bedtime.give_up(:toddler) }
+  expect bedtime.accept(:parent, 3, sample()) fails Refusal.over
   expect bedtime.propose(:parent, [:cup], "") fails Refusal.over
   expect bedtime.call_off() fails Refusal.over
+  expect bedtime.give_up(:parent) fails Refusal.over
+}
+
+test "either side may give up once the parent has accepted or countered, and not before" {
+  var bedtime = Bedtime {}
+  side = each(Side.toddler, Side.parent)
+  expect bedtime.give_up(side) fails Refusal.not_under_way
+  bedtime.propose(:toddler, [:cup], "")
+  expect bedtime.give_up(side) fails Refusal.not_under_way
+
+  accepts = each(true, false)
+  if accepts { bedtime.accept(:parent, 1, sample()) } else { bedtime.propose(:parent, [:bus], "") }
+  bedtime.give_up(side)
+  expect bedtime.ending == some(:given_up(side)) and bedtime.open_offer() is none
+  expect bedtime.points() == if accepts { 1 } else { 0 }
 }
 
 test "the sixtieth offer can be accepted, but not countered" {

@@ -1,5 +1,6 @@
 // The ways that one change may alter a duel, for `State.rules`. These use no method of Bedtime
 // or of People, so that a mistake in one of those isn't in the rules too.
+import ../share/bedtime { Side }
 import ../share/secrets { Secrets }
 import ./state { Duel, People }
 
@@ -67,7 +68,7 @@ pub fn gives_only_what_was_accepted(before: Duel, after: Duel) -> Bool {
   }
 
   later.given == earlier.given
-    and (later.ending == earlier.ending or later.ending == some(:called_off))
+    and (later.ending == earlier.ending or later.ending is some(:called_off | :given_up(_)))
 }
 
 // A bundle is given up to the first treat that has a verdict, and the duel ends with that verdict.
@@ -82,4 +83,23 @@ pub fn is_judged_by(hidden: Secrets, before: Duel, after: Duel) -> Bool {
     none => later.ending is none
       and earlier.offers.last()?.treats.size == later.given.size - earlier.given.size
   }
+}
+
+pub fn player_id(duel: Duel, side: Side) -> Text {
+  if side is :toddler { duel.people.toddler_id } else { duel.people.parent_id }
+}
+
+// The toddler's first move is the first offer, and the parent's is to accept or counter that.
+pub fn have_both_moved(duel: Duel) -> Bool {
+  first = duel.bedtime.offers.first() else return false
+  first.is_accepted or duel.bedtime.offers.size > 1
+}
+
+pub fn gives_up_own_side(before: Duel, after: Duel, user_id: Str) -> Bool {
+  (none, some(:given_up(side))) = (before.bedtime.ending, after.bedtime.ending) else return true
+  user_id == player_id(before, side) and after.bedtime.offers == before.bedtime.offers
+}
+
+pub fn scores_only_if_both_moved(_before: Duel, after: Duel) -> Bool {
+  after.bedtime.ending is none | some(:called_off) or have_both_moved(after)
 }

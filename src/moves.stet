@@ -3,7 +3,7 @@ import calls
 import server/backend { Tx }
 import ../share/bedtime { Bundle, Offer, Refusal, Remark }
 import ./access
-import ./fair_play { is_in_duel, is_turn_of }
+import ./fair_play { have_both_moved, is_in_duel, is_turn_of, player_id }
 import ./state { Duel, State }
 
 // `moves_seen` is the duel's `move_count` as the player's screen showed it, so that nobody turns
@@ -64,6 +64,25 @@ export mutation call_off(edit db: State, edit tx: Tx, id: Text) {
   var duel = access.duel(db, tx.user_id, id)
   duel.bedtime.call_off() catch refusal { refuse(refusal) }
   duel.called_off_by = tx.user_id
+  save(edit db, tx, id, duel)
+}
+
+export mutation give_up(edit db: State, edit tx: Tx, id: Text) {
+  spec found = (old db).duels.row(id)
+  claim succeeds
+    == (found is some(it)
+      and (tx.user_id == it.people.parent_id or tx.user_id == it.people.toddler_id)
+      and it.bedtime.ending is none
+      and have_both_moved(it))
+  claim if succeeds {
+    db.duels.row(id) is some(saved)
+      and saved.bedtime.ending is some(:given_up(side))
+      and player_id(saved, side) == tx.user_id
+  }
+
+  var duel = access.duel(db, tx.user_id, id)
+  side = access.side_of(duel.people, tx.user_id)
+  duel.bedtime.give_up(side) catch refusal { refuse(refusal) }
   save(edit db, tx, id, duel)
 }
 

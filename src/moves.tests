@@ -10,6 +10,7 @@ import ./duels
 import ./hosting { Trio, start_duel, trio }
 import ./main { play }
 import ./people
+import ./scores
 
 with scenarios
 
@@ -173,7 +174,11 @@ test "the host can't move, and a stranger can't even call it off" {
     (group, mal) = (trio(), joined("Mal"))
     id = start_duel(group)
     offer(group.tod, id, [:cup])
-    for move in [Server.moves.accept(id, 1), Server.moves.propose(id, 1, [:bus], "")] {
+    for move in [
+      Server.moves.accept(id, 1),
+      Server.moves.propose(id, 1, [:bus], ""),
+      Server.moves.give_up(id),
+    ] {
       expect group.hana.send(move) fails e and e.kind is :forbidden
       expect mal.send(move) fails e and e.kind is :not_found
     }
@@ -228,6 +233,36 @@ test "of a deciding acceptance and two callings-off sent at once, just one ends 
   })
 }
 
+test "if the parent gives up just as the toddler accepts a tenth treat, only one takes effect" {
+  play(() => {
+    group = trio()
+    deal_next(sample(patience: 36, sleep_point: 44))
+    id = start_duel(group)
+    for _ in 0..2 { strike_deal(group, id, [:cup, :drop, :twinkle, :bus]) }
+    strike_deal(group, id, [:glass])
+    offer(group.pat, id, [:rocket])
+    moves = [
+      group.pat.new_call(Server.moves.give_up(id)),
+      group.tod.new_call(Server.moves.accept(id, 4)),
+    ]
+
+    simulate(only: [], () => {
+      statuses = tasks.map_index(moves.size, i => moves[i].send().status())
+      expect statuses.sorted() == [200, 400]
+      (ending, points): (Ending, Int) = if statuses[0] == 200 {
+        (:given_up(:parent), 9)
+      } else {
+        (:decided(:still_awake), 10)
+      }
+
+      expect bedtime_of(group, id).ending == ending
+      chart = group.hana.send(Server.scores.recent()).standings
+      expect chart.map(it => "{it.player.name} {it.wins} {it.meltdowns} {it.points} {it.played}")
+        == ["Tod 1 0 {points} 1", "Pat 0 0 0 1"]
+    })
+  })
+}
+
 test "a bundle is given once, even if the server crashes or its disk fails" {
   play(() => {
     group = trio()
@@ -267,6 +302,7 @@ test "a player whose account is disabled is shut out of their duel, and the othe
       Server.moves.propose(id, 2, [:cup], ""),
       Server.moves.accept(id, 2),
       Server.moves.call_off(id),
+      Server.moves.give_up(id),
     ] {
       expect group.tod.send(move) fails e and e.kind is :signed_out
     }

@@ -62,7 +62,7 @@ fn past_duels(db: State, ended: Map<Text, Duel>) -> List<PastDuel> {
 // A duel that was called off counts for nothing.
 fn standings(past: [PastDuel]) -> List<Standing> {
   var by_player = Map<Text, Standing>()
-  for duel in past.filter(it => it.ending is :decided(_)) {
+  for duel in past.filter(it => it.ending is not :called_off) {
     for side in Side.all {
       player = if side is :parent { duel.cast.parent } else { duel.cast.toddler }
       by_player.get_or_insert(player.id, Standing { player }).add(duel, side)
@@ -78,6 +78,7 @@ fn Standing.add(edit self, duel: PastDuel, side: Side) {
   if side is :toddler { @points += duel.points }
   match (duel.ending, side) {
     (:decided(:asleep), :parent) | (:decided(:still_awake), :toddler) => @wins += 1
+    (:given_up(loser), _) if loser != side => @wins += 1
     (:decided(:meltdown), _) => @meltdowns += 1
     else => {}
   }

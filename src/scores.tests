@@ -1,12 +1,12 @@
 import test_tabs { css }
-import server/scenarios
+import server/scenarios { kill, start }
 import ../share/bedtime { Bedtime }
 import ../share/secrets { Verdict }
 import ./account { joined }
 import ./friends { befriend, friend_id }
 import ./hosting { start_duel, trio }
 import ./main { play }
-import ./moves { bedtime_of, duel_that_ends, strike_deal }
+import ./moves { bedtime_of, duel_that_ends, offer, strike_deal }
 import ./scores
 import ./state { People, empty_state }
 
@@ -59,7 +59,11 @@ test "the chart counts the latest duels that were decided, and the list has the 
 
     parent = shown.standings.first_where(it => it.player.id == parent_id)
     expect (parent?.played else 0) == counted.size
-    expect (parent?.wins else 0) == counted.count(it => it is :decided(:asleep))
+    expect (parent?.wins else 0)
+      == counted.count(it => it is :decided(:asleep) | :given_up(:toddler))
+    toddler = shown.standings.first_where(it => it.player.id == toddler_id)
+    expect (toddler?.wins else 0)
+      == counted.count(it => it is :decided(:still_awake) | :given_up(:parent))
     expect (parent?.meltdowns else 0) == counted.count(it => it is :decided(:meltdown))
   }
 }
@@ -88,6 +92,38 @@ test "the chart and the list have each way that a duel can end" with scenarios, 
     tab.click(css(".past tbody tr:first-child a"))
     expect tab.address() == "/duels/{last_id}"
     expect joined("Mal").open_tab("/scores").is_visible("No duel has ended yet.")
+  })
+}
+
+test "giving up is a win and a loss, and the toddler keeps their points, even after a restart"
+    with scenarios, test_tabs {
+  set_time_limit(2m)
+  play(() => {
+    group = trio()
+    id = start_duel(group)
+    strike_deal(group, id, [:cup, :bus, :bunny])
+    (loser, outcome, headline, chart) = each(
+      (copy group.pat, "Pat gave up", "Pat gave up. Tod wins!", "Tod 1 0 3 1 Pat 0 0 0 1"),
+      (copy group.tod, "Tod gave up", "Tod gave up. Pat wins!", "Pat 1 0 0 1 Tod 0 0 3 1"),
+    )
+    if outcome == "Tod gave up" { offer(group.pat, id, [:drop]) }  // This offer lapses.
+    loser.send(Server.moves.give_up(id))
+
+    for _ in 0..2 {
+      for person in [copy group.hana, copy group.pat, copy group.tod] {
+        tab = person.open_tab("/duels/{id}")
+        expect tab.is_visible(headline) and tab.count(css(".open-offer")) == 0
+        tab.click("Scores")
+        expect tab.texts(css(".standings b, .standings .figure")).join(" ") == chart
+        expect tab.texts(css(".past td"))[1..4] == [outcome, "3", "8"]
+        tab.click("Duels")
+        expect tab.texts(css(".results .badge")) == [outcome]
+        tab.close()
+      }
+
+      kill()
+      start([])
+    }
   })
 }
 

@@ -88,6 +88,22 @@ pub fn calling_off_tells_nothing(
   proof_only(look_alike(one, other))
 }
 
+pub fn giving_up_tells_nothing(
+  db: State,
+  tx: Tx,
+  asked_id: Text,
+  id: Text,
+  others: Secrets,
+) -> ProofOnly<Bool> fails nothing {
+  claim result
+
+  (one, other) = change_both(db, with_secrets(db, id, others), tx, (edit it, edit change) => {
+    moves.give_up(edit it, edit change, asked_id)
+  })
+
+  proof_only(look_alike(one, other))
+}
+
 // An acceptance gets the same reply or refusal whatever the secrets are. If it gives as many treats
 // and has the same ending, it saves just the same too. `State.rules` says what those have to be.
 pub fn accepting_tells_only_the_verdict(

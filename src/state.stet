@@ -61,7 +61,9 @@ fn DuelIndexes.add_for(edit self, user_id: Text, duel: Duel) {
     @ended.add((user_id, duel.moved_at))
   }
 
-  if duel.bedtime.ending is some(:decided(_)) { @decided.add((user_id, duel.moved_at)) }
+  if duel.bedtime.ending is some(:decided(_) | :given_up(_)) {
+    @decided.add((user_id, duel.moved_at))
+  }
 }
 
 // The owner of a secret that no user may see.
@@ -277,6 +279,14 @@ pub State is saved_state.Stored {
 
     kept_judged = tx.keeps_rule("a duel's own secrets decide when and how it ends", is_judged)
     proved require kept_judged
+
+    is_own_side = all_moves(before, after, (a, b) => fair_play.gives_up_own_side(a, b, tx.user_id))
+    kept_own_side = tx.keeps_rule("a player gives up only for themselves", is_own_side)
+    proved require kept_own_side
+
+    both_moved = all_moves(before, after, fair_play.scores_only_if_both_moved)
+    kept_moved = tx.keeps_rule("nobody wins or loses without having moved", both_moved)
+    proved require kept_moved
   }
 
   fn invariants(before: State, after: State, edit checks: saved_state.Checks) {

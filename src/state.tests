@@ -1,7 +1,7 @@
 // These tests break each rule in `State.rules` on purpose. The mutations never do, so nothing else
 // would notice if a rule were weakened or removed. Each names the rule that has to object, since
 // another rule might happen to refuse the same edit.
-import ../share/bedtime { Ending, Offer }
+import ../share/bedtime { Ending, Offer, Side }
 import ../share/secrets { sample }
 import ../share/treats { Treat }
 
@@ -283,4 +283,24 @@ test "a duel's own secrets decide when and how it ends" {
       }
     }
   }
+}
+
+test "a player gives up only for themselves" {
+  rule = "a player gives up only for themselves"
+  (side, own_id, other_id) = each((Side.parent, "ann", "bo"), (Side.toddler, "bo", "ann"))
+  expect broken_by_move(own_id, it => { it.ending = :given_up(side) }) is none
+  expect broken_by_move(each(other_id, "hana"), it => { it.ending = :given_up(side) }) == rule
+  with_a_last_offer = broken_by_move("ann", it => {
+    it.offers.push(an_offer)
+    it.ending = :given_up(:parent)
+  })
+
+  expect with_a_last_offer == rule
+}
+
+test "nobody wins or loses without having moved" {
+  (side, user_id) = each((Side.parent, "ann"), (Side.toddler, "bo"))
+  expect broken_by_move(user_id, haggled(each(0, 1)), it => { it.ending = :given_up(side) })
+    == "nobody wins or loses without having moved"
+  expect broken_by_move(user_id, haggled(2), it => { it.ending = :given_up(side) }) is none
 }

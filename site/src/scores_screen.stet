@@ -72,6 +72,8 @@ pub fn PastRow.new(duel: PastDuel) -> PastRow {
     :decided(:asleep) => "{cast.parent.name} won"
     :decided(:still_awake) => "{cast.toddler.name} won"
     :decided(:meltdown) => "Both lost"
+    :given_up(:parent) => "{cast.parent.name} gave up"
+    :given_up(:toddler) => "{cast.toddler.name} gave up"
     :called_off => "Called off"
   }
 
