@@ -8,6 +8,9 @@ pub const max_bundle_size = 4
 pub const servings_of_each = 2
 pub const max_offers = 60
 
+// A player who has been kept waiting this long may call the duel off.
+pub const hours_to_wait = 24
+
 pub type Side = toddler | parent
 
 pub table Side.other(self) -> Side {

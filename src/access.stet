@@ -4,7 +4,7 @@ import calls
 import server/backend { User }
 import server/members { Members }
 import server/private_rows { Private }
-import ../share/bedtime { Side }
+import ../share/bedtime { Side, hours_to_wait }
 import ../share/seat { Seat }
 import ./fair_play { is_in_duel }
 import ./state { Duel, People, State, holds }
@@ -57,6 +57,22 @@ pub fn side_of(people: People, user_id: Str) -> Side {
   if user_id == people.toddler_id { return :toddler }
   if user_id == people.parent_id { return :parent }
   fail calls.forbidden("You're hosting this duel, so you can only watch.")
+}
+
+pub fn may_call_off(duel: Duel, user_id: Str, now: Moment) -> Bool {
+  if duel.bedtime.ending is not none or not duel.people.has(user_id) { return false }
+  if not duel.people.has_player(user_id) or duel.bedtime.is_stuck() { return true }
+
+  // A host who plays could otherwise deal again until they liked their secret.
+  if user_id != duel.people.host_id and not duel.bedtime.is_under_way() { return true }
+  end_of_wait(duel, user_id) is some(end) and now >= end
+}
+
+// When this player will have been kept waiting for a day. It's none unless it's the other's move.
+pub fn end_of_wait(duel: Duel, user_id: Str) -> Moment? {
+  People { parent_id, toddler_id, .. } = duel.people
+  waiting_id = if duel.bedtime.turn() is :toddler { parent_id } else { toddler_id }
+  if user_id == waiting_id { duel.moved_at + 1h * hours_to_wait } else { none }
 }
 
 // By id.

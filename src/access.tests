@@ -72,6 +72,11 @@ fn set_up_users(name: Str) -> Customer {
   offer(friend, id, [:bus])
   user.send(Server.moves.accept(id, 3))
 
+  // That one is under way, so they call off another, and leave a third that they still could.
+  swapped = Server.hosting.start(friend_id(user, "friend-{name}"), friend_id(friend, name))
+  user.send(Server.moves.call_off(friend.send(swapped).id))
+  _ = friend.send(swapped)
+
   // The leaver is the parent in another duel, and has an offer to answer.
   befriend(user, leaver)
   leavers_duel = user.send(Server.hosting.start(leaver_id, friend_id(friend, name))).id

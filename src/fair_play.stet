@@ -103,3 +103,41 @@ pub fn gives_up_own_side(before: Duel, after: Duel, user_id: Str) -> Bool {
 pub fn scores_only_if_both_moved(_before: Duel, after: Duel) -> Bool {
   after.bedtime.ending is none | some(:called_off) or have_both_moved(after)
 }
+
+// The four cases in which a duel that hasn't ended may be called off.
+pub fn allows_calling_off(duel: Duel, user_id: Str, now: Moment) -> Bool {
+  is_host = user_id == duel.people.host_id
+  plays = user_id == duel.people.parent_id or user_id == duel.people.toddler_id
+  (is_host and not plays)
+    or (plays and not is_host and not have_both_moved(duel))
+    or (plays and has_waited_a_day(duel, user_id, now))
+    or ((is_host or plays) and are_offers_used_up(duel))
+}
+
+fn has_waited_a_day(duel: Duel, user_id: Str, now: Moment) -> Bool {
+  not is_turn_of(duel, user_id) and now >= duel.moved_at + 24h
+}
+
+fn are_offers_used_up(duel: Duel) -> Bool {
+  duel.bedtime.offers.size >= 60 and duel.bedtime.offers.last()?.is_accepted == true
+}
+
+pub fn calls_off_fairly(before: Duel, after: Duel, user_id: Str, now: Moment) -> Bool {
+  (none, some(:called_off)) = (before.bedtime.ending, after.bedtime.ending) else return true
+  allows_calling_off(before, user_id, now)
+}
+
+// However a player ends a duel that's under way, it's scored, unless they had no way to go on.
+pub fn stays_or_loses(before: Duel, after: Duel, user_id: Str, now: Moment) -> Bool {
+  if before.bedtime.ending is not none or not have_both_moved(before) { return true }
+  if user_id != before.people.parent_id and user_id != before.people.toddler_id { return true }
+  match after.bedtime.ending {
+    none | some(:decided(_)) => true
+    some(:given_up(loser)) => user_id == player_id(before, loser)
+    some(:called_off) => has_waited_a_day(before, user_id, now) or are_offers_used_up(before)
+  }
+}
+
+pub fn is_dated_by_last_move(before: Duel, after: Duel) -> Bool {
+  after.moved_at == before.moved_at or after.bedtime != before.bedtime
+}

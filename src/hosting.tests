@@ -22,6 +22,12 @@ pub fn start_duel(group: Trio) -> Text {
   group.hana.send(Server.hosting.start(group.pat_id, group.tod_id)).id
 }
 
+// The same pairing, with Pat as its host.
+pub fn hosted_by_pat(group: Trio) -> Text {
+  befriend(group.pat, group.tod)
+  group.pat.send(Server.hosting.start(group.pat_id, group.tod_id)).id
+}
+
 test "each player gets their own secret, the host gets none, and others see nothing"
     with scenarios {
   play(() => {

@@ -3,7 +3,7 @@ import calls
 import server/backend { Tx }
 import ../share/bedtime { Bundle, Offer, Refusal, Remark }
 import ./access
-import ./fair_play { have_both_moved, is_in_duel, is_turn_of, player_id }
+import ./fair_play { allows_calling_off, have_both_moved, is_turn_of, player_id }
 import ./state { Duel, State }
 
 // `moves_seen` is the duel's `move_count` as the player's screen showed it, so that nobody turns
@@ -58,11 +58,19 @@ export mutation accept(edit db: State, edit tx: Tx, id: Text, offer_number: Int)
 
 export mutation call_off(edit db: State, edit tx: Tx, id: Text) {
   spec found = (old db).duels.row(id)
-  claim succeeds == (found is some(it) and is_in_duel(it, tx.user_id) and it.bedtime.ending is none)
+  claim succeeds
+    == (found is some(it)
+      and it.bedtime.ending is none
+      and allows_calling_off(it, tx.user_id, tx.now))
   claim if succeeds { db.duels.row(id)?.bedtime.ending == some(:called_off) }
 
   var duel = access.duel(db, tx.user_id, id)
+  is_allowed = access.may_call_off(duel, tx.user_id, tx.now)
   duel.bedtime.call_off() catch refusal { refuse(refusal) }
+  if not is_allowed {
+    fail calls.invalid("You can't call this duel off now, so it goes on.")
+  }
+
   duel.called_off_by = tx.user_id
   save(edit db, tx, id, duel)
 }

@@ -7,7 +7,7 @@ import ../share/secrets { Secrets, Verdict, deal_next, sample }
 import ../share/treats { Treat, minutes_for }
 import ./account { joined, signed_in }
 import ./duels
-import ./hosting { Trio, start_duel, trio }
+import ./hosting { Trio, hosted_by_pat, start_duel, trio }
 import ./main { play }
 import ./people
 import ./scores
@@ -213,6 +213,7 @@ test "of a deciding acceptance and two callings-off sent at once, just one ends 
     id = start_duel(group)
     strike_deal(group, id, [:dragon, :boat])
     offer(group.pat, id, [:dragon, :boat])
+    wait(24h)  // so that Pat may call it off
     moves = [
       group.tod.new_call(Server.moves.accept(id, 2)),
       group.pat.new_call(Server.moves.call_off(id)),
@@ -290,7 +291,7 @@ test "a duel goes on with the same secrets after a restart and a day's break" {
   })
 }
 
-test "a player whose account is disabled is shut out of their duel, and the other can still call it off" {
+test "a player whose account is disabled is shut out of their duel, and the other can call it off a day later" {
   play(() => {
     group = trio()
     id = start_duel(group)
@@ -307,6 +308,105 @@ test "a player whose account is disabled is shut out of their duel, and the othe
       expect group.tod.send(move) fails e and e.kind is :signed_out
     }
 
+    wait(24h)
     group.pat.send(Server.moves.call_off(id))
+  })
+}
+
+const cant_call_off = "You can't call this duel off now, so it goes on."
+
+test "once a duel is under way, only a host who doesn't play can call it off" {
+  play(() => {
+    group = trio()
+    id = start_duel(group)
+    strike_deal(group, id, [:cup, :bus, :bunny])
+    for player in [copy group.pat, copy group.tod] {
+      expect player.send(Server.moves.call_off(id)) fails e and e.message == cant_call_off
+    }
+
+    expect group.hana.send(Server.moves.give_up(id)) fails e and e.kind is :forbidden
+    group.hana.send(Server.moves.call_off(id))
+    expect group.pat.send(Server.moves.give_up(id)) fails e and e.message == "This duel is over."
+  })
+}
+
+test "until the parent has moved, nobody can give up, and any of the three can call it off" {
+  play(() => {
+    group = trio()
+    id = start_duel(group)
+    offer(group.tod, id, [:cup])
+    for player in [copy group.pat, copy group.tod] {
+      expect player.send(Server.moves.give_up(id)) fails e and e.message.contains("made a move")
+    }
+
+    each(copy group.hana, copy group.pat, copy group.tod).send(Server.moves.call_off(id))
+    expect bedtime_of(group, id).ending == some(:called_off)
+    expect group.hana.send(Server.scores.recent()).standings.is_empty()
+  })
+}
+
+test "a parent who hosts can't get another deal" {
+  play(() => {
+    group = trio()
+    id = hosted_by_pat(group)
+    dealt = group.pat.send(Server.duels.show(id)).seat
+    expect group.pat.send(Server.moves.call_off(id)) fails e and e.message == cant_call_off
+    expect group.pat.send(Server.moves.give_up(id)) fails e and e.message.contains("made a move")
+    expect hosted_by_pat(group) == id and group.pat.send(Server.duels.show(id)).seat == dealt
+
+    offer(group.tod, id, [:cup])
+    offer(group.pat, id, [:bus])
+    for player in [copy group.pat, copy group.tod] {
+      expect player.send(Server.moves.call_off(id)) fails e and e.message == cant_call_off
+    }
+
+    each(copy group.pat, copy group.tod).send(Server.moves.give_up(id))
+  })
+}
+
+test "a player who has been kept waiting for 24 hours can call it off, and the other can't" {
+  play(() => {
+    group = trio()
+    id = start_duel(group)
+    offer(group.tod, id, [:cup])
+    wait(11h)  // It's now 20:00 on Monday.
+    offer(group.pat, id, [:bus])
+    wait(23h + 59m)
+    for player in [copy group.pat, copy group.tod] {
+      expect player.send(Server.moves.call_off(id)) fails e and e.message == cant_call_off
+    }
+
+    wait(1m)
+    expect group.tod.send(Server.moves.call_off(id)) fails e and e.message == cant_call_off
+    group.pat.send(Server.moves.call_off(id))
+    scored = group.pat.send(Server.scores.recent())
+    expect scored.standings.is_empty() and scored.past.map(it => it.ending) == [:called_off]
+  })
+}
+
+test "if nobody has moved, a host who plays waits 24 hours from the start" {
+  play(() => {
+    group = trio()
+    id = hosted_by_pat(group)
+    wait(23h + 59m)
+    expect group.pat.send(Server.moves.call_off(id)) fails e and e.message == cant_call_off
+    wait(1m)
+    group.pat.send(Server.moves.call_off(id))
+  })
+}
+
+test "either player can call it off once the last offer has been accepted, and not while it's open" {
+  play(() => {
+    group = trio()
+    id = hosted_by_pat(group)
+    for _ in 0..30 {
+      offer(group.tod, id, [:cup])
+      offer(group.pat, id, [:dragon])
+    }
+
+    player = each(copy group.pat, copy group.tod)
+    expect player.send(Server.moves.call_off(id)) fails e and e.message == cant_call_off
+    group.tod.send(Server.moves.accept(id, 60))
+    player.send(Server.moves.call_off(id))
   })
 }

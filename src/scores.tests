@@ -3,7 +3,7 @@ import server/scenarios { kill, start }
 import ../share/bedtime { Bedtime }
 import ../share/secrets { Verdict }
 import ./account { joined }
-import ./friends { befriend, friend_id }
+import ./friends { friend_id }
 import ./hosting { start_duel, trio }
 import ./main { play }
 import ./moves { bedtime_of, duel_that_ends, offer, strike_deal }
@@ -140,11 +140,7 @@ test "the loser can't wipe a win off the chart by calling off other duels" with 
   play(() => {
     group = trio()
     _ = duel_that_ends(group, :asleep)
-    befriend(group.pat, group.tod)
-    for _ in 0..200 {
-      id = group.tod.send(Server.hosting.start(group.pat_id, group.tod_id)).id
-      group.tod.send(Server.moves.call_off(id))
-    }
+    for _ in 0..200 { group.tod.send(Server.moves.call_off(start_duel(group))) }
 
     Scores { standings: chart, past: listed } = group.pat.send(Server.scores.recent())
     expect chart.map(it => it.wins) == [1, 0] and listed.size == 200
@@ -158,7 +154,7 @@ test "a duel counts once for a host who also played in it" with scenarios {
     (parent_id, toddler_id) = each((hana_id, group.pat_id), (group.pat_id, hana_id))
     ids = List.filled_by(3, _ => {
       id = group.hana.send(Server.hosting.start(parent_id, toddler_id)).id
-      group.hana.send(Server.moves.call_off(id))
+      group.pat.send(Server.moves.call_off(id))
       id
     })
 

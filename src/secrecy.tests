@@ -52,9 +52,19 @@ test "neither the other player nor the host can tell a player's numbers" {
     offer(group.pat, id, [:cup])
     for player in [copy group.pat, copy group.tod] {
       expect player.send(Server.moves.accept(id, 3)) fails e and e.kind is :invalid
+      expect player.send(Server.moves.call_off(id)) fails e and e.kind is :invalid
     }
 
-    // It's left for the other player to move, since two_worlds then has them try each write.
+    // Only the host can call that one off now, so this gives the players one that they can.
+    swapping = Server.hosting.start(group.tod_id, group.pat_id)
+    for player in [copy group.pat, copy group.tod] {
+      player.send(Server.moves.call_off(group.hana.send(swapping).id))
+    }
+
+    _ = group.hana.send(swapping)
+
+    // The first is left for the other player to move, since two_worlds then has them try each
+    // write.
     if is_toddlers { offer(group.tod, id, [:cup]) }
   })
 }

@@ -26,6 +26,10 @@ pub fn People.has(self, user_id: Str) -> Bool {
   user_id == @host_id or user_id == @parent_id or user_id == @toddler_id
 }
 
+pub fn People.has_player(self, user_id: Str) -> Bool {
+  user_id == @parent_id or user_id == @toddler_id
+}
+
 pub data Duel {
   people: People,
   bedtime: Bedtime = Bedtime {},
@@ -287,6 +291,20 @@ pub State is saved_state.Stored {
     both_moved = all_moves(before, after, fair_play.scores_only_if_both_moved)
     kept_moved = tx.keeps_rule("nobody wins or loses without having moved", both_moved)
     proved require kept_moved
+
+    stays_in =
+      all_moves(before, after, (a, b) => fair_play.stays_or_loses(a, b, tx.user_id, tx.now))
+    kept_stays = tx.keeps_rule("a player can't walk out without losing", stays_in)
+    proved require kept_stays
+
+    may_end =
+      all_moves(before, after, (a, b) => fair_play.calls_off_fairly(a, b, tx.user_id, tx.now))
+    kept_may_end = tx.keeps_rule("a duel is only called off when that's allowed", may_end)
+    proved require kept_may_end
+
+    keeps_time = all_moves(before, after, fair_play.is_dated_by_last_move)
+    kept_time = tx.keeps_rule("only a move starts a player's wait again", keeps_time)
+    proved require kept_time
   }
 
   fn invariants(before: State, after: State, edit checks: saved_state.Checks) {

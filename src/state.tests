@@ -15,19 +15,25 @@ fn haggled(offers: Size, given: List<Treat> = []) -> Bedtime {
 
 // Returns the first rule that `user_id` breaks by this edit, starting from a State in which Ann and
 // Bo are friends, only Ann has a link, and Hana has paired them in duel 1. There Bo, the toddler,
-// has just made offer 3, unless `so_far` says otherwise.
+// made offer 3 `waited` ago, unless `so_far` says otherwise.
 fn broken_by(
   user_id: Str,
   role: Int = 0,
   so_far: Bedtime = haggled(3),
   dealt: Secrets = sample(),
+  host_id: Str = "hana",
+  waited: Duration = 0s,
   make_edit: fn(edit State),
 ) -> Text? {
   var before = State {}
   before.befriend("ann", "bo", Moment.epoch())
   before.links.put("ann", "anns-code")
-  put_duel(edit before, "1", "hana", "ann", "bo", dealt)
-  _ = before.duels.update("1", duel => { duel.bedtime = so_far })
+  put_duel(edit before, "1", host_id, "ann", "bo", dealt)
+  _ = before.duels.update("1", duel => {
+    duel.bedtime = so_far
+    duel.moved_at = Moment.epoch() - waited
+  })
+
   put_duel(edit before, "ended", "hana", "ann", "bo")
   _ = before.duels.update("ended", duel => { duel.bedtime.ending = :called_off })
   var after = copy before, tx = saved_state.fake_tx(user_id, Moment.epoch(), role)
@@ -183,12 +189,13 @@ fn force_call_off(edit db: State, blamed_id: Text?) {
   _ = db.duels.update("1", duel => {
     duel.bedtime.ending = :called_off
     duel.called_off_by = blamed_id
+    duel.moved_at = Moment.epoch()
   })
 }
 
 test "only its host and its players change a duel" {
   insider = each("hana", "ann", "bo")
-  expect broken_by(insider, db => force_call_off(edit db, insider)) is none
+  expect broken_by(insider, so_far: haggled(1), db => force_call_off(edit db, insider)) is none
   for role in Role.all {
     expect broken_by("cy", role.rank(), db => force_call_off(edit db, "cy"))
       == "only its host and its players change a duel"
@@ -303,4 +310,35 @@ test "nobody wins or loses without having moved" {
   expect broken_by_move(user_id, haggled(each(0, 1)), it => { it.ending = :given_up(side) })
     == "nobody wins or loses without having moved"
   expect broken_by_move(user_id, haggled(2), it => { it.ending = :given_up(side) }) is none
+}
+
+test "a player can't walk out without losing" {
+  rule = "a player can't walk out without losing"
+  expect broken_by("bo", waited: 24h - 1ms, db => force_call_off(edit db, "bo")) == rule
+  expect broken_by("bo", waited: 24h, db => force_call_off(edit db, "bo")) is none
+  expect broken_by("ann", waited: 24h, db => force_call_off(edit db, "ann")) == rule
+
+  var used_up = haggled(60)
+  expect broken_by("bo", so_far: used_up, db => force_call_off(edit db, "bo")) == rule
+  force_accept(edit used_up, 60)
+  expect broken_by("bo", so_far: used_up, db => force_call_off(edit db, "bo")) is none
+}
+
+test "a duel is only called off when that's allowed" {
+  // Ann hosts and plays, and it's her move after one offer.
+  (offers, waited, is_allowed) = each((0, 24h - 1ms, false), (0, 24h, true), (1, 24h, false))
+  broken = broken_by("ann", so_far: haggled(offers), host_id: "ann", waited: waited, db => {
+    force_call_off(edit db, "ann")
+  })
+
+  rule = "a duel is only called off when that's allowed"
+  expect if is_allowed { broken is none } else { broken == rule }
+}
+
+test "only a move starts a player's wait again" {
+  stalling = broken_by("ann", waited: 23h, db => {
+    _ = db.duels.update("1", duel => { duel.moved_at = Moment.epoch() })
+  })
+
+  expect stalling == "only a move starts a player's wait again"
 }
