@@ -66,16 +66,12 @@ fn set_up_users(name: Str) -> Customer {
   friend = joined("friend-{name}")
   befriend(user, friend)
   pairing = Server.hosting.start(friend_id(friend, name), friend_id(user, "friend-{name}"))
+  friend.send(Server.moves.call_off(user.send(pairing).id))  // The next can't be called off.
   id = user.send(pairing).id
   offer(friend, id, [:cup], "Please, {name}?")
   offer(user, id, [:dragon], "No, says {name}.")
   offer(friend, id, [:bus])
   user.send(Server.moves.accept(id, 3))
-
-  // That one is under way, so they call off another, and leave a third that they still could.
-  swapped = Server.hosting.start(friend_id(user, "friend-{name}"), friend_id(friend, name))
-  user.send(Server.moves.call_off(friend.send(swapped).id))
-  _ = friend.send(swapped)
 
   // The leaver is the parent in another duel, and has an offer to answer.
   befriend(user, leaver)
