@@ -22,7 +22,7 @@ h1 { letter-spacing: 0 }
 /* These are grids, whose gaps space what's in them. */
 :where(.board, .duel) :where(p, h2, h3) { margin: 0; max-width: none }
 
-/* A duel's one button stays beside its heading, even on a phone. */
+/* A duel's buttons stay beside its heading, even on a phone. */
 .duel-header { display: grid; grid-template-columns: 1fr auto; overflow-wrap: anywhere }
 
 .own-name { max-width: 9rem; overflow: hidden; text-overflow: ellipsis; white-space: nowrap }

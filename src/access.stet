@@ -59,6 +59,10 @@ pub fn side_of(people: People, user_id: Str) -> Side {
   fail calls.forbidden("You're hosting this duel, so you can only watch.")
 }
 
+pub fn may_give_up(duel: Duel, user_id: Str) -> Bool {
+  duel.people.has_player(user_id) and duel.bedtime.ending is none and duel.bedtime.is_under_way()
+}
+
 pub fn may_call_off(duel: Duel, user_id: Str, now: Moment) -> Bool {
   if duel.bedtime.ending is not none or not duel.people.has(user_id) { return false }
   if not duel.people.has_player(user_id) or duel.bedtime.is_stuck() { return true }
@@ -70,6 +74,7 @@ pub fn may_call_off(duel: Duel, user_id: Str, now: Moment) -> Bool {
 
 // When this player will have been kept waiting for a day. It's none unless it's the other's move.
 pub fn end_of_wait(duel: Duel, user_id: Str) -> Moment? {
+  if duel.bedtime.ending is not none { return none }
   People { parent_id, toddler_id, .. } = duel.people
   waiting_id = if duel.bedtime.turn() is :toddler { parent_id } else { toddler_id }
   if user_id == waiting_id { duel.moved_at + 1h * hours_to_wait } else { none }

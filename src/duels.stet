@@ -1,10 +1,11 @@
 // One duel, as the people in it see it.
-import server/backend { User }
+import time
+import server/backend { Now, User }
 import ../share/bedtime { Bedtime }
 import ../share/seat { Seat }
 import ./access
 import ./account { Member, member }
-import ./fair_play { is_in_duel }
+import ./fair_play { allows_calling_off, allows_giving_up, is_in_duel }
 import ./state { People, State }
 
 pub data Cast { host: Member, parent: Member, toddler: Member }
@@ -28,4 +29,30 @@ export query show(user: User, db: State, id: Text) -> ShownDuel {
   seat = access.seat(db, user, id)
   called_off_by = duel.called_off_by.map(user_id => account.name_of(db, user_id))
   ShownDuel { id, cast: cast_of(db, duel.people), bedtime: duel.bedtime, seat, called_off_by }
+}
+
+// How the user may leave a duel now. There's a `wait` if time alone will let them call it off.
+pub data Exits { may_give_up: Bool, may_call_off: Bool, wait: Wait? }
+
+// The page counts down `left`, since its own clock may be wrong.
+pub data Wait { ends_at: Moment, left: time.Milliseconds }
+
+export query exits(user: User, db: State, now: Now, id: Text) -> Exits {
+  // The screen is told of just the ways out that the server would take.
+  spec found = db.duels.row(id)
+  claim succeeds == (found is some(it) and is_in_duel(it, user.id))
+  claim if succeeds and found is some(it) {
+    result.may_give_up == (it.bedtime.ending is none and allows_giving_up(it, user.id))
+      and result.may_call_off
+        == (it.bedtime.ending is none and allows_calling_off(it, user.id, now))
+  }
+
+  duel = access.duel(db, user.id, id)
+  may_call_off = access.may_call_off(duel, user.id, now)
+  wait = access.end_of_wait(duel, user.id).map(ends_at => Wait { ends_at, left: ends_at - now })
+  Exits {
+    may_give_up: access.may_give_up(duel, user.id),
+    may_call_off,
+    wait: if may_call_off { none } else { wait },
+  }
 }

@@ -3,7 +3,7 @@ import test_tabs { BrowserTab, css }
 import server/scenarios { becomes_true, wait }
 import ../share/secrets { Verdict }
 import ../share/treats { Treat }
-import ./hosting { start_duel, trio }
+import ./hosting { hosted_by_pat, start_duel, trio }
 import ./main { play }
 import ./moves { bedtime_of, duel_that_ends, offer, play_out, strike_deal }
 
@@ -174,7 +174,7 @@ test "a duel is played to its end, and the host's rematch swaps the roles" {
     play_out(group, id, [:dragon, :rocket, :bunny, :bus, :boat])
     (pat, hana) = (group.pat.open_tab("/duels/{id}"), group.hana.open_tab("/duels/{id}"))
     expect pat.texts(css(".finale li")) == bedtime_of(group, id).given.map(it => Text(it.title))
-    for button in ["Send offer", "Accept", "Call off", "Swap roles and play again"] {
+    for button in ["Send offer", "Accept", "Call off", "Give up", "Swap roles and play again"] {
       expect not pat.is_visible(button)
     }
 
@@ -198,6 +198,86 @@ test "a player calls a duel off, once they're sure, and the other is told who di
     pat.click("Call it off")
     expect becomes_true(2s, () => tod.is_visible("Pat called it off."))
     expect tod.texts(css(".history small")) == ["Tod's offer · never answered"]
+  })
+}
+
+fn exits_on(tab: BrowserTab) -> List<Text> { tab.texts(css(".exits button")) }
+
+test "a player gives up once they've been told the cost, and a rematch follows as usual" {
+  play(() => {
+    group = trio()
+    id = start_duel(group)
+    offer(group.tod, id, [:cup, :bus, :bunny])
+    tabs = [copy group.hana, copy group.pat, copy group.tod].map(it => it.open_tab("/duels/{id}"))
+    [hana, pat, _] = tabs else never
+    expect tabs.map(exits_on) == [["Call off"], ["Call off"], ["Call off"]]
+    pat.click("Accept")
+    wait(2s)
+    expect tabs.map(exits_on) == [["Call off"], ["Give up"], ["Give up"]]
+    expect tabs.all(tab => tab.count(css(".no-exit")) == 0)
+
+    pat.click("Give up")
+    expect pat.is_visible("You lose and Tod wins, and it counts on the sticker chart.")
+    pat.click("Keep playing")
+    expect bedtime_of(group, id).ending is none
+    pat.click("Give up")
+    pat.click("Give up and lose")
+    wait(2s)
+    for tab in tabs {
+      expect tab.is_visible("Pat gave up. Tod wins!") and exits_on(tab).is_empty()
+      expect tab.texts(css(".score dd")) == ["3 of 10", "8"] and tab.count(css(".no-exit")) == 0
+    }
+
+    hana.click("Swap roles and play again")
+    expect hana.is_visible("Tod puts Pat to bed")
+  })
+}
+
+test "a host who plays is told when they can leave, until the duel is under way" {
+  play(() => {
+    group = trio()
+    id = hosted_by_pat(group)
+    (pat, tod) = (group.pat.open_tab("/duels/{id}"), group.tod.open_tab("/duels/{id}"))
+    expect exits_on(pat).is_empty() and exits_on(tod) == ["Call off"]
+    expect pat.has_text(css(".no-exit"), "You can give up once you've both made a move.")
+    expect pat.has_text(css(".no-exit"), "If you're still waiting on Mar 2, 2027, 9:00")
+
+    offer(group.tod, id, [:cup])
+    wait(2s)
+    expect exits_on(pat).is_empty() and exits_on(tod) == ["Call off"]
+    expect pat.has_text(css(".no-exit"), "if you're kept waiting for 24 hours.")
+
+    offer(group.pat, id, [:bus])
+    wait(2s)
+    expect exits_on(pat) == ["Give up"] and exits_on(tod) == ["Give up"]
+    expect pat.count(css(".no-exit")) == 0
+  })
+}
+
+test "Call off appears after a day's wait, and is refused if the other has moved meanwhile" {
+  play(() => {
+    group = trio()
+    id = start_duel(group)
+    offer(group.tod, id, [:cup])
+    offer(group.pat, id, [:bus])
+    wait(23h + 59m)
+    (pat, tod) = (group.pat.open_tab("/duels/{id}"), group.tod.open_tab("/duels/{id}"))
+    wait(55s)
+    expect exits_on(pat) == ["Give up"]
+    wait(6s)
+    expect exits_on(pat) == ["Call off", "Give up"] and exits_on(tod) == ["Give up"]
+
+    pat.click("Call off")
+    expect pat.is_visible("It ends for everyone, and nobody wins or loses.")
+    pat.set_network(:late_request(1s))
+    pat.click("Call it off")
+    offer(group.tod, id, [:drop])
+    expect becomes_true(
+      5s,
+      () => pat.is_visible("You can't call this duel off now, so it goes on."),
+    )
+    expect becomes_true(5s, () => exits_on(pat) == ["Give up"])
+    expect bedtime_of(group, id).ending is none
   })
 }
 
@@ -269,7 +349,12 @@ test "the sixtieth offer can only be accepted, and the page says so" {
     expect not tod.is_visible("Send offer")
     expect offer(group.tod, id, [:cup]) fails e and e.message.contains("60 offers")
     tod.click("Accept")
-    expect tod.is_visible("There are no offers left, so this duel can only be called off.")
+    expect tod.is_visible(
+      "There are no offers left, so this duel can only be called off or given up."
+    )
+    expect exits_on(tod) == ["Call off", "Give up"]
+    hana = group.hana.open_tab("/duels/{id}")
+    expect hana.is_visible("There are no offers left, so this duel can only be called off.")
   })
 }
 

@@ -95,6 +95,10 @@ pub fn have_both_moved(duel: Duel) -> Bool {
   first.is_accepted or duel.bedtime.offers.size > 1
 }
 
+pub fn allows_giving_up(duel: Duel, user_id: Str) -> Bool {
+  (user_id == duel.people.parent_id or user_id == duel.people.toddler_id) and have_both_moved(duel)
+}
+
 pub fn gives_up_own_side(before: Duel, after: Duel, user_id: Str) -> Bool {
   (none, some(:given_up(side))) = (before.bedtime.ending, after.bedtime.ending) else return true
   user_id == player_id(before, side) and after.bedtime.offers == before.bedtime.offers

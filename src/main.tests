@@ -49,6 +49,7 @@ test "a visitor reads the rules, and their practice duel waits for them" with sc
     tab.click("Rules")
     expect tab.has_text(css("main"), "24 to 36 minutes")
       and tab.has_text(css("main"), "32 to 44 yawns")
+    expect tab.is_visible("Giving up") and tab.has_text(css("li"), "24 hours have passed")
     tab.click("Try it against Teddy")
     expect tab.is_visible("Teddy puts Guest to bed")
   })

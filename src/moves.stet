@@ -3,7 +3,7 @@ import calls
 import server/backend { Tx }
 import ../share/bedtime { Bundle, Offer, Refusal, Remark }
 import ./access
-import ./fair_play { allows_calling_off, have_both_moved, is_turn_of, player_id }
+import ./fair_play { allows_calling_off, allows_giving_up, is_turn_of, player_id }
 import ./state { Duel, State }
 
 // `moves_seen` is the duel's `move_count` as the player's screen showed it, so that nobody turns
@@ -78,10 +78,7 @@ export mutation call_off(edit db: State, edit tx: Tx, id: Text) {
 export mutation give_up(edit db: State, edit tx: Tx, id: Text) {
   spec found = (old db).duels.row(id)
   claim succeeds
-    == (found is some(it)
-      and (tx.user_id == it.people.parent_id or tx.user_id == it.people.toddler_id)
-      and it.bedtime.ending is none
-      and have_both_moved(it))
+    == (found is some(it) and it.bedtime.ending is none and allows_giving_up(it, tx.user_id))
   claim if succeeds {
     db.duels.row(id) is some(saved)
       and saved.bedtime.ending is some(:given_up(side))

@@ -1,6 +1,6 @@
 // Proves that the server gives away nobody else's secret. Each proof makes one call in two worlds,
 // which differ only in secrets, and compares what comes of it. Nothing calls these.
-import server/backend { Tx, User }
+import server/backend { Now, Tx, User }
 import server/private_rows { Private }
 import server/store
 import ../share/bedtime { Bundle, Ending, Remark }
@@ -17,6 +17,7 @@ import ./state { State }
 pub fn shows_only_own_secret(
   db: State,
   user: User,
+  now: Now,
   asked_id: Text,
   id: Text,
   others: Secrets,
@@ -25,11 +26,19 @@ pub fn shows_only_own_secret(
 
   other_db = with_secrets(db, id, others, kept_for: user.id)
   shown = ask_both(db, other_db, it => duels.show(user, it, asked_id))
+  exits = ask_both(db, other_db, it => duels.exits(user, it, now, asked_id))
   rematch = ask_both(db, other_db, it => hosting.rematch(user, it, asked_id))
   running = ask_both(db, other_db, it => lobby.running(user, it))
   recent = ask_both(db, other_db, it => scores.recent(user, it))
   latest = ask_both(db, other_db, it => scores.latest_results(user, it))
-  proof_only(agree(shown) and agree(rematch) and agree(running) and agree(recent) and agree(latest))
+  proof_only(
+    agree(shown)
+      and agree(exits)
+      and agree(rematch)
+      and agree(running)
+      and agree(recent)
+      and agree(latest)
+  )
 }
 
 // Whatever is dealt, and whatever another duel's secrets are, the host gets the same reply or

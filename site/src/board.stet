@@ -22,6 +22,7 @@ pub view Board(
   names: Names,
   bedtime: Bedtime,
   seat: Seat,
+  may_give_up: Bool = false,
   on.propose: Offer,
   on.accept: Int,
   children: view(),
@@ -44,7 +45,7 @@ pub view Board(
         class.own={seat.is_to_move(bedtime)}
         class.sr-only={bedtime.ending is not none}
       >
-        {turn_text(names, bedtime, seat)}
+        {turn_text(names, bedtime, seat, may_give_up)}
       </p>
       if bedtime.ending is not none {
         <Finale names={names} bedtime={bedtime}>children()</Finale>
@@ -88,10 +89,11 @@ fn mood(bedtime: Bedtime, seat: Seat) -> Mood {
   }
 }
 
-fn turn_text(names: Names, bedtime: Bedtime, seat: Seat) -> Text {
+fn turn_text(names: Names, bedtime: Bedtime, seat: Seat, may_give_up: Bool) -> Text {
   if bedtime.ending is not none { return "The duel is over." }
   if bedtime.is_stuck() {
-    return "There are no offers left, so this duel can only be called off."
+    ways_out = if may_give_up { "called off or given up" } else { "called off" }
+    return "There are no offers left, so this duel can only be {ways_out}."
   }
 
   mover = names.for_side(bedtime.turn())

@@ -1,8 +1,9 @@
 // A duel between two friends, for either of them or for its host.
+import locale
 import tab
 import widgets/dialog
-import ../../share/bedtime { Offer }
-import ../../src/duels { Cast }
+import ../../share/bedtime { Offer, hours_to_wait }
+import ../../src/duels { Cast, Wait }
 import ../../src/hosting { Rematch }
 import ../../src/moves
 import ./board { Board, Names }
@@ -11,9 +12,11 @@ import ./layout { Shell }
 
 view DuelScreen(id: Text) at "/duels/{id}" in Shell {
   live duel = await Server.duels.show(id)
+  live exits = await Server.duels.exits(id)
   live rematch = await Server.hosting.rematch(id)
   live names = Names { parent: @duel.cast.parent.name, toddler: @duel.cast.toddler.name }
   live heading = "{@names.parent} puts {@names.toddler} to bed"
+  live opponent = @duel.seat.side().map(side => @names.for_side(side.other()))
 
   // The layout stops following changes while the tab is hidden, when the title is all that shows.
   task keep_title_fresh {
@@ -23,6 +26,15 @@ view DuelScreen(id: Text) at "/duels/{id}" in Shell {
       await sleep(30s)
       Server.refresh()
     }
+  }
+
+  // Nothing is saved when a day's wait ends, so nothing else would bring the button.
+  task refresh_after_wait {
+    restart on @exits
+
+    wait = @exits.wait else return
+    await sleep(wait.left)
+    Server.refresh()
   }
 
   fn propose(offer: Offer) {
@@ -40,6 +52,17 @@ view DuelScreen(id: Text) at "/duels/{id}" in Shell {
     if is_sure { await Server.moves.call_off(id) }
   }
 
+  fn give_up(winner: Text) {
+    is_sure = await dialog.confirm(
+      "Give up this duel?",
+      detail: "You lose and {winner} wins, and it counts on the sticker chart.",
+      accept: "Give up and lose",
+      decline: "Keep playing",
+      is_destructive: true,
+    )
+    if is_sure { await Server.moves.give_up(id) }
+  }
+
   <title>
     {if @duel.seat.is_to_move(@duel.bedtime) { "Your move · {@heading}" } else { @heading }}
   </title>
@@ -55,14 +78,23 @@ view DuelScreen(id: Text) at "/duels/{id}" in Shell {
           }
         </p>
       </hgroup>
-      if @duel.bedtime.ending is none {
-        <button class="ghost" on.click={await call_off()}>"Call off"</button>
+      <div class="exits">
+        if @exits.may_call_off {
+          <button class="ghost" on.click={await call_off()}>"Call off"</button>
+        }
+        if @exits.may_give_up and @opponent is some(opponent) {
+          <button class="ghost" on.click={await give_up(opponent)}>"Give up"</button>
+        }
+      </div>
+      if @duel.bedtime.ending is none and not @exits.may_call_off and not @exits.may_give_up {
+        <NoExitYet wait={@exits.wait}/>
       }
     </header>
     <Board
       names={@names}
       bedtime={@duel.bedtime}
       seat={@duel.seat}
+      may_give_up={@exits.may_give_up}
       on.propose={await propose(value)}
       on.accept={await Server.moves.accept(id, value)}
     >
@@ -70,6 +102,18 @@ view DuelScreen(id: Text) at "/duels/{id}" in Shell {
       <NextDuel cast={@duel.cast} rematch={@rematch}/>
     </Board>
   </main>
+}
+
+// A host who plays sees this until the duel is under way.
+view NoExitYet(wait: Wait?) {
+  <small class="muted no-exit">
+    "You can give up once you've both made a move. "
+    if wait is some(it) {
+      "If you're still waiting on {locale.date_time(it.ends_at)}, you can call it off."
+    } else {
+      "You can call it off if you're kept waiting for {hours_to_wait} hours."
+    }
+  </small>
 }
 
 view NextDuel(cast: Cast, rematch: Rematch) {

@@ -1,5 +1,5 @@
 // How to play.
-import ../../share/bedtime { max_offers }
+import ../../share/bedtime { hours_to_wait, max_offers }
 import ./bedroom { Bedroom, Mood }
 import ./layout { Shell }
 import ./secret_views { patience_range, sleep_range }
@@ -38,9 +38,7 @@ view RulesScreen() at "/rules" in Shell {
         <p>
           "Accept the latest offer and then make the next, or turn it down by making a counter-offer. An offer that's turned down is gone."
         </p>
-        <p>
-          "Each treat can be had twice a night. There can be {max_offers} offers in all, and any of you can call a duel off."
-        </p>
+        <p>"Each treat can be had twice a night. There can be {max_offers} offers in all."</p>
       </section>
       <section>
         <h2>"When you agree"</h2>
@@ -51,6 +49,35 @@ view RulesScreen() at "/rules" in Shell {
           <li>"If not, the toddler gets a point, and wins at ten."</li>
         </ol>
         <p><a class="button primary" href="/practice">"Try it against Teddy"</a></p>
+      </section>
+    </div>
+    <div class="columns">
+      <section>
+        <h2>"Giving up"</h2>
+        <p>
+          "A duel is "
+          <b>"under way"</b>
+          " once each player has made a move, by offering or accepting."
+        </p>
+        <p>
+          "From then on, either player may give up, whoever's turn it is, and the other wins. No treat is given, an open offer lapses, and the toddler keeps their points."
+        </p>
+        <p>
+          "The chart counts it as won and lost, with no meltdown. It's the only way to win other than by treats."
+        </p>
+      </section>
+      <section>
+        <h2>"Calling off"</h2>
+        <p>"Nobody wins or loses a duel that's called off. You can only call one off if:"</p>
+        <ul>
+          <li>"you're the host, and don't play;"</li>
+          <li>"you're a player who isn't the host, and the duel isn't under way;"</li>
+          <li>
+            "you're a player, it's the other's move, and {hours_to_wait} hours have passed since the last move, or since the start if there's been none; or"
+          </li>
+          <li>"the offers are used up, and none is open."</li>
+        </ul>
+        <p>"If that has changed by the time you ask, the duel just goes on. It's never a loss."</p>
       </section>
     </div>
   </main>

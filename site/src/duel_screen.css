@@ -1,0 +1,2 @@
+.exits { display: flex; flex-wrap: wrap; justify-content: end }
+.no-exit { grid-column: 1 / -1 }
