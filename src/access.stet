@@ -11,8 +11,10 @@ import ./state { Duel, People, State, holds }
 
 // ## Friends
 
+// In the order that they became the user's friends.
 pub fn friend_ids(db: State, user: User) -> List<Text> {
-  db.friendships.all().under(user.id).keys().map(((_, friend_id)) => friend_id)
+  friendships = db.friendships.all().under(user.id).map(row => (row.value(), row.key().1))
+  friendships.sorted().map(((_, friend_id)) => friend_id)
 }
 
 pub fn own_link(db: State, user: User) -> Text? { db.links.get(user.id) }

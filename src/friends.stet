@@ -9,11 +9,30 @@ import ./state { State, database }
 // Whose link someone has opened.
 pub data Inviter { name: Text, relation: access.Relation }
 
+// No two of them have the same name here.
 export query list(user: User, db: State) -> List<Member> {
-  access.friend_ids(db, user)
-    .map(id => account.member(db, id))
-    .sorted_by(friend => unicode.lower(friend.name))
+  oldest_first = access.friend_ids(db, user).map(id => account.member(db, id))
+  number_namesakes(oldest_first).sorted_by(friend => unicode.lower(friend.name))
 }
+
+// The first Sam stays "Sam". Later ones are "Sam (2)" and so on, skipping anyone's real name.
+fn number_namesakes(take members: List<Member>) -> List<Member> {
+  real_names = Set.of(members.map(member => as_shown(member.name)))
+  var last_numbers = Map<Text, Int>()
+  for edit member in members {
+    name = as_shown(member.name)
+    edit number = last_numbers.get_or_insert(name, 0)
+    number += 1
+    if number == 1 { continue }
+    while real_names.has("{name} ({number})") { number += 1 }
+    member.name = "{name} ({number})"
+  }
+
+  members
+}
+
+// Names are saved as they were typed, but a page shows "Sam " just as it shows "Sam".
+fn as_shown(name: Str) -> Text { unicode.nfc(unicode.words(name).join(" ")) }
 
 export query my_link(user: User, db: State) -> Text? {
   claim succeeds and result == db.links.row(user.id)

@@ -1,8 +1,9 @@
 import test_tabs { css, open_tab }
 import server/scenarios { TestClient, becomes_true, wait }
-import ./account { join_by_form, joined, signed_in }
+import ./account { join_by_form, joined, joined_as, signed_in }
 import ./main { play }
 import ./people { invited }
+import ./lobby
 
 fn link_of(member: TestClient) -> Text {
   if member.send(Server.friends.my_link()) is none { member.send(Server.friends.make_link()) }
@@ -49,6 +50,54 @@ test "friends are listed once, by name, and their own friends aren't" with scena
     for other in [copy zed, copy bo, zed] { befriend(ann, other) }
     expect ann.open_tab("/friends").texts(css("li p")) == ["bo", "Zed"]
     expect bo.open_tab("/friends").texts(css("li p")) == ["ann"]
+  })
+}
+
+fn labels(names: [Str]) -> List<Text> {
+  number_namesakes(names.map(name => Member { id: "", name })).map(it => it.name)
+}
+
+test labels {
+  []                                   => []
+  ["Sam", "Al", "Sam", "Sam", "Al"]    => ["Sam", "Al", "Sam (2)", "Sam (3)", "Al (2)"]
+  ["Sam", "Sam", "Sam", "Sam (2)"]     => ["Sam", "Sam (3)", "Sam (4)", "Sam (2)"]
+  ["Sam (2)", "Sam", "Sam (2)", "Sam"] => ["Sam (2)", "Sam", "Sam (2) (2)", "Sam (3)"]
+  ["Sam", "Sam ", "sam", "Sam  (2)"]   => ["Sam", "Sam (3)", "sam", "Sam  (2)"]
+  ["Zo\u{eb}", "Zoe\u{308}"]           => ["Zo\u{eb}", "Zo\u{eb} (2)"]
+}
+
+type Namesake = plain | second | third | second_twice
+
+test "no two friends get one label, and the first with each name keeps it" (drawn: List<Namesake>) {
+  names = drawn.map(it => ["Sam", "Sam (2)", "Sam (3)", "Sam (2) (2)"][Int(it)])
+  shown = labels(names)
+  expect Set.of(shown).size == names.size
+  for i, name in names {
+    expect if names[..i].has(name) { shown[i].starts_with("{name} (") } else { shown[i] == name }
+  }
+}
+
+test "two Sams are told apart in the list and in the host's form" with scenarios, test_tabs {
+  play(() => {
+    // They join in the opposite order, since it's the friendship's date that counts.
+    (third, second) = (joined_as("Sam", "third"), joined_as("Sam (2)", "second"))
+    (first, hana) = (joined_as("Sam", "first"), joined("Hana"))
+    for sam in [copy first, copy second, copy third] { befriend(hana, sam) }
+
+    tab = hana.open_tab("/")
+    expect tab.texts(css("[name=toddler_id] option")) == ["Hana (you)", "Sam", "Sam (2)", "Sam (3)"]
+    tab.type("Toddler", "Sam (3)")
+    tab.click("Start bedtime")
+    expect [copy first, copy second, copy third].map(it => it.send(Server.lobby.running()).size)
+      == [0, 0, 1]
+
+    tab.click("Friends")
+    expect tab.texts(css("li p")) == ["Sam", "Sam (2)", "Sam (3)"]
+    expect tab.texts(css("li .avatar")) == ["S", "S2", "S3"]
+    tab.click("Remove Sam (3)")
+    expect tab.is_visible("Remove Sam (3)?")
+    tab.click("Remove them")
+    expect [first, second, third].map(it => it.send(Server.friends.list()).size) == [1, 1, 0]
   })
 }
 

@@ -75,7 +75,8 @@ view FriendRow(friend: Member) {
   }
 
   <li>
-    <Avatar name={friend.name}/>
+    // So that the initials of "Sam (2)" are S2, and not S and a bracket.
+    <Avatar name={friend.name.replace("(", "")}/>
     <p>{friend.name}</p>
     <button class="ghost" aria-label="Remove {friend.name}" on.click={await remove()}>
       "Remove"
