@@ -3,6 +3,7 @@ import json
 import server/scenarios { Reply }
 import server/two_worlds
 import ../share/secrets { Drowsiness, deal_next, sample }
+import ./friends { friend_id }
 import ./hosting { Trio, trio }
 import ./main { play }
 import ./moves { offer, strike_deal }
@@ -66,5 +67,48 @@ test "neither the other player nor the host can tell a player's numbers" {
     // The first is left for the other player to move, since two_worlds then has them try each
     // write.
     if is_toddlers { offer(group.tod, id, [:cup]) }
+  })
+}
+
+// Any code can compare two sealed secrets with `==`, and no claim can rule that out.
+test "nobody else can tell whether a number is the same as in another duel" {
+  set_time_limit(5m)
+  is_toddlers = each(true, false)
+  dealt = sample(patience: 30, sleep_point: 38)
+  otherwise = if is_toddlers {
+    Secrets { ..dealt, drowsiness: other_drowsiness, sleep_point: 39 }
+  } else {
+    Secrets { ..dealt, patience: 31 }
+  }
+
+  two_worlds.run(play, worlds => {
+    group = trio()
+    _ = invited("bystander")
+    (owner, other) = if is_toddlers { (group.tod, group.pat) } else { (group.pat, group.tod) }
+    other.send(Server.moves.call_off(start_with(group, dealt).text_at("id")))
+    last_id = start_with(group, dealt).text_at("id")
+    strike_deal(group, last_id, [:cup])
+    other.send(Server.moves.give_up(last_id))
+
+    // The owner has the same seat and the same numbers in a duel with Hana that's still going on.
+    hana_id = friend_id(group.pat, "Hana")
+    (parent_id, toddler_id) = if is_toddlers {
+      (hana_id, group.tod_id)
+    } else {
+      (group.pat_id, hana_id)
+    }
+
+    deal_next(dealt)
+    _ = group.hana.send(Server.hosting.start(parent_id, toddler_id))
+
+    started = worlds.secretly_either(
+      owner: owner,
+      outsiders: [copy other, copy group.hana],
+      () => start_with(group, dealt),
+      () => start_with(group, otherwise),
+    )
+    id = started.text_at("id")
+    offer(group.tod, id, [:cup])
+    if not is_toddlers { offer(group.pat, id, [:bus]) }
   })
 }
