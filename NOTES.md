@@ -59,4 +59,4 @@ A duel is *under way* once each player has made a move, by offering or accepting
 - Names that differ only in their spaces, or in how an accent was typed, count as the same, since they look it. "sam" and "Sam" don't.
 - Your scores count the latest 200 duels that were won or lost, among those that you played or hosted, and list the latest 200 that have ended. Players are ranked by wins, then by fewest meltdowns, and then by points. A duel that was given up counts as won and lost, with no meltdown. One that was called off is listed, but makes no difference to the standings.
 - A practice duel is played in the page. It isn't saved or scored, it can't be given up, and a reload ends it. Teddy calls it off if the offers are used up.
-- On a phone, the open offer and Accept are in view without scrolling, and Send offer stays in view while treats are being picked.
+- On a phone, the open offer and Accept are in view without scrolling, and Send offer stays in view while treats are being picked. If an offer comes while you're further down the screen, it's scrolled into view.

@@ -1,6 +1,6 @@
 // Scenes in which people play through the page, each in a browser of their own.
 import test_tabs { BrowserTab, css }
-import server/scenarios { becomes_true, wait }
+import server/scenarios { TestClient, becomes_true, wait }
 import ../share/secrets { Verdict }
 import ../share/treats { Treat }
 import ./hosting { hosted_by_pat, start_duel, trio }
@@ -368,5 +368,65 @@ test "a tab in the background says when it's the player's move" {
     expect pat.title() == "Pat puts Tod to bed"
     offer(group.tod, id, [:cup])
     expect becomes_true(1m, () => pat.title() == "Your move · Pat puts Tod to bed")
+  })
+}
+
+fn on_phone(person: TestClient, id: Str) -> BrowserTab {
+  tab = person.open_tab("/")
+  tab.resize(390, 800)
+  tab.visit("/duels/{id}")
+  tab
+}
+
+// Whether all of it is between the bar at the top and the one at the bottom.
+fn is_in_view(tab: BrowserTab, target: Str) -> Bool {
+  (box, brand) = (tab.bounding_box(target), tab.bounding_box(css(".brand")))
+  box.y >= brand.y + brand.height and box.y + box.height <= tab.bounding_box(css("nav")).y
+}
+
+const longest_remark =
+  "This is the very last one, and I really do mean it this time, so lie down please"
+
+test "on a phone, the offer and Accept are on the first screen, and Send offer follows the picking" {
+  play(() => {
+    group = trio()
+    id = start_duel(group)
+    offer(group.tod, id, [:cup])
+    offer(group.pat, id, [:dragon, :bus, :twinkle, :glass], longest_remark)
+    tod = on_phone(group.tod, id)
+    for target in [css("h1"), css(".open-offer"), "Accept"] { expect is_in_view(tod, target) }
+    expect not tod.overflows_horizontally(css("html"))
+
+    for treat in [Treat.dragon, Treat.boat, Treat.drop] {
+      tod.scroll_by(css(".turn"), 0.0, tod.bounding_box(tile(treat)).y - 550.0)
+      wait(1s)
+      tod.click(tile(treat))
+      expect is_in_view(tod, "Send offer") and is_in_view(tod, tile(treat))
+    }
+
+    // The answer is brought into view too.
+    tod.click("Send offer")
+    wait(2s)
+    expect not is_in_view(tod, css(".open-offer"))
+    offer(group.pat, id, [:dragon, :bus, :twinkle, :glass], longest_remark)
+    wait(2s)
+    expect is_in_view(tod, css(".open-offer")) and is_in_view(tod, "Accept")
+    expect not tod.bounding_box(css(".turn")).overlaps(tod.bounding_box(css(".open-offer")))
+  })
+}
+
+test "the rematch's button, and then its link, are in the middle of their card" {
+  play(() => {
+    group = trio()
+    id = start_duel(group)
+    group.hana.send(Server.moves.call_off(id))
+    hana = group.hana.open_tab("/duels/{id}")
+    for label in ["Swap roles and play again", "Go to the rematch"] {
+      wait(2s)
+      (card, button) = (hana.bounding_box(css(".finale")), hana.bounding_box(label))
+      expect (button.x + button.width / 2.0 - card.x - card.width / 2.0).abs() < 1.0
+      expect button.width < card.width / 2.0
+      _ = group.hana.send(Server.hosting.start(group.tod_id, group.pat_id))
+    }
   })
 }

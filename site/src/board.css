@@ -3,6 +3,7 @@
   grid-template: "state" "bargaining" "history" / minmax(0, 1fr);
   align-items: start;
   gap: 1rem 1.5rem;
+  outline: none;
   overflow-wrap: anywhere;
 }
 
@@ -13,8 +14,15 @@
 }
 
 .state { grid-area: state }
-.bargaining { grid-area: bargaining; display: grid; gap: .8rem; outline: none }
+.bargaining { grid-area: bargaining; display: grid; gap: .8rem }
 .stack { --gap: .8rem }
+
+/* In one column, the offer comes before the picture, so that it's on the first screen. */
+@media (width < 60rem) {
+  .board { display: flex; flex-direction: column; align-items: stretch; gap: .8rem }
+  .bargaining { display: contents }
+  .turn, .open-offer { order: -1 }
+}
 
 .score { display: flex; flex-wrap: wrap; justify-content: space-between; margin: 0 .25rem }
 .score div { display: flex; align-items: baseline; gap: .5rem }
@@ -33,7 +41,8 @@
 
 .turn.own { background: light-dark(#fdeeb8, #f0d078); color: #2b2560; font-weight: 600 }
 
-.open-offer { border-color: var(--primary) }
+/* The margins are room for the bars and for the line that says whose turn it is. */
+.open-offer { border-color: var(--primary); scroll-margin-block: 7.5rem 4rem }
 .open-offer q { font: italic 1.1rem var(--font-heading); color: var(--primary-text) }
 .open-offer ol { display: flex; flex-wrap: wrap; gap: .6rem; margin: 0; padding: 0; list-style: none }
 .open-offer li { display: flex; align-items: center; gap: .6rem; margin: 0 }

@@ -28,8 +28,17 @@ pub view Board(
   children: view(),
 ) {
   live may_offer = seat.is_to_move(bedtime) and bedtime.offers.size < max_offers
+  live may_accept = seat.is_to_move(bedtime) and bedtime.open_offer() is not none
 
-  <div class="board">
+  // On a phone, an answer may come while the person is still down among the shelves.
+  task show_offer {
+    run while @may_accept
+
+    await next_draw()
+    if Window.matches_media("(width < 60rem)") { Window.scroll_into_view("open-offer") }
+  }
+
+  <div class="board" tabindex="-1">
     <div class="state stack">
       <Bedroom mood={mood(bedtime, seat)} points={bedtime.points()} minutes={bedtime.minutes()}/>
       <dl class="score">
@@ -38,7 +47,7 @@ pub view Board(
       </dl>
       <SecretCard bedtime={bedtime} seat={seat}/>
     </div>
-    <div class="bargaining" tabindex="-1">
+    <div class="bargaining">
       <p
         role="status"
         class="turn"
@@ -109,7 +118,7 @@ fn turn_text(names: Names, bedtime: Bedtime, seat: Seat, may_give_up: Bool) -> T
 }
 
 view OpenOffer(offer: Offer, maker: Str, seat: Seat, children: view()) {
-  <div class="card stack open-offer">
+  <div id="open-offer" class="card stack open-offer">
     <div class="row">
       <h2>"{maker} offers"</h2>
       if not offer.remark.is_empty() { <q>{offer.remark}</q> }

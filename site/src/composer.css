@@ -14,3 +14,19 @@ form { gap: .8rem }
 .picked :global(.treat-icon) { font-size: .65rem }
 .send input { flex: 1; min-width: 0 }
 .lines { --gap: 0; margin-top: -.5rem }
+
+/* Send offer stays in view, above the bar at the bottom. --look-bars includes the top one too. */
+@media (width < 60rem) {
+  form { display: flex; flex-direction: column; align-items: stretch }
+
+  .send {
+    position: sticky;
+    bottom: calc(var(--look-bars) - 3.25rem);
+    margin-bottom: -.5rem;
+    padding-block: .5rem;
+    border-top: 1px solid var(--border);
+    background: var(--card);
+  }
+
+  form :global(.tile) { scroll-margin-bottom: 7rem }
+}

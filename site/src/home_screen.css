@@ -14,3 +14,4 @@
 .details { display: grid; justify-items: start; gap: .3rem; overflow-wrap: anywhere }
 .duel:hover { background: var(--accent) }
 .duel.own-move { border-color: var(--primary) }
+.results .badge { white-space: normal }
