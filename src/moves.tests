@@ -213,7 +213,11 @@ test "of a deciding acceptance and two callings-off sent at once, just one ends 
     id = start_duel(group)
     strike_deal(group, id, [:dragon, :boat])
     offer(group.pat, id, [:dragon, :boat])
-    wait(24h)  // so that Pat may call it off
+
+    // Pat may call it off after a day, which is cheaper to simulate with the server stopped.
+    kill()
+    wait(24h)
+    start([])
     moves = [
       group.tod.new_call(Server.moves.accept(id, 2)),
       group.pat.new_call(Server.moves.call_off(id)),
