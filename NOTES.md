@@ -1,7 +1,7 @@
 # Notes
 
 ## Open questions
-- **What if they never agree?** Today, haggling takes no time, since the brief only charges for accepted bundles. Once the 60 offers are used up and none is open, anyone in the duel can call it off, and then nobody wins or loses. Nor does a player lose by going quiet: after a day the other can call the duel off, but can't claim a win.
+- **Should duels from before claiming get a grace period?** Today they don't, since the ticket says that their wait runs from their last move. So one that has been quiet for 72 hours can be claimed as soon as this is released, before the late player has seen any warning. That includes one that had used up its 60 offers, in which they couldn't move.
 
 ## Rules that always hold
 ### Who may see and do what
@@ -9,7 +9,7 @@
 - A member sees the names of their own friends, and of the people in their own duels.
 - Nobody becomes your friend unless one of you opens the other's link and agrees. Friendship goes both ways, and either of you can end it.
 - Anyone who is signed in can host. A host can only pair two different people, each of whom is their friend or themselves.
-- Only its host and its two players can see a duel or call it off. Only the players make or accept offers, or give up.
+- Only its host and its two players can see a duel or call it off. Only the players make or accept offers, give up, or claim the win.
 - Only the toddler sees how drowsy each treat makes them. Only the parent sees their patience. Nobody sees the point at which sleep comes. That stays so however the duel ends, and nobody can tell whether a number that isn't theirs is the same as in another duel.
 - Staff and admins look after accounts, and see email addresses. They see no more of a duel than any other member does.
 
@@ -22,17 +22,26 @@
 - Treats take effect in their listed order. After each one, both lose if patience has run out. If not, the parent wins if the toddler is asleep. If not, the toddler wins if that was the tenth treat.
 - No treat is given after the one that ends the duel. However a duel ends, it never changes afterward.
 
-### Giving up and calling off
+### Vetoes
+- Each player starts with three vetoes, and never gets one back. Countering an open offer spends one, and nothing else does. A counter-offer that's refused spends nothing.
+- Nobody counters without a veto, and nothing is ever accepted for them.
+- An offer to a player who has no veto left has only one or two treats.
+- The player to move always has a move, and a new duel never needs more than 16 offers.
+- In a duel from before vetoes, past counter-offers count, down to no veto left, and the open offer stands whatever its size.
+
+### Giving up, claiming the win and calling off
 A duel is *under way* once each player has made a move, by offering or accepting.
 
-- Once a duel is under way, a player can't walk out of it without losing, unless they've been kept waiting for a day or the offers are used up.
+- Once a duel is under way, a player can't walk out of it without losing, unless they've been kept waiting for a day.
 - Nobody wins or loses a duel in which they haven't moved.
-- Either player may give up a duel that's under way and hasn't ended, whoever's turn it is. The other player wins. No treat is given, an open offer lapses, and the toddler keeps their points. This is the only way to win other than by treats.
+- Either player may give up a duel that's under way and hasn't ended, whoever's turn it is. The other player wins. No treat is given, an open offer lapses, and the toddler keeps their points.
+- A player may claim the win in a duel that's under way and hasn't ended, once it's the other's move and 72 hours or more have passed since the last move. Nobody else may, and nobody loses by absence in any other way. No treat is given, an open offer lapses, and the toddler keeps their points.
+- Until a claim arrives, the late player can still move or give up. A claim that's no longer allowed is refused, and changes nothing.
+- Giving up and claiming are the only ways to win other than by treats.
 - Calling off scores nothing, and is refused unless:
   - you're the host and don't play;
-  - you're a player who isn't the host, and the duel isn't under way;
-  - you're a player, it's the other's move, and 24 hours or more have passed since the last move, or since the start if there's been none; or
-  - the offers are used up and none is open.
+  - you're a player who isn't the host, and the duel isn't under way; or
+  - you're a player, it's the other's move, and 24 hours or more have passed since the last move, or since the start if there's been none.
 - A calling-off that's no longer allowed when it arrives is refused, and never becomes a loss.
 
 ## Other rules
@@ -44,9 +53,11 @@ A duel is *under way* once each player has made a move, by offering or accepting
 - A bundle that hasn't been sent is forgotten on a reload, or on leaving the duel's screen.
 - A counter-offer turns down the latest offer. Whoever accepts an offer makes the next one.
 - An offer is refused if the duel has moved on since its maker's screen showed it.
-- A duel has at most 60 offers, and no deadline. Once the offers are used up and none is open, it can only be called off or given up.
+- All three people see each player's vetoes while a duel is going on. No duel shows them once it has ended.
+- The screen says that a counter-offer costs a veto, and whether it's your last. It says when your offer can't be turned down, and then lets you pick only two treats. When you can't counter, it says why, and has nothing to pick.
+- In a duel that's under way, 24 hours after the last move, both players are told from when the win can be claimed, on the duel's screen and in their list of duels. A host who doesn't play isn't told, and no mail is sent. The warning and the button appear by themselves, by the server's clock, and the button asks first.
 - A duel's screen offers giving up and calling off only when you may, and asks first, saying what it costs. If you can do neither, it says when you can. Call off appears by itself once you've waited a day, by the server's clock.
-- A duel's screen names whoever called it off or gave up, and the lists of results say who gave up.
+- A duel's screen names whoever called it off, gave up or never came back, and the lists of results say who gave up or never came back.
 - Each treat earns the toddler a point, apart from one that ends in sleep or a meltdown.
 - Starting a duel that has the same parent and toddler as one that you're already in opens that one.
 - A host can't start another duel once 500 of theirs have been started or played that day, which ends at midnight UTC. Those that are going on still open and play.
@@ -54,9 +65,9 @@ A duel is *under way* once each player has made a move, by offering or accepting
 - A duel's tab says "Your move" in its title. In the background, it checks about twice a minute.
 - A rematch swaps the roles, and takes someone who could host it.
 - Removing a friend ends your link too, even if they've just left, so that they can't come back by it. Your duels with them stay. Their link doesn't end, so you can come back by it until they replace it.
-- A disabled member's link doesn't work until they're enabled again. Their friendships stay, so they can still be paired, and nobody is told why they never move.
+- A disabled member's link doesn't work until they're enabled again. Their friendships stay, so they can still be paired, and nobody is told why they never move. The win can be claimed from them as from anyone who doesn't move.
 - Two people may have the same name. In your list of friends and in the host's form, the first of them to become your friend stays "Sam", and later ones are "Sam (2)", "Sam (3)" and so on, skipping any label that's another friend's real name. Only your present friends count, so removing one can renumber the rest.
 - Names that differ only in their spaces, or in how an accent was typed, count as the same, since they look it. "sam" and "Sam" don't.
-- Your scores count the latest 200 duels that were won or lost, among those that you played or hosted, and list the latest 200 that have ended. Players are ranked by wins, then by fewest meltdowns, and then by points. A duel that was given up counts as won and lost, with no meltdown. One that was called off is listed, but makes no difference to the standings.
-- A practice duel is played in the page. It isn't saved or scored, it can't be given up, and a reload ends it. Teddy calls it off if the offers are used up.
-- On a phone, the open offer and Accept are in view without scrolling, and Send offer stays in view while treats are being picked. If an offer comes while you're further down the screen, it's scrolled into view.
+- Your scores count the latest 200 duels that were won or lost, among those that you played or hosted, and list the latest 200 that have ended. Players are ranked by wins, then by fewest meltdowns, and then by points. A duel that was given up or claimed counts as won and lost, with no meltdown. One that was called off is listed, but makes no difference to the standings.
+- A practice duel is played in the page. It isn't saved or scored, it can't be given up or claimed, and a reload ends it. It has the same vetoes. Teddy accepts a deal that suits him even when he has a veto, and never calls a duel off.
+- On a phone, the vetoes, the open offer and Accept are in view without scrolling, and Send offer stays in view while treats are being picked. If an offer comes while you're further down the screen, it's scrolled into view.
