@@ -6,7 +6,6 @@ import ./treats { Treat, minutes_for }
 
 pub const max_bundle_size = 4
 pub const servings_of_each = 2
-pub const max_offers = 60
 
 // A player who has been kept waiting this long may call the duel off.
 pub const hours_to_wait = 24
@@ -35,7 +34,6 @@ pub table Refusal  | message: Str {
   not_your_turn    | "It isn't your turn. Wait for an answer to your offer."
   not_latest       | "That isn't the latest offer, so it can't be accepted."
   already_accepted | "That offer has already been accepted."
-  out_of_offers    | "This duel has had all of its 60 offers."
   repeated_treat   | "A bundle can't have the same treat twice."
   used_up          | "One of those treats has been had twice already tonight."
   not_under_way    | "You can't give up until each player has made a move."
@@ -56,11 +54,6 @@ pub fn Bedtime.turn(self) -> Side {
 pub fn Bedtime.open_offer(self) -> Offer? {
   latest = try @offers.last()
   if latest.is_accepted or @ending is not none { none } else { latest }
-}
-
-// Whether the offers are used up and none is open, so that the duel can only be called off.
-pub fn Bedtime.is_stuck(self) -> Bool {
-  @ending is none and @offers.size >= max_offers and @open_offer() is none
 }
 
 // Each offer counts as a move, and so does accepting one.
@@ -93,7 +86,7 @@ pub spec fn Bedtime.allows_offer(self, treats: [Treat]) -> Bool {
   }
 
   are_left = every treat in treats { @given.count(it => it == treat) < 2 }
-  @ending is none and @offers.size < 60 and are_different and are_left
+  @ending is none and are_different and are_left
 }
 
 pub spec fn Bedtime.allows_accepting(self, offer_number: Int) -> Bool {
@@ -115,7 +108,6 @@ pub fn Bedtime.propose(edit self, side: Side, treats: Bundle, remark: Remark) {
 
   if @ending is not none { fail Refusal.over }
   if side != @turn() { fail Refusal.not_your_turn }
-  if @offers.size >= max_offers { fail Refusal.out_of_offers }
   if Set.of(treats).size < treats.size { fail Refusal.repeated_treat }
   if treats.any(treat => @servings_left(treat) <= 0) { fail Refusal.used_up }
 

@@ -65,10 +65,3 @@ test "either side may give up once the parent has accepted or countered, and not
   expect bedtime.ending == some(:given_up(side)) and bedtime.open_offer() is none
   expect bedtime.points() == if accepts { 1 } else { 0 }
 }
-
-test "the sixtieth offer can be accepted, but not countered" {
-  var bedtime = Bedtime {}
-  for _ in 0..60 { bedtime.propose(bedtime.turn(), [:cup], "") }
-  expect bedtime.propose(:toddler, [:cup], "") fails Refusal.out_of_offers
-  bedtime.accept(:toddler, 60, sample())
-}

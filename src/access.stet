@@ -67,7 +67,7 @@ pub fn may_give_up(duel: Duel, user_id: Str) -> Bool {
 
 pub fn may_call_off(duel: Duel, user_id: Str, now: Moment) -> Bool {
   if duel.bedtime.ending is not none or not duel.people.has(user_id) { return false }
-  if not duel.people.has_player(user_id) or duel.bedtime.is_stuck() { return true }
+  if not duel.people.has_player(user_id) { return true }
 
   // A host who plays could otherwise deal again until they liked their secret.
   if user_id != duel.people.host_id and not duel.bedtime.is_under_way() { return true }

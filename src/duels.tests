@@ -335,29 +335,6 @@ test "the forecasts warn of sleep and of a meltdown" {
   })
 }
 
-test "the sixtieth offer can only be accepted, and the page says so" {
-  play(() => {
-    group = trio()
-    id = start_duel(group)
-    for _ in 0..30 {
-      offer(group.tod, id, [:cup])
-      offer(group.pat, id, [:dragon])
-    }
-
-    tod = group.tod.open_tab("/duels/{id}")
-    expect tod.is_visible("Your move. This is the last offer of the night.")
-    expect not tod.is_visible("Send offer")
-    expect offer(group.tod, id, [:cup]) fails e and e.message.contains("60 offers")
-    tod.click("Accept")
-    expect tod.is_visible(
-      "There are no offers left, so this duel can only be called off or given up."
-    )
-    expect exits_on(tod) == ["Call off", "Give up"]
-    hana = group.hana.open_tab("/duels/{id}")
-    expect hana.is_visible("There are no offers left, so this duel can only be called off.")
-  })
-}
-
 test "a tab in the background says when it's the player's move" {
   play(() => {
     group = trio()

@@ -37,7 +37,7 @@ pub fn offers_in_turn(before: Duel, after: Duel, user_id: Str) -> Bool {
 pub fn offers_within_limits(before: Duel, after: Duel) -> Bool {
   (earlier, later) = (before.bedtime, after.bedtime)
   offer = later.offers.get(earlier.offers.size) else return true
-  later.offers.size <= 60 and every i in 0..offer.treats.size {
+  every i in 0..offer.treats.size {
     treat = offer.treats[i]
     not offer.treats[..i].has(treat) and later.given.count(it => it == treat) < 2
   }
@@ -108,22 +108,17 @@ pub fn scores_only_if_both_moved(_before: Duel, after: Duel) -> Bool {
   after.bedtime.ending is none | some(:called_off) or have_both_moved(after)
 }
 
-// The four cases in which a duel that hasn't ended may be called off.
+// The three cases in which a duel that hasn't ended may be called off.
 pub fn allows_calling_off(duel: Duel, user_id: Str, now: Moment) -> Bool {
   is_host = user_id == duel.people.host_id
   plays = user_id == duel.people.parent_id or user_id == duel.people.toddler_id
   (is_host and not plays)
     or (plays and not is_host and not have_both_moved(duel))
     or (plays and has_waited_a_day(duel, user_id, now))
-    or ((is_host or plays) and are_offers_used_up(duel))
 }
 
 fn has_waited_a_day(duel: Duel, user_id: Str, now: Moment) -> Bool {
   not is_turn_of(duel, user_id) and now >= duel.moved_at + 24h
-}
-
-fn are_offers_used_up(duel: Duel) -> Bool {
-  duel.bedtime.offers.size >= 60 and duel.bedtime.offers.last()?.is_accepted == true
 }
 
 pub fn calls_off_fairly(before: Duel, after: Duel, user_id: Str, now: Moment) -> Bool {
@@ -131,14 +126,14 @@ pub fn calls_off_fairly(before: Duel, after: Duel, user_id: Str, now: Moment) ->
   allows_calling_off(before, user_id, now)
 }
 
-// However a player ends a duel that's under way, it's scored, unless they had no way to go on.
+// However a player ends a duel that's under way, it's scored, unless they were kept waiting.
 pub fn stays_or_loses(before: Duel, after: Duel, user_id: Str, now: Moment) -> Bool {
   if before.bedtime.ending is not none or not have_both_moved(before) { return true }
   if user_id != before.people.parent_id and user_id != before.people.toddler_id { return true }
   match after.bedtime.ending {
     none | some(:decided(_)) => true
     some(:given_up(loser)) => user_id == player_id(before, loser)
-    some(:called_off) => has_waited_a_day(before, user_id, now) or are_offers_used_up(before)
+    some(:called_off) => has_waited_a_day(before, user_id, now)
   }
 }
 

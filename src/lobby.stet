@@ -5,12 +5,12 @@ import ./access
 import ./duels { Cast }
 import ./state { State }
 
-// `side` is the user's own, or none if they only host. `turn` is none if nobody can move.
+// `side` is the user's own, or none if they only host.
 pub data Summary {
   key id: Text,
   cast: Cast,
   side: Side?,
-  turn: Side?,
+  turn: Side,
   is_own_move: Bool,
   points: Int,
   minutes: Int,
@@ -25,7 +25,7 @@ export query running(user: User, db: State) -> List<Summary> {
       id,
       cast: duels.cast_of(db, duel.people),
       side: seat.side(),
-      turn: if duel.bedtime.is_stuck() { none } else { duel.bedtime.turn() },
+      turn: duel.bedtime.turn(),
       is_own_move: seat.is_to_move(duel.bedtime),
       points: duel.bedtime.points(),
       minutes: duel.bedtime.minutes(),

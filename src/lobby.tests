@@ -80,24 +80,6 @@ test "one's own move is listed first, then the newest, and no duel that has ende
   })
 }
 
-test "a duel that has run out of offers isn't waiting for anyone" with test_tabs {
-  play(() => {
-    group = trio()
-    id = start_duel(group)
-    for _ in 0..30 {
-      offer(group.tod, id, [:cup])
-      offer(group.pat, id, [:dragon])
-    }
-
-    expect group.tod.open_tab("/").texts(css(".duel .badge")) == ["Your move"]
-    group.tod.send(Server.moves.accept(id, 60))
-    expect group.tod.open_tab("/duels/{id}").title() == "Pat puts Tod to bed"
-    for person in [group.tod, group.pat, group.hana] {
-      expect person.open_tab("/").texts(css(".duel .badge")) == ["No offers left"]
-    }
-  })
-}
-
 test "someone who was away sees how their latest three duels ended" with test_tabs {
   play(() => {
     group = trio()

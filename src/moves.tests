@@ -399,7 +399,7 @@ test "if nobody has moved, a host who plays waits 24 hours from the start" {
   })
 }
 
-test "either player can call it off once the last offer has been accepted, and not while it's open" {
+test "nobody runs out of offers, so sixty of them don't let a player call it off" {
   play(() => {
     group = trio()
     id = hosted_by_pat(group)
@@ -411,6 +411,7 @@ test "either player can call it off once the last offer has been accepted, and n
     player = each(copy group.pat, copy group.tod)
     expect player.send(Server.moves.call_off(id)) fails e and e.message == cant_call_off
     group.tod.send(Server.moves.accept(id, 60))
-    player.send(Server.moves.call_off(id))
+    expect player.send(Server.moves.call_off(id)) fails e and e.message == cant_call_off
+    offer(group.tod, id, [:cup])
   })
 }

@@ -229,8 +229,6 @@ test "an offer keeps to the limits" {
   expect broken_by_move("ann", haggled(3, given: [:bus]), it => it.offers.push(an_offer)) is none
   expect broken_by_move("ann", haggled(3, given: [:bus, :bus]), it => it.offers.push(an_offer))
     == rule
-  expect broken_by_move("ann", haggled(59), it => it.offers.push(an_offer)) is none
-  expect broken_by_move("bo", haggled(60), it => it.offers.push(an_offer)) == rule
 }
 
 test "nobody changes or withdraws an offer" {
@@ -318,10 +316,10 @@ test "a player can't walk out without losing" {
   expect broken_by("bo", waited: 24h, db => force_call_off(edit db, "bo")) is none
   expect broken_by("ann", waited: 24h, db => force_call_off(edit db, "ann")) == rule
 
-  var used_up = haggled(60)
-  expect broken_by("bo", so_far: used_up, db => force_call_off(edit db, "bo")) == rule
-  force_accept(edit used_up, 60)
-  expect broken_by("bo", so_far: used_up, db => force_call_off(edit db, "bo")) is none
+  var long = haggled(60)
+  expect broken_by("bo", so_far: long, db => force_call_off(edit db, "bo")) == rule
+  force_accept(edit long, 60)
+  expect broken_by("bo", so_far: long, db => force_call_off(edit db, "bo")) == rule
 }
 
 test "a duel is only called off when that's allowed" {

@@ -1,5 +1,5 @@
 // A duel as one seat sees it. The screen that draws this says what becomes of each move.
-import ../../share/bedtime { Bedtime, Offer, Side, max_offers }
+import ../../share/bedtime { Bedtime, Offer, Side }
 import ../../share/seat { Seat }
 import ../../share/secrets { treats_to_win }
 import ../../share/treats { Treat }
@@ -22,12 +22,10 @@ pub view Board(
   names: Names,
   bedtime: Bedtime,
   seat: Seat,
-  may_give_up: Bool = false,
   on.propose: Offer,
   on.accept: Int,
   children: view(),
 ) {
-  live may_offer = seat.is_to_move(bedtime) and bedtime.offers.size < max_offers
   live may_accept = seat.is_to_move(bedtime) and bedtime.open_offer() is not none
 
   // On a phone, an answer may come while the person is still down among the shelves.
@@ -54,7 +52,7 @@ pub view Board(
         class.own={seat.is_to_move(bedtime)}
         class.sr-only={bedtime.ending is not none}
       >
-        {turn_text(names, bedtime, seat, may_give_up)}
+        {turn_text(names, bedtime, seat)}
       </p>
       if bedtime.ending is not none {
         <Finale names={names} bedtime={bedtime}>children()</Finale>
@@ -69,7 +67,7 @@ pub view Board(
           }
         </OpenOffer>
       }
-      if @may_offer {
+      if seat.is_to_move(bedtime) {
         <Composer
           key={bedtime.move_count()}
           bedtime={bedtime}
@@ -98,22 +96,15 @@ fn mood(bedtime: Bedtime, seat: Seat) -> Mood {
   }
 }
 
-fn turn_text(names: Names, bedtime: Bedtime, seat: Seat, may_give_up: Bool) -> Text {
+fn turn_text(names: Names, bedtime: Bedtime, seat: Seat) -> Text {
   if bedtime.ending is not none { return "The duel is over." }
-  if bedtime.is_stuck() {
-    ways_out = if may_give_up { "called off or given up" } else { "called off" }
-    return "There are no offers left, so this duel can only be {ways_out}."
-  }
-
   mover = names.for_side(bedtime.turn())
-  (has_offer, is_last) = (bedtime.open_offer() is not none, bedtime.offers.size >= max_offers)
-  match (seat.is_to_move(bedtime), has_offer, is_last) {
-    (false, true, _) => "Waiting for {mover} to answer."
-    (false, false, _) if bedtime.offers.is_empty() => "Waiting for {mover} to make an offer."
-    (false, false, _) => "It's a deal! Waiting for {mover}'s next offer."
-    (true, true, true) => "Your move. This is the last offer of the night."
-    (true, true, false) => "Your move. Accept, or make a counter-offer."
-    (true, false, _) => "Your move. Make an offer."
+  match (seat.is_to_move(bedtime), bedtime.open_offer() is not none) {
+    (false, true) => "Waiting for {mover} to answer."
+    (false, false) if bedtime.offers.is_empty() => "Waiting for {mover} to make an offer."
+    (false, false) => "It's a deal! Waiting for {mover}'s next offer."
+    (true, true) => "Your move. Accept, or make a counter-offer."
+    (true, false) => "Your move. Make an offer."
   }
 }
 

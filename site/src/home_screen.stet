@@ -49,10 +49,8 @@ view DuelCard(duel: Summary) {
       <div class="details">
         if duel.is_own_move {
           <span class="badge primary">"Your move"</span>
-        } else if duel.turn is some(turn) {
-          <span class="badge">"Waiting for the {turn.name}"</span>
         } else {
-          <span class="badge">"No offers left"</span>
+          <span class="badge">"Waiting for the {duel.turn.name}"</span>
         }
         <h2>"{@cast.parent.name} puts {@cast.toddler.name} to bed"</h2>
         <p>"{duel.points} of {treats_to_win} treats in {minutes_text(duel.minutes)}"</p>

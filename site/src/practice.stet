@@ -13,9 +13,7 @@ pub fn Practice.seat_of(self, side: Side) -> Seat {
   if side is :toddler { :toddler(@dealt.drowsiness) } else { :parent(@dealt.patience) }
 }
 
-pub fn Practice.is_teddys_move(self) -> Bool {
-  @bedtime.is_stuck() or @seat_of(@side.other()).is_to_move(@bedtime)
-}
+pub fn Practice.is_teddys_move(self) -> Bool { @seat_of(@side.other()).is_to_move(@bedtime) }
 
 pub fn Practice.propose(edit self, offer: Offer) {
   @bedtime.propose(@side, offer.treats, offer.remark)
@@ -26,8 +24,6 @@ pub fn Practice.accept(edit self, offer_number: Int) {
 }
 
 pub fn Practice.let_teddy_move(edit self, edit rng: Rng) {
-  if @bedtime.is_stuck() { return @bedtime.call_off() }
-
   his_side = @side.other()
   match teddy.choose(@bedtime, @seat_of(his_side), edit rng) {
     :accept => @bedtime.accept(his_side, @bedtime.offers.size, @dealt)

@@ -1,5 +1,5 @@
 // How to play.
-import ../../share/bedtime { hours_to_wait, max_offers }
+import ../../share/bedtime { hours_to_wait }
 import ./bedroom { Bedroom, Mood }
 import ./layout { Shell }
 import ./secret_views { patience_range, sleep_range }
@@ -38,7 +38,7 @@ view RulesScreen() at "/rules" in Shell {
         <p>
           "Accept the latest offer and then make the next, or turn it down by making a counter-offer. An offer that's turned down is gone."
         </p>
-        <p>"Each treat can be had twice a night. There can be {max_offers} offers in all."</p>
+        <p>"Each treat can be had twice a night."</p>
       </section>
       <section>
         <h2>"When you agree"</h2>
@@ -71,11 +71,10 @@ view RulesScreen() at "/rules" in Shell {
         <p>"Nobody wins or loses a duel that's called off. You can only call one off if:"</p>
         <ul>
           <li>"you're the host, and don't play;"</li>
-          <li>"you're a player who isn't the host, and the duel isn't under way;"</li>
+          <li>"you're a player who isn't the host, and the duel isn't under way; or"</li>
           <li>
-            "you're a player, it's the other's move, and {hours_to_wait} hours have passed since the last move, or since the start if there's been none; or"
+            "you're a player, it's the other's move, and {hours_to_wait} hours have passed since the last move, or since the start if there's been none."
           </li>
-          <li>"the offers are used up, and none is open."</li>
         </ul>
         <p>"If that has changed by the time you ask, the duel just goes on. It's never a loss."</p>
       </section>

@@ -1,6 +1,6 @@
 // Teddy is the opponent in a practice duel. He's given only what a person in his seat would see.
 import random { Rng }
-import ../../share/bedtime { Bedtime, Bundle, max_offers, maker_of }
+import ../../share/bedtime { Bedtime, Bundle, maker_of }
 import ../../share/forecast
 import ../../share/seat { Seat }
 import ../../share/secrets { least_patience, most_patience, most_sleep_point, treats_to_win }
@@ -22,7 +22,6 @@ pub fn choose(bedtime: Bedtime, seat: Seat, edit rng: Rng) -> Move {
     // The longer they've haggled, the worse a deal he'll take.
     good_enough = appeal(bedtime, seat, []) - offers_since_a_deal(bedtime)
     if appeal(bedtime, seat, offer.treats) > good_enough { return :accept }
-    if bedtime.offers.size >= max_offers { return :accept }
   }
 
   bundles = List.filled_by(bundles_considered, _ => random_bundle(bedtime, edit rng))
