@@ -6,6 +6,10 @@ import ./treats { Treat, minutes_for }
 
 pub const max_bundle_size = 4
 pub const servings_of_each = 2
+pub const vetoes_each = 3
+
+// For an offer to a player who has no veto left, and so can't turn it down.
+pub const max_forced_bundle_size = 2
 
 // A player who has been kept waiting this long may call the duel off.
 pub const hours_to_wait = 24
@@ -34,6 +38,8 @@ pub table Refusal  | message: Str {
   not_your_turn    | "It isn't your turn. Wait for an answer to your offer."
   not_latest       | "That isn't the latest offer, so it can't be accepted."
   already_accepted | "That offer has already been accepted."
+  no_veto          | "You have no vetoes left, so you can't make a counter-offer."
+  too_many_treats  | "They have no vetoes left, so you can offer only one or two treats."
   repeated_treat   | "A bundle can't have the same treat twice."
   used_up          | "One of those treats has been had twice already tonight."
   not_under_way    | "You can't give up until each player has made a move."
@@ -54,6 +60,35 @@ pub fn Bedtime.turn(self) -> Side {
 pub fn Bedtime.open_offer(self) -> Offer? {
   latest = try @offers.last()
   if latest.is_accepted or @ending is not none { none } else { latest }
+}
+
+// Vetoes aren't saved, but counted from the offers. A duel from before there were any can have more
+// counter-offers than vetoes.
+pub fn Bedtime.vetoes_left(self, side: Side) -> Int {
+  claim result == max(0, 3 - @counters_by(side))
+
+  var spent = 0
+  for i in 1..@offers.size {
+    if maker_of(i + 1) == side and not @offers[i - 1].is_accepted { spent += 1 }
+  }
+
+  max(0, vetoes_each - spent)
+}
+
+// A counter-offer is one that follows an offer that wasn't accepted.
+pub spec fn Bedtime.counters_by(self, side: Side) -> Int {
+  range_list(1, @offers.size).count(i => maker_of(i + 1) == side and not @offers[i - 1].is_accepted)
+}
+
+// Whether an offer is open that the player to move has no veto for.
+pub fn Bedtime.is_forced(self) -> Bool { @open_offer() is not none and @vetoes_left(@turn()) == 0 }
+
+// Whether the next offer is to a player who will have a veto for it.
+pub fn Bedtime.can_next_be_vetoed(self) -> Bool { @vetoes_left(@turn().other()) > 0 }
+
+// The most treats that the next offer may have.
+pub fn Bedtime.bundle_limit(self) -> Int {
+  if @can_next_be_vetoed() { max_bundle_size } else { max_forced_bundle_size }
 }
 
 // Each offer counts as a move, and so does accepting one.
@@ -86,7 +121,9 @@ pub spec fn Bedtime.allows_offer(self, treats: [Treat]) -> Bool {
   }
 
   are_left = every treat in treats { @given.count(it => it == treat) < 2 }
-  @ending is none and are_different and are_left
+  is_paid_for = @offers.last()?.is_accepted != false or @counters_by(@turn()) < 3
+  is_small_enough = treats.size <= 2 or @counters_by(@turn().other()) < 3
+  @ending is none and are_different and are_left and is_paid_for and is_small_enough
 }
 
 pub spec fn Bedtime.allows_accepting(self, offer_number: Int) -> Bool {
@@ -108,6 +145,8 @@ pub fn Bedtime.propose(edit self, side: Side, treats: Bundle, remark: Remark) {
 
   if @ending is not none { fail Refusal.over }
   if side != @turn() { fail Refusal.not_your_turn }
+  if @is_forced() { fail Refusal.no_veto }
+  if treats.size > @bundle_limit() { fail Refusal.too_many_treats }
   if Set.of(treats).size < treats.size { fail Refusal.repeated_treat }
   if treats.any(treat => @servings_left(treat) <= 0) { fail Refusal.used_up }
 

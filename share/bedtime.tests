@@ -65,3 +65,47 @@ test "either side may give up once the parent has accepted or countered, and not
   expect bedtime.ending == some(:given_up(side)) and bedtime.open_offer() is none
   expect bedtime.points() == if accepts { 1 } else { 0 }
 }
+
+// Has whoever's turn it is offer the cup, this many times.
+pub fn haggle(edit bedtime: Bedtime, offers: Int) {
+  for _ in 0..offers { bedtime.propose(bedtime.turn(), [:cup], "") }
+}
+
+fn vetoes(bedtime: Bedtime) -> (Int, Int) {
+  (bedtime.vetoes_left(:toddler), bedtime.vetoes_left(:parent))
+}
+
+test "only a counter-offer that's taken spends a veto" {
+  var bedtime = Bedtime {}
+  haggle(edit bedtime, 1)
+  expect bedtime.propose(:parent, [:bus, :bus], "") fails Refusal.repeated_treat
+  expect vetoes(bedtime) == (3, 3)
+  haggle(edit bedtime, 1)
+  expect vetoes(bedtime) == (3, 2)
+  bedtime.accept(:toddler, 2, sample())
+  haggle(edit bedtime, 1)
+  expect vetoes(bedtime) == (3, 2)
+}
+
+test "someone who counters whenever they may needs 16 offers for ten treats" {
+  var bedtime = Bedtime {}
+  haggle(edit bedtime, 6)
+  for treat in [Treat.drop, :cup, :glass, :twinkle, :bus] {
+    for _ in 0..2 {
+      bedtime.propose(bedtime.turn(), [treat], "")
+      expect bedtime.propose(bedtime.turn(), [:boat], "") fails Refusal.no_veto
+      bedtime.accept(bedtime.turn(), bedtime.offers.size, sample())
+    }
+  }
+
+  expect (bedtime.offers.size, bedtime.ending) == (16, some(:decided(:still_awake)))
+}
+
+test "an older duel's counter-offers count, and its open offer stands whatever its size" {
+  large = Offer { treats: [:cup, :drop, :bus, :boat], remark: "" }
+  var bedtime = Bedtime { offers: List.filled(each(7, 8, 60), large) }
+  expect vetoes(bedtime) == (0, 0)
+  expect bedtime.propose(bedtime.turn(), [:cup], "") fails Refusal.no_veto
+  bedtime.accept(bedtime.turn(), bedtime.offers.size, sample())
+  expect bedtime.given == large.treats
+}

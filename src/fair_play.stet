@@ -43,6 +43,30 @@ pub fn offers_within_limits(before: Duel, after: Duel) -> Bool {
   }
 }
 
+// How many offers this side has turned down. The parent answers the first, and every other one.
+fn times_countered(duel: Duel, side: Side) -> Int {
+  offers = duel.bedtime.offers
+  var count = 0
+  for i in 0..offers.size - 1 {
+    if not offers[i].is_accepted and (i % 2 == 0) == (side is :parent) { count += 1 }
+  }
+
+  count
+}
+
+pub fn counters_only_with_a_veto(before: Duel, after: Duel) -> Bool {
+  Side.all.all(side => {
+    count = times_countered(after, side)
+    count <= 3 or count == times_countered(before, side)
+  })
+}
+
+pub fn forces_at_most_two_treats(before: Duel, after: Duel) -> Bool {
+  offer = after.bedtime.offers.get(before.bedtime.offers.size) else return true
+  receiver: Side = if before.bedtime.offers.size % 2 == 0 { :parent } else { :toddler }
+  offer.treats.size <= 2 or times_countered(before, receiver) < 3
+}
+
 pub fn keeps_offers(before: Duel, after: Duel) -> Bool {
   (earlier, later) = (before.bedtime.offers, after.bedtime.offers)
   later.size >= earlier.size and every i in 0..earlier.size {

@@ -1,9 +1,10 @@
 import json
 import random
 import tasks
+import server/saved_state
 import server/scenarios { TestClient, kill, start, wait }
-import ../share/bedtime { Bedtime, Ending }
-import ../share/secrets { Secrets, Verdict, deal_next, sample }
+import ../share/bedtime { Bedtime, Ending, Side }
+import ../share/secrets { Drowsiness, Secrets, Verdict, deal_next, sample }
 import ../share/treats { Treat, minutes_for }
 import ./account { joined, signed_in }
 import ./duels
@@ -11,6 +12,7 @@ import ./hosting { Trio, hosted_by_pat, start_duel, trio }
 import ./main { play }
 import ./people
 import ./scores
+import ./state { empty_state, put_duel }
 
 with scenarios
 
@@ -399,19 +401,117 @@ test "if nobody has moved, a host who plays waits 24 hours from the start" {
   })
 }
 
-test "nobody runs out of offers, so sixty of them don't let a player call it off" {
+// Has whoever's turn it is offer the cup, this many times.
+pub fn haggle(group: Trio, id: Str, offers: Int) {
+  players = [copy group.tod, copy group.pat]
+  for _ in 0..offers {
+    offer(players[bedtime_of(group, id).offers.size % 2], id, [:cup])
+  }
+}
+
+// Tod's, and then Pat's.
+fn vetoes(group: Trio, id: Str) -> List<Int> {
+  Side.all.map(side => bedtime_of(group, id).vetoes_left(side))
+}
+
+const no_veto = "You have no vetoes left, so you can't make a counter-offer."
+const too_many = "They have no vetoes left, so you can offer only one or two treats."
+
+test "once the vetoes are spent, an offer has one or two treats and can't be countered" {
   play(() => {
     group = trio()
-    id = hosted_by_pat(group)
-    for _ in 0..30 {
-      offer(group.tod, id, [:cup])
-      offer(group.pat, id, [:dragon])
+    id = start_duel(group)
+    haggle(group, id, 5)
+    offer(group.pat, id, [:dragon, :rocket, :bunny, :bus])
+    expect offer(group.tod, id, [:cup, :drop, :bus]) fails e and e.message == too_many
+    expect vetoes(group, id) == [1, 0]
+    offer(group.tod, id, [:cup, :drop])
+    expect offer(group.pat, id, [:bus]) fails e and e.message == no_veto
+
+    group.pat.send(Server.moves.accept(id, 7))
+    expect (bedtime_of(group, id).points(), bedtime_of(group, id).minutes()) == (2, 2)
+    expect offer(group.pat, id, [:bus, :boat, :glass]) fails e and e.message == too_many
+    offer(group.pat, id, [:bus, :boat])
+    expect vetoes(group, id) == [0, 0]
+  })
+}
+
+test "the size of an offer goes by the vetoes of the player who gets it" {
+  play(() => {
+    group = trio()
+    id = start_duel(group)
+    for sip in [Treat.cup, :cup, :drop] {
+      offer(group.tod, id, [:bunny])
+      strike_deal(group, id, [sip])
     }
 
-    player = each(copy group.pat, copy group.tod)
-    expect player.send(Server.moves.call_off(id)) fails e and e.message == cant_call_off
-    group.tod.send(Server.moves.accept(id, 60))
-    expect player.send(Server.moves.call_off(id)) fails e and e.message == cant_call_off
-    offer(group.tod, id, [:cup])
+    expect vetoes(group, id) == [3, 0]
+    expect offer(group.tod, id, [:drop, :bus, :boat]) fails e and e.message == too_many
+    strike_deal(group, id, [:drop])
+    offer(group.pat, id, [:dragon, :rocket, :bunny, :bus])
+    expect offer(group.tod, id, [:bus, :boat, :glass]) fails e and e.message == too_many
+    offer(group.tod, id, each([:bus], [:bus, :boat]))
+    expect vetoes(group, id) == [2, 0]
   })
+}
+
+test "the longest duel ends on its sixteenth offer" {
+  play(() => {
+    group = trio()
+    drowsiness = Drowsiness { yawns: [9, 3, 6, 4, 7, 2, 5, 3, 1] }
+    deal_next(Secrets { drowsiness, patience: 24, sleep_point: 32 })
+    id = start_duel(group)
+    haggle(group, id, 6)
+    play_out(group, id, [:drop, :cup, :glass, :twinkle, :bus])
+    played = bedtime_of(group, id)
+    expect (played.offers.size, played.points(), played.minutes()) == (16, 10, 18)
+    expect played.ending == some(:decided(:still_awake))
+  })
+}
+
+test "nothing is accepted for a parent who has no veto, who may give up instead" {
+  play(() => {
+    group = trio()
+    deal_next(sample(patience: 24, sleep_point: 44))
+    id = start_duel(group)
+    haggle(group, id, 4)
+    strike_deal(group, id, [:dragon, :rocket, :bunny])
+    strike_deal(group, id, [:rocket, :glass])
+    offer(group.tod, id, [:cup])
+    offer(group.pat, id, [:drop])
+    offer(group.tod, id, [:twinkle])
+    wait(100h)
+    waiting = bedtime_of(group, id)
+    expect (waiting.minutes(), waiting.ending, waiting.vetoes_left(:parent)) == (22, none, 0)
+
+    (move, ending, minutes) = each(
+      (Server.moves.accept(id, 9), Ending.decided(:meltdown), 24),
+      (Server.moves.give_up(id), Ending.given_up(:parent), 22),
+    )
+    group.pat.send(move)
+    expect bedtime_of(group, id).ending == ending and bedtime_of(group, id).minutes() == minutes
+  })
+}
+
+test "a duel that was saved with 60 offers goes on, with no vetoes and no calling off" {
+  var offers = List.filled(60, Offer { treats: [:cup], remark: "" }), db = empty_state()
+  offers[59].is_accepted = true
+  put_duel(edit db, "old", "hana", "pat", "tod")
+  _ = db.duels.update("old", duel => { duel.bedtime = Bedtime { offers, given: [:cup] } })
+
+  var tod = saved_state.fake_tx("tod", Moment.epoch() + 1h)
+  var pat = saved_state.fake_tx("pat", Moment.epoch() + 1h)
+  expect call_off(edit db, edit tod, "old") fails calls.CallError(e) and e.message == cant_call_off
+  expect call_off(edit db, edit pat, "old") fails calls.CallError(e) and e.message == cant_call_off
+  expect propose(edit db, edit tod, "old", 61, [:cup, :bus, :drop], "") fails calls.CallError(e)
+    and e.message == too_many
+  propose(edit db, edit tod, "old", 61, [:cup, :bus], "")
+  expect propose(edit db, edit pat, "old", 62, [:drop], "") fails calls.CallError(e)
+    and e.message == no_veto
+  if each(true, false) {
+    accept(edit db, edit pat, "old", 61)
+    expect db.duels.get("old")?.bedtime.points() == 3
+  } else {
+    give_up(edit db, edit pat, "old")
+  }
 }

@@ -263,6 +263,14 @@ pub State is saved_state.Stored {
     kept_limits = tx.keeps_rule("an offer keeps to the limits", within_limits)
     proved require kept_limits
 
+    has_veto = all_moves(before, after, fair_play.counters_only_with_a_veto)
+    kept_vetoes = tx.keeps_rule("nobody counters without a veto", has_veto)
+    proved require kept_vetoes
+
+    is_small = all_moves(before, after, fair_play.forces_at_most_two_treats)
+    kept_small = tx.keeps_rule("an offer that can't be vetoed has one or two treats", is_small)
+    proved require kept_small
+
     keeps_offers = all_moves(before, after, fair_play.keeps_offers)
     kept_offers = tx.keeps_rule("nobody changes or withdraws an offer", keeps_offers)
     proved require kept_offers

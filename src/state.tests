@@ -96,7 +96,7 @@ test "only its owner can change a link" {
   expect broken_by("bo", db => db.links.put("ann", "a-code")) == "only its owner can change a link"
 }
 
-fn put_duel(
+pub fn put_duel(
   edit db: State,
   id: Str,
   host_id: Str,
@@ -229,6 +229,25 @@ test "an offer keeps to the limits" {
   expect broken_by_move("ann", haggled(3, given: [:bus]), it => it.offers.push(an_offer)) is none
   expect broken_by_move("ann", haggled(3, given: [:bus, :bus]), it => it.offers.push(an_offer))
     == rule
+}
+
+test "nobody counters without a veto" {
+  rule = "nobody counters without a veto"
+  expect broken_by_move("ann", haggled(5), it => it.offers.push(an_offer)) is none
+  expect broken_by_move("bo", haggled(6), it => it.offers.push(an_offer)) is none
+  expect broken_by_move("ann", haggled(7), it => it.offers.push(an_offer)) == rule
+  expect broken_by_move("bo", haggled(each(8, 60)), it => it.offers.push(an_offer)) == rule
+
+  var agreed = haggled(60)
+  force_accept(edit agreed, 60)
+  expect broken_by_move("bo", agreed, it => it.offers.push(an_offer)) is none
+}
+
+test "an offer that can't be vetoed has one or two treats" {
+  three = Offer { ..an_offer, treats: [:cup, :bus, :drop] }
+  expect broken_by_move("ann", haggled(5), it => it.offers.push(three)) is none
+  expect broken_by_move("bo", haggled(6), it => it.offers.push(three))
+    == "an offer that can't be vetoed has one or two treats"
 }
 
 test "nobody changes or withdraws an offer" {

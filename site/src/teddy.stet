@@ -19,6 +19,8 @@ const bundles_considered = 4
 
 pub fn choose(bedtime: Bedtime, seat: Seat, edit rng: Rng) -> Move {
   if bedtime.open_offer() is some(offer) {
+    if bedtime.is_forced() { return :accept }
+
     // The longer they've haggled, the worse a deal he'll take.
     good_enough = appeal(bedtime, seat, []) - offers_since_a_deal(bedtime)
     if appeal(bedtime, seat, offer.treats) > good_enough { return :accept }
@@ -34,7 +36,8 @@ fn offers_since_a_deal(bedtime: Bedtime) -> Int {
 
 fn random_bundle(bedtime: Bedtime, edit rng: Rng) -> Bundle {
   left = Treat.all.filter(treat => bedtime.servings_left(treat) > 0)
-  size = min(2 + rng.below(2), treats_to_win - bedtime.given.size)
+  most = min(bedtime.bundle_limit(), treats_to_win - bedtime.given.size)
+  size = min(2 + rng.below(2), most)
   Bundle.of(rng.sample(left, size)) else panic("a duel that's going on has treats left")
 }
 

@@ -1,4 +1,4 @@
-import ../../share/bedtime { agree }
+import ../../share/bedtime { agree, haggle }
 import ../../share/secrets { sample }
 
 fn play_himself(edit rng: Rng) -> Bedtime {
@@ -39,4 +39,16 @@ test "as the parent he takes a long story only if he has the patience" {
   night.propose(:toddler, [:dragon], "")
   expect choose(night, :parent(45), edit rng) is :accept
   expect choose(night, :parent(28), edit rng) is :propose(_)
+}
+
+test "he turns down a bad deal with his last veto, and takes it when he has none" {
+  var rng = random.new(1), night = Bedtime {}
+  haggle(edit night, 5)
+  night.propose(:parent, [:dragon, :boat], "")
+  seat: Seat = :toddler(sample().drowsiness)
+  expect choose(night, seat, edit rng) is :propose(treats) and treats.size <= 2
+
+  agree(edit night, [:cup])
+  night.propose(:parent, [:dragon, :boat], "")
+  expect choose(night, seat, edit rng) is :accept
 }
