@@ -1,11 +1,11 @@
 // Scenes in which people play through the page, each in a browser of their own.
 import test_tabs { BrowserTab, css }
-import server/scenarios { TestClient, becomes_true, wait }
+import server/scenarios { TestClient, becomes_true, kill, start, wait }
 import ../share/secrets { Verdict }
 import ../share/treats { Treat }
 import ./hosting { hosted_by_pat, start_duel, trio }
 import ./main { play }
-import ./moves { bedtime_of, duel_that_ends, offer, play_out, strike_deal }
+import ./moves { bedtime_of, duel_that_ends, haggle, offer, play_out, strike_deal }
 
 with scenarios, test_tabs
 
@@ -335,6 +335,73 @@ test "the forecasts warn of sleep and of a meltdown" {
   })
 }
 
+pub fn vetoes_on(tab: BrowserTab) -> Text { tab.texts(css(".vetoes span")).join(" ") }
+
+test "a counter-offer that's sent twice spends one veto, as all three see, even after a restart" {
+  play(() => {
+    group = trio()
+    id = start_duel(group)
+    offer(group.tod, id, [:drop])
+    pat = group.pat.open_tab("/duels/{id}")
+    expect vetoes_on(pat) == "Pat 3 vetoes Tod 3 vetoes"
+    expect pat.is_visible("This counter-offer costs one veto. You'll have 2 left.")
+    pick(pat, [:cup])
+    pat.set_network(:lost_reply(1))
+    pat.click("Send offer")
+    wait(45s)
+    group.tod.send(Server.moves.accept(id, 2))
+    expect group.tod.open_tab("/duels/{id}").count(css(".cost")) == 0
+    offer(group.tod, id, [:bunny])
+
+    for _ in 0..2 {
+      for person in [copy group.hana, copy group.pat, copy group.tod] {
+        tab = person.open_tab("/duels/{id}")
+        expect vetoes_on(tab) == "Pat 2 vetoes Tod 3 vetoes"
+        expect tab.texts(css(".score dd")) == ["1 of 10", "1"]
+        tab.close()
+      }
+
+      kill()
+      start([])
+    }
+  })
+}
+
+test "the screen warns of a last veto, and of an offer that can't be turned down" {
+  play(() => {
+    group = trio()
+    id = start_duel(group)
+    haggle(group, id, 5)
+    (pat, tod) = (group.pat.open_tab("/duels/{id}"), group.tod.open_tab("/duels/{id}"))
+    last = "This counter-offer costs one veto, and it's your last."
+    binding = "They have no vetoes left, so your offer can't be turned down."
+    expect pat.is_visible(last) and not pat.is_visible(binding)
+    pick(pat, [:dragon, :rocket, :bunny, :bus])
+    pat.click("Send offer")
+    wait(2s)
+
+    expect vetoes_on(tod) == "Pat No vetoes Tod 1 veto"
+    expect tod.is_visible(last) and tod.is_visible(binding)
+    expect tod.has_text(css(".tray"), "Pick one or two treats.")
+    pick(tod, [:cup, :drop])
+    expect tod.is_disabled(tile(:bus))
+    tod.click("Send offer")
+    wait(2s)
+
+    expect pat.is_visible(
+      "Your move. You have no vetoes left, so you can't counter. Accept, or give up."
+    )
+    expect Treat.all.all(it => pat.is_disabled(tile(it))) and not pat.is_visible("Send offer")
+    expect exits_on(pat) == ["Give up"]
+    pat.click("Accept")
+    expect pat.is_visible(binding) and pat.count(css(".cost")) == 0
+
+    group.hana.send(Server.moves.call_off(id))
+    wait(2s)
+    expect pat.is_visible("Called off") and pat.count(css(".vetoes")) == 0
+  })
+}
+
 test "a tab in the background says when it's the player's move" {
   play(() => {
     group = trio()
@@ -364,14 +431,17 @@ fn is_in_view(tab: BrowserTab, target: Str) -> Bool {
 const longest_remark =
   "This is the very last one, and I really do mean it this time, so lie down please"
 
-test "on a phone, the offer and Accept are on the first screen, and Send offer follows the picking" {
+test "on a phone, the vetoes, the offer and Accept are on the first screen, and Send offer follows the picking" {
   play(() => {
     group = trio()
     id = start_duel(group)
     offer(group.tod, id, [:cup])
     offer(group.pat, id, [:dragon, :bus, :twinkle, :glass], longest_remark)
     tod = on_phone(group.tod, id)
-    for target in [css("h1"), css(".open-offer"), "Accept"] { expect is_in_view(tod, target) }
+    for target in [css("h1"), css(".vetoes"), css(".open-offer"), "Accept"] {
+      expect is_in_view(tod, target)
+    }
+
     expect not tod.overflows_horizontally(css("html"))
 
     for treat in [Treat.dragon, Treat.boat, Treat.drop] {
@@ -379,6 +449,7 @@ test "on a phone, the offer and Accept are on the first screen, and Send offer f
       wait(1s)
       tod.click(tile(treat))
       expect is_in_view(tod, "Send offer") and is_in_view(tod, tile(treat))
+      expect is_in_view(tod, css(".cost"))
     }
 
     // The answer is brought into view too.

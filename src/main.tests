@@ -2,7 +2,7 @@
 import test_tabs { css, open_tab }
 import server/scenarios { wait }
 import ../share/treats { Treat }
-import ./duels { tile }
+import ./duels { tile, vetoes_on }
 import ./account { joined }  // so that stet eval has it
 
 // Starts the server and runs a scene. Put any settings that the server needs here, as in "LIMIT=5".
@@ -38,6 +38,27 @@ test "a visitor plays a practice duel to its end, on either side" with scenarios
     tab.click("Swap roles and play again")
     expect tab.is_visible("You're the {other}. This is only practice.")
     expect tab.texts(css(".score dd")) == ["0 of 10", "0"]
+  })
+}
+
+test "practice has the same vetoes, and no giving up" with scenarios, test_tabs {
+  play(() => {
+    tab = open_tab("/practice")
+    tab.click("Be the parent")
+    wait(3s)
+    expect vetoes_on(tab) == "Guest 3 vetoes Teddy 3 vetoes"
+
+    // Three sips can't end a duel, even if he takes them all.
+    for sip in [Treat.cup, :drop, :glass] {
+      tab.click(tile(sip))
+      tab.click("Send offer")
+      wait(5s)
+    }
+
+    expect vetoes_on(tab).starts_with("Guest No vetoes") and not tab.is_visible("Send offer")
+    expect tab.is_visible(
+      "Your move. You have no vetoes left, so you can't counter. Accept to go on."
+    )
   })
 }
 

@@ -21,7 +21,7 @@
 @media (width < 60rem) {
   .board { display: flex; flex-direction: column; align-items: stretch; gap: .8rem }
   .bargaining { display: contents }
-  .turn, .open-offer { order: -1 }
+  .turn, .vetoes, .open-offer { order: -1 }
 }
 
 .score { display: flex; flex-wrap: wrap; justify-content: space-between; margin: 0 .25rem }
@@ -40,6 +40,12 @@
 }
 
 .turn.own { background: light-dark(#fdeeb8, #f0d078); color: #2b2560; font-weight: 600 }
+
+/* A long name is cut short, so that these take one line on a phone. */
+.vetoes { display: flex; gap: 1.25rem; margin: 0 .25rem; padding: 0; list-style: none }
+.vetoes li { display: flex; align-items: center; gap: .4rem; min-width: 0; margin: 0 }
+.vetoes .name { overflow: hidden; text-overflow: ellipsis; white-space: nowrap }
+.vetoes .badge { flex: none }
 
 /* The margins are room for the bars and for the line that says whose turn it is. */
 .open-offer { border-color: var(--primary); scroll-margin-block: 7.5rem 4rem }

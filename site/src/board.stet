@@ -22,10 +22,12 @@ pub view Board(
   names: Names,
   bedtime: Bedtime,
   seat: Seat,
+  may_give_up: Bool = false,
   on.propose: Offer,
   on.accept: Int,
   children: view(),
 ) {
+  live may_offer = seat.is_to_move(bedtime) and not bedtime.is_forced()
   live may_accept = seat.is_to_move(bedtime) and bedtime.open_offer() is not none
 
   // On a phone, an answer may come while the person is still down among the shelves.
@@ -52,9 +54,11 @@ pub view Board(
         class.own={seat.is_to_move(bedtime)}
         class.sr-only={bedtime.ending is not none}
       >
-        {turn_text(names, bedtime, seat)}
+        {turn_text(names, bedtime, seat, may_give_up)}
       </p>
-      if bedtime.ending is not none {
+      if bedtime.ending is none {
+        <Vetoes names={names} bedtime={bedtime}/>
+      } else {
         <Finale names={names} bedtime={bedtime}>children()</Finale>
       }
       if bedtime.open_offer() is some(offer) {
@@ -67,7 +71,7 @@ pub view Board(
           }
         </OpenOffer>
       }
-      if seat.is_to_move(bedtime) {
+      if @may_offer {
         <Composer
           key={bedtime.move_count()}
           bedtime={bedtime}
@@ -96,16 +100,34 @@ fn mood(bedtime: Bedtime, seat: Seat) -> Mood {
   }
 }
 
-fn turn_text(names: Names, bedtime: Bedtime, seat: Seat) -> Text {
+fn turn_text(names: Names, bedtime: Bedtime, seat: Seat, may_give_up: Bool) -> Text {
   if bedtime.ending is not none { return "The duel is over." }
   mover = names.for_side(bedtime.turn())
   match (seat.is_to_move(bedtime), bedtime.open_offer() is not none) {
     (false, true) => "Waiting for {mover} to answer."
     (false, false) if bedtime.offers.is_empty() => "Waiting for {mover} to make an offer."
     (false, false) => "It's a deal! Waiting for {mover}'s next offer."
+    (true, true) if bedtime.is_forced() => {
+      choice = if may_give_up { "Accept, or give up." } else { "Accept to go on." }
+      "Your move. You have no vetoes left, so you can't counter. {choice}"
+    }
     (true, true) => "Your move. Accept, or make a counter-offer."
     (true, false) => "Your move. Make an offer."
   }
+}
+
+view Vetoes(names: Names, bedtime: Bedtime) {
+  <ul class="vetoes" aria-label="Vetoes">
+    for side in [Side.parent, Side.toddler] {
+      left = bedtime.vetoes_left(side)
+      <li>
+        <span class="name">{names.for_side(side)}</span>
+        <span class="badge" class.warning={left == 0}>
+          if left == 0 { "No vetoes" } else { {left.with_noun("veto", "vetoes")} }
+        </span>
+      </li>
+    }
+  </ul>
 }
 
 view OpenOffer(offer: Offer, maker: Str, seat: Seat, children: view()) {

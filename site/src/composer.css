@@ -13,6 +13,7 @@ form { gap: .8rem }
 .picked { display: flex; align-items: center; gap: .4rem; font-size: .85rem }
 .picked :global(.treat-icon) { font-size: .65rem }
 .send input { flex: 1; min-width: 0 }
+.cost { flex-basis: 100% }
 .lines { --gap: 0; margin-top: -.5rem }
 
 /* Send offer stays in view, above the bar at the bottom. --look-bars includes the top one too. */
@@ -28,5 +29,5 @@ form { gap: .8rem }
     background: var(--card);
   }
 
-  form :global(.tile) { scroll-margin-bottom: 7rem }
+  form :global(.tile) { scroll-margin-bottom: 9rem }
 }

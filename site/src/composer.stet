@@ -29,11 +29,15 @@ pub view Composer(bedtime: Bedtime, seat: Seat, side: Side, on.propose: Offer) {
     <h2>
       if @is_counter { "Or make a counter-offer" } else { "Make an offer" }
     </h2>
+    if not bedtime.can_next_be_vetoed() {
+      <p class="muted">"They have no vetoes left, so your offer can't be turned down."</p>
+    }
     <Shelves bedtime={bedtime} seat={seat} may_pick={true} bundle={edit @bundle}/>
     <div class="tray">
       if @bundle.is_empty() {
         <p class="muted">
-          "Pick up to four treats. They take effect in the order that you list them."
+          if bedtime.can_next_be_vetoed() { "Pick up to four treats. " } else { "Pick one or two treats. " }
+          "They take effect in the order that you list them."
         </p>
       } else {
         <Sortable
@@ -52,6 +56,7 @@ pub view Composer(bedtime: Bedtime, seat: Seat, side: Side, on.propose: Offer) {
       }
     </div>
     <div class="row send">
+      if @is_counter { <small class="cost">{cost_text(bedtime.vetoes_left(side))}</small> }
       <input
         aria-label="Say something"
         placeholder="Say something (optional)"
@@ -66,4 +71,9 @@ pub view Composer(bedtime: Bedtime, seat: Seat, side: Side, on.propose: Offer) {
       }
     </div>
   </form>
+}
+
+fn cost_text(vetoes_left: Int) -> Text {
+  if vetoes_left == 1 { return "This counter-offer costs one veto, and it's your last." }
+  "This counter-offer costs one veto. You'll have {vetoes_left - 1} left."
 }

@@ -94,6 +94,7 @@ view DuelScreen(id: Text) at "/duels/{id}" in Shell {
       names={@names}
       bedtime={@duel.bedtime}
       seat={@duel.seat}
+      may_give_up={@exits.may_give_up}
       on.propose={await propose(value)}
       on.accept={await Server.moves.accept(id, value)}
     >

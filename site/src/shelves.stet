@@ -1,5 +1,5 @@
 // All nine treats, from which a player picks a bundle.
-import ../../share/bedtime { Bedtime, max_bundle_size }
+import ../../share/bedtime { Bedtime }
 import ../../share/seat { Seat }
 import ../../share/treats { Kind, Treat }
 import ./treat_views { TreatLabel }
@@ -14,7 +14,7 @@ pub view Shelves(bedtime: Bedtime, seat: Seat, may_pick: Bool, edit bundle: List
       <h3>{kind.shelf} <small>{amounts_text(kind)}</small></h3>
       for treat in kind.treats() {
         left = bedtime.servings_left(treat)
-        can_add = may_pick and left > 0 and @bundle.size < max_bundle_size
+        can_add = may_pick and left > 0 and @bundle.size < bedtime.bundle_limit()
         <button
           type="button"
           class="plain tile"
