@@ -14,6 +14,9 @@ pub const max_forced_bundle_size = 2
 // A player who has been kept waiting this long may call the duel off.
 pub const hours_to_wait = 24
 
+// After this long they may claim the win, if the duel is under way.
+pub const hours_to_claim = 72
+
 pub type Side = toddler | parent
 
 pub table Side.other(self) -> Side {
@@ -27,22 +30,23 @@ pub type Remark = Text where it.char_count() <= 80, "Keep it to 80 characters."
 pub data Offer { treats: Bundle, remark: Remark, is_accepted: Bool = false }
 pub Offer is Json
 
-pub type Ending = decided(Verdict) | called_off | given_up(by: Side)
+pub type Ending = decided(Verdict) | called_off | given_up(by: Side) | abandoned(by: Side)
 
 // Offers are numbered from 1, in the order that they were made.
 pub data Bedtime { offers: List<Offer> = [], given: List<Treat> = [], ending: Ending? = none }
 pub Bedtime is Json
 
-pub table Refusal  | message: Str {
-  over             | "This duel is over."
-  not_your_turn    | "It isn't your turn. Wait for an answer to your offer."
-  not_latest       | "That isn't the latest offer, so it can't be accepted."
-  already_accepted | "That offer has already been accepted."
-  no_veto          | "You have no vetoes left, so you can't make a counter-offer."
-  too_many_treats  | "They have no vetoes left, so you can offer only one or two treats."
-  repeated_treat   | "A bundle can't have the same treat twice."
-  used_up          | "One of those treats has been had twice already tonight."
-  not_under_way    | "You can't give up until each player has made a move."
+pub table Refusal   | message: Str {
+  over              | "This duel is over."
+  not_your_turn     | "It isn't your turn. Wait for an answer to your offer."
+  not_latest        | "That isn't the latest offer, so it can't be accepted."
+  already_accepted  | "That offer has already been accepted."
+  no_veto           | "You have no vetoes left, so you can't make a counter-offer."
+  too_many_treats   | "They have no vetoes left, so you can offer only one or two treats."
+  repeated_treat    | "A bundle can't have the same treat twice."
+  used_up           | "One of those treats has been had twice already tonight."
+  not_under_way     | "You can't give up until each player has made a move."
+  too_soon_to_claim | "You can't claim the win until each player has made a move."
 }
 
 pub fn maker_of(offer_number: Int) -> Side {
@@ -104,7 +108,8 @@ pub fn Bedtime.minutes(self) -> Int { minutes_for(@given) }
 // The toddler gets a point for each treat, apart from one that ends in sleep or a meltdown.
 pub fn Bedtime.points(self) -> Int {
   claim result == match @ending {
-    none | some(:called_off) | some(:given_up(_)) | some(:decided(:still_awake)) => @given.size
+    none | some(:called_off) | some(:given_up(_) | :abandoned(_)) | some(:decided(:still_awake)) =>
+      @given.size
     some(:decided(:asleep)) | some(:decided(:meltdown)) => @given.size - 1
   }
 
@@ -210,4 +215,22 @@ pub fn Bedtime.give_up(edit self, side: Side) {
   if @ending is not none { fail Refusal.over }
   if not @is_under_way() { fail Refusal.not_under_way }
   @ending = :given_up(side)
+}
+
+// The player to move loses. A Bedtime has no clock, so the caller checks how long they've been
+// away.
+pub fn Bedtime.abandon(edit self) {
+  claim succeeds == (old @ending is none and old @is_under_way())
+  claim if fails { identical(self, old self) }
+
+  // No treat is given, an open offer lapses, and the toddler keeps their points.
+  claim if succeeds {
+    identical(self, Bedtime { ..old self, ending: some(:abandoned(old @turn())) })
+  }
+
+  claim if succeeds { @open_offer() is none and @points() == old @points() }
+
+  if @ending is not none { fail Refusal.over }
+  if not @is_under_way() { fail Refusal.too_soon_to_claim }
+  @ending = :abandoned(@turn())
 }

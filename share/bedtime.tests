@@ -45,11 +45,17 @@ test "a treat that ends in sleep or a meltdown takes its time, but earns no poin
 test "nothing can be done once it's over" {
   var bedtime = Bedtime {}
   for side in [Side.toddler, Side.parent, Side.toddler] { bedtime.propose(side, [:cup], "") }
-  if each(true, false) { bedtime.call_off() } else { bedtime.give_up(:toddler) }
+  match each(1, 2, 3) {
+    1 => bedtime.call_off()
+    2 => bedtime.give_up(:toddler)
+    else => bedtime.abandon()
+  }
+
   expect bedtime.accept(:parent, 3, sample()) fails Refusal.over
   expect bedtime.propose(:parent, [:cup], "") fails Refusal.over
   expect bedtime.call_off() fails Refusal.over
   expect bedtime.give_up(:parent) fails Refusal.over
+  expect bedtime.abandon() fails Refusal.over
 }
 
 test "either side may give up once the parent has accepted or countered, and not before" {

@@ -4,7 +4,7 @@ import calls
 import server/backend { User }
 import server/members { Members }
 import server/private_rows { Private }
-import ../share/bedtime { Side, hours_to_wait }
+import ../share/bedtime { Side, hours_to_claim, hours_to_wait }
 import ../share/seat { Seat }
 import ./fair_play { is_in_duel }
 import ./state { Duel, People, State, holds }
@@ -76,10 +76,23 @@ pub fn may_call_off(duel: Duel, user_id: Str, now: Moment) -> Bool {
 
 // When this player will have been kept waiting for a day. It's none unless it's the other's move.
 pub fn end_of_wait(duel: Duel, user_id: Str) -> Moment? {
-  if duel.bedtime.ending is not none { return none }
+  if is_waiting(duel, user_id) { duel.moved_at + 1h * hours_to_wait } else { none }
+}
+
+fn is_waiting(duel: Duel, user_id: Str) -> Bool {
   People { parent_id, toddler_id, .. } = duel.people
   waiting_id = if duel.bedtime.turn() is :toddler { parent_id } else { toddler_id }
-  if user_id == waiting_id { duel.moved_at + 1h * hours_to_wait } else { none }
+  duel.bedtime.ending is none and user_id == waiting_id
+}
+
+pub fn may_claim_win(duel: Duel, user_id: Str, now: Moment) -> Bool {
+  is_waiting(duel, user_id) and claimable_from(duel) is some(start) and now >= start
+}
+
+// When the waiting player may claim the win, unless the other moves first.
+fn claimable_from(duel: Duel) -> Moment? {
+  if duel.bedtime.ending is not none or not duel.bedtime.is_under_way() { return none }
+  duel.moved_at + 1h * hours_to_claim
 }
 
 // By id.

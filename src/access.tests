@@ -1,5 +1,5 @@
 import server/access_test { Customer }
-import server/scenarios { anonymous }
+import server/scenarios { anonymous, wait }
 import server/two_worlds
 import ./account { joined, signed_in }
 import ./friends { befriend, friend_id }
@@ -66,7 +66,15 @@ fn set_up_users(name: Str) -> Customer {
   friend = joined("friend-{name}")
   befriend(user, friend)
   pairing = Server.hosting.start(friend_id(friend, name), friend_id(user, "friend-{name}"))
-  friend.send(Server.moves.call_off(user.send(pairing).id))  // The next can't be called off.
+  friend.send(Server.moves.call_off(user.send(pairing).id))
+
+  abandoned_id = user.send(pairing).id
+  offer(friend, abandoned_id, [:cup])
+  offer(user, abandoned_id, [:bus])
+  wait(72h)
+  user.send(Server.moves.claim_win(abandoned_id))
+
+  // This one is under way, so it can't be called off.
   id = user.send(pairing).id
   offer(friend, id, [:cup], "Please, {name}?")
   offer(user, id, [:dragon], "No, says {name}.")

@@ -92,7 +92,8 @@ pub fn gives_only_what_was_accepted(before: Duel, after: Duel) -> Bool {
   }
 
   later.given == earlier.given
-    and (later.ending == earlier.ending or later.ending is some(:called_off | :given_up(_)))
+    and (later.ending == earlier.ending
+      or later.ending is some(:called_off | :given_up(_) | :abandoned(_)))
 }
 
 // A bundle is given up to the first treat that has a verdict, and the duel ends with that verdict.
@@ -128,6 +129,18 @@ pub fn gives_up_own_side(before: Duel, after: Duel, user_id: Str) -> Bool {
   user_id == player_id(before, side) and after.bedtime.offers == before.bedtime.offers
 }
 
+pub fn allows_claiming(duel: Duel, user_id: Str, now: Moment) -> Bool {
+  plays = user_id == duel.people.parent_id or user_id == duel.people.toddler_id
+  plays and have_both_moved(duel) and not is_turn_of(duel, user_id) and now >= duel.moved_at + 72h
+}
+
+pub fn claims_win_fairly(before: Duel, after: Duel, user_id: Str, now: Moment) -> Bool {
+  (none, some(:abandoned(loser))) = (before.bedtime.ending, after.bedtime.ending) else return true
+  allows_claiming(before, user_id, now)
+    and is_turn_of(before, player_id(before, loser))
+    and after.bedtime.offers == before.bedtime.offers
+}
+
 pub fn scores_only_if_both_moved(_before: Duel, after: Duel) -> Bool {
   after.bedtime.ending is none | some(:called_off) or have_both_moved(after)
 }
@@ -155,7 +168,7 @@ pub fn stays_or_loses(before: Duel, after: Duel, user_id: Str, now: Moment) -> B
   if before.bedtime.ending is not none or not have_both_moved(before) { return true }
   if user_id != before.people.parent_id and user_id != before.people.toddler_id { return true }
   match after.bedtime.ending {
-    none | some(:decided(_)) => true
+    none | some(:decided(_) | :abandoned(_)) => true
     some(:given_up(loser)) => user_id == player_id(before, loser)
     some(:called_off) => has_waited_a_day(before, user_id, now)
   }

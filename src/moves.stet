@@ -3,7 +3,7 @@ import calls
 import server/backend { Tx }
 import ../share/bedtime { Bundle, Offer, Refusal, Remark }
 import ./access
-import ./fair_play { allows_calling_off, allows_giving_up, is_turn_of, player_id }
+import ./fair_play { allows_calling_off, allows_claiming, allows_giving_up, is_turn_of, player_id }
 import ./state { Duel, State }
 
 // `moves_seen` is the duel's `move_count` as the player's screen showed it, so that nobody turns
@@ -88,6 +88,26 @@ export mutation give_up(edit db: State, edit tx: Tx, id: Text) {
   var duel = access.duel(db, tx.user_id, id)
   side = access.side_of(duel.people, tx.user_id)
   duel.bedtime.give_up(side) catch refusal { refuse(refusal) }
+  save(edit db, tx, id, duel)
+}
+
+export mutation claim_win(edit db: State, edit tx: Tx, id: Text) {
+  spec found = (old db).duels.row(id)
+  claim succeeds
+    == (found is some(it) and it.bedtime.ending is none and allows_claiming(it, tx.user_id, tx.now))
+  claim if succeeds {
+    db.duels.row(id) is some(saved)
+      and saved.bedtime.ending is some(:abandoned(side))
+      and player_id(saved, side.other()) == tx.user_id
+  }
+
+  var duel = access.duel(db, tx.user_id, id)
+  is_allowed = access.may_claim_win(duel, tx.user_id, tx.now)
+  duel.bedtime.abandon() catch refusal { refuse(refusal) }
+  if not is_allowed {
+    fail calls.invalid("You can't claim the win now, so the duel goes on.")
+  }
+
   save(edit db, tx, id, duel)
 }
 

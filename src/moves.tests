@@ -186,6 +186,7 @@ test "the host can't move, and a stranger can't even call it off" {
     }
 
     expect mal.send(Server.moves.call_off(id)) fails e and e.kind is :not_found
+    expect mal.send(Server.moves.claim_win(id)) fails e and e.kind is :not_found
     group.hana.send(Server.moves.call_off(id))
     expect group.pat.send(Server.moves.accept(id, 1)) fails e and e.message == "This duel is over."
   })
@@ -310,6 +311,7 @@ test "a player whose account is disabled is shut out of their duel, and the othe
       Server.moves.accept(id, 2),
       Server.moves.call_off(id),
       Server.moves.give_up(id),
+      Server.moves.claim_win(id),
     ] {
       expect group.tod.send(move) fails e and e.kind is :signed_out
     }
@@ -514,4 +516,109 @@ test "a duel that was saved with 60 offers goes on, with no vetoes and no callin
   } else {
     give_up(edit db, edit pat, "old")
   }
+}
+
+const cant_claim = "You can't claim the win now, so the duel goes on."
+
+// Pat accepts three treats, and makes an offer at 20:00 on Monday. Returns the duel's id.
+pub fn left_with_tod(group: Trio) -> Text {
+  id = start_duel(group)
+  strike_deal(group, id, [:cup, :bus, :bunny])
+  wait(11h)
+  offer(group.pat, id, [:drop])
+  id
+}
+
+test "only the waiting player can claim the win, and only after 72 hours" {
+  play(() => {
+    group = trio()
+    id = left_with_tod(group)
+    claiming = Server.moves.claim_win(id)
+    wait(71h + 59m)
+    expect group.pat.send(claiming) fails e and e.message == cant_claim
+    wait(1m)
+    for other in [copy group.tod, copy group.hana] {
+      expect other.send(claiming) fails e and e.message == cant_claim
+    }
+
+    waiting = bedtime_of(group, id)
+    expect waiting.ending is none
+    group.pat.send(claiming)
+    expect bedtime_of(group, id) == Bedtime { ..waiting, ending: some(:abandoned(:toddler)) }
+    expect group.tod.send(Server.moves.accept(id, 2)) fails e and e.message == "This duel is over."
+  })
+}
+
+test "until the win is claimed, the late player can move or give up, and the other can call off" {
+  play(() => {
+    group = trio()
+    id = left_with_tod(group)
+    wait(100h)
+    goes_on: Ending? = none
+    (player, move, ending) = each(
+      (copy group.tod, Server.moves.accept(id, 2), goes_on),
+      (copy group.tod, Server.moves.propose(id, 3, [:boat], ""), goes_on),
+      (copy group.tod, Server.moves.give_up(id), some(Ending.given_up(:toddler))),
+      (copy group.pat, Server.moves.call_off(id), some(Ending.called_off)),
+    )
+    player.send(move)
+    for claimant in [copy group.pat, copy group.tod] {
+      expect claimant.send(Server.moves.claim_win(id)) fails e and e.kind is :invalid
+    }
+
+    expect bedtime_of(group, id).ending == ending
+  })
+}
+
+test "if the late player counters just as the other claims the win, only one takes effect" {
+  play(() => {
+    group = trio()
+    id = left_with_tod(group)
+    kill()
+    wait(96h)
+    start([])
+    moves = [
+      group.pat.new_call(Server.moves.claim_win(id)),
+      group.tod.new_call(Server.moves.propose(id, 3, [:boat], "")),
+    ]
+
+    simulate(only: [], () => {
+      statuses = tasks.map_index(moves.size, i => moves[i].send().status())
+      expect statuses.sorted() == [200, 400]
+      after = bedtime_of(group, id)
+      expect (after.ending, after.offers.size, after.vetoes_left(:toddler))
+        == if statuses[0] == 200 { (some(:abandoned(:toddler)), 2, 3) } else { (none, 3, 2) }
+    })
+  })
+}
+
+test "no win is claimed from a parent who has never moved, and their acceptance starts the wait" {
+  play(() => {
+    group = trio()
+    id = start_duel(group)
+    offer(group.tod, id, [:cup])
+    claiming = Server.moves.claim_win(id)
+    wait(168h)
+    expect group.tod.send(claiming) fails e and e.message.contains("made a move")
+    expect group.tod.send(Server.duels.exits(id)).may_call_off
+
+    group.pat.send(Server.moves.accept(id, 1))
+    wait(71h + 59m)
+    expect group.tod.send(claiming) fails e and e.message == cant_claim
+    wait(1m)
+    group.tod.send(claiming)
+    expect bedtime_of(group, id).ending == some(:abandoned(:parent))
+  })
+}
+
+test "the win is claimed from a disabled player as from any other" {
+  play(() => {
+    group = trio()
+    id = left_with_tod(group)
+    signed_in("admin").send(Server.people.set_disabled(group.tod_id, true))
+    wait(71h + 59m)
+    expect group.pat.send(Server.moves.claim_win(id)) fails e and e.message == cant_claim
+    wait(1m)
+    group.pat.send(Server.moves.claim_win(id))
+  })
 }

@@ -78,7 +78,7 @@ fn Standing.add(edit self, duel: PastDuel, side: Side) {
   if side is :toddler { @points += duel.points }
   match (duel.ending, side) {
     (:decided(:asleep), :parent) | (:decided(:still_awake), :toddler) => @wins += 1
-    (:given_up(loser), _) if loser != side => @wins += 1
+    (:given_up(loser) | :abandoned(loser), _) if loser != side => @wins += 1
     (:decided(:meltdown), _) => @meltdowns += 1
     else => {}
   }

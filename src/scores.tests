@@ -1,5 +1,5 @@
 import test_tabs { css }
-import server/scenarios { kill, start }
+import server/scenarios { kill, start, wait }
 import ../share/bedtime { Bedtime }
 import ../share/secrets { Verdict }
 import ./account { joined }
@@ -60,10 +60,11 @@ test "the chart counts the latest duels that were decided, and the list has the 
     parent = shown.standings.first_where(it => it.player.id == parent_id)
     expect (parent?.played else 0) == counted.size
     expect (parent?.wins else 0)
-      == counted.count(it => it is :decided(:asleep) | :given_up(:toddler))
+      == counted.count(it => it is :decided(:asleep) | :given_up(:toddler) | :abandoned(:toddler))
     toddler = shown.standings.first_where(it => it.player.id == toddler_id)
-    expect (toddler?.wins else 0)
-      == counted.count(it => it is :decided(:still_awake) | :given_up(:parent))
+    expect (toddler?.wins else 0) == counted.count(
+      it => it is :decided(:still_awake) | :given_up(:parent) | :abandoned(:parent)
+    )
     expect (parent?.meltdowns else 0) == counted.count(it => it is :decided(:meltdown))
   }
 }
@@ -124,6 +125,39 @@ test "giving up is a win and a loss, and the toddler keeps their points, even af
       kill()
       start([])
     }
+  })
+}
+
+test "a claimed win counts like a giving-up, and the lists say who never came back"
+    with scenarios, test_tabs {
+  set_time_limit(2m)
+  play(() => {
+    group = trio()
+    id = start_duel(group)
+    strike_deal(group, id, [:cup, :bus, :bunny])
+    (winner, outcome, wins, chart) = each(
+      (copy group.tod, "Pat never came back", "Tod wins!", "Tod 1 0 3 1 Pat 0 0 0 1"),
+      (copy group.pat, "Tod never came back", "Pat wins!", "Pat 1 0 0 1 Tod 0 0 3 1"),
+    )
+    if wins == "Pat wins!" { offer(group.pat, id, [:drop]) }  // This offer lapses.
+    wait(72h)
+    winner.send(Server.moves.claim_win(id))
+    kill()
+    start([])
+
+    for person in [copy group.hana, copy group.pat, copy group.tod] {
+      tab = person.open_tab("/duels/{id}")
+      expect tab.is_visible("{outcome}. {wins}") and tab.count(css(".open-offer, .vetoes")) == 0
+      expect tab.name_of(css(".bedroom")).ends_with("glee.") == (wins == "Tod wins!")
+      tab.click("Scores")
+      expect tab.texts(css(".standings b, .standings .figure")).join(" ") == chart
+      expect tab.texts(css(".past td"))[1..4] == [outcome, "3", "8"]
+      tab.click("Duels")
+      expect tab.texts(css(".results .badge")) == [outcome]
+      tab.close()
+    }
+
+    expect group.hana.send(Server.hosting.rematch(id)) is :may_start
   })
 }
 

@@ -113,6 +113,22 @@ pub fn giving_up_tells_nothing(
   proof_only(look_alike(one, other))
 }
 
+pub fn claiming_tells_nothing(
+  db: State,
+  tx: Tx,
+  asked_id: Text,
+  id: Text,
+  others: Secrets,
+) -> ProofOnly<Bool> fails nothing {
+  claim result
+
+  (one, other) = change_both(db, with_secrets(db, id, others), tx, (edit it, edit change) => {
+    moves.claim_win(edit it, edit change, asked_id)
+  })
+
+  proof_only(look_alike(one, other))
+}
+
 // An acceptance gets the same reply or refusal whatever the secrets are. If it gives as many treats
 // and has the same ending, it saves just the same too. `State.rules` says what those have to be.
 pub fn accepting_tells_only_the_verdict(

@@ -1,6 +1,6 @@
 // secrecy.stet covers the exports that it names. This tries every route, even one added later.
 import json
-import server/scenarios { Reply }
+import server/scenarios { Reply, wait }
 import server/two_worlds
 import ../share/secrets { Drowsiness, deal_next, sample }
 import ./friends { friend_id }
@@ -22,6 +22,15 @@ fn start_with(group: Trio, dealt: Secrets) -> Reply {
   reply
 }
 
+// This shows two_worlds a claim that works, by the player whose secret isn't being kept.
+fn claim_a_win(group: Trio, dealt: Secrets, by_parent: Bool) {
+  id = start_with(group, dealt).text_at("id")
+  strike_deal(group, id, [:cup])
+  if by_parent { offer(group.pat, id, [:bus]) }
+  wait(72h)
+  (if by_parent { group.pat } else { group.tod }).send(Server.moves.claim_win(id))
+}
+
 // The sleep point differs each time too, so it's kept from both players.
 test "neither the other player nor the host can tell a player's numbers" {
   set_time_limit(5m)
@@ -36,6 +45,7 @@ test "neither the other player nor the host can tell a player's numbers" {
   two_worlds.run(play, worlds => {
     group = trio()
     _ = invited("bystander")  // This shows two_worlds how to call `set_password`.
+    claim_a_win(group, dealt, is_toddlers)
     started = worlds.secretly_either(
       owner: if is_toddlers { group.tod } else { group.pat },
       outsiders: [copy if is_toddlers { group.pat } else { group.tod }, copy group.hana],
@@ -54,6 +64,7 @@ test "neither the other player nor the host can tell a player's numbers" {
     for player in [copy group.pat, copy group.tod] {
       expect player.send(Server.moves.accept(id, 3)) fails e and e.kind is :invalid
       expect player.send(Server.moves.call_off(id)) fails e and e.kind is :invalid
+      expect player.send(Server.moves.claim_win(id)) fails e and e.kind is :invalid
     }
 
     // Only the host can call that one off now, so this gives the players one that they can.
@@ -84,6 +95,7 @@ test "nobody else can tell whether a number is the same as in another duel" {
   two_worlds.run(play, worlds => {
     group = trio()
     _ = invited("bystander")
+    claim_a_win(group, dealt, is_toddlers)
     (owner, other) = if is_toddlers { (group.tod, group.pat) } else { (group.pat, group.tod) }
     other.send(Server.moves.call_off(start_with(group, dealt).text_at("id")))
     last_id = start_with(group, dealt).text_at("id")

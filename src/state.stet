@@ -65,7 +65,7 @@ fn DuelIndexes.add_for(edit self, user_id: Text, duel: Duel) {
     @ended.add((user_id, duel.moved_at))
   }
 
-  if duel.bedtime.ending is some(:decided(_) | :given_up(_)) {
+  if duel.bedtime.ending is some(:decided(_) | :given_up(_) | :abandoned(_)) {
     @decided.add((user_id, duel.moved_at))
   }
 }
@@ -299,6 +299,12 @@ pub State is saved_state.Stored {
     both_moved = all_moves(before, after, fair_play.scores_only_if_both_moved)
     kept_moved = tx.keeps_rule("nobody wins or loses without having moved", both_moved)
     proved require kept_moved
+
+    is_absent =
+      all_moves(before, after, (a, b) => fair_play.claims_win_fairly(a, b, tx.user_id, tx.now))
+    kept_absent =
+      tx.keeps_rule("a win is only claimed from a player who is 72 hours late", is_absent)
+    proved require kept_absent
 
     stays_in =
       all_moves(before, after, (a, b) => fair_play.stays_or_loses(a, b, tx.user_id, tx.now))

@@ -329,6 +329,28 @@ test "nobody wins or loses without having moved" {
   expect broken_by_move(user_id, haggled(2), it => { it.ending = :given_up(side) }) is none
 }
 
+fn force_claim(edit db: State, loser: Side) {
+  _ = db.duels.update("1", duel => {
+    duel.bedtime.ending = :abandoned(loser)
+    duel.moved_at = Moment.epoch()
+  })
+}
+
+test "a win is only claimed from a player who is 72 hours late" {
+  rule = "a win is only claimed from a player who is 72 hours late"
+  expect broken_by("bo", waited: 72h, db => force_claim(edit db, :parent)) is none
+  expect broken_by("bo", waited: 72h - 1ms, db => force_claim(edit db, :parent)) == rule
+  expect broken_by("bo", waited: 72h, db => force_claim(edit db, :toddler)) == rule
+  for user_id in ["ann", "hana"] {
+    for loser in Side.all {
+      expect broken_by(user_id, waited: 72h, db => force_claim(edit db, loser)) == rule
+    }
+  }
+
+  expect broken_by("bo", so_far: haggled(1), waited: 72h, db => force_claim(edit db, :parent))
+    == "nobody wins or loses without having moved"
+}
+
 test "a player can't walk out without losing" {
   rule = "a player can't walk out without losing"
   expect broken_by("bo", waited: 24h - 1ms, db => force_call_off(edit db, "bo")) == rule

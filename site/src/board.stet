@@ -94,7 +94,7 @@ fn mood(bedtime: Bedtime, seat: Seat) -> Mood {
   match (bedtime.ending, seat) {
     (some(:decided(:asleep)), _) => :asleep
     (some(:decided(:meltdown)), _) => :wailing
-    (some(:decided(:still_awake) | :given_up(:parent)), _) => :gleeful
+    (some(:decided(:still_awake) | :given_up(:parent) | :abandoned(:parent)), _) => :gleeful
     (_, :toddler(drowsiness)) if drowsiness.after(bedtime.given) >= visible_yawns => :drowsy
     else => :lively
   }

@@ -36,7 +36,11 @@ pub view Composer(bedtime: Bedtime, seat: Seat, side: Side, on.propose: Offer) {
     <div class="tray">
       if @bundle.is_empty() {
         <p class="muted">
-          if bedtime.can_next_be_vetoed() { "Pick up to four treats. " } else { "Pick one or two treats. " }
+          if bedtime.can_next_be_vetoed() {
+            "Pick up to four treats. "
+          } else {
+            "Pick one or two treats. "
+          }
           "They take effect in the order that you list them."
         </p>
       } else {
@@ -56,7 +60,9 @@ pub view Composer(bedtime: Bedtime, seat: Seat, side: Side, on.propose: Offer) {
       }
     </div>
     <div class="row send">
-      if @is_counter { <small class="cost">{cost_text(bedtime.vetoes_left(side))}</small> }
+      if @is_counter {
+        <small class="cost">{cost_text(bedtime.vetoes_left(side))}</small>
+      }
       <input
         aria-label="Say something"
         placeholder="Say something (optional)"
@@ -74,6 +80,9 @@ pub view Composer(bedtime: Bedtime, seat: Seat, side: Side, on.propose: Offer) {
 }
 
 fn cost_text(vetoes_left: Int) -> Text {
-  if vetoes_left == 1 { return "This counter-offer costs one veto, and it's your last." }
+  if vetoes_left == 1 {
+    return "This counter-offer costs one veto, and it's your last."
+  }
+
   "This counter-offer costs one veto. You'll have {vetoes_left - 1} left."
 }

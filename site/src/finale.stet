@@ -12,6 +12,8 @@ pub view Finale(names: Names, bedtime: Bedtime, children: view()) {
       <p>{explanation(names, bedtime, verdict)}</p>
     } else if bedtime.ending is some(:given_up(loser)) {
       <h2>"{names.for_side(loser)} gave up. {names.for_side(loser.other())} wins!"</h2>
+    } else if bedtime.ending is some(:abandoned(loser)) {
+      <h2>"{names.for_side(loser)} never came back. {names.for_side(loser.other())} wins!"</h2>
     } else {
       <h2>"Called off"</h2>
       <p>"Nobody wins, and nobody loses."</p>

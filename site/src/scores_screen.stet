@@ -74,6 +74,8 @@ pub fn PastRow.new(duel: PastDuel) -> PastRow {
     :decided(:meltdown) => "Both lost"
     :given_up(:parent) => "{cast.parent.name} gave up"
     :given_up(:toddler) => "{cast.toddler.name} gave up"
+    :abandoned(:parent) => "{cast.parent.name} never came back"
+    :abandoned(:toddler) => "{cast.toddler.name} never came back"
     :called_off => "Called off"
   }
 
