@@ -89,6 +89,19 @@ pub fn may_claim_win(duel: Duel, user_id: Str, now: Moment) -> Bool {
   is_waiting(duel, user_id) and claimable_from(duel) is some(start) and now >= start
 }
 
+// From when the win can be claimed. Both players are told that once a day has passed.
+pub fn claim_warning(duel: Duel, user_id: Str, now: Moment) -> Moment? {
+  is_due = duel.people.has_player(user_id) and now >= duel.moved_at + 1h * hours_to_wait
+  if is_due { claimable_from(duel) } else { none }
+}
+
+// How long until time alone may change what the duel's people are told, or may do.
+pub fn time_to_next_deadline(duel: Duel, now: Moment) -> Duration? {
+  if duel.bedtime.ending is not none { return none }
+  left = [hours_to_wait, hours_to_claim].map(hours => duel.moved_at + 1h * hours - now)
+  left.first_where(it => it > 0s)
+}
+
 // When the waiting player may claim the win, unless the other moves first.
 fn claimable_from(duel: Duel) -> Moment? {
   if duel.bedtime.ending is not none or not duel.bedtime.is_under_way() { return none }

@@ -5,7 +5,9 @@ import ../share/bedtime { Bedtime }
 import ../share/seat { Seat }
 import ./access
 import ./account { Member, member }
-import ./fair_play { allows_calling_off, allows_giving_up, is_in_duel }
+import ./fair_play {
+  allows_calling_off, allows_claiming, allows_giving_up, have_both_moved, is_in_duel,
+}
 import ./state { People, State }
 
 pub data Cast { host: Member, parent: Member, toddler: Member }
@@ -31,11 +33,17 @@ export query show(user: User, db: State, id: Text) -> ShownDuel {
   ShownDuel { id, cast: cast_of(db, duel.people), bedtime: duel.bedtime, seat, called_off_by }
 }
 
-// How the user may leave a duel now. There's a `wait` if time alone will let them call it off.
-pub data Exits { may_give_up: Bool, may_call_off: Bool, wait: Wait? }
+// How the user may leave a duel now, and what time alone will change about that.
+pub data Exits {
+  may_give_up: Bool,
+  may_call_off: Bool,
+  may_claim_win: Bool,
+  call_off_from: Moment?,
+  claim_warning: Moment?,
 
-// The page counts down `left`, since its own clock may be wrong.
-pub data Wait { ends_at: Moment, left: time.Milliseconds }
+  // The page counts this down, since its own clock may be wrong.
+  changes_in: time.Milliseconds?,
+}
 
 export query exits(user: User, db: State, now: Now, id: Text) -> Exits {
   // The screen is told of just the ways out that the server would take.
@@ -45,14 +53,26 @@ export query exits(user: User, db: State, now: Now, id: Text) -> Exits {
     result.may_give_up == (it.bedtime.ending is none and allows_giving_up(it, user.id))
       and result.may_call_off
         == (it.bedtime.ending is none and allows_calling_off(it, user.id, now))
+      and result.may_claim_win == (it.bedtime.ending is none and allows_claiming(it, user.id, now))
+  }
+
+  // After 24 hours, both players of a duel that's under way are told when the 72 will be up.
+  claim if succeeds and found is some(it) {
+    is_due = it.bedtime.ending is none
+      and have_both_moved(it)
+      and (user.id == it.people.parent_id or user.id == it.people.toddler_id)
+      and now >= it.moved_at + 24h
+    if is_due { result.claim_warning == it.moved_at + 72h } else { result.claim_warning is none }
   }
 
   duel = access.duel(db, user.id, id)
   may_call_off = access.may_call_off(duel, user.id, now)
-  wait = access.end_of_wait(duel, user.id).map(ends_at => Wait { ends_at, left: ends_at - now })
   Exits {
     may_give_up: access.may_give_up(duel, user.id),
     may_call_off,
-    wait: if may_call_off { none } else { wait },
+    may_claim_win: access.may_claim_win(duel, user.id, now),
+    call_off_from: if may_call_off { none } else { access.end_of_wait(duel, user.id) },
+    claim_warning: access.claim_warning(duel, user.id, now),
+    changes_in: access.time_to_next_deadline(duel, now),
   }
 }

@@ -5,7 +5,7 @@ import ../share/secrets { Verdict }
 import ../share/treats { Treat }
 import ./hosting { hosted_by_pat, start_duel, trio }
 import ./main { play }
-import ./moves { bedtime_of, duel_that_ends, haggle, offer, play_out, strike_deal }
+import ./moves { bedtime_of, duel_that_ends, haggle, left_with_tod, offer, play_out, strike_deal }
 
 with scenarios, test_tabs
 
@@ -281,6 +281,71 @@ test "Call off appears after a day's wait, and is refused if the other has moved
   })
 }
 
+fn warnings_on(tab: BrowserTab) -> List<Text> { tab.texts(css(".claim-warning p, .duel .warning")) }
+
+test "after a day, both players are told when the win can be claimed, there and in their lists" {
+  play(() => {
+    group = trio()
+    id = left_with_tod(group)
+    wait(23h + 59m)
+    address = each(Text("/"), "/duels/{id}")
+    tabs = [copy group.hana, copy group.pat, copy group.tod].map(it => it.open_tab(address))
+    wait(55s)
+    expect tabs.all(tab => warnings_on(tab).is_empty())
+    wait(6s)
+    thursday = "Thursday, March 4, 2027 at 8:00 PM"
+    expect tabs.map(warnings_on) == [
+      [],
+      ["You can claim the win from {thursday}, unless Tod moves first."],
+      ["Pat can claim the win from {thursday}, unless you move first."],
+    ]
+
+    group.tod.send(Server.moves.accept(id, 2))
+    expect becomes_true(2s, () => tabs.all(tab => warnings_on(tab).is_empty()))
+  })
+}
+
+test "Claim the win appears by itself after 72 hours, and asks first" {
+  play(() => {
+    group = trio()
+    id = left_with_tod(group)
+    wait(71h + 59m)
+    tabs = [copy group.hana, copy group.pat, copy group.tod].map(it => it.open_tab("/duels/{id}"))
+    [_, pat, _] = tabs else never
+    wait(55s)
+    expect not pat.is_visible("Claim the win")
+    wait(6s)
+    expect tabs.map(tab => tab.is_visible("Claim the win")) == [false, true, false]
+    expect exits_on(pat) == ["Call off", "Give up"]
+
+    pat.click("Claim the win")
+    expect pat.is_visible("You win and Tod loses, and it counts on the sticker chart.")
+    pat.click("Keep waiting")
+    expect bedtime_of(group, id).ending is none
+    pat.click("Claim the win")
+    pat.click("Claim it")
+    wait(2s)
+    for tab in tabs {
+      expect tab.is_visible("Tod never came back. Pat wins!") and warnings_on(tab).is_empty()
+    }
+  })
+}
+
+test "nobody is told of a time for claiming until the duel is under way" {
+  play(() => {
+    group = trio()
+    id = start_duel(group)
+    offer(group.tod, id, [:cup])
+    wait(168h)
+    for player in [copy group.pat, copy group.tod] {
+      tab = player.open_tab("/duels/{id}")
+      expect warnings_on(tab).is_empty() and exits_on(tab) == ["Call off"]
+      tab.click("Duels")
+      expect tab.count(css(".duel")) == 1 and warnings_on(tab).is_empty()
+    }
+  })
+}
+
 test "each ending names the right winner, and has its own picture" {
   play(() => {
     (verdict, headline, picture) = each(
@@ -460,6 +525,20 @@ test "on a phone, the vetoes, the offer and Accept are on the first screen, and 
     wait(2s)
     expect is_in_view(tod, css(".open-offer")) and is_in_view(tod, "Accept")
     expect not tod.bounding_box(css(".turn")).overlaps(tod.bounding_box(css(".open-offer")))
+  })
+}
+
+test "on a phone, a warning leaves room for the vetoes, the offer and Accept" {
+  play(() => {
+    group = trio()
+    id = start_duel(group)
+    haggle(group, id, 5)
+    offer(group.pat, id, [:dragon, :bus, :twinkle, :glass], longest_remark)
+    wait(24h)
+    tod = on_phone(group.tod, id)
+    for target in [css(".claim-warning"), css(".vetoes"), css(".open-offer"), "Accept"] {
+      expect is_in_view(tod, target)
+    }
   })
 }
 

@@ -1,5 +1,6 @@
 // The duels that a member is in, in brief.
-import server/backend { User }
+import time
+import server/backend { Now, User }
 import ../share/bedtime { Side }
 import ./access
 import ./duels { Cast }
@@ -15,10 +16,14 @@ pub data Summary {
   points: Int,
   minutes: Int,
   moved_at: Moment,
+
+  // These are as in `duels.Exits`.
+  claim_warning: Moment?,
+  changes_in: time.Milliseconds?,
 }
 
 // Those that are waiting for the user come first, and then those with the latest moves.
-export query running(user: User, db: State) -> List<Summary> {
+export query running(user: User, db: State, now: Now) -> List<Summary> {
   summaries = access.running_duels(db, user).map((id, duel) => {
     seat = access.seat(db, user, id)
     Summary {
@@ -30,6 +35,8 @@ export query running(user: User, db: State) -> List<Summary> {
       points: duel.bedtime.points(),
       minutes: duel.bedtime.minutes(),
       moved_at: duel.moved_at,
+      claim_warning: access.claim_warning(duel, user.id, now),
+      changes_in: access.time_to_next_deadline(duel, now),
     }
   })
 

@@ -28,7 +28,7 @@ pub fn shows_only_own_secret(
   shown = ask_both(db, other_db, it => duels.show(user, it, asked_id))
   exits = ask_both(db, other_db, it => duels.exits(user, it, now, asked_id))
   rematch = ask_both(db, other_db, it => hosting.rematch(user, it, asked_id))
-  running = ask_both(db, other_db, it => lobby.running(user, it))
+  running = ask_both(db, other_db, it => lobby.running(user, it, now))
   recent = ask_both(db, other_db, it => scores.recent(user, it))
   latest = ask_both(db, other_db, it => scores.latest_results(user, it))
   proof_only(

@@ -3,10 +3,11 @@ import locale
 import tab
 import widgets/dialog
 import ../../share/bedtime { Offer, hours_to_wait }
-import ../../src/duels { Cast, Wait }
+import ../../src/duels { Cast }
 import ../../src/hosting { Rematch }
 import ../../src/moves
 import ./board { Board, Names }
+import ./claim_warning { warning_text }
 import ./host_form { start_duel }
 import ./layout { Shell }
 
@@ -28,12 +29,12 @@ view DuelScreen(id: Text) at "/duels/{id}" in Shell {
     }
   }
 
-  // Nothing is saved when a day's wait ends, so nothing else would bring the button.
+  // Nothing is saved when a wait ends, so nothing else would bring the warning or a button.
   task refresh_after_wait {
     restart on @exits
 
-    wait = @exits.wait else return
-    await sleep(wait.left)
+    wait = @exits.changes_in else return
+    await sleep(wait)
     Server.refresh()
   }
 
@@ -63,6 +64,16 @@ view DuelScreen(id: Text) at "/duels/{id}" in Shell {
     if is_sure { await Server.moves.give_up(id) }
   }
 
+  fn claim_win(loser: Text) {
+    is_sure = await dialog.confirm(
+      "Claim the win?",
+      detail: "You win and {loser} loses, and it counts on the sticker chart.",
+      accept: "Claim it",
+      decline: "Keep waiting",
+    )
+    if is_sure { await Server.moves.claim_win(id) }
+  }
+
   <title>
     {if @duel.seat.is_to_move(@duel.bedtime) { "Your move · {@heading}" } else { @heading }}
   </title>
@@ -87,7 +98,15 @@ view DuelScreen(id: Text) at "/duels/{id}" in Shell {
         }
       </div>
       if @duel.bedtime.ending is none and not @exits.may_call_off and not @exits.may_give_up {
-        <NoExitYet wait={@exits.wait}/>
+        <NoExitYet call_off_from={@exits.call_off_from}/>
+      }
+      if @exits.claim_warning is some(start) and @opponent is some(opponent) {
+        <div class="alert warning claim-warning" role="status">
+          <p>{warning_text(start, @duel.seat.is_to_move(@duel.bedtime), opponent)}</p>
+          if @exits.may_claim_win {
+            <button class="primary" on.click={await claim_win(opponent)}>"Claim the win"</button>
+          }
+        </div>
       }
     </header>
     <Board
@@ -105,11 +124,11 @@ view DuelScreen(id: Text) at "/duels/{id}" in Shell {
 }
 
 // A host who plays sees this until the duel is under way.
-view NoExitYet(wait: Wait?) {
+view NoExitYet(call_off_from: Moment?) {
   <small class="muted no-exit">
     "You can give up once you've both made a move. "
-    if wait is some(it) {
-      "If you're still waiting on {locale.date_time(it.ends_at)}, you can call it off."
+    if call_off_from is some(start) {
+      "If you're still waiting on {locale.date_time(start)}, you can call it off."
     } else {
       "You can call it off if you're kept waiting for {hours_to_wait} hours."
     }

@@ -6,6 +6,7 @@ import ../../src/hosting
 import ../../src/lobby { Summary }
 import ../../src/scores { PastDuel }
 import ./bedroom { Bedroom }
+import ./claim_warning { warning_text }
 import ./host_form { HostForm }
 import ./layout { Shell }
 import ./scores_screen { PastRow }
@@ -15,6 +16,15 @@ view HomeScreen() at "/" in Shell {
   live duels = await Server.lobby.running()
   live results = await Server.scores.latest_results()
   live candidates = await Server.hosting.candidates()
+
+  // Nothing is saved when a wait ends, so nothing else would bring a warning.
+  task refresh_after_wait {
+    restart on @duels
+
+    wait = @duels.filter_map(duel => duel.changes_in).min() else return
+    await sleep(wait)
+    Server.refresh()
+  }
 
   <main class="flow">
     <hgroup>
@@ -54,6 +64,10 @@ view DuelCard(duel: Summary) {
         }
         <h2>"{@cast.parent.name} puts {@cast.toddler.name} to bed"</h2>
         <p>"{duel.points} of {treats_to_win} treats in {minutes_text(duel.minutes)}"</p>
+        if duel.claim_warning is some(start) {
+          opponent = if duel.side is some(:parent) { @cast.toddler } else { @cast.parent }
+          <p class="warning">{warning_text(start, duel.is_own_move, opponent.name)}</p>
+        }
         <small class="muted">
           if duel.side is some(side) { "You're the {side.name}" } else { "You're hosting" }
           " · "
