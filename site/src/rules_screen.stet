@@ -1,5 +1,5 @@
 // How to play.
-import ../../share/bedtime { hours_to_wait }
+import ../../share/bedtime { hours_to_claim, hours_to_wait, vetoes_each }
 import ./bedroom { Bedroom, Mood }
 import ./layout { Shell }
 import ./secret_views { patience_range, sleep_range }
@@ -36,7 +36,7 @@ view RulesScreen() at "/rules" in Shell {
         <h2>"Bargaining"</h2>
         <p>"Take turns to offer a bundle of one to four different treats. The toddler starts."</p>
         <p>
-          "Accept the latest offer and then make the next, or turn it down by making a counter-offer. An offer that's turned down is gone."
+          "Accept the latest offer and then make the next, or spend a veto to turn it down with a counter-offer. An offer that's turned down is gone."
         </p>
         <p>"Each treat can be had twice a night."</p>
       </section>
@@ -53,6 +53,23 @@ view RulesScreen() at "/rules" in Shell {
     </div>
     <div class="columns">
       <section>
+        <h2>"Vetoes"</h2>
+        <p>
+          "You each start with {vetoes_each} vetoes, and never get one back. A counter-offer spends one. The first offer is free, and so is the one that you make after accepting."
+        </p>
+        <p>
+          "With no veto left you can't counter: you accept, or give up. Nothing is ever accepted for you. Since you can't turn it down, an offer to you can then have only one or two treats."
+        </p>
+      </section>
+      <section>
+        <h2>"Practice"</h2>
+        <p>
+          "Practice has the same vetoes, but there's no giving up or claiming the win. Teddy sees only his own secret, takes a deal that suits him even when he has a veto, and never calls a duel off."
+        </p>
+      </section>
+    </div>
+    <div class="columns">
+      <section>
         <h2>"Giving up"</h2>
         <p>
           "A duel is "
@@ -63,8 +80,16 @@ view RulesScreen() at "/rules" in Shell {
           "From then on, either player may give up, whoever's turn it is, and the other wins. No treat is given, an open offer lapses, and the toddler keeps their points."
         </p>
         <p>
-          "The chart counts it as won and lost, with no meltdown. It's the only way to win other than by treats."
+          "The chart counts it as won and lost, with no meltdown."
         </p>
+      </section>
+      <section>
+        <h2>"Claiming the win"</h2>
+        <p>
+          "In a duel that's under way, you may claim the win once it's the other's move and {hours_to_claim} hours have passed since the last move. After {hours_to_wait} hours, you're both told when that will be."
+        </p>
+        <p>"Nothing happens by itself. Until the claim arrives, they can still move or give up."</p>
+        <p>"It counts as if they had given up. These two are the only ways to win other than by treats."</p>
       </section>
       <section>
         <h2>"Calling off"</h2>
