@@ -525,6 +525,8 @@ test "on a phone, the vetoes, the offer and Accept are on the first screen, and 
     wait(2s)
     expect is_in_view(tod, css(".open-offer")) and is_in_view(tod, "Accept")
     expect not tod.bounding_box(css(".turn")).overlaps(tod.bounding_box(css(".open-offer")))
+    expect is_in_view(tod, css(".vetoes"))
+    expect not tod.bounding_box(css(".turn")).overlaps(tod.bounding_box(css(".vetoes")))
   })
 }
 

@@ -47,8 +47,8 @@
 .vetoes .name { overflow: hidden; text-overflow: ellipsis; white-space: nowrap }
 .vetoes .badge { flex: none }
 
-/* The margins are room for the bars and for the line that says whose turn it is. */
-.open-offer { border-color: var(--primary); scroll-margin-block: 7.5rem 4rem }
+/* The margins are room for the bars, the line that says whose turn it is, and the vetoes. */
+.open-offer { border-color: var(--primary); scroll-margin-block: 10.5rem 4rem }
 .open-offer q { font: italic 1.1rem var(--font-heading); color: var(--primary-text) }
 .open-offer ol { display: flex; flex-wrap: wrap; gap: .6rem; margin: 0; padding: 0; list-style: none }
 .open-offer li { display: flex; align-items: center; gap: .6rem; margin: 0 }
