@@ -145,6 +145,14 @@ pub fn Bedtime.propose(edit self, side: Side, treats: Bundle, remark: Remark) {
     @offers == old @offers + [Offer { treats, remark, is_accepted: false }] and @turn() != side
   }
 
+  // A counter-offer spends a veto that its maker has. No other offer does, and none comes back.
+  spec cost = if succeeds and old @open_offer() is not none { 1 } else { 0 }
+  claim @vetoes_left(side) == old @vetoes_left(side) - cost and @vetoes_left(side) >= 0
+  claim @vetoes_left(side.other()) == old @vetoes_left(side.other())
+  claim every player: Side {
+    @counters_by(player) == old @counters_by(player) + if player == side { cost } else { 0 }
+  }
+
   // An offer uses no time and earns no points.
   claim @given == old @given and @ending == old @ending
 
@@ -162,6 +170,8 @@ pub fn Bedtime.accept(edit self, side: Side, offer_number: Int, hidden: Secrets)
   claim succeeds == (side != maker_of(offer_number) and (old self).allows_accepting(offer_number))
   claim if succeeds { @move_count() == old @move_count() + 1 }
   claim if fails { identical(self, old self) } else { @offers.last()?.is_accepted == true }
+
+  claim every player: Side { @vetoes_left(player) == old @vetoes_left(player) }
 
   // The duel ends at the first treat that has a verdict, and with that verdict.
   claim if succeeds {

@@ -11,11 +11,7 @@ pub table Seat.side(self) -> Side? {
   :host       => none
 }
 
+// src/finishing.stet proves that this is just when there's a move that they could make.
 pub fn Seat.is_to_move(self, bedtime: Bedtime) -> Bool {
-  // A player is asked to move just when there's a move that they could make.
-  spec may_offer = bedtime.ending is none
-  spec may_accept = bedtime.allows_accepting(bedtime.offers.size)
-  claim result == (@side() == bedtime.turn() and (may_offer or may_accept))
-
   bedtime.ending is none and @side() == bedtime.turn()
 }

@@ -45,6 +45,8 @@ pub fn offers_within_limits(before: Duel, after: Duel) -> Bool {
 
 // How many offers this side has turned down. The parent answers the first, and every other one.
 fn times_countered(duel: Duel, side: Side) -> Int {
+  claim result == duel.bedtime.counters_by(side)  // The two ways of counting agree.
+
   offers = duel.bedtime.offers
   var count = 0
   for i in 0..offers.size - 1 {

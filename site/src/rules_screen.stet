@@ -79,9 +79,7 @@ view RulesScreen() at "/rules" in Shell {
         <p>
           "From then on, either player may give up, whoever's turn it is, and the other wins. No treat is given, an open offer lapses, and the toddler keeps their points."
         </p>
-        <p>
-          "The chart counts it as won and lost, with no meltdown."
-        </p>
+        <p>"The chart counts it as won and lost, with no meltdown."</p>
       </section>
       <section>
         <h2>"Claiming the win"</h2>
@@ -89,7 +87,9 @@ view RulesScreen() at "/rules" in Shell {
           "In a duel that's under way, you may claim the win once it's the other's move and {hours_to_claim} hours have passed since the last move. After {hours_to_wait} hours, you're both told when that will be."
         </p>
         <p>"Nothing happens by itself. Until the claim arrives, they can still move or give up."</p>
-        <p>"It counts as if they had given up. These two are the only ways to win other than by treats."</p>
+        <p>
+          "It counts as if they had given up. These two are the only ways to win other than by treats."
+        </p>
       </section>
       <section>
         <h2>"Calling off"</h2>
