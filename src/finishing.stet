@@ -18,7 +18,7 @@ pub fn play(attempts: [Attempt], hidden: Secrets) -> Bedtime fails nothing {
 
   var bedtime = Bedtime {}
   for attempt in attempts {
-    invariant is_on_course(bedtime)
+    invariant is_on_course(bedtime)  // The prover finds this by itself, but it's the whole idea.
 
     make(edit bedtime, attempt, hidden) catch _ {}
   }
