@@ -1,7 +1,7 @@
 # Notes
 
 ## Open questions
-- **Should duels from before claiming get a grace period?** Today they don't, since the ticket says that their wait runs from their last move. So one that has been quiet for 72 hours can be claimed as soon as this is released, before the late player has seen any warning. That includes one that had used up its 60 offers, in which they couldn't move.
+- **Is it enough that a try's hidden numbers fit the night, without being the real ones?** The ticket gives you your own numbers, and doesn't say what Teddy's are or when sleep comes. The real ones have to stay secret, and repeated tries would give them away. So they're dealt again for each try, and a different move can turn out differently from how it really would have.
 
 ## Rules that always hold
 ### Who may see and do what
@@ -36,6 +36,7 @@ A duel is *under way* once each player has made a move, by offering or accepting
 - Nobody wins or loses a duel in which they haven't moved.
 - Either player may give up a duel that's under way and hasn't ended, whoever's turn it is. The other player wins. No treat is given, an open offer lapses, and the toddler keeps their points.
 - A player may claim the win in a duel that's under way and hasn't ended, once it's the other's move and 72 hours or more have passed since the last move. Nobody else may, and nobody loses by absence in any other way. No treat is given, an open offer lapses, and the toddler keeps their points.
+- A duel from before claiming gets no grace period. Its wait runs from its last move.
 - Until a claim arrives, the late player can still move or give up. A claim that's no longer allowed is refused, and changes nothing.
 - Giving up and claiming are the only ways to win other than by treats.
 - Calling off scores nothing, and is refused unless:
@@ -43,6 +44,11 @@ A duel is *under way* once each player has made a move, by offering or accepting
   - you're a player who isn't the host, and the duel isn't under way; or
   - you're a player, it's the other's move, and 24 hours or more have passed since the last move, or since the start if there's been none.
 - A calling-off that's no longer allowed when it arrives is refused, and never becomes a loss.
+
+### Trying the ending again
+- Trying an ending again never changes the real duel, or anyone's scores.
+- A try starts at a point that the duel really reached, just before your own last offer or acceptance, and goes on by the usual rules. You keep your role and your own numbers, and Teddy takes the other seat.
+- A try is made only from what your screen of the duel shows, so it tells you nothing more about the numbers that aren't yours.
 
 ## Other rules
 - There are three stories, three songs and three sips, and everyone knows how many minutes each takes.
@@ -70,4 +76,9 @@ A duel is *under way* once each player has made a move, by offering or accepting
 - Names that differ only in their spaces, or in how an accent was typed, count as the same, since they look it. "sam" and "Sam" don't.
 - Your scores count the latest 200 duels that were won or lost, among those that you played or hosted, and list the latest 200 that have ended. Players are ranked by wins, then by fewest meltdowns, and then by points. A duel that was given up or claimed counts as won and lost, with no meltdown. One that was called off is listed, but makes no difference to the standings.
 - A practice duel is played in the page. It isn't saved or scored, it can't be given up or claimed, and a reload ends it. It has the same vetoes. Teddy accepts a deal that suits him even when he has a veto, and never calls a duel off.
+- Each player of a duel that was won or lost, however long ago, has "Try the ending again". A duel that's going on or was called off has none, and nor does an ordinary practice or a host who doesn't play.
+- A try is a practice, and replaces one that was going on without asking. Its screen names the real duel's players. Once it ends, the same button goes back to the same point. Start over and Swap roles lead to an ordinary practice.
+- Teddy's number and the sleep point are dealt again for each try, as its screen says, among those with which the whole night would have gone as it did. So the same treats in the same order end the same way, but Teddy may answer differently from the other player.
+- A try of a duel from before vetoes counts the counter-offers up to its starting point, so your last move may no longer be allowed.
+- On a phone, "Try the ending again" and the rematch both fit without scrolling sideways.
 - On a phone, the vetoes, the open offer and Accept are in view without scrolling, and Send offer stays in view while treats are being picked. If an offer comes while you're further down the screen, it's scrolled into view.
