@@ -4,10 +4,20 @@ import ../../share/bedtime { Bedtime, Offer, Side }
 import ../../share/seat { Seat }
 import ../../share/secrets { Secrets }
 import ./composer { stock_lines }
+import ./retry { Retry }
 import ./teddy
 
-// `side` is the person's.
-pub data Practice { side: Side, dealt: Secrets, bedtime: Bedtime = Bedtime {} }
+// `side` is the person's. `origin` is the real duel whose ending is being tried again, if any.
+pub data Practice {
+  side: Side,
+  dealt: Secrets,
+  bedtime: Bedtime = Bedtime {},
+  origin: Retry? = none,
+}
+
+pub fn Practice.from(origin: Retry) -> Practice {
+  Practice { side: origin.side, dealt: origin.deal(), bedtime: origin.start, origin }
+}
 
 pub fn Practice.seat_of(self, side: Side) -> Seat {
   if side is :toddler { :toddler(@dealt.drowsiness) } else { :parent(@dealt.patience) }

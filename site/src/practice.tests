@@ -1,10 +1,10 @@
+import ../../share/bedtime { agree }
+import ../../share/secrets { sample }
 import ../../share/treats { Treat }
+import ./board { Names }
 
-test "someone who counters whenever they may still gets to a verdict within 16 offers" (
-  side: Side,
-  seed: u32,
-) {
-  var game = Practice { side, dealt: secrets.deal() }, rng = random.new(seed)
+// The person counters whenever they may.
+fn finish(edit game: Practice, edit rng: Rng) {
   while game.bedtime.ending is none {
     if game.is_teddys_move() {
       game.let_teddy_move(edit rng)
@@ -17,6 +17,70 @@ test "someone who counters whenever they may still gets to a verdict within 16 o
 
     expect game.bedtime.offers.size <= 16
   }
+}
 
+test "someone who counters whenever they may still gets to a verdict within 16 offers" (
+  side: Side,
+  seed: u32,
+) {
+  var game = Practice { side, dealt: secrets.deal() }, rng = random.new(seed)
+  finish(edit game, edit rng)
   expect game.bedtime.ending is some(:decided(_))
+}
+
+fn try_again(night: Bedtime, seat: Seat) -> Practice {
+  Practice.from(retry.of(Names { parent: "Pat", toddler: "Tod" }, night, seat) else never)
+}
+
+test "a try keeps the player's seat, starts on their move, and plays to a verdict" (
+  side: Side,
+  seed: u32,
+) {
+  var real = Practice { side: :parent, dealt: secrets.deal() }, rng = random.new(seed)
+  finish(edit real, edit rng)
+  var game = try_again(real.bedtime, real.seat_of(side))
+  expect game.side == side and game.seat_of(side) == real.seat_of(side)
+  expect game.seat_of(side).is_to_move(game.bedtime)
+    and game.dealt.verdict(game.bedtime.given) is none
+
+  // The same last moves end it in the same way.
+  var again = copy game.bedtime
+  if again.offers.size < real.bedtime.offers.size {
+    last = real.bedtime.offers[again.offers.size]
+    again.propose(side, last.treats, last.remark)
+  }
+
+  again.accept(again.turn(), again.offers.size, game.dealt)
+  expect again == real.bedtime
+
+  finish(edit game, edit rng)
+  expect game.bedtime.ending is some(:decided(_))
+}
+
+test "the numbers that aren't the player's are any with which the night would have gone on" {
+  // These take 30 minutes and cause 36 yawns, however they're dealt.
+  var night = Bedtime {}
+  for _ in 0..2 { agree(edit night, [:dragon, :rocket, :bunny]) }
+  night.give_up(:parent)
+
+  toddlers = List.filled_by(500, _ => try_again(night, :toddler(sample().drowsiness)).dealt)
+  expect Set.of(toddlers.map(it => it.patience)) == Set.of([31, 32, 33, 34, 35, 36])
+  parents = List.filled_by(5000, _ => try_again(night, :parent(31)).dealt)
+  expect Set.of(parents.map(it => it.drowsiness)).size == 216
+  for deals in [toddlers, parents] {
+    expect Set.of(deals.map(it => it.sleep_point)) == Set.of([37, 38, 39, 40, 41, 42, 43, 44])
+  }
+}
+
+test "a try is dealt even if only 8 of the parent's 2,808 deals fit the night" {
+  drowsiness = secrets.Drowsiness { yawns: [9, 3, 6, 4, 7, 2, 3, 5, 1] }
+  dealt = Secrets { drowsiness, patience: 36, sleep_point: 44 }
+  var night = Bedtime {}
+  for _ in 0..2 { agree(edit night, [:rocket, :bunny, :twinkle], dealt) }
+  agree(edit night, [:dragon, :bus, :boat, :drop], dealt)
+  expect night.ending == some(:decided(:still_awake))
+
+  deals = List.filled_by(200, _ => try_again(night, :parent(36)).dealt)
+  expect deals.all(it => it.sleep_point == 44 and it.drowsiness.after(night.given) == 43)
+  expect Set.of(deals).size == 8
 }
