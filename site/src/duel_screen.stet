@@ -1,5 +1,6 @@
 // A duel between two friends, for either of them or for its host.
 import locale
+import router
 import tab
 import widgets/dialog
 import ../../share/bedtime { Offer, hours_to_wait }
@@ -10,6 +11,8 @@ import ./board { Board, Names }
 import ./claim_warning { warning_text }
 import ./host_form { start_duel }
 import ./layout { Shell }
+import ./practice_screen { try_again }
+import ./retry
 
 view DuelScreen(id: Text) at "/duels/{id}" in Shell {
   live duel = await Server.duels.show(id)
@@ -118,6 +121,9 @@ view DuelScreen(id: Text) at "/duels/{id}" in Shell {
       on.accept={await Server.moves.accept(id, value)}
     >
       if @duel.called_off_by is some(name) { <p>"{name} called it off."</p> }
+      if retry.of(@names, @duel.bedtime, @duel.seat) is some(origin) {
+        <button on.click={try_again(origin); router.push("/practice")}>"Try the ending again"</button>
+      }
       <NextDuel cast={@duel.cast} rematch={@rematch}/>
     </Board>
   </main>

@@ -8,6 +8,7 @@ import ./bedroom { Bedroom }
 import ./board { Board, Names }
 import ./layout { Shell }
 import ./practice { Practice }
+import ./retry { Retry }
 
 const thinking_time = 1200ms
 
@@ -15,6 +16,8 @@ const thinking_time = 1200ms
 var game: Practice? = none
 
 fn begin(side: Side) { @game = Practice { side, dealt: secrets.deal() } }
+
+pub fn try_again(origin: Retry) { @game = Practice.from(origin) }
 
 view PracticeScreen() at "/practice" in Shell {
   live name = await Server.account.name_if_signed_in()
@@ -76,6 +79,12 @@ view PracticeDuel(shown: Practice, name: Text) {
       <p>"You're the {shown.side.name}. This is only practice."</p>
     </hgroup>
     <button class="ghost" on.click={@game = none}>"Start over"</button>
+    if shown.origin is some(origin) {
+      <small class="muted origin">
+        "From {origin.names.parent} and {origin.names.toddler}'s duel. "
+        "The numbers that you can't see are dealt again, to fit that night."
+      </small>
+    }
   </header>
   <Board
     names={@names}
@@ -84,6 +93,9 @@ view PracticeDuel(shown: Practice, name: Text) {
     on.propose={if edit @game is some(game) { game.propose(value) }}
     on.accept={if edit @game is some(game) { game.accept(value) }}
   >
+    if shown.origin is some(origin) {
+      <button on.click={try_again(origin)}>"Try the ending again"</button>
+    }
     <button class="primary" on.click={begin(shown.side.other())}>
       "Swap roles and play again"
     </button>

@@ -1,0 +1,1 @@
+.origin { grid-column: 1 / -1 }
