@@ -480,7 +480,7 @@ test "a tab in the background says when it's the player's move" {
   })
 }
 
-fn on_phone(person: TestClient, id: Str) -> BrowserTab {
+pub fn on_phone(person: TestClient, id: Str) -> BrowserTab {
   tab = person.open_tab("/")
   tab.resize(390, 800)
   tab.visit("/duels/{id}")
@@ -488,12 +488,12 @@ fn on_phone(person: TestClient, id: Str) -> BrowserTab {
 }
 
 // Whether all of it is between the bar at the top and the one at the bottom.
-fn is_in_view(tab: BrowserTab, target: Str) -> Bool {
+pub fn is_in_view(tab: BrowserTab, target: Str) -> Bool {
   (box, brand) = (tab.bounding_box(target), tab.bounding_box(css(".brand")))
   box.y >= brand.y + brand.height and box.y + box.height <= tab.bounding_box(css("nav")).y
 }
 
-const longest_remark =
+pub const longest_remark =
   "This is the very last one, and I really do mean it this time, so lie down please"
 
 test "on a phone, the vetoes, the offer and Accept are on the first screen, and Send offer follows the picking" {

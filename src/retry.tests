@@ -3,7 +3,8 @@ import test_tabs { BrowserTab, css }
 import server/scenarios { TestClient, kill, start, wait }
 import ../share/secrets { deal_next, sample }
 import ../share/treats { Treat }
-import ./duels { pick, tile, vetoes_on }
+import ./duels { is_in_view, longest_remark, on_phone, pick, tile, vetoes_on }
+import ./friends { befriend }
 import ./hosting { Trio, hosted_by_pat, start_duel, trio }
 import ./main { play }
 import ./moves { haggle, offer, strike_deal }
@@ -234,5 +235,41 @@ test "a try isn't left for the next person, after a sign-out in its tab or in an
     if pat.is_visible("Continue as a visitor") { pat.click("Continue as a visitor") }
     pat.click("Practice")
     expect pat.is_visible("Practice with Teddy")
+  })
+}
+
+test "on a phone, the button and the rematch both fit, and each try opens with its offer in view" {
+  set_time_limit(2m)
+  play(() => {
+    group = trio()
+    befriend(group.pat, group.tod)
+    deal_next(sample(patience: 24, sleep_point: 44))
+    id = start_duel(group)
+    strike_deal(group, id, [:dragon, :rocket, :bunny])
+    offer(group.pat, id, [:dragon, :bus, :twinkle, :glass], longest_remark)
+    group.tod.send(Server.moves.accept(id, 2))
+    tod = on_phone(group.tod, id)
+    tod.resize(each(320, 390), 800)
+
+    // The first time is on the real duel's screen, and the second at the end of the try.
+    for _ in 0..2 {
+      expect tod.is_visible("Meltdown! Both lose") and not tod.overflows_horizontally(css("html"))
+      card = tod.bounding_box(css(".finale"))
+      for label in [again, "Swap roles and play again"] {
+        button = tod.bounding_box(label)
+        expect card.x <= button.x and button.x + button.width <= card.x + card.width
+      }
+
+      tod.scroll_by(css(".finale"), 0.0, tod.bounding_box(again).y - 400.0)
+      wait(1s)
+      tod.click(again)
+      wait(2s)
+      for target in [css(".vetoes"), css(".open-offer"), "Accept"] {
+        expect is_in_view(tod, target)
+      }
+
+      expect not tod.overflows_horizontally(css("html"))
+      tod.click("Accept")
+    }
   })
 }

@@ -66,6 +66,9 @@ view RulesScreen() at "/rules" in Shell {
         <p>
           "Practice has the same vetoes, but there's no giving up or claiming the win. Teddy sees only his own secret, takes a deal that suits him even when he has a veto, and never calls a duel off."
         </p>
+        <p>
+          "Once you've won or lost a duel, “Try the ending again” picks it up against Teddy from just before your last move, with the numbers that you can't see dealt again."
+        </p>
       </section>
     </div>
     <div class="columns">
