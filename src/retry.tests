@@ -3,12 +3,13 @@ import test_tabs { BrowserTab, css }
 import server/scenarios { TestClient, kill, start, wait }
 import ../share/secrets { deal_next, sample }
 import ../share/treats { Treat }
+import ./account { sign_in_by_form, signed_in }
 import ./duels { is_in_view, longest_remark, on_phone, pick, tile, vetoes_on }
 import ./friends { befriend }
 import ./hosting { Trio, hosted_by_pat, start_duel, trio }
 import ./main { play }
 import ./moves { haggle, offer, strike_deal }
-import ./scores
+import ./people
 
 with scenarios, test_tabs
 
@@ -271,5 +272,23 @@ test "on a phone, the button and the rematch both fit, and each try opens with i
       expect not tod.overflows_horizontally(css("html"))
       tod.click("Accept")
     }
+  })
+}
+
+test "a try is hidden when the session ends, and from whoever signs in next" {
+  play(() => {
+    group = trio()
+    pat = try_of(group.pat, given_up_by_pat(group))
+    signed_in("admin").send(Server.people.set_disabled(group.pat_id, true))
+    wait(1m)
+    expect pat.is_visible("Practice with Teddy") and not pat.screen().contains("patience left")
+
+    signing_in = if each(true, false) { copy pat } else { group.pat.open_tab("/rules") }
+    signing_in.click("Join in")
+    sign_in_by_form(signing_in, "Tod", "a-password")
+    wait(1m)
+    if pat.is_visible("Continue as a visitor") { pat.click("Continue as a visitor") }
+    pat.click("Practice")
+    expect pat.is_visible("Practice with Teddy") and not pat.screen().contains("patience left")
   })
 }

@@ -36,7 +36,8 @@ view PracticeScreen() at "/practice" in Shell {
 
   <title>"Practice"</title>
   <main class="flow">
-    if @game is some(game) {
+    // A try shows a real duel and a real secret, so it's hidden once the session has ended.
+    if @game is some(game) and (game.origin is none or @name is not none) {
       <PracticeDuel shown={game} name={@name else "Guest"}/>
     } else {
       <SideChooser/>
