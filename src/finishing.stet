@@ -27,7 +27,7 @@ pub fn play(attempts: [Attempt], hidden: Secrets) -> Bedtime fails nothing {
   bedtime
 }
 
-fn make(edit bedtime: Bedtime, attempt: Attempt, hidden: Secrets) {
+pub fn make(edit bedtime: Bedtime, attempt: Attempt, hidden: Secrets) {
   claim if is_on_course(old bedtime) { is_on_course(bedtime) }
 
   match attempt {

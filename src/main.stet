@@ -18,6 +18,7 @@ import ./friends
 import ./hosting
 import ./moves
 import ./people
+import ./rewinding
 import ./routes
 import ./secrecy
 import ./state { database }

@@ -122,7 +122,14 @@ view DuelScreen(id: Text) at "/duels/{id}" in Shell {
     >
       if @duel.called_off_by is some(name) { <p>"{name} called it off."</p> }
       if retry.of(@names, @duel.bedtime, @duel.seat) is some(origin) {
-        <button on.click={try_again(origin); router.push("/practice")}>"Try the ending again"</button>
+        <button
+          on.click={
+            try_again(origin)
+            router.push("/practice")
+          }
+        >
+          "Try the ending again"
+        </button>
       }
       <NextDuel cast={@duel.cast} rematch={@rematch}/>
     </Board>

@@ -17,7 +17,11 @@ var game: Practice? = none
 
 fn begin(side: Side) { @game = Practice { side, dealt: secrets.deal() } }
 
-pub fn try_again(origin: Retry) { @game = Practice.from(origin) }
+pub fn try_again(origin: Retry) {
+  claim never uses Server
+
+  @game = Practice.from(origin)
+}
 
 view PracticeScreen() at "/practice" in Shell {
   live name = await Server.account.name_if_signed_in()

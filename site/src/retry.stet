@@ -3,6 +3,7 @@ import ../../share/bedtime { Bedtime, Side }
 import ../../share/rewind
 import ../../share/seat { Seat }
 import ../../share/secrets { Secrets }
+import ../../share/treats { minutes_for }
 import ./board { Names }
 
 // `night` is the real duel as it ended, and `start` is where each try picks it up.
@@ -16,6 +17,21 @@ pub type Retry {
 
 // Only a player has one, and only of a duel that was won or lost.
 pub fn of(names: Names, night: Bedtime, seat: Seat) -> Retry? {
+  // The store's rules say that a duel is only won or lost once it's under way.
+  spec is_scored = night.ending is some(:decided(_) | :given_up(_) | :abandoned(_))
+  claim if is_scored and seat is not :host {
+    result is not none or not night.is_under_way()
+  } else {
+    result is none
+  }
+
+  claim if result is some(it) {
+    it.seat == seat
+      and it.night == night
+      and it.side == seat.side()
+      and it.start == rewind.before_last_move(night, it.side)
+  }
+
   if night.ending is none | some(:called_off) { return none }
   side = try seat.side()
   Retry { names, side, start: try rewind.before_last_move(night, side), seat, night }
@@ -28,6 +44,17 @@ const most_deals = 100_000
 // The real secrets of the other seat and of sleep would be given away by a few tries. So those are
 // dealt again, until they're ones that the night could have had.
 pub fn Retry.deal(self) -> Secrets {
+  claim @seat == :toddler(result.drowsiness) or @seat == :parent(result.patience)
+
+  // The night's treats end it just when and how they did, and no sooner.
+  spec given = @night.given
+  claim every count in 0..given.size { result.verdict(given[..count]) is none }
+  claim match @night.ending {
+    some(:decided(verdict)) => result.verdict(given) == verdict
+    else =>
+      minutes_for(given) < result.patience and result.drowsiness.after(given) < result.sleep_point
+  }
+
   for _ in 0..most_deals {
     var dealt = secrets.deal()
     match @seat {
