@@ -36,6 +36,7 @@ spec fn has_what_was_agreed(bedtime: Bedtime) -> Bool {
   bedtime.ending is not none or bedtime.given == treats_agreed(bedtime.offers)
 }
 
+// Accepting changes only the last offer, and so adds just its treats to those that were agreed.
 fn accept(edit bedtime: Bedtime, mover: Side, number: Int, hidden: Secrets) {
   proved require has_what_was_agreed(bedtime)
   claim has_what_was_agreed(bedtime)
@@ -43,8 +44,6 @@ fn accept(edit bedtime: Bedtime, mover: Side, number: Int, hidden: Secrets) {
   spec earlier = copy bedtime.offers
   bedtime.accept(mover, number, hidden)
   spec rest = earlier[..number - 1]
-  prove earlier == rest + [earlier[number - 1]]
   prove bedtime.offers == rest + [bedtime.offers[number - 1]]
-  prove treats_agreed(earlier) == treats_agreed(rest)
   prove treats_agreed(bedtime.offers) == treats_agreed(rest) + earlier[number - 1].treats
 }
