@@ -84,3 +84,16 @@ test "a try is dealt even if only 8 of the parent's 2,808 deals fit the night" {
   expect deals.all(it => it.sleep_point == 44 and it.drowsiness.after(night.given) == 43)
   expect Set.of(deals).size == 8
 }
+
+test "a try of a duel from before vetoes goes on by today's rules" {
+  large = Offer { treats: [:cup, :drop, :bus, :boat], remark: "" }
+  night = Bedtime { offers: List.filled(60, large), ending: :given_up(:toddler) }
+  seat = each(Seat.toddler(sample().drowsiness), Seat.parent(30))
+  var game = try_again(night, seat), rng = random.new(1)
+  expect game.propose(large) fails bedtime.Refusal.no_veto
+  game.accept(game.bedtime.offers.size)
+  expect game.propose(large) fails bedtime.Refusal.too_many_treats
+  game.propose(Offer { treats: [:glass], remark: "" })
+  game.let_teddy_move(edit rng)
+  expect game.bedtime.given == large.treats + [Treat.glass]
+}
