@@ -3,9 +3,9 @@ import test_tabs { BrowserTab, css }
 import server/scenarios { TestClient, kill, start, wait }
 import ../share/secrets { deal_next, sample }
 import ../share/treats { Treat }
-import ./account { sign_in_by_form, signed_in }
+import ./account { joined, joined_as, sign_in_by_form, signed_in }
 import ./duels { is_in_view, longest_remark, on_phone, pick, tile, vetoes_on }
-import ./friends { befriend }
+import ./friends { befriend, friend_id }
 import ./hosting { Trio, hosted_by_pat, start_duel, trio }
 import ./main { play }
 import ./moves { haggle, offer, strike_deal }
@@ -290,5 +290,22 @@ test "a try is hidden when the session ends, and from whoever signs in next" {
     if pat.is_visible("Continue as a visitor") { pat.click("Continue as a visitor") }
     pat.click("Practice")
     expect pat.is_visible("Practice with Teddy") and not pat.screen().contains("patience left")
+  })
+}
+
+test "on a phone, the longest name leaves room for Teddy's vetoes" {
+  play(() => {
+    name = "W".repeat(100)
+    (pat, tod) = (joined_as(name, "pat"), joined("Tod"))
+    befriend(pat, tod)
+    id = pat.send(Server.hosting.start(friend_id(tod, name), friend_id(pat, "Tod"))).id
+    offer(tod, id, [:cup])
+    pat.send(Server.moves.accept(id, 1))
+    pat.send(Server.moves.give_up(id))
+    tab = on_phone(pat, id)
+    expect not tab.overflows_horizontally(css("html"))
+    tab.click(again)
+    expect not tab.overflows_horizontally(css("html"))
+    expect not tab.overflows_horizontally(css(".vetoes li:last-child .name"))
   })
 }

@@ -42,7 +42,7 @@
 .turn.own { background: light-dark(#fdeeb8, #f0d078); color: #2b2560; font-weight: 600 }
 
 /* A long name is cut short, so that these take one line on a phone. */
-.vetoes { display: flex; gap: 1.25rem; margin: 0 .25rem; padding: 0; list-style: none }
+.vetoes { display: grid; grid-template-columns: repeat(2, minmax(0, max-content)); gap: 1.25rem; margin: 0 .25rem; padding: 0; list-style: none }
 .vetoes li { display: flex; align-items: center; gap: .4rem; min-width: 0; margin: 0 }
 .vetoes .name { overflow: hidden; text-overflow: ellipsis; white-space: nowrap }
 .vetoes .badge { flex: none }
