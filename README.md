@@ -1,6 +1,6 @@
 # Just One More Story
 
-A bedtime bargaining duel. A host pairs two friends as parent and toddler, and they take turns to offer bundles of stories, songs and sips of water. Only the toddler knows how drowsy each treat makes them, and only the parent knows how much patience is left. The parent wins if the toddler falls asleep, the toddler wins with ten treats awake, and both lose if patience runs out. Each player has three vetoes, and a counter-offer spends one, so every duel comes to an end. Once both have moved, either can give up, or claim the win from one who stays away for 72 hours.
+A bedtime bargaining duel. A host pairs two friends as parent and toddler, and they take turns to offer bundles of stories, songs and sips of water. Only the toddler knows how drowsy each treat makes them, and only the parent knows how much patience is left. The parent wins if the toddler falls asleep, the toddler wins with ten treats awake, and both lose if patience runs out. Each player has three vetoes, and a counter-offer spends one, so every duel comes to an end. Once both have moved, either can give up, or claim the win from one who stays away for 72 hours. Once it's won or lost, either can try the ending again in practice, from just before their own last move.
 
     stet run --watch    # serves it at http://127.0.0.1:8081, with no settings. It needs Node 22.15 or later
     stet test           # checks the code and runs its tests
@@ -35,6 +35,12 @@ For the game's rules (share/, src/finishing.stet):
 - Nobody wins by treats once patience has run out, and the toddler never wins that way asleep or with fewer than ten.
 - Giving up or claiming the win gives no treat, leaves no offer open and keeps the toddler's points.
 
+For trying the ending again (share/rewind.stet, src/rewinding.stet, site/src/retry.stet):
+- Only a player has a try, and only of a duel that was won or lost. Each of its players then does.
+- A try's starting point is on your move, in a duel that hasn't ended. Whatever moves were made by today's rules, and however the duel ended, that point is exactly the duel as it stood before your last offer or acceptance.
+- The numbers that are dealt for a try include your own, and with them the night's treats would have ended it just when and how they did. That's checked on every deal, which is repeated until it's so. That such a deal is found is only tested.
+- Starting a try sends nothing to the server. That playing it sends nothing is only tested, though no call could change a duel that has ended.
+
 For what people ask of the server (src/moves.stet, src/hosting.stet, src/duels.stet, src/friends.stet, src/access.stet):
 - An offer, an acceptance, a giving-up, a claim or a calling-off is taken exactly when the rules allow it, and so is a pairing by a host who is under the day's limit. An offer is saved as it was sent, and a new duel has the seats that were asked for.
 - A duel's screen is told that you may give up, claim the win or call off exactly when the server would take it. From 24 hours on, each player's is told from when the win can be claimed, if the duel is under way.
@@ -59,7 +65,7 @@ For the secrets (src/secrecy.stet, src/main.stet, src/access.stet, package.stet)
 - A bundle's size and a remark's length are checked as each request is read.
 
 ## What's only tested
-Everything else, including the shuffle of the drowsiness and that no dealt number gives away another, that outsiders can't tell that a duel exists, that a disabled player is shut out, that the lists leave no duel out, reopening a duel that's already going, the time that a screen gives for calling off, the warning in the list of duels, that warnings and buttons appear by themselves, the scores and who wins there after a giving-up or a claim, the labels of friends who have the same name, accounts, practice and Teddy, and all that the page shows. The tests include stale screens, moves at the same time, lost replies, crashes and restarts.
+Everything else, including the shuffle of the drowsiness and that no dealt number gives away another, that outsiders can't tell that a duel exists, that a disabled player is shut out, that the lists leave no duel out, reopening a duel that's already going, the time that a screen gives for calling off, the warning in the list of duels, that warnings and buttons appear by themselves, the scores and who wins there after a giving-up or a claim, the labels of friends who have the same name, accounts, practice and Teddy, that the screens begin a try from that point with those numbers, a try of a duel from before vetoes, that a try is hidden once its session ends, and all that the page shows. The tests include stale screens, moves at the same time, lost replies, crashes and restarts.
 
 ## Finding your way
 NOTES.md has the rules, and the questions that the brief left open. share/ is the game, which the server and the practice screen both use. src/ is the server, where state.stet has the data and access.stet says who may do what. The page starts in site/src/app.stet.
