@@ -35,3 +35,32 @@ These are as earlier tickets asked, so they're only a reminder:
 - **Tries, in Chromium:** 78 tries of those random duels all started where my model did, and accepting the last offer again gave the real ending. Also double clicks, being offline, Back after signing out, and someone else signing in from another tab.
 - **The page:** hidden tabs, Back with a dialog open, a remark left unsent, markup and blank characters in names, and long names at phone size.
 - **Time, in scenes:** the 72 hours ending while the tab is open, hidden or offline, or the server is down, and the 24 while it's hidden.
+
+## 2027-01-08, of d938be5
+A second look at the same code, where the review above didn't go. There are three small bugs, all in what the page shows. I found no wrong verdict, no leak, no lost data and no panic. The two bugs above aren't mended yet.
+
+### Bugs
+1. **A player's name can turn the other player's sentences backward, including the warning that they're about to lose.**
+   - Input: Eve's name is "Eve" followed by a right-to-left override (U+202E), which is invisible. She hosts herself as the parent against Tod. He offers, she counters, and he opens the duel 25 hours later.
+   - Right: "Eve can claim the win from Thursday, March 4, 2027 at 9:00 AM, unless you move first." NOTES.md says that both players are told, and this is the only warning that he gets. A name shouldn't change the words around it.
+   - Seen, in a scene's picture: "Eve.tsrif evom uoy sselnu ,MA 00:9 ta 7202 ,4 hcraM ,yadsruhT morf niw eht mialc nac", under the heading "Evedeb ot doT stup". Anyone can join with such a name. On the built server, U+202E followed by "Sam" ended a duel with "!sniw doT .pu evag maS".
+2. **On a phone, the sticker chart can split a number of wins in two.**
+   - Input: Pat wins 12 duels, and opens Scores on a phone that's 360 pixels wide.
+   - Right: "12", in one piece.
+   - Seen: ten stars and "1", with "2" alone on the next line, so it reads as 1 win or 2. It's whole at 320, 344, and 375 to 412, though the widths may depend on the font. In a desktop window of 390, with scroll bars, 27 split the same way.
+3. **On a short phone, a long remark pushes Accept out of view.**
+   - Input: Tod offers The Long Dragon, Wheels on the Bus, Twinkle, Twinkle and Grown-up Glass, saying "I promise this is really the very last one and then I will go right to sleep, ok". Pat opens the duel at 375 by 553, which is about what a small iPhone's browser leaves.
+   - Right: NOTES.md says that on a phone the vetoes, the open offer and Accept are in view without scrolling, and gives no least size.
+   - Seen: Accept is at 511 to 543, wholly behind the bottom bar, which starts at 497. It's also hidden at 360 by 560 and 320 by 568. Scrolling reaches it, and it fits with a short remark, or at 375 by 600.
+
+### For the owner to decide
+- **An offer can be sent in another order than the screen shows.** Tod clicked The Blue Cup's handle and pressed the left arrow twice, so his bundle read Cup, Dragon, Bus. He clicked Send offer without dropping it, and Dragon, Bus, Cup was saved, with no warning. A move only counts once it's dropped, but the order can decide a duel, and an offer can't be changed.
+- **A rematch can be started twice.** After Hana's duel, Pat chose Swap roles and play again. Hana still had that button, and chose it too. Tod's list then had two cards that read exactly alike, and Pat and Hana were each waiting in a different duel. NOTES.md allows it, since Hana isn't in Pat's.
+- **Teddy sometimes turns down a sure win.** As the toddler, with nine treats, he countered a tenth that made 21 minutes and 31 yawns, which no patience or sleep point could have stopped. That kind of thing happened twice in 2,000 games against himself.
+
+### What I tried
+- **Accounts, on the built server:** joining with an address that's taken or invited, odd addresses, staff acting on an invited admin, two admins disabling each other at once, a reset link after a change of password, 40 wrong passwords, and a request from another site.
+- **Mail, through a relay of my own:** refused, deferred and stalled mails among good ones, and a restart while the relay was down. Every good one arrived.
+- **Running it:** the admin's and the mail's settings, HOSTS with a proxy's headers, two servers on one folder, and a data file that was cut short, emptied or changed by one bit. It refused to start on each damaged file, and said why.
+- **The page, in Chromium:** reordering by drag, clicks and keys, double clicks on Accept and in People, a duel or a session ending behind a dialog, a friend leaving while chosen in the host's form, sorting the scores, two time zones, eleven odd names, 500 duels on the first screen, and nine screens at widths from 320 to 960.
+- **Not tried:** the Dockerfile and out/backup, since `stet deploy` needs a tool that this machine lacks.
