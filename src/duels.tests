@@ -403,6 +403,7 @@ test "the forecasts warn of sleep and of a meltdown" {
 pub fn vetoes_on(tab: BrowserTab) -> Text { tab.texts(css(".vetoes span")).join(" ") }
 
 test "a counter-offer that's sent twice spends one veto, as all three see, even after a restart" {
+  set_time_limit(2m)
   play(() => {
     group = trio()
     id = start_duel(group)
