@@ -1,0 +1,38 @@
+// A model of how a browser picks the direction of text (Unicode's UAX #9), since a test can't see
+// where each letter is drawn.
+import unicode
+
+// Whether nothing in this line could turn a word that's outside its isolates. An isolate runs from
+// one of U+2066 to U+2068 to the U+2069 that matches it, unless a paragraph ends first.
+pub fn reads_forward(line: Str) -> Bool {
+  var depth = 0
+  for c in line.chars {
+    match c {
+      '\u{2066}'..='\u{2068}' => depth += 1
+      '\u{2069}' => depth = max(0, depth - 1)
+      '\n' | '\r' | '\u{1c}'..='\u{1e}' | '\u{85}' | '\u{2029}' if depth > 0 => return false
+      else => if depth == 0 and can_turn_its_neighbors(c) { return false }
+    }
+  }
+
+  depth == 0
+}
+
+fn can_turn_its_neighbors(c: Char) -> Bool {
+  c is '\u{200f}' | '\u{202a}'..='\u{202e}'
+    or unicode.script(c) is :hebrew | :arabic | :syriac | :thaana | :nko | :adlam | :phoenician
+}
+
+pub fn visible(text: Str) -> Text {
+  text.chars.list().filter(c => not unicode.is_default_ignorable(c)).map(c => "{c}").join("")
+}
+
+test reads_forward {
+  "Eve wins"                         => true
+  "Eve\u{202e} wins"                 => false
+  "שרה 3 vetoes"                     => false
+  "\u{2068}שרה\u{2069} 3 vetoes"     => true
+  "\u{2068}\u{2069}שרה\u{2069} wins" => false
+  "\u{2068}\u{2067}Eve\u{2069} wins" => false
+  "\u{2068}\u{2029}שרה\u{2069} wins" => false
+}
