@@ -36,3 +36,20 @@ test reads_forward {
   "\u{2068}\u{2067}Eve\u{2069} wins" => false
   "\u{2068}\u{2029}שרה\u{2069} wins" => false
 }
+
+// Letters and digits that run each way, and all that sets a direction or ends a paragraph.
+const awkward = "aש\u{644}\u{7a0}\u{1e900}1\u{663} ()\u{200e}\u{200f}\u{61c}"
+  + "\u{202a}\u{202b}\u{202c}\u{202d}\u{202e}\u{2066}\u{2067}\u{2068}\u{2069}"
+  + "\n\r\u{1c}\u{1d}\u{1e}\u{85}\u{2029}"
+
+test "any name leaves the words around it forward, and keeps its letters" (picks: List<u8>) {
+  choices = awkward.chars.list()
+  typed = picks.map(pick => "{choices[Int(pick) % choices.size]}").join("")
+  shown = "{Name(typed)}"
+  expect reads_forward("Remove {shown}? 3 vetoes")
+  expect letters_of(shown) == letters_of(typed)
+}
+
+fn letters_of(text: Str) -> List<Char> {
+  text.chars.list().filter(c => unicode.is_letter(c) or unicode.is_digit(c))
+}

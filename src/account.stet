@@ -2,22 +2,23 @@
 import calls
 import server/backend { Password, Session, User }
 import ../share/joining { anyone_may_join }
+import ../share/name { Name }
 import ./account_mail
 import ./roles { Role }
 import ./state { database, State }
 
 pub type UserName = state.UserName
 
-pub fn name_of(db: State, user_id: Str) -> Text { db.names.get(user_id) else "" }
+pub fn name_of(db: State, user_id: Str) -> Name { Name(db.names.get(user_id) else "") }
 
 // Someone as others see them.
-pub data Member { key id: Text, name: Text }
+pub data Member { key id: Text, name: Name }
 
 pub fn member(db: State, id: Str) -> Member { Member { id, name: name_of(db, id) } }
 
-export query my_name(user: User, db: State) -> Text { name_of(db, user.id) }
+export query my_name(user: User, db: State) -> Name { name_of(db, user.id) }
 
-export query name_if_signed_in(user: User?, db: State) -> Text? by anyone {
+export query name_if_signed_in(user: User?, db: State) -> Name? by anyone {
   user.map(it => name_of(db, it.id))
 }
 

@@ -2,6 +2,7 @@
 import time
 import server/backend { Now, User }
 import ../share/bedtime { Bedtime }
+import ../share/name { Name }
 import ../share/seat { Seat }
 import ./access
 import ./account { Member, member }
@@ -11,7 +12,7 @@ import ./fair_play {
 import ./state { People, State }
 
 pub data Cast { host: Member, parent: Member, toddler: Member }
-pub data ShownDuel { id: Text, cast: Cast, bedtime: Bedtime, seat: Seat, called_off_by: Text? }
+pub data ShownDuel { id: Text, cast: Cast, bedtime: Bedtime, seat: Seat, called_off_by: Name? }
 
 pub fn cast_of(db: State, people: People) -> Cast {
   Cast {

@@ -2,17 +2,18 @@
 import calls
 import unicode
 import server/backend { Tx, User }
+import ../share/name { Name }
 import ./access
 import ./account { Member }
 import ./state { State, database }
 
 // Whose link someone has opened.
-pub data Inviter { name: Text, relation: access.Relation }
+pub data Inviter { name: Name, relation: access.Relation }
 
 // No two of them have the same name here.
 export query list(user: User, db: State) -> List<Member> {
   oldest_first = access.friend_ids(db, user).map(id => account.member(db, id))
-  number_namesakes(oldest_first).sorted_by(friend => unicode.lower(friend.name))
+  number_namesakes(oldest_first).sorted_by(friend => unicode.lower(Str(friend.name)))
 }
 
 // The first Sam stays "Sam". Later ones are "Sam (2)" and so on, skipping anyone's real name.
@@ -25,14 +26,14 @@ fn number_namesakes(take members: List<Member>) -> List<Member> {
     number += 1
     if number == 1 { continue }
     while real_names.has("{name} ({number})") { number += 1 }
-    member.name = "{name} ({number})"
+    member.name = Name("{name} ({number})")
   }
 
   members
 }
 
 // Names are saved as they were typed, but a page shows "Sam " just as it shows "Sam".
-fn as_shown(name: Str) -> Text { unicode.nfc(unicode.words(name).join(" ")) }
+fn as_shown(name: Name) -> Text { unicode.nfc(unicode.words(Str(name)).join(" ")) }
 
 export query my_link(user: User, db: State) -> Text? {
   claim succeeds and result == db.links.row(user.id)

@@ -15,7 +15,8 @@ pub fn befriend(member: TestClient, other: TestClient) {
 }
 
 pub fn friend_id(member: TestClient, name: Str) -> Text {
-  member.send(Server.friends.list()).first_where(it => it.name == name)?.id else panic("no friend")
+  member.send(Server.friends.list()).first_where(it => Str(it.name) == name)?.id
+    else panic("no friend")
 }
 
 test "a newcomer has no friends yet, and a sign-out clears every tab" with scenarios, test_tabs {
@@ -54,7 +55,7 @@ test "friends are listed once, by name, and their own friends aren't" with scena
 }
 
 fn labels(names: [Str]) -> List<Text> {
-  number_namesakes(names.map(name => Member { id: "", name })).map(it => it.name)
+  number_namesakes(names.map(name => Member { id: "", name: Name(name) })).map(it => Text(it.name))
 }
 
 test labels {

@@ -2,7 +2,8 @@
 import test_tabs { BrowserTab, css }
 import server/scenarios { TestClient, wait }
 import ../share/name { reads_forward, visible }
-import ./account { joined, joined_as }
+import ../share/secrets { deal_next, sample }
+import ./account { joined_as, signed_in }
 import ./friends { befriend }
 import ./main { play }
 import ./moves { offer }
@@ -13,8 +14,8 @@ with scenarios, test_tabs
 // Eve has the awkward name, and hosts her duels with Tod.
 data Pair { eve: TestClient, tod: TestClient }
 
-fn pair(name: Str) -> Pair {
-  (eve, tod) = (joined_as(name, "eve"), joined("Tod"))
+fn pair(name: Str, other_name: Str = "Tod") -> Pair {
+  (eve, tod) = (joined_as(name, "eve"), joined_as(other_name, "tod"))
   befriend(eve, tod)
   Pair { eve, tod }
 }
@@ -65,5 +66,62 @@ test "the words after a name read forward, whichever way the name runs" {
     players = pair(name)
     tod = players.tod.open_tab("/duels/{players.given_up_by_eve()}")
     expect_to_read(tod, ".finale h2", "{letters} gave up. Tod wins!")
+  })
+}
+
+// Has `look` see each screen and dialog that can have a name in it, for both players.
+fn tour(players: Pair, look: fn(BrowserTab)) {
+  Pair { eve, tod } = players
+  deal_next(sample(patience: 24, sleep_point: 44))
+  meltdown = players.start_duel()
+  offer(tod, meltdown, [:dragon, :rocket, :bunny])
+  eve.send(Server.moves.accept(meltdown, 1))
+  offer(eve, meltdown, [:dragon, :rocket])
+  tod.send(Server.moves.accept(meltdown, 2))
+
+  called_off = players.start_duel()
+  wait(24h)
+  eve.send(Server.moves.call_off(called_off))
+  abandoned = players.countered_by_eve()
+  wait(72h)
+  eve.send(Server.moves.claim_win(abandoned))
+  given_up = players.given_up_by_eve()
+  overdue = players.countered_by_eve()
+  wait(72h)
+
+  invitation = "/invite/{eve.send(Server.friends.my_link()) else never}"
+  duels = [meltdown, called_off, abandoned, given_up, overdue].map(id => "/duels/{id}")
+  for person in [copy eve, copy tod] {
+    tab = person.open_tab("/")
+    look(tab)
+    for address in [Text("/scores"), invitation] + duels {
+      tab.visit(address)
+      look(tab)
+    }
+
+    tab.click(if tab.is_visible("Claim the win") { "Claim the win" } else { "Give up" })
+    look(tab)
+    tab.visit("/duels/{given_up}")
+    tab.click("Try the ending again")
+    look(tab)
+    tab.visit("/friends")
+    look(tab)
+    tab.click(css("li button"))
+    look(tab)
+    tab.close()
+  }
+
+  look(joined_as("Mal", "mal").open_tab(invitation))
+  look(signed_in("admin").open_tab("/people"))
+}
+
+test "no screen lets a name turn the words around it" {
+  set_time_limit(3m)
+  play(() => {
+    tour(pair("Eve\u{2069}\u{202e}", "Tod \u{2067}שרה"), tab => {
+      // Initials have a circle to themselves, with no words around them.
+      shown = tab.texts(css("body :not(.avatar, :has(.avatar))"))
+      for line in shown + [tab.title()] { expect reads_forward(line) }
+    })
   })
 }

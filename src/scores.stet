@@ -70,7 +70,7 @@ fn standings(past: [PastDuel]) -> List<Standing> {
   }
 
   by_player.values()
-    .sorted_by(it => (-it.wins, it.meltdowns, -it.points, unicode.lower(it.player.name)))
+    .sorted_by(it => (-it.wins, it.meltdowns, -it.points, unicode.lower(Str(it.player.name))))
 }
 
 fn Standing.add(edit self, duel: PastDuel, side: Side) {

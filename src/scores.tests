@@ -1,6 +1,7 @@
 import test_tabs { css }
 import server/scenarios { kill, start, wait }
 import ../share/bedtime { Bedtime }
+import ../share/name { Name }
 import ../share/secrets { Verdict }
 import ./account { joined }
 import ./friends { friend_id }
@@ -12,7 +13,7 @@ import ./state { People, empty_state }
 
 fn past(parent: Str, toddler: Str, ending: Ending, points: Int) -> PastDuel {
   [host, as_parent, as_toddler] =
-    ["host", parent, toddler].map(id => Member { id, name: id }) else never
+    ["host", parent, toddler].map(id => Member { id, name: Name(id) }) else never
   cast = Cast { host, parent: as_parent, toddler: as_toddler }
   PastDuel { id: "", cast, ending, points, minutes: 20, ended_at: Moment.epoch() }
 }

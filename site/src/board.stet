@@ -1,5 +1,6 @@
 // A duel as one seat sees it. The screen that draws this says what becomes of each move.
 import ../../share/bedtime { Bedtime, Offer, Side }
+import ../../share/name { Name }
 import ../../share/seat { Seat }
 import ../../share/secrets { treats_to_win }
 import ../../share/treats { Treat }
@@ -11,9 +12,9 @@ import ./secret_views { Forecast, SecretCard }
 import ./shelves { Shelves }
 import ./treat_views { TreatLabel }
 
-pub data Names { parent: Text, toddler: Text }
+pub data Names { parent: Name, toddler: Name }
 
-pub fn Names.for_side(self, side: Side) -> Text {
+pub fn Names.for_side(self, side: Side) -> Name {
   if side is :parent { @parent } else { @toddler }
 }
 
@@ -130,7 +131,7 @@ view Vetoes(names: Names, bedtime: Bedtime) {
   </ul>
 }
 
-view OpenOffer(offer: Offer, maker: Str, seat: Seat, children: view()) {
+view OpenOffer(offer: Offer, maker: Name, seat: Seat, children: view()) {
   <div id="open-offer" class="card stack open-offer">
     <div class="row">
       <h2>"{maker} offers"</h2>

@@ -4,6 +4,7 @@ import router
 import tab
 import widgets/dialog
 import ../../share/bedtime { Offer, hours_to_wait }
+import ../../share/name { Name }
 import ../../src/duels { Cast }
 import ../../src/hosting { Rematch }
 import ../../src/moves
@@ -56,7 +57,7 @@ view DuelScreen(id: Text) at "/duels/{id}" in Shell {
     if is_sure { await Server.moves.call_off(id) }
   }
 
-  fn give_up(winner: Text) {
+  fn give_up(winner: Name) {
     is_sure = await dialog.confirm(
       "Give up this duel?",
       detail: "You lose and {winner} wins, and it counts on the sticker chart.",
@@ -67,7 +68,7 @@ view DuelScreen(id: Text) at "/duels/{id}" in Shell {
     if is_sure { await Server.moves.give_up(id) }
   }
 
-  fn claim_win(loser: Text) {
+  fn claim_win(loser: Name) {
     is_sure = await dialog.confirm(
       "Claim the win?",
       detail: "You win and {loser} loses, and it counts on the sticker chart.",

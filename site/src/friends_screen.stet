@@ -76,7 +76,7 @@ view FriendRow(friend: Member) {
 
   <li>
     // So that the initials of "Sam (2)" are S2, and not S and a bracket.
-    <Avatar name={friend.name.replace("(", "")}/>
+    <Avatar name={Str(friend.name).replace("(", "")}/>
     <p>{friend.name}</p>
     <button class="ghost" aria-label="Remove {friend.name}" on.click={await remove()}>
       "Remove"

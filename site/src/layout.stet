@@ -4,6 +4,7 @@ import icons { Icon }
 import router
 import widgets/dialog
 import widgets/toasts
+import ../../share/name { Name }
 import ../../src/account
 import ./sign_in { SignInAgain }
 
@@ -53,9 +54,9 @@ pub view Shell(children: view()) in Layout {
   <toasts.ToastList/>
 }
 
-view AccountButtons(name: Str) {
+view AccountButtons(name: Name) {
   <a class="button ghost" href="/account" aria-label="Your account">
-    <Avatar name={name}/>
+    <Avatar name={Str(name)}/>
     <span class="wide-only own-name">{name}</span>
   </a>
   <button class="ghost icon" aria-label="Sign out" on.click={Server.sign_out("/")}>

@@ -2,6 +2,7 @@
 import icons { Icon }
 import random
 import ../../share/bedtime { Side }
+import ../../share/name { Name }
 import ../../share/secrets
 import ../../src/account
 import ./bedroom { Bedroom }
@@ -72,7 +73,7 @@ view SideChooser() {
   </div>
 }
 
-view PracticeDuel(shown: Practice, name: Text) {
+view PracticeDuel(shown: Practice, name: Name) {
   live names = match shown.side {
     :parent => Names { parent: name, toddler: "Teddy" }
     :toddler => Names { parent: "Teddy", toddler: name }

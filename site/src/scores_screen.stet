@@ -42,7 +42,7 @@ view Standings(standings: List<Standing>) {
     view cell(standing, field) {
       match field {
         "player.name" => <span class="row">
-          <Avatar name={standing.player.name}/><b>{standing.player.name}</b>
+          <Avatar name={Str(standing.player.name)}/><b>{standing.player.name}</b>
         </span>
         "wins" => <span>
           <span class="stickers" aria-hidden="true">{"★".repeat(min(standing.wins, 10))}</span>
