@@ -13,6 +13,9 @@
 - Only the toddler sees how drowsy each treat makes them. Only the parent sees their patience. Nobody sees the point at which sleep comes. That stays so however the duel ends, and nobody can tell whether a number that isn't theirs is the same as in another duel.
 - Staff and admins look after accounts, and see email addresses. They see no more of a duel than any other member does.
 
+### What the screens show
+- A name never changes how the words around it read.
+
 ### The duel
 - A duel's people and its secret numbers never change.
 - The players take turns to make offers, and the toddler makes the first.
@@ -74,6 +77,7 @@ A duel is *under way* once each player has made a move, by offering or accepting
 - A disabled member's link doesn't work until they're enabled again. Their friendships stay, so they can still be paired, and nobody is told why they never move. The win can be claimed from them as from anyone who doesn't move.
 - Two people may have the same name. In your list of friends and in the host's form, the first of them to become your friend stays "Sam", and later ones are "Sam (2)", "Sam (3)" and so on, skipping any label that's another friend's real name. Only your present friends count, so removing one can renumber the rest.
 - Names that differ only in their spaces, or in how an accent was typed, count as the same, since they look it. "sam" and "Sam" don't.
+- A name is saved as it was typed. It's shown without the invisible characters that force a direction, and one in a script such as Hebrew or Arabic reads from right to left.
 - Your scores count the latest 200 duels that were won or lost, among those that you played or hosted, and list the latest 200 that have ended. Players are ranked by wins, then by fewest meltdowns, and then by points. A duel that was given up or claimed counts as won and lost, with no meltdown. One that was called off is listed, but makes no difference to the standings.
 - A practice duel is played in the page. It isn't saved or scored, it can't be given up or claimed, and a reload ends it. It has the same vetoes. Teddy accepts a deal that suits him even when he has a veto, and never calls a duel off.
 - Each player of a duel that was won or lost, however long ago, has "Try the ending again". A duel that's going on or was called off has none, and nor does an ordinary practice or a host who doesn't play.
