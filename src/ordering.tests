@@ -1,7 +1,7 @@
 // Scenes in which someone puts a bundle in order, and sends it.
-import test_tabs { BrowserTab, css }
+import test_tabs { BoundingBox, BrowserTab, css, open_tab }
 import server/scenarios
-import ./duels { pick }
+import ./duels { pick, tile }
 import ./hosting { start_duel, trio }
 import ./main { play }
 import ./moves { bedtime_of }
@@ -26,5 +26,55 @@ test "a treat that's been moved is sent where it's shown, whether or not it's be
     tod.click("Send offer")
     expect sent_on(tod) == ["The Blue Cup", "The Long Dragon", "Wheels on the Bus"]
     expect is_practice or bedtime_of(group, id).offers[0].treats == [:cup, :dragon, :bus]
+  })
+}
+
+// A treat that's being moved keeps its place in the document, so this goes by where each is drawn.
+fn shown_on(tab: BrowserTab) -> List<Text> {
+  (titles, boxes) = (tab.texts(css(".picked")), tab.bounding_boxes(css(".picked")))
+  places = List.filled_by(titles.size, i => (boxes.count(it => comes_before(it, boxes[i])), i))
+  places.sorted().map(place => titles[place.1])
+}
+
+fn comes_before(one: BoundingBox, other: BoundingBox) -> Bool {
+  if (one.y - other.y).abs() < one.height { one.x < other.x } else { one.y < other.y }
+}
+
+type Step = lift | tap_row | drag | left | right | drop | escape | toggle_boat | add_remark
+type Steps = List<Step> where it.size <= 5
+type Sending = click | tap | enter_on_button | enter_in_field
+
+test "however a bundle is handled and sent, the offer has the order that was on the screen" (
+  steps: Steps,
+  sending: Sending,
+) {
+  play(() => {
+    tab = open_tab("/practice")
+    tab.resize(1280, 1000)
+    tab.click("Be the toddler")
+    pick(tab, [:drop, :bunny, :cup])
+    tab.click("Move The Blue Cup")
+    tab.press("left")
+    for step in steps {
+      match step {
+        :lift => tab.click("Move One Tiny Sip")
+        :tap_row => tab.tap(css(".picked", text: "Brave Bunny"))
+        :drag => tab.drag("Move Brave Bunny", css(".picked", text: "One Tiny Sip"))
+        :left | :right | :escape => tab.press(step.name)
+        :drop => tab.press_in("Move The Blue Cup", "space")
+        :toggle_boat => tab.click(tile(:boat))
+        :add_remark => tab.type("Say something", "Please")
+      }
+    }
+
+    seen = shown_on(tab)
+    match sending {
+      :click => tab.click("Send offer")
+      :tap => tab.tap("Send offer")
+      :enter_on_button => tab.press_in("Send offer", "enter")
+      :enter_in_field => tab.press_in("Say something", "enter")
+    }
+
+    expect sent_on(tab) == seen
   })
 }
