@@ -15,6 +15,7 @@
 
 ### What the screens show
 - A name never changes how the words around it read.
+- An offer is only ever sent in the order that its maker saw.
 
 ### The duel
 - A duel's people and its secret numbers never change.
@@ -59,6 +60,7 @@ A duel is *under way* once each player has made a move, by offering or accepting
 - Patience is dealt from 24 to 36 minutes, and the parent doesn't choose it. It runs out at the limit: with 30 minutes, the treat that reaches minute 30 loses the game for both.
 - The toddler falls asleep on reaching a number that's dealt from 32 to 44 yawns. Both ranges are public. Sleep is "early" on any treat up to and including the tenth.
 - A bundle has one to four different treats, and each treat can be given twice in a duel. An offer may have a remark of up to 80 characters.
+- A treat that's been moved but not dropped counts where it's shown, in the forecast and in the offer. A click anywhere else leaves it there, and Escape or Tab puts it back.
 - A bundle that hasn't been sent is forgotten on a reload, or on leaving the duel's screen.
 - A counter-offer turns down the latest offer. Whoever accepts an offer makes the next one.
 - An offer is refused if the duel has moved on since its maker's screen showed it.

@@ -1,10 +1,11 @@
 // Scenes in which someone puts a bundle in order, and sends it.
 import test_tabs { BoundingBox, BrowserTab, css, open_tab }
 import server/scenarios
+import ../share/secrets { deal_next, sample }
 import ./duels { pick, tile }
 import ./hosting { start_duel, trio }
 import ./main { play }
-import ./moves { bedtime_of }
+import ./moves { bedtime_of, strike_deal }
 
 with scenarios, test_tabs
 
@@ -26,6 +27,26 @@ test "a treat that's been moved is sent where it's shown, whether or not it's be
     tod.click("Send offer")
     expect sent_on(tod) == ["The Blue Cup", "The Long Dragon", "Wheels on the Bus"]
     expect is_practice or bedtime_of(group, id).offers[0].treats == [:cup, :dragon, :bus]
+  })
+}
+
+test "the forecast follows a treat that's being moved, and Escape puts it back" {
+  play(() => {
+    group = trio()
+    deal_next(sample(patience: 36, sleep_point: 44))
+    id = start_duel(group)
+    for _ in 0..2 { strike_deal(group, id, [:cup, :drop, :bus, :twinkle]) }
+    tod = group.tod.open_tab("/duels/{id}")
+
+    // Only two of these can be given, so their order decides which.
+    pick(tod, [:dragon, :bunny, :rocket])
+    tod.click("Move Off to the Moon")
+    tod.press("left")
+    expect tod.is_visible("Takes 11 minutes") and tod.is_visible("8% chance of sleep by 32 yawns")
+    tod.press("escape")
+    expect tod.is_visible("Takes 10 minutes") and tod.is_visible("31% chance of sleep by 35 yawns")
+    tod.click("Send offer")
+    expect bedtime_of(group, id).offers[2].treats == [:dragon, :bunny, :rocket]
   })
 }
 

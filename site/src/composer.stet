@@ -1,6 +1,7 @@
 // Putting an offer together: which treats, in what order, and what to say about them.
+import browser { window }
 import calls
-import extra/sortable { Sortable }
+import extra/sortable
 import ../../share/bedtime { Bedtime, Bundle, Offer, Remark, Side }
 import ../../share/seat { Seat }
 import ../../share/treats { Treat }
@@ -17,15 +18,29 @@ pub view Composer(bedtime: Bedtime, seat: Seat, side: Side, on.propose: Offer) {
   var bundle: List<Treat> = []
   var remark = ""
   live is_counter = bedtime.open_offer() is not none
+  live tray = sortable.board(
+    [@bundle],
+    treat => Int(treat),
+    treat => Text(treat.title),
+    flow: :across,
+    on.move: value.apply(edit @bundle, treat => Int(treat)),
+  )
+
+  // A treat that's being moved is drawn in its new place before it's dropped there.
+  live as_shown = with_move(@bundle, @tray.planned)
+
+  // Any click outside the tray puts a lifted treat back, before even Send offer hears of it. Only a
+  // listener that captures comes sooner. Enter in the form counts as a click too.
+  fn keep_order_on_click() { window.on_click(_ => @bundle = @as_shown, capture: true) }
 
   fn composed() -> Offer {
     Offer {
-      treats: Bundle.of(@bundle) else fail calls.invalid("Pick at least one treat."),
+      treats: Bundle.of(@as_shown) else fail calls.invalid("Pick at least one treat."),
       remark: Remark.of(@remark.trim()) else fail calls.invalid("Keep it to 80 characters."),
     }
   }
 
-  <form class="card" on.submit={await on.propose(composed())}>
+  <form class="card" on.mount={keep_order_on_click()} on.submit={await on.propose(composed())}>
     <h2>
       if @is_counter { "Or make a counter-offer" } else { "Make an offer" }
     </h2>
@@ -44,19 +59,12 @@ pub view Composer(bedtime: Bedtime, seat: Seat, side: Side, on.propose: Offer) {
           "They take effect in the order that you list them."
         </p>
       } else {
-        <Sortable
-          items={@bundle}
-          id={treat => Int(treat)}
-          name={treat => Text(treat.title)}
-          label="Your bundle"
-          flow={:across}
-          on.move={value.apply(edit @bundle, treat => Int(treat))}
-        >
+        <sortable.Column board={@tray} index={0} label="Your bundle">
           view row(treat) {
             <span class="picked"><TreatIcon treat={treat}/>{treat.title}</span>
           }
-        </Sortable>
-        <Forecast bedtime={bedtime} seat={seat} bundle={@bundle}/>
+        </sortable.Column>
+        <Forecast bedtime={bedtime} seat={seat} bundle={@as_shown}/>
       }
     </div>
     <div class="row send">
@@ -77,6 +85,11 @@ pub view Composer(bedtime: Bedtime, seat: Seat, side: Side, on.propose: Offer) {
       }
     </div>
   </form>
+}
+
+fn with_move(take bundle: List<Treat>, planned: sortable.Move<Int>?) -> List<Treat> {
+  if planned is some(move) { move.apply(edit bundle, treat => Int(treat)) }
+  bundle
 }
 
 fn cost_text(vetoes_left: Int) -> Text {
