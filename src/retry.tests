@@ -1,6 +1,7 @@
 // Scenes in which a player tries a duel's ending again, against Teddy.
 import test_tabs { BrowserTab, css }
 import server/scenarios { TestClient, kill, start, wait }
+import ../share/bedtime { Bundle }
 import ../share/secrets { deal_next, sample }
 import ../share/treats { Treat }
 import ./account { joined, joined_as, sign_in_by_form, signed_in }
@@ -307,5 +308,53 @@ test "on a phone, the longest name leaves room for Teddy's vetoes" {
     tab.click(again)
     expect not tab.overflows_horizontally(css("html"))
     expect not tab.overflows_horizontally(css(".vetoes li:last-child .name"))
+  })
+}
+
+// Pat makes the last offer, and Tod accepts it. Returns what his screen said of it, and his try.
+fn night_of(sleep_point: Int, deals: [Bundle], last_offer: Bundle) -> (Text, BrowserTab) {
+  group = trio()
+  deal_next(sample(patience: 36, sleep_point: sleep_point))
+  id = start_duel(group)
+  for deal in deals { strike_deal(group, id, deal) }
+  offer(group.pat, id, last_offer)
+  tod = group.tod.open_tab("/duels/{id}")
+  expect tod.has_text(css(".secret"), "You'll nod off somewhere from 32 to 44 yawns.")
+  said = sleep_on(tod, ".open-offer")
+  tod.click("Accept")
+  tod.click(again)
+  (said, tod)
+}
+
+fn sleep_on(tab: BrowserTab, part: Str) -> Text { tab.texts(css("{part} .forecast span"))[2] }
+
+fn sleep_after(tab: BrowserTab, counter_offer: [Treat]) -> Text {
+  pick(tab, counter_offer)
+  said = sleep_on(tab, ".tray")
+  pick(tab, counter_offer)
+  said
+}
+
+test "a toddler who fell asleep is told the chances in their try, whenever sleep really came" {
+  set_time_limit(2m)
+  play(() => {
+    (said, tod) = night_of(each(32, 33, 34), [[:dragon, :boat], [:dragon], [:cup]], [:cup, :boat])
+    expect said == "23% chance of sleep by 34 yawns"
+    expect sleep_on(tod, ".open-offer") == "Sure to be asleep by 34 yawns"
+    expect tod.has_text(css(".secret"), "You'll nod off somewhere from 32 to 34 yawns.")
+    expect sleep_after(tod, [:glass]) == "Still awake at 31 yawns"
+    expect sleep_after(tod, [:bunny]) == "33% chance of sleep by 32 yawns"
+    expect sleep_after(tod, [:boat]) == "67% chance of sleep by 33 yawns"
+  })
+}
+
+test "a toddler who won is told the chances in their try" {
+  play(() => {
+    deals: List<Bundle> = [[:dragon, :boat, :cup], [:cup, :bus], [:bus, :twinkle, :drop]]
+    (said, tod) = night_of(43, deals, [:twinkle, :glass])
+    expect said == "54% chance of sleep by 38 yawns"
+    expect sleep_on(tod, ".open-offer") == "Still awake at 38 yawns"
+    expect tod.has_text(css(".secret"), "You'll nod off somewhere from 39 to 44 yawns.")
+    expect sleep_after(tod, [:dragon, :drop]) == "50% chance of sleep by 41 yawns"
   })
 }
