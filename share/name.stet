@@ -4,12 +4,17 @@ pub type Name = distinct Text
 
 pub Name is Shown {
   // A name that runs from right to left goes between U+2068 and U+2069, which keep its direction
-  // from the words around it. Unlike <bdi>, they also work in a title, an option or a dialog's text.
+  // from the words around it. Unlike <bdi>, they also work in a title, an option or a dialog's
+  // text.
   fn text(self) -> Text {
     var shown = ""
     for c in Str(self).chars {
       // These could break out from between those two.
-      if ends_a_paragraph(c) { shown.push(' ') } else if not sets_a_direction(c) { shown.push_char(c) }
+      if ends_a_paragraph(c) {
+        shown.push(' ')
+      } else if not sets_a_direction(c) {
+        shown.push_char(c)
+      }
     }
 
     if shown.chars.any(may_run_right_to_left) { "\u{2068}{shown}\u{2069}" } else { shown }
@@ -25,10 +30,6 @@ fn sets_a_direction(c: Char) -> Bool { c is '\u{202a}'..='\u{202e}' | '\u{2066}'
 
 // The right-to-left mark, and the blocks that Unicode sets aside for such scripts.
 fn may_run_right_to_left(c: Char) -> Bool {
-  c is '\u{200f}'
-    | '\u{590}'..='\u{8ff}'
-    | '\u{fb1d}'..='\u{fdff}'
-    | '\u{fe70}'..='\u{feff}'
-    | '\u{10800}'..='\u{10fff}'
-    | '\u{1e800}'..='\u{1efff}'
+  c is '\u{200f}' | '\u{590}'..='\u{8ff}' | '\u{fb1d}'..='\u{fdff}' | '\u{fe70}'..='\u{feff}'
+    | '\u{10800}'..='\u{10fff}' | '\u{1e800}'..='\u{1efff}'
 }
