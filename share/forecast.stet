@@ -1,6 +1,6 @@
 // What a player can work out about a bundle, from their own secret and what's public.
 import ./bedtime { Bedtime }
-import ./secrets { least_sleep_point, most_sleep_point, treats_to_win }
+import ./secrets { all_sleep_points, treats_to_win }
 import ./treats { Treat }
 
 // All the treats that will have been given if this bundle is accepted and nothing cuts it short.
@@ -11,18 +11,19 @@ pub fn given_after(bedtime: Bedtime, bundle: [Treat]) -> List<Treat> {
   given
 }
 
-// The chance, in percent, that a toddler who is awake at `from` yawns is asleep at `to`.
-pub fn sleep_risk(from: Int, to: Int) -> Int {
-  lowest = max(least_sleep_point, from + 1)
-  if to < lowest { return 0 }
-  if to >= most_sleep_point { return 100 }
-  (reached, possible) = (to - lowest + 1, most_sleep_point - lowest + 1)
+// The chance, in percent, that a toddler who is awake at `from` yawns is asleep at `to`, if each of
+// these sleep points was as likely as the others.
+pub fn sleep_risk(sleep_points: [Int], from: Int, to: Int) -> Int {
+  reached = sleep_points.count(point => from < point <= to)
+  if reached == 0 { return 0 }
+  possible = sleep_points.count(point => from < point)
   (100 * reached + possible / 2) / possible
 }
 
 test "the risk of sleep leaves out the sleep points that have already been passed" {
-  expect [31, 32, 38, 43, 44, 60].map(to => sleep_risk(10, to)) == [0, 8, 54, 92, 100, 100]
-  expect sleep_risk(40, 41) == 25
+  expect [31, 32, 38, 43, 44, 60].map(to => sleep_risk(all_sleep_points, 10, to))
+    == [0, 8, 54, 92, 100, 100]
+  expect sleep_risk(all_sleep_points, 40, 41) == 25
 }
 
 test "treats after the tenth aren't counted" {

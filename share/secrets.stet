@@ -10,6 +10,9 @@ pub const most_patience = 36
 pub const least_sleep_point = 32
 pub const most_sleep_point = 44
 
+pub const all_sleep_points: List<Int> =
+  List.filled_by(most_sleep_point - least_sleep_point + 1, i => least_sleep_point + i)
+
 // How many yawns each treat causes.
 pub data Drowsiness { yawns: List<u8> } where yawns.size == Treat.all.size
 pub Drowsiness is Json

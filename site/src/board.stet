@@ -2,7 +2,7 @@
 import ../../share/bedtime { Bedtime, Offer, Side }
 import ../../share/name { Name }
 import ../../share/seat { Seat }
-import ../../share/secrets { treats_to_win }
+import ../../share/secrets { all_sleep_points, treats_to_win }
 import ../../share/treats { Treat }
 import ./bedroom { Bedroom, Mood }
 import ./composer { Composer }
@@ -23,6 +23,7 @@ pub view Board(
   names: Names,
   bedtime: Bedtime,
   seat: Seat,
+  sleep_points: [Int] = all_sleep_points,
   may_give_up: Bool = false,
   on.propose: Offer,
   on.accept: Int,
@@ -46,7 +47,7 @@ pub view Board(
         <div><dt>"Treats collected"</dt><dd>"{bedtime.points()} of {treats_to_win}"</dd></div>
         <div><dt>"Minutes used"</dt><dd>{bedtime.minutes()}</dd></div>
       </dl>
-      <SecretCard bedtime={bedtime} seat={seat}/>
+      <SecretCard bedtime={bedtime} seat={seat} sleep_points={sleep_points}/>
     </div>
     <div class="bargaining">
       <p
@@ -64,7 +65,12 @@ pub view Board(
       }
       if bedtime.open_offer() is some(offer) {
         <OpenOffer offer={offer} maker={names.for_side(bedtime.turn().other())} seat={seat}>
-          <Forecast bedtime={bedtime} seat={seat} bundle={offer.treats}/>
+          <Forecast
+            bedtime={bedtime}
+            seat={seat}
+            sleep_points={sleep_points}
+            bundle={offer.treats}
+          />
           if seat.is_to_move(bedtime) {
             <button class="primary end" on.click={await on.accept(bedtime.offers.size)}>
               "Accept"
@@ -77,6 +83,7 @@ pub view Board(
           key={bedtime.move_count()}
           bedtime={bedtime}
           seat={seat}
+          sleep_points={sleep_points}
           side={bedtime.turn()}
           on.propose={await on.propose(value)}
         />

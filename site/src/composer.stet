@@ -14,7 +14,13 @@ pub table stock_lines(side: Side) -> List<Remark> {
   :parent  => ["This is the last one.", "I've got all night.", "I'm counting to three."]
 }
 
-pub view Composer(bedtime: Bedtime, seat: Seat, side: Side, on.propose: Offer) {
+pub view Composer(
+  bedtime: Bedtime,
+  seat: Seat,
+  sleep_points: [Int],
+  side: Side,
+  on.propose: Offer,
+) {
   var bundle: List<Treat> = []
   var remark = ""
   live is_counter = bedtime.open_offer() is not none
@@ -64,7 +70,7 @@ pub view Composer(bedtime: Bedtime, seat: Seat, side: Side, on.propose: Offer) {
             <span class="picked"><TreatIcon treat={treat}/>{treat.title}</span>
           }
         </sortable.Column>
-        <Forecast bedtime={bedtime} seat={seat} bundle={@as_shown}/>
+        <Forecast bedtime={bedtime} seat={seat} sleep_points={sleep_points} bundle={@as_shown}/>
       }
     </div>
     <div class="row send">

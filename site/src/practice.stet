@@ -2,21 +2,31 @@
 import random { Rng }
 import ../../share/bedtime { Bedtime, Offer, Side }
 import ../../share/seat { Seat }
-import ../../share/secrets { Secrets }
+import ../../share/secrets { Secrets, all_sleep_points }
 import ./composer { stock_lines }
 import ./retry { Retry }
 import ./teddy
 
 // `side` is the person's. `origin` is the real duel whose ending is being tried again, if any.
+// `sleep_points` are those that the person is told might be the one that was dealt.
 pub data Practice {
   side: Side,
   dealt: Secrets,
   bedtime: Bedtime = Bedtime {},
   origin: Retry? = none,
+  sleep_points: List<Int> = all_sleep_points,
 }
 
 pub fn Practice.from(origin: Retry) -> Practice {
-  Practice { side: origin.side, dealt: origin.deal(), bedtime: origin.start, origin }
+  claim result.sleep_points.has(result.dealt.sleep_point)
+
+  Practice {
+    side: origin.side,
+    dealt: origin.deal(),
+    bedtime: origin.start,
+    origin,
+    sleep_points: origin.sleep_points(),
+  }
 }
 
 pub fn Practice.seat_of(self, side: Side) -> Seat {

@@ -72,6 +72,66 @@ test "the numbers that aren't the player's are any with which the night would ha
   }
 }
 
+// Whether the same offers and answers make the same night, with these secrets.
+fn replays(night: Bedtime, dealt: Secrets) -> Bool {
+  var again = Bedtime {}
+  for i, offer in night.offers {
+    again.propose(again.turn(), offer.treats, offer.remark) catch _ { return false }
+    if offer.is_accepted {
+      again.accept(again.turn(), i + 1, dealt) catch _ { return false }
+    }
+  }
+
+  if night.ending is some(:given_up(side)) {
+    again.give_up(side) catch _ { return false }
+  }
+
+  again == night
+}
+
+test "a toddler's try counts just the sleep points with which the night replays the same" (
+  seed: u32,
+  gives_up_after: u8?,
+) {
+  var real = Practice { side: :parent, dealt: secrets.deal() }, rng = random.new(seed)
+  if gives_up_after is some(count) {
+    for treat in rng.sample(Treat.all[..] + Treat.all, 1 + count % 9) {
+      if real.bedtime.ending is none { agree(edit real.bedtime, [treat], real.dealt) }
+    }
+
+    if real.bedtime.ending is none { real.bedtime.give_up(:parent) }
+  } else {
+    finish(edit real, edit rng)
+  }
+
+  var fitting = List<Int>()
+  for sleep_point in 32..=44 {
+    fits = any patience in 24..=36 {
+      replays(real.bedtime, Secrets { ..real.dealt, patience, sleep_point })
+    }
+
+    if fits { fitting.push(sleep_point) }
+  }
+
+  expect try_again(real.bedtime, real.seat_of(:toddler)).sleep_points == fitting
+  expect try_again(real.bedtime, real.seat_of(:parent)).sleep_points == real.sleep_points
+
+  // The screen gives them as a range, so they mustn't have a gap.
+  expect fitting == List.filled_by(fitting.size, i => fitting[0] + i)
+}
+
+test "each sleep point that fits is dealt as often as the others" {
+  // Sleep at 32, 33 or 34 ends this the same way.
+  var night = Bedtime {}
+  for _ in 0..2 {
+    agree(edit night, [:dragon, :cup, :boat], sample(patience: 36, sleep_point: 34))
+  }
+
+  dealt =
+    List.filled_by(3000, _ => try_again(night, :toddler(sample().drowsiness)).dealt.sleep_point)
+  for point in 32..=34 { expect 880 < dealt.count(it => it == point) < 1120 }
+}
+
 test "a try is dealt even if only 8 of the parent's 2,808 deals fit the night" {
   drowsiness = secrets.Drowsiness { yawns: [9, 3, 6, 4, 7, 2, 3, 5, 1] }
   dealt = Secrets { drowsiness, patience: 36, sleep_point: 44 }

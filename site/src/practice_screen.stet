@@ -96,6 +96,7 @@ view PracticeDuel(shown: Practice, name: Name) {
     names={@names}
     bedtime={shown.bedtime}
     seat={shown.seat_of(shown.side)}
+    sleep_points={shown.sleep_points}
     on.propose={if edit @game is some(game) { game.propose(value) }}
     on.accept={if edit @game is some(game) { game.accept(value) }}
   >

@@ -2,7 +2,7 @@
 import ../../share/bedtime { Bedtime, Side }
 import ../../share/rewind
 import ../../share/seat { Seat }
-import ../../share/secrets { Secrets }
+import ../../share/secrets { Secrets, all_sleep_points }
 import ../../share/treats { minutes_for }
 import ./board { Names }
 
@@ -67,6 +67,26 @@ pub fn Retry.deal(self) -> Secrets {
   }
 
   panic("a duel's own secrets could be dealt, and they fit it")
+}
+
+// The sleep points that a try's screen counts on, lowest first.
+pub fn Retry.sleep_points(self) -> List<Int> {
+  claim if @seat is not :toddler(_) { result == all_sleep_points }
+
+  // A toddler is told of none that the night has ruled out.
+  spec given = @night.given
+  claim if @seat is :toddler(drowsiness) {
+    every point in result {
+      every count in 0..given.size { drowsiness.after(given[..count]) < point }
+        and match @night.ending {
+          some(:decided(:asleep)) => point <= drowsiness.after(given)
+          some(:decided(:meltdown)) => true
+          else => point > drowsiness.after(given)
+        }
+    }
+  }
+
+  all_sleep_points
 }
 
 // Whether the night's treats would have ended it just when and how they did, or not at all.

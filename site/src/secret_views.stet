@@ -12,7 +12,10 @@ import ./treat_views { minutes_text, yawns_text }
 pub const patience_range = "{least_patience} to {most_patience} minutes"
 pub const sleep_range = "{least_sleep_point} to {most_sleep_point} yawns"
 
-pub view SecretCard(bedtime: Bedtime, seat: Seat) {
+pub view SecretCard(bedtime: Bedtime, seat: Seat, sleep_points: [Int]) {
+  live earliest = sleep_points.min() else panic("the one that was dealt is among them")
+  live latest = sleep_points.max() else panic("the one that was dealt is among them")
+
   <div class="card stack secret">
     if seat is not :host {
       <small class="private"><Icon name={icons.lock}/>"Only you can see this"</small>
@@ -21,7 +24,7 @@ pub view SecretCard(bedtime: Bedtime, seat: Seat) {
       :toddler(drowsiness) => {
         yawns = drowsiness.after(bedtime.given)
         <h2>"{yawns_text(yawns)} so far"</h2>
-        <Gauge amount={yawns} full={most_sleep_point} risky_from={least_sleep_point}/>
+        <Gauge amount={yawns} full={@latest} risky_from={@earliest}/>
       }
       :parent(patience) => {
         left = max(0, patience - bedtime.minutes())
@@ -30,14 +33,22 @@ pub view SecretCard(bedtime: Bedtime, seat: Seat) {
       }
       :host => <h2>"You're listening at the door"</h2>
     }
-    if bedtime.ending is none or seat is :host { <p class="muted">{hint(seat)}</p> }
+    if bedtime.ending is none or seat is :host {
+      <p class="muted">{hint(seat, @earliest, @latest)}</p>
+    }
   </div>
 }
 
-fn hint(seat: Seat) -> Text {
+fn hint(seat: Seat, earliest: Int, latest: Int) -> Text {
+  when = if earliest == latest {
+    "at {latest} yawns"
+  } else {
+    "somewhere from {earliest} to {latest} yawns"
+  }
+
   match seat {
-    :toddler(_) => "You'll nod off somewhere from {sleep_range}. Their patience is somewhere from {patience_range}."
-    :parent(_) => "At zero you both lose. They'll nod off somewhere from {sleep_range}, so watch which treats they dodge."
+    :toddler(_) => "You'll nod off {when}. Their patience is somewhere from {patience_range}."
+    :parent(_) => "At zero you both lose. They'll nod off {when}, so watch which treats they dodge."
     :host => "Patience lasts {patience_range}, and sleep comes at {sleep_range}. The real numbers are hidden from you too."
   }
 }
@@ -52,7 +63,7 @@ view Gauge(amount: Int, full: Int, risky_from: Int? = none) {
   </div>
 }
 
-pub view Forecast(bedtime: Bedtime, seat: Seat, bundle: [Treat]) {
+pub view Forecast(bedtime: Bedtime, seat: Seat, sleep_points: [Int], bundle: [Treat]) {
   live given = forecast.given_after(bedtime, bundle)
   live minutes = minutes_for(@given)
 
@@ -61,6 +72,7 @@ pub view Forecast(bedtime: Bedtime, seat: Seat, bundle: [Treat]) {
     <span class="badge">"Makes {@given.size} of {treats_to_win}"</span>
     match seat {
       :toddler(drowsiness) => <SleepForecast
+        sleep_points={sleep_points}
         from={drowsiness.after(bedtime.given)}
         to={drowsiness.after(@given)}
       />
@@ -70,8 +82,8 @@ pub view Forecast(bedtime: Bedtime, seat: Seat, bundle: [Treat]) {
   </p>
 }
 
-view SleepForecast(from: Int, to: Int) {
-  match forecast.sleep_risk(from, to) {
+view SleepForecast(sleep_points: [Int], from: Int, to: Int) {
+  match forecast.sleep_risk(sleep_points, from, to) {
     0 => <span class="badge success">"Still awake at {yawns_text(to)}"</span>
     100 => <span class="badge danger">"Sure to be asleep by {yawns_text(to)}"</span>
     percent => <span class="badge warning">"{percent}% chance of sleep by {yawns_text(to)}"</span>
