@@ -1,7 +1,7 @@
 # Notes
 
 ## Open questions
-- **Is it enough that a try's hidden numbers fit the night, without being the real ones?** The ticket gives you your own numbers, and doesn't say what Teddy's are or when sleep comes. The real ones have to stay secret, and repeated tries would give them away. So they're dealt again for each try, and a different move can turn out differently from how it really would have.
+- **Should a try's chance of sleep allow for a meltdown coming first?** The ticket counts only the sleep points, so the chance is that of reaching the sleep point, as in a real duel. If the night ended in a meltdown, the try can say "Sure to be asleep" of the offer that caused it, though that offer ends in a meltdown again.
 
 ## Rules that always hold
 ### Who may see and do what
@@ -16,6 +16,7 @@
 ### What the screens show
 - A name never changes how the words around it read.
 - An offer is only ever sent in the order that its maker saw.
+- What a try says about sleep is true of that try, and tells you nothing that your screen of the real duel didn't.
 
 ### The duel
 - A duel's people and its secret numbers never change.
@@ -85,7 +86,8 @@ A duel is *under way* once each player has made a move, by offering or accepting
 - Each player of a duel that was won or lost, however long ago, has "Try the ending again". A duel that's going on or was called off has none, and nor does an ordinary practice or a host who doesn't play.
 - A try is a practice, and replaces one that was going on without asking. Its screen names the real duel's players. Once it ends, the same button goes back to the same point. Start over and Swap roles lead to an ordinary practice.
 - A try is hidden once you've signed out or your session has ended, since it shows a real duel and your secret in it.
-- Teddy's number and the sleep point are dealt again for each try, as its screen says, among those with which the whole night would have gone as it did. So the same treats in the same order end the same way, but Teddy may answer differently from the other player.
+- Teddy's number and the sleep point are dealt again for each try, as its screen says, among those with which the whole night would have gone as it did. The real ones stay secret. So the same treats in the same order end the same way, but Teddy may answer differently from the other player.
+- In a toddler's try, the range of sleep, its gauge and the chances count only the sleep points that fit that night, each as likely as the others. If just one fits, the screen gives it, since the toddler could work it out. Everywhere else they count all of 32 to 44.
 - A try of a duel from before vetoes counts the counter-offers up to its starting point, so your last move may no longer be allowed.
 - On a phone, "Try the ending again" and the rematch both fit without scrolling sideways.
 - On a phone, the vetoes, the open offer and Accept are in view without scrolling, and Send offer stays in view while treats are being picked. If an offer comes while you're further down the screen, it's scrolled into view.

@@ -14,6 +14,11 @@ pub fn given_after(bedtime: Bedtime, bundle: [Treat]) -> List<Treat> {
 // The chance, in percent, that a toddler who is awake at `from` yawns is asleep at `to`, if each of
 // these sleep points was as likely as the others.
 pub fn sleep_risk(sleep_points: [Int], from: Int, to: Int) -> Int {
+  // Rounding never makes a chance look like a certainty.
+  spec is_safe = every point in sleep_points { point <= from or point > to }
+  spec is_sure = not is_safe and every point in sleep_points { point <= to }
+  claim if sleep_points.size <= 100 { (result == 0) == is_safe and (result == 100) == is_sure }
+
   reached = sleep_points.count(point => from < point <= to)
   if reached == 0 { return 0 }
   possible = sleep_points.count(point => from < point)

@@ -358,3 +358,23 @@ test "a toddler who won is told the chances in their try" {
     expect sleep_after(tod, [:dragon, :drop]) == "50% chance of sleep by 41 yawns"
   })
 }
+
+test "a try gives the sleep point if only one fits, and the parent's try keeps the whole range" {
+  play(() => {
+    // These make 33 yawns, and then the cup makes 34.
+    group = trio()
+    deal_next(sample(patience: 36, sleep_point: 34))
+    id = start_duel(group)
+    strike_deal(group, id, [:dragon, :boat, :cup])
+    strike_deal(group, id, [:dragon, :boat, :cup])
+    tod = try_of(group.tod, id)
+    expect tod.has_text(css(".secret"), "You'll nod off at 34 yawns.")
+    expect tod.attribute(css(".gauge .filled"), "style") == "width: 50%;"
+    pat = try_of(group.pat, id)
+    expect pat.has_text(css(".secret"), "They'll nod off somewhere from 32 to 44 yawns")
+
+    tod.click("Start over")
+    tod.click("Be the toddler")
+    expect tod.has_text(css(".secret"), "You'll nod off somewhere from 32 to 44 yawns.")
+  })
+}

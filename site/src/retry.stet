@@ -2,7 +2,7 @@
 import ../../share/bedtime { Bedtime, Side }
 import ../../share/rewind
 import ../../share/seat { Seat }
-import ../../share/secrets { Secrets, all_sleep_points }
+import ../../share/secrets { Drowsiness, Secrets, all_sleep_points, least_patience, most_patience }
 import ../../share/treats { minutes_for }
 import ./board { Names }
 
@@ -69,24 +69,40 @@ pub fn Retry.deal(self) -> Secrets {
   panic("a duel's own secrets could be dealt, and they fit it")
 }
 
-// The sleep points that a try's screen counts on, lowest first.
+// The sleep points that a try's screen counts on. Only a toddler knows the yawns, and so which fit.
 pub fn Retry.sleep_points(self) -> List<Int> {
   claim if @seat is not :toddler(_) { result == all_sleep_points }
 
   // A toddler is told of none that the night has ruled out.
-  spec given = @night.given
   claim if @seat is :toddler(drowsiness) {
-    every point in result {
-      every count in 0..given.size { drowsiness.after(given[..count]) < point }
-        and match @night.ending {
-          some(:decided(:asleep)) => point <= drowsiness.after(given)
-          some(:decided(:meltdown)) => true
-          else => point > drowsiness.after(given)
-        }
-    }
+    every point in result { is_possible(point, drowsiness, @night) }
   }
 
-  all_sleep_points
+  :toddler(drowsiness) = @seat else return all_sleep_points
+  all_sleep_points.filter(point => fits_some_patience(point, drowsiness, @night))
+}
+
+fn fits_some_patience(sleep_point: Int, drowsiness: Drowsiness, night: Bedtime) -> Bool {
+  claim if result { is_possible(sleep_point, drowsiness, night) }
+  claim result
+    == any patience in 24..=36 { fits(Secrets { drowsiness, patience, sleep_point }, night) }
+
+  for patience in least_patience..=most_patience {
+    if fits(Secrets { drowsiness: copy drowsiness, patience, sleep_point }, night) { return true }
+  }
+
+  false
+}
+
+// The toddler was awake until the last treat. A meltdown hides whether they were after it.
+spec fn is_possible(sleep_point: Int, drowsiness: Drowsiness, night: Bedtime) -> Bool {
+  given = night.given
+  every count in 0..given.size { drowsiness.after(given[..count]) < sleep_point }
+    and match night.ending {
+      some(:decided(:asleep)) => drowsiness.after(given) >= sleep_point
+      some(:decided(:meltdown)) => true
+      else => drowsiness.after(given) < sleep_point
+    }
 }
 
 // Whether the night's treats would have ended it just when and how they did, or not at all.
