@@ -1,5 +1,5 @@
 // Scenes in which someone has an awkward name.
-import test_tabs { BrowserTab, css }
+import test_tabs { BoundingBox, BrowserTab, css }
 import server/scenarios { TestClient, wait }
 import ../share/name { reads_forward, visible }
 import ../share/secrets { deal_next, sample }
@@ -123,5 +123,64 @@ test "no screen lets a name turn the words around it" {
       shown = tab.texts(css("body :not(.avatar, :has(.avatar))"))
       for line in shown + [tab.title()] { expect reads_forward(line) }
     })
+  })
+}
+
+fn is_inside(inner: BoundingBox, outer: BoundingBox) -> Bool {
+  outer.x <= inner.x
+    and inner.x + inner.width <= outer.x + outer.width + 0.5
+    and outer.y <= inner.y
+    and inner.y + inner.height <= outer.y + outer.height + 0.5
+}
+
+fn expect_to_fit(tab: BrowserTab, width: Int) {
+  tab.resize(width, 800)
+  expect not tab.overflows_horizontally(css("html"))
+  bar = tab.bounding_box(css(".shell > header"))
+  expect is_inside(tab.bounding_box(css(".brand")), bar)
+  expect is_inside(tab.bounding_box(css("[aria-label='Sign out']")), BoundingBox {
+    ..bar,
+    x: 0.0,
+    width: F64(width),
+  })
+}
+
+const long_names: List<Text> = [
+  "Alexandra Richardson-Whitfield",
+  "María Fernanda de la Cruz Rodríguez",
+  "W".repeat(100),
+]
+
+test "a long name leaves the page, the title and Sign out in their places, for both players" {
+  set_time_limit(3m)
+  play(() => {
+    players = pair(long_names[each(0..3)])
+    id = players.given_up_by_eve()
+    invitation = "/invite/{players.eve.send(Server.friends.my_link()) else never}"
+    tabs = [copy players.eve, copy players.tod].map(person => person.open_tab("/"))
+    for address in [Text("/"), "/friends", "/scores", "/duels/{id}", invitation] {
+      for tab in tabs {
+        tab.visit(address)
+        for width in [320, 390, 800, 1280] { expect_to_fit(tab, width) }
+      }
+    }
+
+    stranger = joined_as("Mal", "mal").open_tab(invitation)
+    for width in [320, 390, 800, 1280] { expect_to_fit(stranger, width) }
+  })
+}
+
+test "the link to a result has room for whole words, however long the name beside it is" {
+  play(() => {
+    players = pair(long_names[0])
+    _ = players.given_up_by_eve()
+    tab = players.eve.open_tab("/")
+    for width in [320, 390, 800, 1280] {
+      tab.resize(width, 800)
+
+      // "Richardson-Whitfield" is about 130 pixels wide, and a line is under 25 high.
+      link = tab.bounding_box(css(".results a"))
+      expect link.width > 130.0 and link.height < 75.0
+    }
   })
 }
