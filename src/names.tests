@@ -184,3 +184,29 @@ test "the link to a result has room for whole words, however long the name besid
     }
   })
 }
+
+// The longest that are allowed: one word, many words, the widest letter, and pictures that are
+// joined so that no line can break among them, all in one and in fives.
+const longest_names: List<Text> = [
+  "W".repeat(100),
+  "Wm. ".repeat(25),
+  "\u{fdfd}".repeat(100),
+  "\u{1f469}\u{200d}".repeat(50),
+  ("\u{1f469}\u{200d}".repeat(4) + "\u{1f469}").repeat(11),
+]
+
+// The layout changes just after 768, and at 960.
+const widths = [320, 390, 600, 768, 769, 800, 959, 960, 1280]
+
+test "no name makes any screen or dialog spill sideways, at any width" {
+  set_time_limit(5m)
+  play(() => {
+    name = longest_names[each(0..longest_names.size)]
+    tour(pair(name, name), tab => {
+      for width in widths {
+        expect_to_fit(tab, width)
+        expect not tab.overflows_horizontally(css("main, .card, .list, .standings, .past, dialog"))
+      }
+    })
+  })
+}
