@@ -15,6 +15,7 @@
 
 ### What the screens show
 - A name never changes how the words around it read.
+- From 320 pixels wide up, no name that's allowed makes the page scroll sideways.
 - An offer is only ever sent in the order that its maker saw.
 - What a try says about sleep is true of that try, and tells you nothing that your screen of the real duel didn't.
 
@@ -81,6 +82,7 @@ A duel is *under way* once each player has made a move, by offering or accepting
 - Two people may have the same name. In your list of friends and in the host's form, the first of them to become your friend stays "Sam", and later ones are "Sam (2)", "Sam (3)" and so on, skipping any label that's another friend's real name. Only your present friends count, so removing one can renumber the rest.
 - Names that differ only in their spaces, or in how an accent was typed, count as the same, since they look it. "sam" and "Sam" don't.
 - A name is saved as it was typed. It's shown without the invisible characters that force a direction, and one in a script such as Hebrew or Arabic reads from right to left.
+- A long name wraps, or is cut short in the top bar, the vetoes, the host's form and a wide sticker chart. A single letter of more than 10 characters, such as a long chain of joined emoji, is shown as "…", since it can't wrap.
 - Your scores count the latest 200 duels that were won or lost, among those that you played or hosted, and list the latest 200 that have ended. Players are ranked by wins, then by fewest meltdowns, and then by points. A duel that was given up or claimed counts as won and lost, with no meltdown. One that was called off is listed, but makes no difference to the standings.
 - A practice duel is played in the page. It isn't saved or scored, it can't be given up or claimed, and a reload ends it. It has the same vetoes. Teddy accepts a deal that suits him even when he has a veto, and never calls a duel off.
 - Each player of a duel that was won or lost, however long ago, has "Try the ending again". A duel that's going on or was called off has none, and nor does an ordinary practice or a host who doesn't play.

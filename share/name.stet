@@ -1,3 +1,5 @@
+import unicode
+
 // A person's name, as it was typed. It isn't a Text, so that the page can only put one in a
 // sentence by way of `text` below.
 pub type Name = distinct Text
@@ -17,8 +19,22 @@ pub Name is Shown {
       }
     }
 
+    shown = without_endless_letters(shown)
     if shown.chars.any(may_run_right_to_left) { "\u{2068}{shown}\u{2069}" } else { shown }
   }
+}
+
+// The longest emoji has this many characters, and a real letter with its marks has fewer.
+const longest_letter = 10
+
+// A line can't break inside a letter, however many marks or pictures are joined to it.
+fn without_endless_letters(name: Str) -> Text {
+  var kept = ""
+  for letter in unicode.graphemes(name) {
+    kept.add(if letter.char_count() <= longest_letter { letter } else { "…" })
+  }
+
+  kept
 }
 
 fn ends_a_paragraph(c: Char) -> Bool {

@@ -53,3 +53,10 @@ test "any name leaves the words around it forward, and keeps its letters" (picks
 fn letters_of(text: Str) -> List<Char> {
   text.chars.list().filter(c => unicode.is_letter(c) or unicode.is_digit(c))
 }
+
+test "real names and emoji are shown whole, and a letter that could never wrap isn't" {
+  kiss = "\u{1f469}\u{1f3fd}\u{200d}\u{2764}\u{fe0f}\u{200d}\u{1f48b}\u{200d}\u{1f468}\u{1f3ff}"
+  for typed in [Text("Nguyễn O’Brien"), "लक्ष्मी", "Ann {kiss}"] { expect "{Name(typed)}" == typed }
+  expect "{Name("שרה")}" == "\u{2068}שרה\u{2069}"
+  expect "{Name("Al e" + "\u{301}\u{202e}".repeat(40))}" == "Al …"
+}

@@ -23,9 +23,17 @@ h1 { letter-spacing: 0 }
 :where(.board, .duel) :where(p, h2, h3) { margin: 0; max-width: none }
 
 /* A duel's buttons stay beside its heading, even on a phone. */
-.duel-header { display: grid; grid-template-columns: 1fr auto; overflow-wrap: anywhere }
+.duel-header { display: grid; grid-template-columns: minmax(0, 1fr) auto; overflow-wrap: anywhere }
 
+/* A question may name someone. */
+dialog { overflow-wrap: anywhere }
+
+/* In the top bar, the member's name gives way, and so do the links' pictures. */
+.brand { flex: none }
+.account, .account > a { flex-wrap: nowrap; flex-shrink: 1; min-width: 0 }
 .own-name { max-width: 9rem; overflow: hidden; text-overflow: ellipsis; white-space: nowrap }
+@media (48rem < width < 60rem) { .shell > header nav svg { display: none } }
+
 .sign-in { width: 100%; max-width: 24rem; margin-inline: auto }
 .signed-out { visibility: hidden }
 .sign-in-again { width: 26rem; border: 0; background: none; box-shadow: none }

@@ -89,7 +89,7 @@ view InviteScreen(code: Text) at "/invite/{code}" in Shell {
 
   <title>"An invitation"</title>
   <main class="flow narrow">
-    <div class="card stack">
+    <div class="card stack invitation">
       match @inviter.relation {
         :stranger => {
           <h1>"{@inviter.name} wants to play"</h1>

@@ -3,7 +3,7 @@
 
 .duel {
   display: grid;
-  grid-template-columns: min(13rem, 36%) 1fr;
+  grid-template-columns: min(13rem, 36%) minmax(0, 1fr);
   align-items: center;
   gap: 1rem;
   padding: .75rem;
@@ -14,4 +14,7 @@
 .details { display: grid; justify-items: start; gap: .3rem; overflow-wrap: anywhere }
 .duel:hover { background: var(--accent) }
 .duel.own-move { border-color: var(--primary) }
-.results .badge { white-space: normal }
+
+/* The outcome goes under the link if there's no room beside it. */
+.results li > div { flex-basis: 10rem }
+.results .badge { max-width: 100%; white-space: normal; overflow-wrap: anywhere }

@@ -40,7 +40,7 @@ pub view Shell(children: view()) in Layout {
         <NavLink to="/practice" icon={icons.paw_print}>"Practice"</NavLink>
         <NavLink to="/rules" icon={icons.book_open}>"Rules"</NavLink>
       </nav>
-      <div class="row end">
+      <div class="row end account">
         if @name is some(name) {
           <AccountButtons name={name}/>
         } else {
