@@ -5,7 +5,7 @@ import ../share/name { Name }
 import ../share/secrets { Verdict }
 import ./account { joined }
 import ./friends { friend_id }
-import ./hosting { start_duel, trio }
+import ./hosting { Trio, start_duel, trio }
 import ./main { play }
 import ./moves { bedtime_of, duel_that_ends, offer, strike_deal }
 import ./scores
@@ -194,5 +194,29 @@ test "a duel counts once for a host who also played in it" with scenarios {
     })
 
     expect group.hana.send(Server.scores.latest_results()).map(it => it.id) == ids.reversed()
+  })
+}
+
+// Tod gives up this many duels.
+fn win_for_pat(group: Trio, count: Int) {
+  for _ in 0..count {
+    id = start_duel(group)
+    strike_deal(group, id, [:cup])
+    group.tod.send(Server.moves.give_up(id))
+  }
+}
+
+test "the number of wins is on one line, on any phone" with scenarios, test_tabs {
+  set_time_limit(3m)
+  play(() => {
+    group = trio()
+    wins = each(12, 120)
+    win_for_pat(group, wins)
+    tab = group.pat.open_tab("/scores")
+    one_line = tab.bounding_box(css(".standings b", text: "0")).height
+    for width in 320..=430 {
+      tab.resize(width, 800)
+      expect tab.bounding_box(css(".standings b", text: "{wins}")).height < 1.5 * one_line
+    }
   })
 }
