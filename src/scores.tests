@@ -1,10 +1,10 @@
-import test_tabs { css }
+import test_tabs { BrowserTab, css }
 import server/scenarios { kill, start, wait }
 import ../share/bedtime { Bedtime }
 import ../share/name { Name }
 import ../share/secrets { Verdict }
-import ./account { joined }
-import ./friends { friend_id }
+import ./account { joined, joined_as }
+import ./friends { befriend, friend_id }
 import ./hosting { Trio, start_duel, trio }
 import ./main { play }
 import ./moves { bedtime_of, duel_that_ends, offer, strike_deal }
@@ -201,7 +201,7 @@ test "a duel counts once for a host who also played in it" with scenarios {
 fn win_for_pat(group: Trio, count: Int) {
   for _ in 0..count {
     id = start_duel(group)
-    strike_deal(group, id, [:cup])
+    strike_deal(group, id, [:dragon, :rocket])
     group.tod.send(Server.moves.give_up(id))
   }
 }
@@ -217,6 +217,31 @@ test "the number of wins is on one line, on any phone" with scenarios, test_tabs
     for width in 320..=430 {
       tab.resize(width, 800)
       expect tab.bounding_box(css(".standings b", text: "{wins}")).height < 1.5 * one_line
+    }
+  })
+}
+
+// Each match is one line of text, and none of it is cut off by its cell.
+fn expect_whole(tab: BrowserTab, cells: Str, number: Str) {
+  expect tab.bounding_boxes(css("{cells} :is({number})")).all(box => box.height < 25.0)
+  expect not tab.overflows_horizontally(css("{cells}:has({number})"))
+}
+
+test "no number in the scores is split or cut off, at any width, even beside the longest name"
+    with scenarios, test_tabs {
+  set_time_limit(3m)
+  play(() => {
+    name = "W".repeat(100)
+    (hana, pat, tod) = (joined("Hana"), joined_as(name, "pat"), joined("Tod"))
+    befriend(hana, pat)
+    befriend(hana, tod)
+    group = Trio { hana, pat, tod, pat_id: friend_id(hana, name), tod_id: friend_id(hana, "Tod") }
+    win_for_pat(group, each(5, 10, 120))
+    tab = group.tod.open_tab("/scores")
+    for width in 320..=1280 by 16 {
+      tab.resize(width, 1200)
+      expect_whole(tab, ".standings td", ".stickers + b, .figure")
+      expect_whole(tab, ".past td", ".figure")
     }
   })
 }

@@ -113,7 +113,7 @@ view PastDuels(past: List<PastDuel>) {
         "players" => <a class="row-link" href="/duels/{row.id}">{row.players}</a>
         "outcome" => <span class="badge" class.danger={row.is_meltdown}>{row.outcome}</span>
         "ended_at" => <RelativeTime at={row.ended_at} is_past={true}/>
-        else => "{@table.cell_text(row, field)}"
+        else => <span class="figure">"{@table.cell_text(row, field)}"</span>
       }
     }
   </data_table.Table>
