@@ -15,7 +15,7 @@
 
 ### What the screens show
 - A name never changes how the words around it read.
-- From 320 pixels wide up, no name that's allowed makes the page scroll sideways.
+- From 320 pixels wide up, no name that's allowed makes the page scroll sideways, and no number is split.
 - An offer is only ever sent in the order that its maker saw.
 - What a try says about sleep is true of that try, and tells you nothing that your screen of the real duel didn't.
 

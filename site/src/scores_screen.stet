@@ -44,7 +44,7 @@ view Standings(standings: List<Standing>) {
         "player.name" => <span class="row">
           <Avatar name={Str(standing.player.name)}/><b>{standing.player.name}</b>
         </span>
-        "wins" => <span>
+        "wins" => <span class="wins">
           <span class="stickers" aria-hidden="true">{"★".repeat(min(standing.wins, 10))}</span>
           <b>{standing.wins}</b>
         </span>
