@@ -92,4 +92,5 @@ A duel is *under way* once each player has made a move, by offering or accepting
 - In a toddler's try, the range of sleep, its gauge and the chances count only the sleep points that fit that night, each as likely as the others. If just one fits, the screen gives it, since the toddler could work it out. Everywhere else they count all of 32 to 44.
 - A try of a duel from before vetoes counts the counter-offers up to its starting point, so your last move may no longer be allowed.
 - On a phone, "Try the ending again" and the rematch both fit without scrolling sideways.
-- On a phone, the vetoes, the open offer and Accept are in view without scrolling, and Send offer stays in view while treats are being picked. If an offer comes while you're further down the screen, it's scrolled into view.
+- The smallest phone on which the vetoes, the open offer and Accept are sure to be in view without scrolling has 375 by 830 pixels for the page. That allows for four treats, a remark of 80 Ws, the warning of a claim, and names as long as "Christopher". A shorter offer fits a smaller phone, and longer names can take scrolling.
+- On a phone, Send offer stays in view while treats are being picked. If an offer comes while you're further down the screen, it's scrolled into view.

@@ -1,9 +1,11 @@
 // Scenes in which someone has an awkward name.
 import test_tabs { BoundingBox, BrowserTab, css }
 import server/scenarios { TestClient, wait }
+import ../share/bedtime { Remark }
 import ../share/name { reads_forward, visible }
 import ../share/secrets { deal_next, sample }
 import ./account { joined_as, signed_in }
+import ./duels { is_in_view }
 import ./friends { befriend }
 import ./main { play }
 import ./moves { offer }
@@ -209,4 +211,30 @@ test "no name makes any screen or dialog spill sideways, at any width" {
       }
     })
   })
+}
+
+test "Accept is in view on the smallest phone that NOTES.md gives, with the most above it" {
+  set_time_limit(2m)
+  play(() => {
+    players = pair("Christopher", "Christopher")
+    (eve, tod, id) = (copy players.eve, copy players.tod, players.start_duel())
+    remark = Remark.of("W".repeat(80)) else never
+
+    // A host who plays is told when they can leave, and later Tod is warned of a claim.
+    offer(tod, id, [:dragon, :rocket, :bunny, :bus], remark)
+    expect_accept_in_view(eve, id)
+    eve.send(Server.moves.accept(id, 1))
+    offer(eve, id, [:dragon, :bus, :twinkle, :rocket], remark)
+    wait(25h)
+    expect_accept_in_view(tod, id)
+  })
+}
+
+fn expect_accept_in_view(player: TestClient, id: Str) {
+  tab = player.open_tab("/")
+  tab.resize(375, 830)
+  tab.visit("/duels/{id}")
+  for target in [css("h1"), css(".vetoes"), css(".open-offer"), "Accept"] {
+    expect is_in_view(tab, target)
+  }
 }
