@@ -9,6 +9,11 @@ A bedtime bargaining duel. A host pairs two friends as parent and toddler, and t
 
 Create an account with the code that's mailed to you, which the server prints if it has no mail settings. Send someone your link from Friends, and host a duel. To try it alone, Practice has a computer opponent, and needs no account.
 
+## Limits
+- Two people with the same name are numbered only in Friends and in the host's form, and not if their names differ by an invisible character.
+- Duels that were called off can push played ones off the list of past duels, which has the latest 200.
+- A rematch can be started twice, once by a player and once by a host who doesn't play.
+
 ## What's proved
 A *move* is making an offer or accepting one, and a duel is *under way* once each player has moved. Its three *secrets* are the drowsiness of each treat, the parent's patience, and the point at which sleep comes.
 
@@ -37,12 +42,14 @@ For the game's rules (share/, src/finishing.stet):
 - Whatever moves are tried, in whatever order, a new duel has at most 16 offers.
 - A duel never goes on past its tenth treat. Until it ends, the player whose turn it is can always offer or accept, and nobody else counts as having the move.
 - Nobody wins by treats once patience has run out, and the toddler only wins by treats with ten of them, awake.
+- The chance of sleep comes to 0% only if a bundle reaches none of the sleep points that are left, and to 100% only if it reaches them all. The percentages between are only tested.
 - Giving up or claiming the win gives no treat, leaves no offer open and keeps the toddler's points.
 
 For trying the ending again (share/rewind.stet, src/rewinding.stet, site/src/retry.stet):
 - Both players of a duel that was won or lost can have a try. Nobody else can, and no other duel has one.
 - A try starts on your move, with the duel exactly as it stood before your last move. For a duel from before vetoes, only that it starts on your move is proved.
 - A try keeps your own secret. The other two are dealt again until they fit, which means that the real duel's treats would have had the same result. The fit is checked on every deal. That a deal which fits is found is only tested.
+- The sleep points that a toddler's try counts include the one that was dealt, and none that the night's yawns rule out. The parent's try counts all of 32 to 44. That every point which fits is counted, and that each is dealt as often, is only tested.
 - A try can't change the real duel, since no duel that has ended ever changes. Setting up its starting point and its numbers calls no server. That the button and the play that follows leave everyone's scores alone is only tested.
 
 For what people ask of the server (src/moves.stet, src/hosting.stet, src/duels.stet, src/friends.stet, src/access.stet):
@@ -78,7 +85,8 @@ Everything else, including:
 - **Lists and scores:** that the lists leave no duel out, how the scores are counted, and who wins there after a giving-up or a claim.
 - **Hosting and friends:** reopening a duel that's already going, and the labels of friends who have the same name.
 - **Waiting:** the time that a screen gives for calling off, the warning in the list of duels, and that warnings and buttons appear by themselves.
-- **Practice:** Teddy, that the screens begin a try from the proved point and numbers, and that a try is hidden once its session ends.
+- **Practice:** Teddy, that the screens begin a try from the proved point and numbers and show its sleep points, and that a try is hidden once its session ends.
+- **The screens:** that an offer is sent in the order that's shown, and that long names and large numbers fit. Layout is tested in Chromium, with the fonts that it has. That a name doesn't turn the words around it is tested against a model of how browsers order text.
 
 The tests include stale screens, moves at the same time, lost replies, crashes and restarts.
 
