@@ -88,7 +88,7 @@ A duel is *under way* once each player has made a move, by offering or accepting
 - Each player of a duel that was won or lost, however long ago, has "Try the ending again". A duel that's going on or was called off has none, and nor does an ordinary practice or a host who doesn't play.
 - A try is a practice, and replaces one that was going on without asking. Its screen names the real duel's players. Once it ends, the same button goes back to the same point. Start over and Swap roles lead to an ordinary practice.
 - A try is hidden once you've signed out or your session has ended, since it shows a real duel and your secret in it.
-- Teddy's number and the sleep point are dealt again for each try, as its screen says, among those with which the whole night would have gone as it did. The real ones stay secret. So the same treats in the same order end the same way, but Teddy may answer differently from the other player.
+- The real numbers stay secret, so Teddy's number and the sleep point are dealt again for each try, as its screen says, among those with which the whole night would have gone as it did. So the same treats in the same order end the same way, but Teddy may answer differently from the other player.
 - In a toddler's try, the range of sleep, its gauge and the chances count only the sleep points that fit that night, each as likely as the others. If just one fits, the screen gives it, since the toddler could work it out. Everywhere else they count all of 32 to 44.
 - A try of a duel from before vetoes counts the counter-offers up to its starting point, so your last move may no longer be allowed.
 - On a phone, "Try the ending again" and the rematch both fit without scrolling sideways.

@@ -25,6 +25,9 @@ h1 { letter-spacing: 0 }
 /* A duel's buttons stay beside its heading, even on a phone. */
 .duel-header { display: grid; grid-template-columns: minmax(0, 1fr) auto; overflow-wrap: anywhere }
 
+/* One letter of a name can be wider than its column, and is then cut off. */
+.shell > main { overflow-x: clip }
+
 /* A question may name someone. */
 dialog { overflow-wrap: anywhere }
 

@@ -137,7 +137,7 @@ fn is_inside(inner: BoundingBox, outer: BoundingBox) -> Bool {
 
 fn expect_to_fit(tab: BrowserTab, width: Int) {
   tab.resize(width, 800)
-  expect not tab.overflows_horizontally(css("html"))
+  expect not tab.overflows_horizontally(css("html, main"))
   bar = tab.bounding_box(css(".shell > header"))
   expect is_inside(tab.bounding_box(css(".brand")), bar)
   expect is_inside(tab.bounding_box(css("[aria-label='Sign out']")), BoundingBox {
@@ -207,8 +207,19 @@ test "no name makes any screen or dialog spill sideways, at any width" {
     tour(pair(name, name), tab => {
       for width in widths {
         expect_to_fit(tab, width)
-        expect not tab.overflows_horizontally(css("main, .card, .list, .standings, .past, dialog"))
+        expect not tab.overflows_horizontally(css(".card, .list, .standings, .past, dialog"))
       }
+    })
+  })
+}
+
+test "a letter that's wider than its column doesn't make the page scroll sideways" {
+  set_time_limit(3m)
+  play(() => {
+    name = "\u{1f469}" + "\u{1f3ff}".repeat(9)
+    tour(pair(name, name), tab => {
+      tab.resize(320, 800)
+      expect not tab.overflows_horizontally(css("html"))
     })
   })
 }
