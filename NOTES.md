@@ -1,8 +1,5 @@
 # Notes
 
-## Open questions
-- **Should a try's chance of sleep allow for a meltdown coming first?** The ticket counts only the sleep points, so the chance is that of reaching the sleep point, as in a real duel. If the night ended in a meltdown, the try can say "Sure to be asleep" of the offer that caused it, though that offer ends in a meltdown again.
-
 ## Rules that always hold
 ### Who may see and do what
 - A visitor can read how to play, practice, join and sign in.
@@ -17,7 +14,7 @@
 - A name never changes how the words around it read.
 - From 320 pixels wide up, no name that's allowed makes the page scroll sideways, and no number is split.
 - An offer is only ever sent in the order that its maker saw.
-- What a try says about sleep is true of that try, and tells you nothing that your screen of the real duel didn't.
+- A chance of sleep is the chance that the bundle's yawns reach the sleep point, whether or not a meltdown would come first. What a try says about the sleep point is true of that try, and tells you nothing that your screen of the real duel didn't.
 
 ### The duel
 - A duel's people and its secret numbers never change.

@@ -10,6 +10,7 @@ A bedtime bargaining duel. A host pairs two friends as parent and toddler, and t
 Create an account with the code that's mailed to you, which the server prints if it has no mail settings. Send someone your link from Friends, and host a duel. To try it alone, Practice has a computer opponent, and needs no account.
 
 ## Limits
+- A chance of sleep is the chance that the bundle's yawns reach the sleep point, and doesn't allow for a meltdown coming first. So a screen can say "Sure to be asleep" of an offer that ends in a meltdown, in a real duel or in a try.
 - Two people with the same name are numbered only in Friends and in the host's form, and not if their names differ by an invisible character.
 - Duels that were called off can push played ones off the list of past duels, which has the latest 200.
 - A rematch can be started twice, once by a player and once by a host who doesn't play.
@@ -91,7 +92,7 @@ Everything else, including:
 The tests include stale screens, moves at the same time, lost replies, crashes and restarts.
 
 ## Finding your way
-NOTES.md has the rules, and the questions that the brief left open. share/ is the game, which the server and the practice screen both use. src/ is the server, where state.stet has the data and access.stet says who may do what. The page starts in site/src/app.stet.
+NOTES.md has the rules. share/ is the game, which the server and the practice screen both use. src/ is the server, where state.stet has the data and access.stet says who may do what. The page starts in site/src/app.stet.
 
 The page uses Stet's look, data_table, sortable, dialog, toasts, avatar, icons and relative_time. It leaves out combobox, since a plain select is quicker for choosing among a few friends.
 
