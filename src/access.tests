@@ -2,10 +2,10 @@ import server/access_test { Customer }
 import server/scenarios { anonymous, wait }
 import server/two_worlds
 import ./account { joined, signed_in }
-import ./friends { befriend, friend_id }
-import ./hosting { trio }
-import ./moves { offer }
+import ./helpers/duel_steps { befriend, friend_id, offer, trio }
+import ./hosting
 import ./main { play }
+import ./moves
 import ./people { invited }
 
 // This fails if a user can see or change what's another's, or use what's only for staff. It finds

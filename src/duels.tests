@@ -3,9 +3,13 @@ import test_tabs { BrowserTab, css }
 import server/scenarios { TestClient, becomes_true, kill, start, wait }
 import ../share/secrets { Verdict }
 import ../share/treats { Treat }
-import ./hosting { hosted_by_pat, start_duel, trio }
+import ./helpers/duel_steps {
+  bedtime_of, duel_that_ends, haggle, hosted_by_pat, left_with_tod, offer, play_out, start_duel,
+  strike_deal, trio,
+}
+import ./hosting
 import ./main { play }
-import ./moves { bedtime_of, duel_that_ends, haggle, left_with_tod, offer, play_out, strike_deal }
+import ./moves
 
 with scenarios, test_tabs
 

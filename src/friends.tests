@@ -1,23 +1,10 @@
 import test_tabs { css, open_tab }
 import server/scenarios { TestClient, becomes_true, wait }
 import ./account { join_by_form, joined, joined_as, signed_in }
+import ./helpers/duel_steps { befriend, friend_id, link_of }
+import ./lobby
 import ./main { play }
 import ./people { invited }
-import ./lobby
-
-fn link_of(member: TestClient) -> Text {
-  if member.send(Server.friends.my_link()) is none { member.send(Server.friends.make_link()) }
-  member.send(Server.friends.my_link()) else panic("it has just been made")
-}
-
-pub fn befriend(member: TestClient, other: TestClient) {
-  other.send(Server.friends.add(link_of(member)))
-}
-
-pub fn friend_id(member: TestClient, name: Str) -> Text {
-  member.send(Server.friends.list()).first_where(it => Str(it.name) == name)?.id
-    else panic("no friend")
-}
 
 test "a newcomer has no friends yet, and a sign-out clears every tab" with scenarios, test_tabs {
   play(() => {

@@ -2,31 +2,9 @@ import tasks
 import server/scenarios { TestClient, anonymous, wait }
 import ./account { joined, signed_in }
 import ./duels
-import ./friends { befriend, friend_id }
+import ./helpers/duel_steps { Trio, befriend, friend_id, start_duel, trio }
 import ./main { play }
 import ./moves
-
-// Hana is a friend of both Pat and Tod, who aren't friends with each other.
-pub data Trio { hana: TestClient, pat: TestClient, tod: TestClient, pat_id: Text, tod_id: Text }
-
-pub fn trio() -> Trio {
-  (hana, pat, tod) = (joined("Hana"), joined("Pat"), joined("Tod"))
-  befriend(hana, pat)
-  befriend(hana, tod)
-  (pat_id, tod_id) = (friend_id(hana, "Pat"), friend_id(hana, "Tod"))
-  Trio { hana, pat, tod, pat_id, tod_id }
-}
-
-// Hana pairs Pat as the parent and Tod as the toddler. Returns the duel's id.
-pub fn start_duel(group: Trio) -> Text {
-  group.hana.send(Server.hosting.start(group.pat_id, group.tod_id)).id
-}
-
-// The same pairing, with Pat as its host.
-pub fn hosted_by_pat(group: Trio) -> Text {
-  befriend(group.pat, group.tod)
-  group.pat.send(Server.hosting.start(group.pat_id, group.tod_id)).id
-}
 
 test "each player gets their own secret, the host gets none, and others see nothing"
     with scenarios {

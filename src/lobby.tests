@@ -1,10 +1,11 @@
 import test_tabs { css }
 import server/scenarios { becomes_true, wait }
 import ./account { joined }
-import ./friends { befriend, friend_id }
-import ./hosting { start_duel, trio }
+import ./friends
+import ./helpers/duel_steps { befriend, duel_that_ends, friend_id, start_duel, strike_deal, trio }
+import ./hosting
 import ./main { play }
-import ./moves { duel_that_ends, offer, strike_deal }
+import ./moves
 
 with scenarios
 

@@ -2,8 +2,8 @@
 import test_tabs { css, open_tab }
 import server/scenarios { wait }
 import ../share/treats { Treat }
-import ./duels { tile, vetoes_on }
 import ./account { joined }  // so that stet eval has it
+import ./duels { tile, vetoes_on }
 
 // Starts the server and runs a scene. Put any settings that the server needs here, as in "LIMIT=5".
 pub fn play(scene: fn()) {

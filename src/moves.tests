@@ -8,63 +8,16 @@ import ../share/secrets { Drowsiness, Secrets, Verdict, deal_next, sample }
 import ../share/treats { Treat, minutes_for }
 import ./account { joined, signed_in }
 import ./duels
-import ./hosting { Trio, hosted_by_pat, start_duel, trio }
+import ./helpers/duel_steps {
+  Trio, bedtime_of, haggle, hosted_by_pat, left_with_tod, offer, play_out, start_duel, strike_deal,
+  trio,
+}
 import ./main { play }
 import ./people
 import ./scores
 import ./state { empty_state, put_duel }
 
 with scenarios
-
-pub fn bedtime_of(group: Trio, id: Str) -> Bedtime {
-  group.hana.send(Server.duels.show(id)).bedtime
-}
-
-// Makes an offer from a screen that's up to date.
-pub fn offer(player: TestClient, id: Str, treats: Bundle, remark: Remark = "") {
-  seen = player.send(Server.duels.show(id)).bedtime.move_count()
-  player.send(Server.moves.propose(id, seen, treats, remark))
-}
-
-// Has whoever's turn it is offer these treats, and the other accept them.
-pub fn strike_deal(group: Trio, id: Str, treats: Bundle) {
-  count = bedtime_of(group, id).offers.size
-  players = [copy group.tod, copy group.pat]
-  offer(players[count % 2], id, treats)
-  players[1 - count % 2].send(Server.moves.accept(id, count + 1))
-}
-
-// Agrees on one treat at a time, in this order and then again, until the duel ends.
-pub fn play_out(group: Trio, id: Str, treats: [Treat]) {
-  for treat in treats + treats {
-    if bedtime_of(group, id).ending is none { strike_deal(group, id, [treat]) }
-  }
-}
-
-// The players pool their secrets to find treats that end a duel this way whatever the sleep point
-// is. If a deal has none, they call it off and try another. Returns the duel's id.
-pub fn duel_that_ends(group: Trio, verdict: Verdict) -> Text {
-  var rng = random.new(1)
-  loop {
-    id = start_duel(group)
-    :parent(patience) = group.pat.send(Server.duels.show(id)).seat else never
-    :toddler(drowsiness) = group.tod.send(Server.duels.show(id)).seat else never
-    extremes = [32, 44].map(sleep_point => Secrets { drowsiness, patience, sleep_point })
-    for plan in List.filled_by(50, _ => rng.sample(Treat.all, 5)) {
-      if extremes.all(hidden => verdict_of(hidden, plan + plan) == verdict) {
-        play_out(group, id, plan)
-        return id
-      }
-    }
-
-    group.hana.send(Server.moves.call_off(id))
-  }
-}
-
-fn verdict_of(hidden: Secrets, treats: [Treat]) -> Verdict? {
-  var given = List<Treat>()
-  hidden.give(edit given, treats)
-}
 
 test "the server judges a duel by the numbers that it showed the players" {
   play(() => {
@@ -403,14 +356,6 @@ test "if nobody has moved, a host who plays waits 24 hours from the start" {
   })
 }
 
-// Has whoever's turn it is offer the cup, this many times.
-pub fn haggle(group: Trio, id: Str, offers: Int) {
-  players = [copy group.tod, copy group.pat]
-  for _ in 0..offers {
-    offer(players[bedtime_of(group, id).offers.size % 2], id, [:cup])
-  }
-}
-
 // Tod's, and then Pat's.
 fn vetoes(group: Trio, id: Str) -> List<Int> {
   Side.all.map(side => bedtime_of(group, id).vetoes_left(side))
@@ -519,15 +464,6 @@ test "a duel that was saved with 60 offers goes on, with no vetoes and no callin
 }
 
 const cant_claim = "You can't claim the win now, so the duel goes on."
-
-// Pat accepts three treats, and makes an offer at 20:00 on Monday. Returns the duel's id.
-pub fn left_with_tod(group: Trio) -> Text {
-  id = start_duel(group)
-  strike_deal(group, id, [:cup, :bus, :bunny])
-  wait(11h)
-  offer(group.pat, id, [:drop])
-  id
-}
 
 test "only the waiting player can claim the win, and only after 72 hours" {
   play(() => {

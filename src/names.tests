@@ -6,10 +6,11 @@ import ../share/name { reads_forward, visible }
 import ../share/secrets { deal_next, sample }
 import ./account { joined_as, signed_in }
 import ./duels { is_in_view }
-import ./friends { befriend }
-import ./main { play }
-import ./moves { offer }
+import ./friends
+import ./helpers/duel_steps { befriend, offer, start_duel }
 import ./hosting
+import ./main { play }
+import ./moves
 
 with scenarios, test_tabs
 

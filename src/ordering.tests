@@ -3,9 +3,8 @@ import test_tabs { BoundingBox, BrowserTab, css, open_tab }
 import server/scenarios
 import ../share/secrets { deal_next, sample }
 import ./duels { pick, tile }
-import ./hosting { start_duel, trio }
+import ./helpers/duel_steps { bedtime_of, start_duel, strike_deal, trio }
 import ./main { play }
-import ./moves { bedtime_of, strike_deal }
 
 with scenarios, test_tabs
 

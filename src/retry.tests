@@ -6,10 +6,12 @@ import ../share/secrets { deal_next, sample }
 import ../share/treats { Treat }
 import ./account { joined, joined_as, sign_in_by_form, signed_in }
 import ./duels { is_in_view, longest_remark, on_phone, pick, tile, vetoes_on }
-import ./friends { befriend, friend_id }
-import ./hosting { Trio, hosted_by_pat, start_duel, trio }
+import ./helpers/duel_steps {
+  befriend, friend_id, given_up_by_pat, haggle, hosted_by_pat, offer, start_duel, strike_deal, trio,
+}
+import ./hosting
 import ./main { play }
-import ./moves { haggle, offer, strike_deal }
+import ./moves
 import ./people
 
 with scenarios, test_tabs
@@ -25,17 +27,6 @@ fn try_of(player: TestClient, id: Str) -> BrowserTab {
 fn score_on(tab: BrowserTab) -> List<Text> { tab.texts(css(".score dd")) }
 fn offer_on(tab: BrowserTab) -> List<Text> { tab.texts(css(".open-offer :is(h2, q, strong)")) }
 fn story_on(tab: BrowserTab) -> List<Text> { tab.texts(css(".history small")) }
-
-// Returns the duel's id.
-fn given_up_by_pat(group: Trio) -> Text {
-  deal_next(sample(patience: 30, sleep_point: 40))
-  id = start_duel(group)
-  strike_deal(group, id, [:cup, :bus, :bunny])
-  offer(group.pat, id, [:dragon], "Last one")
-  offer(group.tod, id, [:drop])
-  group.pat.send(Server.moves.give_up(id))
-  id
-}
 
 test "the toddler goes back to the offer that they countered, with the same yawns" {
   play(() => {

@@ -4,10 +4,12 @@ import ../share/bedtime { Bedtime }
 import ../share/name { Name }
 import ../share/secrets { Verdict }
 import ./account { joined, joined_as }
-import ./friends { befriend, friend_id }
-import ./hosting { Trio, start_duel, trio }
+import ./helpers/duel_steps {
+  Trio, bedtime_of, befriend, duel_that_ends, friend_id, offer, start_duel, strike_deal, trio,
+}
+import ./hosting
 import ./main { play }
-import ./moves { bedtime_of, duel_that_ends, offer, strike_deal }
+import ./moves
 import ./scores
 import ./state { People, empty_state }
 

@@ -3,10 +3,8 @@ import json
 import server/scenarios { Reply, wait }
 import server/two_worlds
 import ../share/secrets { Drowsiness, deal_next, sample }
-import ./friends { friend_id }
-import ./hosting { Trio, trio }
+import ./helpers/duel_steps { Trio, friend_id, offer, strike_deal, trio }
 import ./main { play }
-import ./moves { offer, strike_deal }
 import ./people { invited }
 
 with scenarios

@@ -1,0 +1,131 @@
+// The people in a scene, and what they ask of the server.
+import random
+import server/scenarios { TestClient, wait }
+import ../../share/bedtime { Bedtime, Bundle, Remark }
+import ../../share/secrets { Secrets, Verdict, deal_next, sample }
+import ../../share/treats { Treat }
+import ../account { joined }
+import ../duels
+import ../friends
+import ../hosting
+import ../moves
+
+// ## People
+
+pub fn link_of(member: TestClient) -> Text {
+  if member.send(Server.friends.my_link()) is none { member.send(Server.friends.make_link()) }
+  member.send(Server.friends.my_link()) else panic("it has just been made")
+}
+
+pub fn befriend(member: TestClient, other: TestClient) {
+  other.send(Server.friends.add(link_of(member)))
+}
+
+pub fn friend_id(member: TestClient, name: Str) -> Text {
+  member.send(Server.friends.list()).first_where(it => Str(it.name) == name)?.id
+    else panic("no friend")
+}
+
+// Hana is a friend of both Pat and Tod, who aren't friends with each other.
+pub data Trio { hana: TestClient, pat: TestClient, tod: TestClient, pat_id: Text, tod_id: Text }
+
+pub fn trio() -> Trio {
+  (hana, pat, tod) = (joined("Hana"), joined("Pat"), joined("Tod"))
+  befriend(hana, pat)
+  befriend(hana, tod)
+  (pat_id, tod_id) = (friend_id(hana, "Pat"), friend_id(hana, "Tod"))
+  Trio { hana, pat, tod, pat_id, tod_id }
+}
+
+// ## Starting and playing
+
+// Hana pairs Pat as the parent and Tod as the toddler. Returns the duel's id.
+pub fn start_duel(group: Trio) -> Text {
+  group.hana.send(Server.hosting.start(group.pat_id, group.tod_id)).id
+}
+
+// The same pairing, with Pat as its host.
+pub fn hosted_by_pat(group: Trio) -> Text {
+  befriend(group.pat, group.tod)
+  group.pat.send(Server.hosting.start(group.pat_id, group.tod_id)).id
+}
+
+pub fn bedtime_of(group: Trio, id: Str) -> Bedtime {
+  group.hana.send(Server.duels.show(id)).bedtime
+}
+
+// Makes an offer from a screen that's up to date.
+pub fn offer(player: TestClient, id: Str, treats: Bundle, remark: Remark = "") {
+  seen = player.send(Server.duels.show(id)).bedtime.move_count()
+  player.send(Server.moves.propose(id, seen, treats, remark))
+}
+
+// Has whoever's turn it is offer these treats, and the other accept them.
+pub fn strike_deal(group: Trio, id: Str, treats: Bundle) {
+  count = bedtime_of(group, id).offers.size
+  players = [copy group.tod, copy group.pat]
+  offer(players[count % 2], id, treats)
+  players[1 - count % 2].send(Server.moves.accept(id, count + 1))
+}
+
+// Has whoever's turn it is offer the cup, this many times.
+pub fn haggle(group: Trio, id: Str, offers: Int) {
+  players = [copy group.tod, copy group.pat]
+  for _ in 0..offers {
+    offer(players[bedtime_of(group, id).offers.size % 2], id, [:cup])
+  }
+}
+
+// Agrees on one treat at a time, in this order and then again, until the duel ends.
+pub fn play_out(group: Trio, id: Str, treats: [Treat]) {
+  for treat in treats + treats {
+    if bedtime_of(group, id).ending is none { strike_deal(group, id, [treat]) }
+  }
+}
+
+// ## Duels that are ready to use
+
+// Pat accepts three treats, and makes an offer at 20:00 on Monday. Returns the duel's id.
+pub fn left_with_tod(group: Trio) -> Text {
+  id = start_duel(group)
+  strike_deal(group, id, [:cup, :bus, :bunny])
+  wait(11h)
+  offer(group.pat, id, [:drop])
+  id
+}
+
+// Returns the duel's id.
+pub fn given_up_by_pat(group: Trio) -> Text {
+  deal_next(sample(patience: 30, sleep_point: 40))
+  id = start_duel(group)
+  strike_deal(group, id, [:cup, :bus, :bunny])
+  offer(group.pat, id, [:dragon], "Last one")
+  offer(group.tod, id, [:drop])
+  group.pat.send(Server.moves.give_up(id))
+  id
+}
+
+// The players pool their secrets to find treats that end a duel this way whatever the sleep point
+// is. If a deal has none, they call it off and try another. Returns the duel's id.
+pub fn duel_that_ends(group: Trio, verdict: Verdict) -> Text {
+  var rng = random.new(1)
+  loop {
+    id = start_duel(group)
+    :parent(patience) = group.pat.send(Server.duels.show(id)).seat else never
+    :toddler(drowsiness) = group.tod.send(Server.duels.show(id)).seat else never
+    extremes = [32, 44].map(sleep_point => Secrets { drowsiness, patience, sleep_point })
+    for plan in List.filled_by(50, _ => rng.sample(Treat.all, 5)) {
+      if extremes.all(hidden => verdict_of(hidden, plan + plan) == verdict) {
+        play_out(group, id, plan)
+        return id
+      }
+    }
+
+    group.hana.send(Server.moves.call_off(id))
+  }
+}
+
+fn verdict_of(hidden: Secrets, treats: [Treat]) -> Verdict? {
+  var given = List<Treat>()
+  hidden.give(edit given, treats)
+}
