@@ -7,17 +7,15 @@ import ./helpers/duel_steps {
   bedtime_of, duel_that_ends, haggle, hosted_by_pat, left_with_tod, offer, play_out, start_duel,
   strike_deal, trio,
 }
+import ./helpers/screens {
+  exits_on, gauge_on, is_in_view, longest_remark, offered_treats_on, on_phone, pick, picture_on,
+  score_on, story_on, tile, vetoes_on,
+}
 import ./hosting
 import ./main { play }
 import ./moves
 
 with scenarios, test_tabs
-
-pub fn tile(treat: Treat) -> Text { css("[data-treat={treat.name}]") }
-
-pub fn pick(tab: BrowserTab, treats: [Treat]) {
-  for treat in treats { tab.click(tile(treat)) }
-}
 
 test "an offer is countered and the counter accepted, while the host watches" {
   play(() => {
@@ -33,7 +31,7 @@ test "an offer is countered and the counter accepted, while the host watches" {
     tod.click("“Pleeease?”")
     tod.click("Send offer")
     wait(2s)
-    expect pat.texts(css(".open-offer strong")) == ["The Blue Cup", "Wheels on the Bus"]
+    expect offered_treats_on(pat) == ["The Blue Cup", "Wheels on the Bus"]
     expect hana.is_visible("Tod offers") and hana.texts(css(".open-offer q")) == ["Pleeease?"]
     expect not hana.is_visible("Accept") and not tod.is_visible("Accept")
 
@@ -96,10 +94,11 @@ test "each player's meter and forecast come from their own secret" {
     expect pat.is_visible("{patience - 7} of {patience} minutes of patience left")
     expect pat.texts(css(".forecast span"))
       == shared + ["Leaves {patience - 12} minutes of patience"]
-    expect gauge(pat).contains(" {100 * (patience - 7) / patience}%")
+    expect gauge_on(pat, "filled").contains(" {100 * (patience - 7) / patience}%")
 
     (tod, so_far) = (group.tod.open_tab("/duels/{id}"), Int(yawns[0] + yawns[7]))
-    expect tod.is_visible("{so_far} yawns so far") and gauge(tod).contains(" {100 * so_far / 44}%")
+    expect tod.is_visible("{so_far} yawns so far")
+      and gauge_on(tod, "filled").contains(" {100 * so_far / 44}%")
     expect tod.texts(css(".forecast span"))
       == shared + ["Still awake at {so_far + yawns[3] + yawns[5]} yawns"]
 
@@ -107,8 +106,6 @@ test "each player's meter and forecast come from their own secret" {
     expect hana.texts(css(".forecast span")) == shared and hana.count(css(".gauge")) == 0
   })
 }
-
-fn gauge(tab: BrowserTab) -> Text { tab.attribute(css(".gauge .filled"), "style") else "" }
 
 test "the score, the stars and the clock count only what was accepted" {
   play(() => {
@@ -118,10 +115,10 @@ test "the score, the stars and the clock count only what was accepted" {
     strike_deal(group, id, [:dragon, :cup, :bus])
     offer(group.tod, id, [:drop])
     tab = group.pat.open_tab("/duels/{id}")
-    expect tab.texts(css(".score dd")) == ["3 of 10", "10"]
+    expect score_on(tab) == ["3 of 10", "10"]
     expect tab.count(css(".star")) == 10 and tab.count(css(".star.lit")) == 3
     expect tab.attribute(css(".minute-hand"), "transform") == "rotate(60)"
-    expect tab.name_of(css(".bedroom")) == "At 8:10, the toddler is wide awake."
+    expect picture_on(tab) == "At 8:10, the toddler is wide awake."
   })
 }
 
@@ -133,8 +130,7 @@ test "the story so far has each answered offer, newest first" {
     strike_deal(group, id, [:bunny, :bus])
     offer(group.tod, id, [:drop])
     tab = group.hana.open_tab("/duels/{id}")
-    expect tab.texts(css(".history small"))
-      == ["Pat's offer · accepted", "Tod's offer · turned down"]
+    expect story_on(tab) == ["Pat's offer · accepted", "Tod's offer · turned down"]
     expect tab.texts(css(".history li p")) == ["Brave Bunny → Wheels on the Bus", "The Blue Cup"]
     expect tab.texts(css(".history q")) == ["Pleeease?"] and tab.count(css("del")) == 0
   })
@@ -166,7 +162,7 @@ test "Accept on a screen that's behind doesn't take the newer offer, and says wh
     offer(group.tod, id, [:dragon])
     refusal = "That isn't the latest offer, so it can't be accepted."
     expect becomes_true(5s, () => laptop.is_visible(refusal))
-    expect laptop.texts(css(".open-offer strong")) == ["The Long Dragon"]
+    expect offered_treats_on(laptop) == ["The Long Dragon"]
     expect bedtime_of(group, id).given.is_empty()
   })
 }
@@ -201,18 +197,16 @@ test "a player calls a duel off, once they're sure, and the other is told who di
     pat.click("Call off")
     pat.click("Call it off")
     expect becomes_true(2s, () => tod.is_visible("Pat called it off."))
-    expect tod.texts(css(".history small")) == ["Tod's offer · never answered"]
+    expect story_on(tod) == ["Tod's offer · never answered"]
   })
 }
-
-fn exits_on(tab: BrowserTab) -> List<Text> { tab.texts(css(".exits button")) }
 
 test "a player gives up once they've been told the cost, and a rematch follows as usual" {
   play(() => {
     group = trio()
     id = start_duel(group)
     offer(group.tod, id, [:cup, :bus, :bunny])
-    tabs = [copy group.hana, copy group.pat, copy group.tod].map(it => it.open_tab("/duels/{id}"))
+    tabs = group.everyone().map(it => it.open_tab("/duels/{id}"))
     [hana, pat, _] = tabs else never
     expect tabs.map(exits_on) == [["Call off"], ["Call off"], ["Call off"]]
     pat.click("Accept")
@@ -229,7 +223,7 @@ test "a player gives up once they've been told the cost, and a rematch follows a
     wait(2s)
     for tab in tabs {
       expect tab.is_visible("Pat gave up. Tod wins!") and exits_on(tab).is_empty()
-      expect tab.texts(css(".score dd")) == ["3 of 10", "8"] and tab.count(css(".no-exit")) == 0
+      expect score_on(tab) == ["3 of 10", "8"] and tab.count(css(".no-exit")) == 0
     }
 
     hana.click("Swap roles and play again")
@@ -293,7 +287,7 @@ test "after a day, both players are told when the win can be claimed, there and 
     id = left_with_tod(group)
     wait(23h + 59m)
     address = each(Text("/"), "/duels/{id}")
-    tabs = [copy group.hana, copy group.pat, copy group.tod].map(it => it.open_tab(address))
+    tabs = group.everyone().map(it => it.open_tab(address))
     wait(55s)
     expect tabs.all(tab => warnings_on(tab).is_empty())
     wait(6s)
@@ -314,7 +308,7 @@ test "Claim the win appears by itself after 72 hours, and asks first" {
     group = trio()
     id = left_with_tod(group)
     wait(71h + 59m)
-    tabs = [copy group.hana, copy group.pat, copy group.tod].map(it => it.open_tab("/duels/{id}"))
+    tabs = group.everyone().map(it => it.open_tab("/duels/{id}"))
     [_, pat, _] = tabs else never
     wait(55s)
     expect not pat.is_visible("Claim the win")
@@ -341,7 +335,7 @@ test "nobody is told of a time for claiming until the duel is under way" {
     id = start_duel(group)
     offer(group.tod, id, [:cup])
     wait(168h)
-    for player in [copy group.pat, copy group.tod] {
+    for player in group.players() {
       tab = player.open_tab("/duels/{id}")
       expect warnings_on(tab).is_empty() and exits_on(tab) == ["Call off"]
       tab.click("Duels")
@@ -363,7 +357,7 @@ test "each ending names the right winner, and has its own picture" {
     expect tab.has_text(css(".finale"), "{played.minutes()} minutes")
     last_treat = played.given[played.given.size - 1]
     expect verdict is :still_awake or tab.has_text(css(".finale"), "“{last_treat.title}”")
-    expect tab.is_visible(headline) and tab.name_of(css(".bedroom")).ends_with(picture)
+    expect tab.is_visible(headline) and picture_on(tab).ends_with(picture)
     expect not tab.is_visible("Send offer")
   })
 }
@@ -399,12 +393,10 @@ test "the forecasts warn of sleep and of a meltdown" {
     expect becomes_true(2s, () => tod.is_visible("Sure to be asleep by 49 yawns"))
     pat = group.pat.open_tab("/duels/{id}")
     expect pat.is_visible("A meltdown, unless they nod off first")
-    expect tod.name_of(css(".bedroom")).ends_with("yawning.")
-    expect pat.name_of(css(".bedroom")).ends_with("wide awake.")
+    expect picture_on(tod).ends_with("yawning.")
+    expect picture_on(pat).ends_with("wide awake.")
   })
 }
-
-pub fn vetoes_on(tab: BrowserTab) -> Text { tab.texts(css(".vetoes span")).join(" ") }
 
 test "a counter-offer that's sent twice spends one veto, as all three see, even after a restart" {
   set_time_limit(2m)
@@ -424,10 +416,10 @@ test "a counter-offer that's sent twice spends one veto, as all three see, even 
     offer(group.tod, id, [:bunny])
 
     for _ in 0..2 {
-      for person in [copy group.hana, copy group.pat, copy group.tod] {
+      for person in group.everyone() {
         tab = person.open_tab("/duels/{id}")
         expect vetoes_on(tab) == "Pat 2 vetoes Tod 3 vetoes"
-        expect tab.texts(css(".score dd")) == ["1 of 10", "1"]
+        expect score_on(tab) == ["1 of 10", "1"]
         tab.close()
       }
 
@@ -484,22 +476,6 @@ test "a tab in the background says when it's the player's move" {
     expect becomes_true(1m, () => pat.title() == "Your move · Pat puts Tod to bed")
   })
 }
-
-pub fn on_phone(person: TestClient, id: Str) -> BrowserTab {
-  tab = person.open_tab("/")
-  tab.resize(390, 800)
-  tab.visit("/duels/{id}")
-  tab
-}
-
-// Whether all of it is between the bar at the top and the one at the bottom.
-pub fn is_in_view(tab: BrowserTab, target: Str) -> Bool {
-  (box, brand) = (tab.bounding_box(target), tab.bounding_box(css(".brand")))
-  box.y >= brand.y + brand.height and box.y + box.height <= tab.bounding_box(css("nav")).y
-}
-
-pub const longest_remark =
-  "This is the very last one, and I really do mean it this time, so lie down please"
 
 test "on a phone, the vetoes, the offer and Accept are on the first screen, and Send offer follows the picking" {
   play(() => {

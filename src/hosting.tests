@@ -37,7 +37,7 @@ test "two friends who start the same pairing at once get one duel" with scenario
   play(() => {
     group = trio()
     befriend(group.pat, group.tod)
-    players = [copy group.pat, copy group.tod]
+    players = group.players()
     starting = Server.hosting.start(group.pat_id, group.tod_id)
     simulate(only: [], () => {
       started = tasks.map_index(players.size, i => players[i].send(starting))

@@ -3,6 +3,7 @@ import server/scenarios { becomes_true, wait }
 import ./account { joined }
 import ./friends
 import ./helpers/duel_steps { befriend, duel_that_ends, friend_id, start_duel, strike_deal, trio }
+import ./helpers/screens { results_on }
 import ./hosting
 import ./main { play }
 import ./moves
@@ -86,7 +87,6 @@ test "someone who was away sees how their latest three duels ended" with test_ta
     group = trio()
     for _ in 0..3 { group.hana.send(Server.moves.call_off(start_duel(group))) }
     _ = duel_that_ends(group, :asleep)
-    expect group.tod.open_tab("/").texts(css(".results .badge"))
-      == ["Pat won", "Called off", "Called off"]
+    expect results_on(group.tod.open_tab("/")) == ["Pat won", "Called off", "Called off"]
   })
 }

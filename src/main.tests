@@ -1,9 +1,10 @@
 // Scenes run the real main on a simulated network, disk and clock.
 import test_tabs { css, open_tab }
 import server/scenarios { wait }
+import ../share/bedtime { Side }
 import ../share/treats { Treat }
 import ./account { joined }  // so that stet eval has it
-import ./duels { tile, vetoes_on }
+import ./helpers/screens { play_to_end, score_on, tile, vetoes_on }
 
 // Starts the server and runs a scene. Put any settings that the server needs here, as in "LIMIT=5".
 pub fn play(scene: fn()) {
@@ -21,23 +22,12 @@ pub fn play(scene: fn()) {
 test "a visitor plays a practice duel to its end, on either side" with scenarios, test_tabs {
   play(() => {
     tab = open_tab("/practice")
-    (side, other) = each(("toddler", "parent"), ("parent", "toddler"))
-    tab.click("Be the {side}")
-    while tab.count(css(".finale")) == 0 {
-      expect tab.has_text(tile(:cup), "yawn") == (side == "toddler")
-      if tab.is_visible("Accept") {
-        tab.click("Accept")
-      } else if Treat.all.first_where(it => tab.is_enabled(tile(it))) is some(treat) {
-        tab.click(tile(treat))
-        tab.click("Send offer")
-      }
-
-      wait(3s)
-    }
-
+    (side, other) = each((Side.toddler, "parent"), (Side.parent, "toddler"))
+    tab.click("Be the {side.name}")
+    play_to_end(tab, side)
     tab.click("Swap roles and play again")
     expect tab.is_visible("You're the {other}. This is only practice.")
-    expect tab.texts(css(".score dd")) == ["0 of 10", "0"]
+    expect score_on(tab) == ["0 of 10", "0"]
   })
 }
 

@@ -241,7 +241,7 @@ test "a duel goes on with the same secrets after a restart and a day's break" {
     group = trio()
     id = start_duel(group)
     offer(group.tod, id, [:cup])
-    players = [copy group.pat, copy group.tod]
+    players = group.players()
     before = players.map(player => player.send(Server.duels.show(id)))
     kill()
     wait(24h)
@@ -281,7 +281,7 @@ test "once a duel is under way, only a host who doesn't play can call it off" {
     group = trio()
     id = start_duel(group)
     strike_deal(group, id, [:cup, :bus, :bunny])
-    for player in [copy group.pat, copy group.tod] {
+    for player in group.players() {
       expect player.send(Server.moves.call_off(id)) fails e and e.message == cant_call_off
     }
 
@@ -296,7 +296,7 @@ test "until the parent has moved, nobody can give up, and any of the three can c
     group = trio()
     id = start_duel(group)
     offer(group.tod, id, [:cup])
-    for player in [copy group.pat, copy group.tod] {
+    for player in group.players() {
       expect player.send(Server.moves.give_up(id)) fails e and e.message.contains("made a move")
     }
 
@@ -317,7 +317,7 @@ test "a parent who hosts can't get another deal" {
 
     offer(group.tod, id, [:cup])
     offer(group.pat, id, [:bus])
-    for player in [copy group.pat, copy group.tod] {
+    for player in group.players() {
       expect player.send(Server.moves.call_off(id)) fails e and e.message == cant_call_off
     }
 
@@ -333,7 +333,7 @@ test "a player who has been kept waiting for 24 hours can call it off, and the o
     wait(11h)  // It's now 20:00 on Monday.
     offer(group.pat, id, [:bus])
     wait(23h + 59m)
-    for player in [copy group.pat, copy group.tod] {
+    for player in group.players() {
       expect player.send(Server.moves.call_off(id)) fails e and e.message == cant_call_off
     }
 
@@ -498,7 +498,7 @@ test "until the win is claimed, the late player can move or give up, and the oth
       (copy group.pat, Server.moves.call_off(id), some(Ending.called_off)),
     )
     player.send(move)
-    for claimant in [copy group.pat, copy group.tod] {
+    for claimant in group.players() {
       expect claimant.send(Server.moves.claim_win(id)) fails e and e.kind is :invalid
     }
 

@@ -5,9 +5,9 @@ import ../share/bedtime { Remark }
 import ../share/name { reads_forward, visible }
 import ../share/secrets { deal_next, sample }
 import ./account { joined_as, signed_in }
-import ./duels { is_in_view }
 import ./friends
-import ./helpers/duel_steps { befriend, offer, start_duel }
+import ./helpers/duel_steps { befriend, offer }
+import ./helpers/screens { is_in_view }
 import ./hosting
 import ./main { play }
 import ./moves

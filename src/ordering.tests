@@ -2,13 +2,11 @@
 import test_tabs { BoundingBox, BrowserTab, css, open_tab }
 import server/scenarios
 import ../share/secrets { deal_next, sample }
-import ./duels { pick, tile }
 import ./helpers/duel_steps { bedtime_of, start_duel, strike_deal, trio }
+import ./helpers/screens { offered_treats_on, pick, tile }
 import ./main { play }
 
 with scenarios, test_tabs
-
-fn sent_on(tab: BrowserTab) -> List<Text> { tab.texts(css(".open-offer strong")) }
 
 test "a treat that's been moved is sent where it's shown, whether or not it's been dropped" {
   set_time_limit(2m)
@@ -24,7 +22,7 @@ test "a treat that's been moved is sent where it's shown, whether or not it's be
     tod.press("left")
     if each(false, true) { tod.press("space") }
     tod.click("Send offer")
-    expect sent_on(tod) == ["The Blue Cup", "The Long Dragon", "Wheels on the Bus"]
+    expect offered_treats_on(tod) == ["The Blue Cup", "The Long Dragon", "Wheels on the Bus"]
     expect is_practice or bedtime_of(group, id).offers[0].treats == [:cup, :dragon, :bus]
   })
 }
@@ -95,6 +93,6 @@ test "however a bundle is handled and sent, the offer has the order that was on 
       :enter_in_field => tab.press_in("Say something", "enter")
     }
 
-    expect sent_on(tab) == seen
+    expect offered_treats_on(tab) == seen
   })
 }

@@ -5,9 +5,12 @@ import ../share/bedtime { Bundle }
 import ../share/secrets { deal_next, sample }
 import ../share/treats { Treat }
 import ./account { joined, joined_as, sign_in_by_form, signed_in }
-import ./duels { is_in_view, longest_remark, on_phone, pick, tile, vetoes_on }
 import ./helpers/duel_steps {
   befriend, friend_id, given_up_by_pat, haggle, hosted_by_pat, offer, start_duel, strike_deal, trio,
+}
+import ./helpers/screens {
+  again, gauge_on, is_in_view, longest_remark, offer_on, on_phone, pick, play_to_end, score_on,
+  story_on, tile, try_of, vetoes_on,
 }
 import ./hosting
 import ./main { play }
@@ -15,18 +18,6 @@ import ./moves
 import ./people
 
 with scenarios, test_tabs
-
-const again = "Try the ending again"
-
-fn try_of(player: TestClient, id: Str) -> BrowserTab {
-  tab = player.open_tab("/duels/{id}")
-  tab.click(again)
-  tab
-}
-
-fn score_on(tab: BrowserTab) -> List<Text> { tab.texts(css(".score dd")) }
-fn offer_on(tab: BrowserTab) -> List<Text> { tab.texts(css(".open-offer :is(h2, q, strong)")) }
-fn story_on(tab: BrowserTab) -> List<Text> { tab.texts(css(".history small")) }
 
 test "the toddler goes back to the offer that they countered, with the same yawns" {
   play(() => {
@@ -141,11 +132,11 @@ test "playing a try to its end changes neither the real duel nor the scores" {
   play(() => {
     group = trio()
     id = given_up_by_pat(group)
-    people = [copy group.hana, copy group.pat, copy group.tod]
+    people = group.everyone()
     earlier = people.map(it => records_of(it, id))
     (pat, tod) = (try_of(group.pat, id), try_of(group.tod, id))
-    play_to_end(pat)
-    play_to_end(tod)
+    play_to_end(pat, :parent)
+    play_to_end(tod, :toddler)
     expect people.map(it => records_of(it, id)) == earlier
     for person in people {
       tab = person.open_tab("/duels/{id}")
@@ -159,7 +150,7 @@ test "playing a try to its end changes neither the real duel nor the scores" {
       and story_on(tod).is_empty()
       and offer_on(tod).is_empty()
     expect vetoes_on(tod) == "Tod 3 vetoes Teddy 3 vetoes"
-    play_to_end(tod)
+    play_to_end(tod, :parent)
     expect not tod.is_visible(again)
   })
 }
@@ -175,19 +166,6 @@ fn records_of(person: TestClient, id: Str) -> List<Text> {
 
   tab.close()
   screens
-}
-
-fn play_to_end(tab: BrowserTab) {
-  while tab.count(css(".finale")) == 0 {
-    if tab.is_visible("Accept") {
-      tab.click("Accept")
-    } else if Treat.all.first_where(it => tab.is_enabled(tile(it))) is some(treat) {
-      tab.click(tile(treat))
-      tab.click("Send offer")
-    }
-
-    wait(3s)
-  }
 }
 
 test "a host who played has a try, which replaces their practice until they start over" {
@@ -360,7 +338,7 @@ test "a try gives the sleep point if only one fits, and the parent's try keeps t
     strike_deal(group, id, [:dragon, :boat, :cup])
     tod = try_of(group.tod, id)
     expect tod.has_text(css(".secret"), "You'll nod off at 34 yawns.")
-    expect tod.attribute(css(".gauge .filled"), "style") == "width: 50%;"
+    expect gauge_on(tod, "filled") == "width: 50%;"
     pat = try_of(group.pat, id)
     expect pat.has_text(css(".secret"), "They'll nod off somewhere from 32 to 44 yawns")
 

@@ -7,6 +7,7 @@ import ./account { joined, joined_as }
 import ./helpers/duel_steps {
   Trio, bedtime_of, befriend, duel_that_ends, friend_id, offer, start_duel, strike_deal, trio,
 }
+import ./helpers/screens { chart_on, picture_on, results_on }
 import ./hosting
 import ./main { play }
 import ./moves
@@ -84,8 +85,7 @@ test "the chart and the list have each way that a duel can end" with scenarios, 
 
     tab = group.pat.open_tab("/scores")
     points = (meltdown.given.size - 1) + (asleep.given.size - 1) + 10
-    expect tab.texts(css(".standings b, .standings .figure")).join(" ")
-      == "Tod 1 1 {points} 3 Pat 1 1 0 3"
+    expect chart_on(tab) == "Tod 1 1 {points} 3 Pat 1 1 0 3"
     rows = tab.texts(css(".past td")).chunks(5).map(cells => cells[1..4].join(", "))
     expect rows[0] == "Called off, 1, 6"
     expect rows.filter(row => not row.starts_with("Called off")) == [
@@ -114,14 +114,14 @@ test "giving up is a win and a loss, and the toddler keeps their points, even af
     loser.send(Server.moves.give_up(id))
 
     for _ in 0..2 {
-      for person in [copy group.hana, copy group.pat, copy group.tod] {
+      for person in group.everyone() {
         tab = person.open_tab("/duels/{id}")
         expect tab.is_visible(headline) and tab.count(css(".open-offer")) == 0
         tab.click("Scores")
-        expect tab.texts(css(".standings b, .standings .figure")).join(" ") == chart
+        expect chart_on(tab) == chart
         expect tab.texts(css(".past td"))[1..4] == [outcome, "3", "8"]
         tab.click("Duels")
-        expect tab.texts(css(".results .badge")) == [outcome]
+        expect results_on(tab) == [outcome]
         tab.close()
       }
 
@@ -148,15 +148,15 @@ test "a claimed win counts like a giving-up, and the lists say who never came ba
     kill()
     start([])
 
-    for person in [copy group.hana, copy group.pat, copy group.tod] {
+    for person in group.everyone() {
       tab = person.open_tab("/duels/{id}")
       expect tab.is_visible("{outcome}. {wins}") and tab.count(css(".open-offer, .vetoes")) == 0
-      expect tab.name_of(css(".bedroom")).ends_with("glee.") == (wins == "Tod wins!")
+      expect picture_on(tab).ends_with("glee.") == (wins == "Tod wins!")
       tab.click("Scores")
-      expect tab.texts(css(".standings b, .standings .figure")).join(" ") == chart
+      expect chart_on(tab) == chart
       expect tab.texts(css(".past td"))[1..4] == [outcome, "3", "8"]
       tab.click("Duels")
-      expect tab.texts(css(".results .badge")) == [outcome]
+      expect results_on(tab) == [outcome]
       tab.close()
     }
 

@@ -59,7 +59,7 @@ test "neither the other player nor the host can tell a player's numbers" {
     // This would end the duel in that world, but it's countered.
     offer(group.tod, id, [:bunny])
     offer(group.pat, id, [:cup])
-    for player in [copy group.pat, copy group.tod] {
+    for player in group.players() {
       expect player.send(Server.moves.accept(id, 3)) fails e and e.kind is :invalid
       expect player.send(Server.moves.call_off(id)) fails e and e.kind is :invalid
       expect player.send(Server.moves.claim_win(id)) fails e and e.kind is :invalid
@@ -67,7 +67,7 @@ test "neither the other player nor the host can tell a player's numbers" {
 
     // Only the host can call that one off now, so this gives the players one that they can.
     swapping = Server.hosting.start(group.tod_id, group.pat_id)
-    for player in [copy group.pat, copy group.tod] {
+    for player in group.players() {
       player.send(Server.moves.call_off(group.hana.send(swapping).id))
     }
 

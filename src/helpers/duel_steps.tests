@@ -37,6 +37,9 @@ pub fn trio() -> Trio {
   Trio { hana, pat, tod, pat_id, tod_id }
 }
 
+pub fn Trio.everyone(self) -> List<TestClient> { [copy @hana, copy @pat, copy @tod] }
+pub fn Trio.players(self) -> List<TestClient> { [copy @pat, copy @tod] }
+
 // ## Starting and playing
 
 // Hana pairs Pat as the parent and Tod as the toddler. Returns the duel's id.
