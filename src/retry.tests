@@ -4,15 +4,15 @@ import server/scenarios { TestClient, kill, start, wait }
 import ../share/bedtime { Bundle }
 import ../share/secrets { deal_next, sample }
 import ../share/treats { Treat }
-import ./account { joined, joined_as, sign_in_by_form, signed_in }
+import ./account { sign_in_by_form, signed_in }
 import ./helpers/duel_steps {
-  befriend, friend_id, given_up_by_pat, haggle, hosted_by_pat, offer, start_duel, strike_deal, trio,
+  befriend, given_up_by_pat, haggle, hosted_by_pat, offer, start_duel, strike_deal, trio,
+  trio_named,
 }
 import ./helpers/screens {
   again, gauge_on, is_in_view, longest_remark, offer_on, on_phone, pick, play_to_end, score_on,
   story_on, tile, try_of, vetoes_on,
 }
-import ./hosting
 import ./main { play }
 import ./moves
 import ./people
@@ -265,14 +265,12 @@ test "a try is hidden when the session ends, and from whoever signs in next" {
 
 test "on a phone, the longest name leaves room for Teddy's vetoes" {
   play(() => {
-    name = "W".repeat(100)
-    (pat, tod) = (joined_as(name, "pat"), joined("Tod"))
-    befriend(pat, tod)
-    id = pat.send(Server.hosting.start(friend_id(tod, name), friend_id(pat, "Tod"))).id
-    offer(tod, id, [:cup])
-    pat.send(Server.moves.accept(id, 1))
-    pat.send(Server.moves.give_up(id))
-    tab = on_phone(pat, id)
+    group = trio_named("W".repeat(100))
+    id = hosted_by_pat(group)
+    offer(group.tod, id, [:cup])
+    group.pat.send(Server.moves.accept(id, 1))
+    group.pat.send(Server.moves.give_up(id))
+    tab = on_phone(group.pat, id)
     expect not tab.overflows_horizontally(css("html"))
     tab.click(again)
     expect not tab.overflows_horizontally(css("html"))

@@ -3,9 +3,9 @@ import server/scenarios { kill, start, wait }
 import ../share/bedtime { Bedtime }
 import ../share/name { Name }
 import ../share/secrets { Verdict }
-import ./account { joined, joined_as }
+import ./account { joined }
 import ./helpers/duel_steps {
-  Trio, bedtime_of, befriend, duel_that_ends, friend_id, offer, start_duel, strike_deal, trio,
+  Trio, duel_that_ends, friend_id, offer, start_duel, strike_deal, trio, trio_named,
 }
 import ./helpers/screens { chart_on, picture_on, results_on }
 import ./hosting
@@ -76,23 +76,16 @@ test "the chart counts the latest duels that were decided, and the list has the 
 test "the chart and the list have each way that a duel can end" with scenarios, test_tabs {
   play(() => {
     group = trio()
-    [meltdown, asleep, awake] =
-      Verdict.all.map(it => bedtime_of(group, duel_that_ends(group, it))) else never
+    for verdict in Verdict.all { _ = duel_that_ends(group, verdict) }
     last_id = start_duel(group)
     strike_deal(group, last_id, [:dragon])
     group.hana.send(Server.moves.call_off(last_id))
     _ = start_duel(group)
 
     tab = group.pat.open_tab("/scores")
-    points = (meltdown.given.size - 1) + (asleep.given.size - 1) + 10
-    expect chart_on(tab) == "Tod 1 1 {points} 3 Pat 1 1 0 3"
-    rows = tab.texts(css(".past td")).chunks(5).map(cells => cells[1..4].join(", "))
-    expect rows[0] == "Called off, 1, 6"
-    expect rows.filter(row => not row.starts_with("Called off")) == [
-      "Tod won, 10, {awake.minutes()}",
-      "Pat won, {asleep.given.size - 1}, {asleep.minutes()}",
-      "Both lost, {meltdown.given.size - 1}, {meltdown.minutes()}",
-    ]
+    expect chart_on(tab) == "Tod 1 1 19 3 Pat 1 1 0 3"
+    expect tab.texts(css(".past td")).chunks(5).map(cells => cells[1..4].join(", "))
+      == ["Called off, 1, 6", "Tod won, 10, 18", "Pat won, 4, 19", "Both lost, 5, 24"]
     tab.click(css(".past tbody tr:first-child a"))
     expect tab.address() == "/duels/{last_id}"
     expect joined("Mal").open_tab("/scores").is_visible("No duel has ended yet.")
@@ -233,11 +226,7 @@ test "no number in the scores is split or cut off, at any width, even beside the
     with scenarios, test_tabs {
   set_time_limit(3m)
   play(() => {
-    name = "W".repeat(100)
-    (hana, pat, tod) = (joined("Hana"), joined_as(name, "pat"), joined("Tod"))
-    befriend(hana, pat)
-    befriend(hana, tod)
-    group = Trio { hana, pat, tod, pat_id: friend_id(hana, name), tod_id: friend_id(hana, "Tod") }
+    group = trio_named("W".repeat(100))
     win_for_pat(group, each(5, 10, 120))
     tab = group.tod.open_tab("/scores")
     for width in 320..=1280 by 16 {

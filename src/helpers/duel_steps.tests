@@ -1,10 +1,9 @@
 // The people in a scene, and what they ask of the server.
-import random
 import server/scenarios { TestClient, wait }
 import ../../share/bedtime { Bedtime, Bundle, Remark }
-import ../../share/secrets { Secrets, Verdict, deal_next, sample }
+import ../../share/secrets { Verdict, deal_next, sample }
 import ../../share/treats { Treat }
-import ../account { joined }
+import ../account { joined, joined_as }
 import ../duels
 import ../friends
 import ../hosting
@@ -29,13 +28,21 @@ pub fn friend_id(member: TestClient, name: Str) -> Text {
 // Hana is a friend of both Pat and Tod, who aren't friends with each other.
 pub data Trio { hana: TestClient, pat: TestClient, tod: TestClient, pat_id: Text, tod_id: Text }
 
-pub fn trio() -> Trio {
-  (hana, pat, tod) = (joined("Hana"), joined("Pat"), joined("Tod"))
+pub fn trio() -> Trio { trio_of(joined("Hana"), joined("Pat"), joined("Tod")) }
+
+// The same three, where the players go by other names.
+pub fn trio_named(pats_name: Str, tods_name: Str = "Tod") -> Trio {
+  trio_of(joined("Hana"), joined_as(pats_name, "pat"), joined_as(tods_name, "tod"))
+}
+
+fn trio_of(take hana: TestClient, take pat: TestClient, take tod: TestClient) -> Trio {
   befriend(hana, pat)
   befriend(hana, tod)
-  (pat_id, tod_id) = (friend_id(hana, "Pat"), friend_id(hana, "Tod"))
+  (pat_id, tod_id) = (own_id(pat), own_id(tod))
   Trio { hana, pat, tod, pat_id, tod_id }
 }
+
+fn own_id(member: TestClient) -> Text { member.send(Server.hosting.candidates())[0].id }
 
 pub fn Trio.everyone(self) -> List<TestClient> { [copy @hana, copy @pat, copy @tod] }
 pub fn Trio.players(self) -> List<TestClient> { [copy @pat, copy @tod] }
@@ -108,27 +115,16 @@ pub fn given_up_by_pat(group: Trio) -> Text {
   id
 }
 
-// The players pool their secrets to find treats that end a duel this way whatever the sleep point
-// is. If a deal has none, they call it off and try another. Returns the duel's id.
+// Plays a duel that ends this way, and returns its id.
 pub fn duel_that_ends(group: Trio, verdict: Verdict) -> Text {
-  var rng = random.new(1)
-  loop {
-    id = start_duel(group)
-    :parent(patience) = group.pat.send(Server.duels.show(id)).seat else never
-    :toddler(drowsiness) = group.tod.send(Server.duels.show(id)).seat else never
-    extremes = [32, 44].map(sleep_point => Secrets { drowsiness, patience, sleep_point })
-    for plan in List.filled_by(50, _ => rng.sample(Treat.all, 5)) {
-      if extremes.all(hidden => verdict_of(hidden, plan + plan) == verdict) {
-        play_out(group, id, plan)
-        return id
-      }
-    }
-
-    group.hana.send(Server.moves.call_off(id))
+  deal_next(sample(patience: 24, sleep_point: 32))
+  id = start_duel(group)
+  treats: List<Treat> = match verdict {
+    :meltdown => [:rocket, :bunny, :bus]  // The sixth treat makes it 24 minutes.
+    :asleep => [:dragon, :boat, :cup]  // The fifth makes it 33 yawns, in 19 minutes.
+    :still_awake => [:cup, :drop, :bus, :twinkle, :glass]  // Ten make 30 yawns, in 18 minutes.
   }
-}
 
-fn verdict_of(hidden: Secrets, treats: [Treat]) -> Verdict? {
-  var given = List<Treat>()
-  hidden.give(edit given, treats)
+  play_out(group, id, treats)
+  id
 }
