@@ -1,5 +1,5 @@
 import test_tabs { css, open_tab }
-import server/scenarios { TestClient, becomes_true, wait }
+import server/scenarios { becomes_true, wait }
 import ./account { join_by_form, joined, joined_as, signed_in }
 import ./helpers/duel_steps { befriend, friend_id, link_of }
 import ./lobby

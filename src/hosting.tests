@@ -1,5 +1,5 @@
 import tasks
-import server/scenarios { TestClient, anonymous, wait }
+import server/scenarios { anonymous, wait }
 import ./account { joined, signed_in }
 import ./duels
 import ./helpers/duel_steps { Trio, befriend, friend_id, start_duel, trio }

@@ -96,3 +96,23 @@ test "however a bundle is handled and sent, the offer has the order that was on 
     expect offered_treats_on(tab) == seen
   })
 }
+
+test "a bundle can be reordered, stops at four, and can't have a treat that's all gone" {
+  play(() => {
+    group = trio()
+    id = start_duel(group)
+    strike_deal(group, id, [:cup, :bus])
+    strike_deal(group, id, [:cup])
+    tod = group.tod.open_tab("/duels/{id}")
+    expect tod.has_text(tile(:bus), "1 left") and tod.has_text(tile(:cup), "All gone")
+    expect tod.is_disabled(tile(:cup))
+    pick(tod, [:bus, :drop, :boat, :glass])
+    expect tod.is_disabled(tile(:dragon))
+
+    tod.press_in(css(".tray li:first-child button"), "space")
+    tod.press("right")
+    tod.press("space")
+    tod.click("Send offer")
+    expect bedtime_of(group, id).offers[2].treats == [:drop, :bus, :boat, :glass]
+  })
+}

@@ -128,3 +128,7 @@ pub fn duel_that_ends(group: Trio, verdict: Verdict) -> Text {
   play_out(group, id, treats)
   id
 }
+
+// ## Refusals
+
+pub const cant_call_off = "You can't call this duel off now, so it goes on."
