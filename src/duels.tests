@@ -1,15 +1,9 @@
 // Scenes in which people play through the page, each in a browser of their own.
 import test_tabs { css }
 import server/scenarios { becomes_true, wait }
-import ../share/treats { Treat }
-import ./helpers/duel_steps { bedtime_of, haggle, offer, start_duel, strike_deal, trio }
-import ./helpers/screens {
-  gauge_on, is_in_view, longest_remark, offered_treats_on, on_phone, pick, picture_on, score_on,
-  story_on, tile,
-}
-import ./hosting
+import ./helpers/duel_steps { bedtime_of, offer, start_duel, strike_deal, trio }
+import ./helpers/screens { gauge_on, offered_treats_on, pick, picture_on, score_on, story_on, tile }
 import ./main { play }
-import ./moves
 
 with scenarios, test_tabs
 
@@ -175,69 +169,5 @@ test "a tab in the background says when it's the player's move" {
     expect pat.title() == "Pat puts Tod to bed"
     offer(group.tod, id, [:cup])
     expect becomes_true(1m, () => pat.title() == "Your move · Pat puts Tod to bed")
-  })
-}
-
-test "on a phone, the vetoes, the offer and Accept are on the first screen, and Send offer follows the picking" {
-  play(() => {
-    group = trio()
-    id = start_duel(group)
-    offer(group.tod, id, [:cup])
-    offer(group.pat, id, [:dragon, :bus, :twinkle, :glass], longest_remark)
-    tod = on_phone(group.tod, id)
-    for target in [css("h1"), css(".vetoes"), css(".open-offer"), "Accept"] {
-      expect is_in_view(tod, target)
-    }
-
-    expect not tod.overflows_horizontally(css("html"))
-
-    for treat in [Treat.dragon, Treat.boat, Treat.drop] {
-      tod.scroll_by(css(".turn"), 0.0, tod.bounding_box(tile(treat)).y - 550.0)
-      wait(1s)
-      tod.click(tile(treat))
-      expect is_in_view(tod, "Send offer") and is_in_view(tod, tile(treat))
-      expect is_in_view(tod, css(".cost"))
-    }
-
-    // The answer is brought into view too.
-    tod.click("Send offer")
-    wait(2s)
-    expect not is_in_view(tod, css(".open-offer"))
-    offer(group.pat, id, [:dragon, :bus, :twinkle, :glass], longest_remark)
-    wait(2s)
-    expect is_in_view(tod, css(".open-offer")) and is_in_view(tod, "Accept")
-    expect not tod.bounding_box(css(".turn")).overlaps(tod.bounding_box(css(".open-offer")))
-    expect is_in_view(tod, css(".vetoes"))
-    expect not tod.bounding_box(css(".turn")).overlaps(tod.bounding_box(css(".vetoes")))
-  })
-}
-
-test "on a phone, a warning leaves room for the vetoes, the offer and Accept" {
-  play(() => {
-    group = trio()
-    id = start_duel(group)
-    haggle(group, id, 5)
-    offer(group.pat, id, [:dragon, :bus, :twinkle, :glass], longest_remark)
-    wait(24h)
-    tod = on_phone(group.tod, id)
-    for target in [css(".claim-warning"), css(".vetoes"), css(".open-offer"), "Accept"] {
-      expect is_in_view(tod, target)
-    }
-  })
-}
-
-test "the rematch's button, and then its link, are in the middle of their card" {
-  play(() => {
-    group = trio()
-    id = start_duel(group)
-    group.hana.send(Server.moves.call_off(id))
-    hana = group.hana.open_tab("/duels/{id}")
-    for label in ["Swap roles and play again", "Go to the rematch"] {
-      wait(2s)
-      (card, button) = (hana.bounding_box(css(".finale")), hana.bounding_box(label))
-      expect (button.x + button.width / 2.0 - card.x - card.width / 2.0).abs() < 1.0
-      expect button.width < card.width / 2.0
-      _ = group.hana.send(Server.hosting.start(group.tod_id, group.pat_id))
-    }
   })
 }

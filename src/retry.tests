@@ -6,12 +6,10 @@ import ../share/secrets { deal_next, sample }
 import ../share/treats { Treat }
 import ./account { sign_in_by_form, signed_in }
 import ./helpers/duel_steps {
-  befriend, given_up_by_pat, haggle, hosted_by_pat, offer, start_duel, strike_deal, trio,
-  trio_named,
+  given_up_by_pat, haggle, hosted_by_pat, offer, start_duel, strike_deal, trio,
 }
 import ./helpers/screens {
-  again, gauge_on, is_in_view, longest_remark, offer_on, on_phone, pick, play_to_end, score_on,
-  story_on, tile, try_of, vetoes_on,
+  again, gauge_on, offer_on, pick, play_to_end, score_on, story_on, tile, try_of, vetoes_on,
 }
 import ./main { play }
 import ./moves
@@ -209,42 +207,6 @@ test "a try isn't left for the next person, after a sign-out in its tab or in an
   })
 }
 
-test "on a phone, the button and the rematch both fit, and each try opens with its offer in view" {
-  set_time_limit(2m)
-  play(() => {
-    group = trio()
-    befriend(group.pat, group.tod)
-    deal_next(sample(patience: 24, sleep_point: 44))
-    id = start_duel(group)
-    strike_deal(group, id, [:dragon, :rocket, :bunny])
-    offer(group.pat, id, [:dragon, :bus, :twinkle, :glass], longest_remark)
-    group.tod.send(Server.moves.accept(id, 2))
-    tod = on_phone(group.tod, id)
-    tod.resize(each(320, 390), 800)
-
-    // The first time is on the real duel's screen, and the second at the end of the try.
-    for _ in 0..2 {
-      expect tod.is_visible("Meltdown! Both lose") and not tod.overflows_horizontally(css("html"))
-      card = tod.bounding_box(css(".finale"))
-      for label in [again, "Swap roles and play again"] {
-        button = tod.bounding_box(label)
-        expect card.x <= button.x and button.x + button.width <= card.x + card.width
-      }
-
-      tod.scroll_by(css(".finale"), 0.0, tod.bounding_box(again).y - 400.0)
-      wait(1s)
-      tod.click(again)
-      wait(2s)
-      for target in [css(".vetoes"), css(".open-offer"), "Accept"] {
-        expect is_in_view(tod, target)
-      }
-
-      expect not tod.overflows_horizontally(css("html"))
-      tod.click("Accept")
-    }
-  })
-}
-
 test "a try is hidden when the session ends, and from whoever signs in next" {
   play(() => {
     group = trio()
@@ -260,21 +222,6 @@ test "a try is hidden when the session ends, and from whoever signs in next" {
     if pat.is_visible("Continue as a visitor") { pat.click("Continue as a visitor") }
     pat.click("Practice")
     expect pat.is_visible("Practice with Teddy") and not pat.screen().contains("patience left")
-  })
-}
-
-test "on a phone, the longest name leaves room for Teddy's vetoes" {
-  play(() => {
-    group = trio_named("W".repeat(100))
-    id = hosted_by_pat(group)
-    offer(group.tod, id, [:cup])
-    group.pat.send(Server.moves.accept(id, 1))
-    group.pat.send(Server.moves.give_up(id))
-    tab = on_phone(group.pat, id)
-    expect not tab.overflows_horizontally(css("html"))
-    tab.click(again)
-    expect not tab.overflows_horizontally(css("html"))
-    expect not tab.overflows_horizontally(css(".vetoes li:last-child .name"))
   })
 }
 

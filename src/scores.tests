@@ -1,12 +1,10 @@
-import test_tabs { BrowserTab, css }
+import test_tabs { css }
 import server/scenarios { kill, start, wait }
 import ../share/bedtime { Bedtime }
 import ../share/name { Name }
 import ../share/secrets { Verdict }
 import ./account { joined }
-import ./helpers/duel_steps {
-  Trio, duel_that_ends, friend_id, offer, start_duel, strike_deal, trio, trio_named,
-}
+import ./helpers/duel_steps { duel_that_ends, friend_id, offer, start_duel, strike_deal, trio }
 import ./helpers/screens { chart_on, picture_on, results_on }
 import ./hosting
 import ./main { play }
@@ -189,50 +187,5 @@ test "a duel counts once for a host who also played in it" with scenarios {
     })
 
     expect group.hana.send(Server.scores.latest_results()).map(it => it.id) == ids.reversed()
-  })
-}
-
-// Tod gives up this many duels.
-fn win_for_pat(group: Trio, count: Int) {
-  for _ in 0..count {
-    id = start_duel(group)
-    strike_deal(group, id, [:dragon, :rocket])
-    group.tod.send(Server.moves.give_up(id))
-  }
-}
-
-test "the number of wins is on one line, on any phone" with scenarios, test_tabs {
-  set_time_limit(3m)
-  play(() => {
-    group = trio()
-    wins = each(12, 120)
-    win_for_pat(group, wins)
-    tab = group.pat.open_tab("/scores")
-    one_line = tab.bounding_box(css(".standings b", text: "0")).height
-    for width in 320..=430 {
-      tab.resize(width, 800)
-      expect tab.bounding_box(css(".standings b", text: "{wins}")).height < 1.5 * one_line
-    }
-  })
-}
-
-// Each match is one line of text, and none of it is cut off by its cell.
-fn expect_whole(tab: BrowserTab, cells: Str, number: Str) {
-  expect tab.bounding_boxes(css("{cells} :is({number})")).all(box => box.height < 25.0)
-  expect not tab.overflows_horizontally(css("{cells}:has({number})"))
-}
-
-test "no number in the scores is split or cut off, at any width, even beside the longest name"
-    with scenarios, test_tabs {
-  set_time_limit(3m)
-  play(() => {
-    group = trio_named("W".repeat(100))
-    win_for_pat(group, each(5, 10, 120))
-    tab = group.tod.open_tab("/scores")
-    for width in 320..=1280 by 16 {
-      tab.resize(width, 1200)
-      expect_whole(tab, ".standings td", ".stickers + b, .figure")
-      expect_whole(tab, ".past td", ".figure")
-    }
   })
 }

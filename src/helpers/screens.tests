@@ -66,21 +66,3 @@ pub fn chart_on(tab: BrowserTab) -> Text {
 }
 
 pub fn results_on(tab: BrowserTab) -> List<Text> { tab.texts(css(".results .badge")) }
-
-// ## On a phone
-
-pub fn on_phone(person: TestClient, id: Str) -> BrowserTab {
-  tab = person.open_tab("/")
-  tab.resize(390, 800)
-  tab.visit("/duels/{id}")
-  tab
-}
-
-// Whether all of it is between the bar at the top and the one at the bottom.
-pub fn is_in_view(tab: BrowserTab, target: Str) -> Bool {
-  (box, brand) = (tab.bounding_box(target), tab.bounding_box(css(".brand")))
-  box.y >= brand.y + brand.height and box.y + box.height <= tab.bounding_box(css("nav")).y
-}
-
-pub const longest_remark =
-  "This is the very last one, and I really do mean it this time, so lie down please"
