@@ -6,6 +6,15 @@ pub fn agree(edit bedtime: Bedtime, treats: Bundle, hidden: Secrets = sample()) 
   bedtime.accept(bedtime.turn(), bedtime.offers.size, hidden)
 }
 
+// Has whoever's turn it is offer the cup, this many times.
+pub fn haggle(edit bedtime: Bedtime, offers: Int) {
+  for _ in 0..offers { bedtime.propose(bedtime.turn(), [:cup], "") }
+}
+
+fn vetoes(bedtime: Bedtime) -> (Int, Int) {
+  (bedtime.vetoes_left(:toddler), bedtime.vetoes_left(:parent))
+}
+
 test "the toddler opens, and the offers alternate whether or not they're accepted" {
   var bedtime = Bedtime {}
   expect bedtime.propose(:parent, [:cup], "") fails Refusal.not_your_turn
@@ -70,15 +79,6 @@ test "either side may give up once the parent has accepted or countered, and not
   bedtime.give_up(side)
   expect bedtime.ending == some(:given_up(side)) and bedtime.open_offer() is none
   expect bedtime.points() == if accepts { 1 } else { 0 }
-}
-
-// Has whoever's turn it is offer the cup, this many times.
-pub fn haggle(edit bedtime: Bedtime, offers: Int) {
-  for _ in 0..offers { bedtime.propose(bedtime.turn(), [:cup], "") }
-}
-
-fn vetoes(bedtime: Bedtime) -> (Int, Int) {
-  (bedtime.vetoes_left(:toddler), bedtime.vetoes_left(:parent))
 }
 
 test "only a counter-offer that's taken spends a veto" {

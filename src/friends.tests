@@ -6,6 +6,12 @@ import ./lobby
 import ./main { play }
 import ./people { invited }
 
+fn labels(names: [Str]) -> List<Text> {
+  number_namesakes(names.map(name => Member { id: "", name: Name(name) })).map(it => Text(it.name))
+}
+
+type Namesake = plain | second | third | second_twice
+
 test "a newcomer has no friends yet, and a sign-out clears every tab" with scenarios, test_tabs {
   play(() => {
     tab = open_tab("/friends")
@@ -41,10 +47,6 @@ test "friends are listed once, by name, and their own friends aren't" with scena
   })
 }
 
-fn labels(names: [Str]) -> List<Text> {
-  number_namesakes(names.map(name => Member { id: "", name: Name(name) })).map(it => Text(it.name))
-}
-
 test labels {
   []                                   => []
   ["Sam", "Al", "Sam", "Sam", "Al"]    => ["Sam", "Al", "Sam (2)", "Sam (3)", "Al (2)"]
@@ -53,8 +55,6 @@ test labels {
   ["Sam", "Sam ", "sam", "Sam  (2)"]   => ["Sam", "Sam (3)", "sam", "Sam  (2)"]
   ["Zo\u{eb}", "Zoe\u{308}"]           => ["Zo\u{eb}", "Zo\u{eb} (2)"]
 }
-
-type Namesake = plain | second | third | second_twice
 
 test "no two friends get one label, and the first with each name keeps it" (drawn: List<Namesake>) {
   names = drawn.map(it => ["Sam", "Sam (2)", "Sam (3)", "Sam (2) (2)"][Int(it)])

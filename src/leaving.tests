@@ -7,7 +7,7 @@ import ../share/secrets { deal_next, sample }
 import ./account { signed_in }
 import ./duels
 import ./helpers/duel_steps {
-  bedtime_of, cant_call_off, hosted_by_pat, offer, start_duel, strike_deal, trio,
+  bedtime_of, cant_call_off, chart_rows, hosted_by_pat, offer, start_duel, strike_deal, trio,
 }
 import ./helpers/screens { exits_on, score_on, story_on }
 import ./main { play }
@@ -178,8 +178,7 @@ test "if the parent gives up just as the toddler accepts a tenth treat, only one
 
       expect bedtime_of(group, id).ending == ending
       chart = group.hana.send(Server.scores.recent()).standings
-      expect chart.map(it => "{it.player.name} {it.wins} {it.meltdowns} {it.points} {it.played}")
-        == ["Tod 1 0 {points} 1", "Pat 0 0 0 1"]
+      expect chart_rows(chart) == ["Tod 1 0 {points} 1", "Pat 0 0 0 1"]
     })
   })
 }

@@ -8,6 +8,21 @@ import ./main { play }
 
 with scenarios, test_tabs
 
+// A treat that's being moved keeps its place in the document, so this goes by where each is drawn.
+fn shown_on(tab: BrowserTab) -> List<Text> {
+  (titles, boxes) = (tab.texts(css(".picked")), tab.bounding_boxes(css(".picked")))
+  places = List.filled_by(titles.size, i => (boxes.count(it => comes_before(it, boxes[i])), i))
+  places.sorted().map(place => titles[place.1])
+}
+
+fn comes_before(one: BoundingBox, other: BoundingBox) -> Bool {
+  if (one.y - other.y).abs() < one.height { one.x < other.x } else { one.y < other.y }
+}
+
+type Step = lift | tap_row | drag | left | right | drop | escape | toggle_boat | add_remark
+type Steps = List<Step> where it.size <= 5
+type Sending = click | tap | enter_on_button | enter_in_field
+
 test "a treat that's been moved is sent where it's shown, whether or not it's been dropped" {
   set_time_limit(2m)
   play(() => {
@@ -46,21 +61,6 @@ test "the forecast follows a treat that's being moved, and Escape puts it back" 
     expect bedtime_of(group, id).offers[2].treats == [:dragon, :bunny, :rocket]
   })
 }
-
-// A treat that's being moved keeps its place in the document, so this goes by where each is drawn.
-fn shown_on(tab: BrowserTab) -> List<Text> {
-  (titles, boxes) = (tab.texts(css(".picked")), tab.bounding_boxes(css(".picked")))
-  places = List.filled_by(titles.size, i => (boxes.count(it => comes_before(it, boxes[i])), i))
-  places.sorted().map(place => titles[place.1])
-}
-
-fn comes_before(one: BoundingBox, other: BoundingBox) -> Bool {
-  if (one.y - other.y).abs() < one.height { one.x < other.x } else { one.y < other.y }
-}
-
-type Step = lift | tap_row | drag | left | right | drop | escape | toggle_boat | add_remark
-type Steps = List<Step> where it.size <= 5
-type Sending = click | tap | enter_on_button | enter_in_field
 
 test "however a bundle is handled and sent, the offer has the order that was on the screen" (
   steps: Steps,

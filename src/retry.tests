@@ -17,6 +17,43 @@ import ./people
 
 with scenarios, test_tabs
 
+// All that the duel's screen, the list of duels and the scores show this person.
+fn records_of(person: TestClient, id: Str) -> List<Text> {
+  tab = person.open_tab("/duels/{id}")
+  var screens: List<Text> = [tab.screen()]
+  for link in ["Duels", "Scores"] {
+    tab.click(link)
+    screens.push(tab.screen())
+  }
+
+  tab.close()
+  screens
+}
+
+// Pat makes the last offer, and Tod accepts it. Returns what his screen said of it, and his try.
+fn night_of(sleep_point: Int, deals: [Bundle], last_offer: Bundle) -> (Text, BrowserTab) {
+  group = trio()
+  deal_next(sample(patience: 36, sleep_point: sleep_point))
+  id = start_duel(group)
+  for deal in deals { strike_deal(group, id, deal) }
+  offer(group.pat, id, last_offer)
+  tod = group.tod.open_tab("/duels/{id}")
+  expect tod.has_text(css(".secret"), "You'll nod off somewhere from 32 to 44 yawns.")
+  said = sleep_on(tod, ".open-offer")
+  tod.click("Accept")
+  tod.click(again)
+  (said, tod)
+}
+
+fn sleep_on(tab: BrowserTab, part: Str) -> Text { tab.texts(css("{part} .forecast span"))[2] }
+
+fn sleep_after(tab: BrowserTab, counter_offer: [Treat]) -> Text {
+  pick(tab, counter_offer)
+  said = sleep_on(tab, ".tray")
+  pick(tab, counter_offer)
+  said
+}
+
 test "the toddler goes back to the offer that they countered, with the same yawns" {
   play(() => {
     group = trio()
@@ -153,19 +190,6 @@ test "playing a try to its end changes neither the real duel nor the scores" {
   })
 }
 
-// All that the duel's screen, the list of duels and the scores show this person.
-fn records_of(person: TestClient, id: Str) -> List<Text> {
-  tab = person.open_tab("/duels/{id}")
-  var screens: List<Text> = [tab.screen()]
-  for link in ["Duels", "Scores"] {
-    tab.click(link)
-    screens.push(tab.screen())
-  }
-
-  tab.close()
-  screens
-}
-
 test "a host who played has a try, which replaces their practice until they start over" {
   play(() => {
     group = trio()
@@ -223,30 +247,6 @@ test "a try is hidden when the session ends, and from whoever signs in next" {
     pat.click("Practice")
     expect pat.is_visible("Practice with Teddy") and not pat.screen().contains("patience left")
   })
-}
-
-// Pat makes the last offer, and Tod accepts it. Returns what his screen said of it, and his try.
-fn night_of(sleep_point: Int, deals: [Bundle], last_offer: Bundle) -> (Text, BrowserTab) {
-  group = trio()
-  deal_next(sample(patience: 36, sleep_point: sleep_point))
-  id = start_duel(group)
-  for deal in deals { strike_deal(group, id, deal) }
-  offer(group.pat, id, last_offer)
-  tod = group.tod.open_tab("/duels/{id}")
-  expect tod.has_text(css(".secret"), "You'll nod off somewhere from 32 to 44 yawns.")
-  said = sleep_on(tod, ".open-offer")
-  tod.click("Accept")
-  tod.click(again)
-  (said, tod)
-}
-
-fn sleep_on(tab: BrowserTab, part: Str) -> Text { tab.texts(css("{part} .forecast span"))[2] }
-
-fn sleep_after(tab: BrowserTab, counter_offer: [Treat]) -> Text {
-  pick(tab, counter_offer)
-  said = sleep_on(tab, ".tray")
-  pick(tab, counter_offer)
-  said
 }
 
 test "a toddler who fell asleep is told the chances in their try, whenever sleep really came" {

@@ -4,7 +4,9 @@ import ../share/bedtime { Bedtime }
 import ../share/name { Name }
 import ../share/secrets { Verdict }
 import ./account { joined }
-import ./helpers/duel_steps { duel_that_ends, friend_id, offer, start_duel, strike_deal, trio }
+import ./helpers/duel_steps {
+  chart_rows, duel_that_ends, friend_id, offer, start_duel, strike_deal, trio,
+}
 import ./helpers/screens { chart_on, picture_on, results_on }
 import ./hosting
 import ./main { play }
@@ -19,19 +21,6 @@ fn past(parent: Str, toddler: Str, ending: Ending, points: Int) -> PastDuel {
   PastDuel { id: "", cast, ending, points, minutes: 20, ended_at: Moment.epoch() }
 }
 
-test "players are ranked by wins, then by fewest meltdowns, then by points" {
-  chart = standings([
-    past("ann", "bo", :decided(:asleep), 7),
-    past("cy", "bo", :decided(:still_awake), 10),
-    past("ann", "cy", :decided(:still_awake), 10),
-    past("di", "bo", :decided(:meltdown), 8),
-    past("ed", "ann", :called_off, 9),
-  ])
-
-  expect chart.map(it => "{it.player.name} {it.wins} {it.meltdowns} {it.points} {it.played}")
-    == ["cy 1 0 10 2", "ann 1 0 0 2", "bo 1 1 25 3", "di 0 1 0 1"]
-}
-
 // Hana has hosted a duel with each of these endings, an hour apart.
 fn with_duels(parent_id: Str, toddler_id: Str, endings: [Ending?]) -> State {
   var db = empty_state()
@@ -44,6 +33,18 @@ fn with_duels(parent_id: Str, toddler_id: Str, endings: [Ending?]) -> State {
   }
 
   db
+}
+
+test "players are ranked by wins, then by fewest meltdowns, then by points" {
+  chart = standings([
+    past("ann", "bo", :decided(:asleep), 7),
+    past("cy", "bo", :decided(:still_awake), 10),
+    past("ann", "cy", :decided(:still_awake), 10),
+    past("di", "bo", :decided(:meltdown), 8),
+    past("ed", "ann", :called_off, 9),
+  ])
+
+  expect chart_rows(chart) == ["cy 1 0 10 2", "ann 1 0 0 2", "bo 1 1 25 3", "di 0 1 0 1"]
 }
 
 test "the chart counts the latest duels that were decided, and the list has the latest of any kind" (

@@ -7,7 +7,23 @@ import ../share/treats { Treat }
 
 const an_offer = Offer { treats: [:cup, :bus], remark: "" }
 
+// Other tests get their rows from these two, since only this module can build a State.
 pub fn empty_state() -> State { State {} }
+
+pub fn put_duel(
+  edit db: State,
+  id: Str,
+  host_id: Str,
+  parent_id: Str,
+  toddler_id: Str,
+  dealt: Secrets = sample(),
+) {
+  people = People { host_id, parent_id, toddler_id }
+  db.duels.put(id, Duel { people, moved_at: Moment.epoch() })
+  db.drowsiness.put(id, Private(toddler_id, dealt.drowsiness))
+  db.patience.put(id, Private(parent_id, dealt.patience))
+  db.sleep_points.put(id, Private(nobody, dealt.sleep_point))
+}
 
 fn haggled(offers: Size, given: List<Treat> = []) -> Bedtime {
   Bedtime { offers: List.filled(offers, an_offer), given }
@@ -40,6 +56,40 @@ fn broken_by(
   make_edit(edit after)
   saved_state.run_rules(before, after, edit tx)
   tx.broken_rule.map(rule => "{rule.text()}")
+}
+
+// Ann starts duel 2 as Bo's parent, and makes this edit in the same change.
+fn broken_by_deal(make_edit: fn(edit State)) -> Text? {
+  broken_by("ann", db => {
+    put_duel(edit db, "2", "ann", "ann", "bo")
+    make_edit(edit db)
+  })
+}
+
+fn broken_by_move(user_id: Str, so_far: Bedtime = haggled(3), move: fn(edit Bedtime)) -> Text? {
+  broken_by(user_id, so_far: so_far, db => {
+    _ = db.duels.update("1", duel => move(edit duel.bedtime))
+  })
+}
+
+fn force_accept(edit bedtime: Bedtime, number: Int) {
+  bedtime.offers[number - 1].is_accepted = true
+  bedtime.given = an_offer.treats
+}
+
+fn force_call_off(edit db: State, blamed_id: Text?) {
+  _ = db.duels.update("1", duel => {
+    duel.bedtime.ending = :called_off
+    duel.called_off_by = blamed_id
+    duel.moved_at = Moment.epoch()
+  })
+}
+
+fn force_claim(edit db: State, loser: Side) {
+  _ = db.duels.update("1", duel => {
+    duel.bedtime.ending = :abandoned(loser)
+    duel.moved_at = Moment.epoch()
+  })
 }
 
 test "only staff can set someone else's name" {
@@ -96,21 +146,6 @@ test "only its owner can change a link" {
   expect broken_by("bo", db => db.links.put("ann", "a-code")) == "only its owner can change a link"
 }
 
-pub fn put_duel(
-  edit db: State,
-  id: Str,
-  host_id: Str,
-  parent_id: Str,
-  toddler_id: Str,
-  dealt: Secrets = sample(),
-) {
-  people = People { host_id, parent_id, toddler_id }
-  db.duels.put(id, Duel { people, moved_at: Moment.epoch() })
-  db.drowsiness.put(id, Private(toddler_id, dealt.drowsiness))
-  db.patience.put(id, Private(parent_id, dealt.patience))
-  db.sleep_points.put(id, Private(nobody, dealt.sleep_point))
-}
-
 test "a host pairs their own friends, who then stay" {
   rule = "a host pairs their own friends, who then stay"
   expect broken_by("ann", db => put_duel(edit db, "2", "ann", "ann", "bo")) is none
@@ -138,14 +173,6 @@ test "a host starts at most 500 duels in a day" {
   expect misdating == rule
 }
 
-// Ann starts duel 2 as Bo's parent, and makes this edit in the same change.
-fn broken_by_deal(make_edit: fn(edit State)) -> Text? {
-  broken_by("ann", db => {
-    put_duel(edit db, "2", "ann", "ann", "bo")
-    make_edit(edit db)
-  })
-}
-
 test "each secret is dealt to the right player" {
   rule = "each secret is dealt to the right player"
   expect broken_by_deal(db => db.drowsiness.put("2", Private("ann", sample().drowsiness))) == rule
@@ -169,28 +196,9 @@ test "a duel's secrets never change" {
   expect broken_by("ann", db => db.sleep_points.remove("1")) == rule
 }
 
-fn broken_by_move(user_id: Str, so_far: Bedtime = haggled(3), move: fn(edit Bedtime)) -> Text? {
-  broken_by(user_id, so_far: so_far, db => {
-    _ = db.duels.update("1", duel => move(edit duel.bedtime))
-  })
-}
-
-fn force_accept(edit bedtime: Bedtime, number: Int) {
-  bedtime.offers[number - 1].is_accepted = true
-  bedtime.given = an_offer.treats
-}
-
 test "a duel that has ended never changes" {
   expect broken_by("ann", db => put_duel(edit db, "ended", "hana", "ann", "bo"))
     == "a duel that has ended never changes"
-}
-
-fn force_call_off(edit db: State, blamed_id: Text?) {
-  _ = db.duels.update("1", duel => {
-    duel.bedtime.ending = :called_off
-    duel.called_off_by = blamed_id
-    duel.moved_at = Moment.epoch()
-  })
 }
 
 test "only its host and its players change a duel" {
@@ -327,13 +335,6 @@ test "nobody wins or loses without having moved" {
   expect broken_by_move(user_id, haggled(each(0, 1)), it => { it.ending = :given_up(side) })
     == "nobody wins or loses without having moved"
   expect broken_by_move(user_id, haggled(2), it => { it.ending = :given_up(side) }) is none
-}
-
-fn force_claim(edit db: State, loser: Side) {
-  _ = db.duels.update("1", duel => {
-    duel.bedtime.ending = :abandoned(loser)
-    duel.moved_at = Moment.epoch()
-  })
 }
 
 test "a win is only claimed from a player who is 72 hours late" {

@@ -8,6 +8,7 @@ import ../duels
 import ../friends
 import ../hosting
 import ../moves
+import ../scores { Standing }
 
 // ## People
 
@@ -129,6 +130,11 @@ pub fn duel_that_ends(group: Trio, verdict: Verdict) -> Text {
   id
 }
 
-// ## Refusals
+// ## What the server answers
+
+// Each player's name, wins, meltdowns, points and duels played.
+pub fn chart_rows(chart: [Standing]) -> List<Text> {
+  chart.map(it => "{it.player.name} {it.wins} {it.meltdowns} {it.points} {it.played}")
+}
 
 pub const cant_call_off = "You can't call this duel off now, so it goes on."
