@@ -6,7 +6,9 @@ import ../share/bedtime { Bundle, Ending }
 import ../share/secrets { Verdict, deal_next, sample }
 import ../share/treats { Treat, minutes_for }
 import ./duels
-import ./helpers/duel_steps { bedtime_of, duel_that_ends, play_out, start_duel, strike_deal, trio }
+import ./helpers/duel_steps {
+  bedtime_of, duel_that_ends, given_up_by_pat, play_out, start_duel, strike_deal, trio,
+}
 import ./helpers/screens { picture_on }
 import ./main { play }
 
@@ -124,5 +126,17 @@ test "a duel is played to its end, and the host's rematch swaps the roles" with 
     wait(2s)
     pat.click("Go to the rematch")
     expect pat.address() == hana.address() and pat.title() == "Your move · Tod puts Pat to bed"
+  })
+}
+
+test "only someone who is friends with both players is offered a rematch" with test_tabs {
+  play(() => {
+    group = trio()
+    id = given_up_by_pat(group)
+    (tod, hana) = (group.tod.open_tab("/duels/{id}"), group.hana.open_tab("/duels/{id}"))
+    expect not tod.is_visible("Swap roles and play again")
+    expect tod.is_visible("For a rematch, ask someone who is friends with both players.")
+    expect hana.is_visible("Swap roles and play again")
+    expect hana.texts(css(".secret h2")) == ["You're listening at the door"]
   })
 }

@@ -9,7 +9,7 @@ import ./duels
 import ./helpers/duel_steps {
   bedtime_of, cant_call_off, chart_rows, hosted_by_pat, offer, start_duel, strike_deal, trio,
 }
-import ./helpers/screens { exits_on, score_on, story_on }
+import ./helpers/screens { exits_on, picture_on, score_on, story_on }
 import ./main { play }
 import ./moves
 import ./people
@@ -119,6 +119,21 @@ test "a player whose account is disabled is shut out of their duel, and the othe
 
     wait(24h)
     group.pat.send(Server.moves.call_off(id))
+  })
+}
+
+test "once a duel has been given up, nobody can call it off or claim it, however late it is" {
+  play(() => {
+    group = trio()
+    id = start_duel(group)
+    strike_deal(group, id, [:cup, :bus, :bunny])
+    group.pat.send(Server.moves.give_up(id))
+    wait(100h)
+    for person in group.everyone() {
+      for move in [Server.moves.call_off(id), Server.moves.claim_win(id)] {
+        expect person.send(move) fails e and e.message == "This duel is over."
+      }
+    }
   })
 }
 
@@ -278,5 +293,24 @@ test "Call off appears after a day's wait, and is refused if the other has moved
     )
     expect becomes_true(5s, () => exits_on(pat) == ["Give up"])
     expect bedtime_of(group, id).ending is none
+  })
+}
+
+test "the toddler bounces with glee if the parent gives up, and not if it's left another way"
+    with test_tabs {
+  play(() => {
+    group = trio()
+    id = start_duel(group)
+    strike_deal(group, id, [:cup, :bus, :bunny])
+    offer(group.pat, id, [:drop])
+    (leaver, move, mood) = each(
+      (copy group.pat, Server.moves.give_up(id), "bouncing with glee"),
+      (copy group.tod, Server.moves.give_up(id), "wide awake"),
+      (copy group.hana, Server.moves.call_off(id), "wide awake"),
+    )
+    leaver.send(move)
+    for person in group.everyone() {
+      expect picture_on(person.open_tab("/duels/{id}")) == "At 8:08, the toddler is {mood}."
+    }
   })
 }

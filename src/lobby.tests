@@ -35,6 +35,21 @@ test "a host pairs two friends, and the duel appears for each" with test_tabs {
   })
 }
 
+test "a player who starts a pairing that they're already in lands in that duel" with test_tabs {
+  play(() => {
+    group = trio()
+    befriend(group.pat, group.tod)
+    id = start_duel(group)
+    pat = group.pat.open_tab("/")
+    pat.type("Parent", "Pat (you)")
+    pat.type("Toddler", "Tod")
+    pat.click("Start bedtime")
+    expect pat.address() == "/duels/{id}"
+    expect pat.is_visible("That duel has already begun, so here it is.")
+    expect pat.is_visible("You're the parent. Hosted by Hana.")
+  })
+}
+
 test "the host gets the pairing that the form showed, though their friends have changed since"
     with test_tabs {
   play(() => {

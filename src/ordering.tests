@@ -1,6 +1,7 @@
 // Scenes in which someone puts a bundle in order, and sends it.
 import test_tabs { BoundingBox, BrowserTab, css, open_tab }
 import server/scenarios
+import ../share/bedtime { Offer }
 import ../share/secrets { deal_next, sample }
 import ./helpers/duel_steps { bedtime_of, start_duel, strike_deal, trio }
 import ./helpers/screens { offered_treats_on, pick, tile }
@@ -39,6 +40,28 @@ test "a treat that's been moved is sent where it's shown, whether or not it's be
     tod.click("Send offer")
     expect offered_treats_on(tod) == ["The Blue Cup", "The Long Dragon", "Wheels on the Bus"]
     expect is_practice or bedtime_of(group, id).offers[0].treats == [:cup, :dragon, :bus]
+  })
+}
+
+test "Tab puts a lifted treat back, and a click on a stock line leaves it where it's shown" {
+  play(() => {
+    group = trio()
+    id = start_duel(group)
+    tod = group.tod.open_tab("/duels/{id}")
+    pick(tod, [:dragon, :bus, :cup])
+    tod.click("Move The Blue Cup")
+    tod.press("left")
+    tod.press("left")
+    saved = if each(true, false) {
+      tod.press("tab")
+      Offer { treats: [:dragon, :bus, :cup], remark: "" }
+    } else {
+      tod.click("“Pleeease?”")
+      Offer { treats: [:cup, :dragon, :bus], remark: "Pleeease?" }
+    }
+
+    tod.click("Send offer")
+    expect bedtime_of(group, id).offers == [saved]
   })
 }
 

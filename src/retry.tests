@@ -292,3 +292,44 @@ test "a try gives the sleep point if only one fits, and the parent's try keeps t
     expect tod.has_text(css(".secret"), "You'll nod off somewhere from 32 to 44 yawns.")
   })
 }
+
+test "a chance of sleep counts only the yawns, even for the offer that ended in a meltdown" {
+  play(() => {
+    group = trio()
+    deal_next(sample(patience: 24, sleep_point: 40))
+    id = start_duel(group)
+    for _ in 0..2 { strike_deal(group, id, [:dragon, :boat]) }
+    offer(group.tod, id, [:cup])
+    offer(group.pat, id, [:bunny, :glass, :twinkle])
+    tod = group.tod.open_tab("/duels/{id}")
+
+    // The first time is in the real duel, and the second in his try.
+    for range in ["32 to 44", "39 to 44"] {
+      expect tod.has_text(css(".secret"), "You'll nod off somewhere from {range} yawns.")
+      expect sleep_on(tod, ".open-offer") == "Sure to be asleep by 47 yawns"
+      tod.click("Accept")
+      expect tod.is_visible("Meltdown! Both lose") and score_on(tod) == ["5 of 10", "24"]
+      expect tod.texts(css("del")) == ["Twinkle, Twinkle"]
+      tod.click(again)
+    }
+  })
+}
+
+test "a toddler who gave up is told the range and the chances in their try, and its gauge agrees" {
+  play(() => {
+    group = trio()
+    deal_next(sample(patience: 36, sleep_point: 44))
+    id = start_duel(group)
+    strike_deal(group, id, [:dragon, :boat])
+    strike_deal(group, id, [:dragon, :boat, :drop])
+    offer(group.tod, id, [:cup])
+    offer(group.pat, id, [:twinkle])
+    group.tod.send(Server.moves.give_up(id))
+
+    tod = try_of(group.tod, id)
+    expect tod.is_visible("35 yawns so far")
+    expect tod.has_text(css(".secret"), "You'll nod off somewhere from 36 to 44 yawns.")
+    expect gauge_on(tod, "filled") == "width: 79%;" and gauge_on(tod, "risky") == "width: 18%;"
+    expect sleep_after(tod, [:twinkle]) == "44% chance of sleep by 39 yawns"
+  })
+}

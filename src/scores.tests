@@ -5,7 +5,7 @@ import ../share/name { Name }
 import ../share/secrets { Verdict }
 import ./account { joined }
 import ./helpers/duel_steps {
-  chart_rows, duel_that_ends, friend_id, offer, start_duel, strike_deal, trio,
+  chart_rows, duel_that_ends, friend_id, haggle, offer, start_duel, strike_deal, trio, trio_named,
 }
 import ./helpers/screens { chart_on, picture_on, results_on }
 import ./hosting
@@ -153,6 +153,19 @@ test "a claimed win counts like a giving-up, and the lists say who never came ba
     }
 
     expect group.hana.send(Server.hosting.rematch(id)) is :may_start
+  })
+}
+
+test "players who are level are listed by name, whatever its case" with scenarios, test_tabs {
+  play(() => {
+    group = trio_named("Zed", "amy")
+    for loser in [copy group.tod, copy group.pat] {
+      id = start_duel(group)
+      haggle(group, id, 2)
+      loser.send(Server.moves.give_up(id))
+    }
+
+    expect chart_on(group.hana.open_tab("/scores")) == "amy 1 0 0 2 Zed 1 0 0 2"
   })
 }
 
