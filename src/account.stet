@@ -2,6 +2,7 @@
 import calls
 import server/backend { Password, Session, User }
 import ../share/joining { anyone_may_join }
+import ../share/member { Member }
 import ../share/name { Name }
 import ./account_mail
 import ./roles { Role }
@@ -10,9 +11,6 @@ import ./state { database, State }
 pub type UserName = state.UserName
 
 pub fn name_of(db: State, user_id: Str) -> Name { Name(db.names.get(user_id) else "") }
-
-// Someone as others see them.
-pub data Member { key id: Text, name: Name }
 
 pub fn member(db: State, id: Str) -> Member { Member { id, name: name_of(db, id) } }
 

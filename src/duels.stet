@@ -2,16 +2,16 @@
 import time
 import server/backend { Now, User }
 import ../share/bedtime { Bedtime }
+import ../share/cast { Cast }
 import ../share/name { Name }
 import ../share/seat { Seat }
 import ./access
-import ./account { Member, member }
+import ./account { member }
 import ./fair_play {
   allows_calling_off, allows_claiming, allows_giving_up, have_both_moved, is_in_duel,
 }
 import ./state { People, State }
 
-pub data Cast { host: Member, parent: Member, toddler: Member }
 pub data ShownDuel { id: Text, cast: Cast, bedtime: Bedtime, seat: Seat, called_off_by: Name? }
 
 pub fn cast_of(db: State, people: People) -> Cast {

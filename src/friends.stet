@@ -2,9 +2,10 @@
 import calls
 import unicode
 import server/backend { Tx, User }
+import ../share/member { Member }
 import ../share/name { Name }
 import ./access
-import ./account { Member }
+import ./account
 import ./state { State, database }
 
 // Whose link someone has opened.

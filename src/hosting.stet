@@ -3,9 +3,10 @@ import calls
 import time
 import server/backend { After, Tx, User }
 import server/private_rows { Private }
+import ../share/member { Member }
 import ../share/secrets { Secrets }
 import ./access
-import ./account { Member }
+import ./account
 import ./friends
 import ./state { Duel, People, State }
 

@@ -2,8 +2,9 @@
 import time
 import server/backend { Now, User }
 import ../share/bedtime { Side }
+import ../share/cast { Cast }
 import ./access
-import ./duels { Cast }
+import ./duels
 import ./state { State }
 
 // `side` is the user's own, or none if they only host.

@@ -3,9 +3,10 @@ import fields { Fields }
 import unicode
 import server/backend { User }
 import ../share/bedtime { Ending, Side }
+import ../share/cast { Cast }
+import ../share/member { Member }
 import ./access
-import ./account { Member }
-import ./duels { Cast }
+import ./duels
 import ./state { Duel, State }
 
 // This keeps the query's work from growing with the app's history.
@@ -64,7 +65,7 @@ fn standings(past: [PastDuel]) -> List<Standing> {
   var by_player = Map<Text, Standing>()
   for duel in past.filter(it => it.ending is not :called_off) {
     for side in Side.all {
-      player = if side is :parent { duel.cast.parent } else { duel.cast.toddler }
+      player = duel.cast.player(side)
       by_player.get_or_insert(player.id, Standing { player }).add(duel, side)
     }
   }

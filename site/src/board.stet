@@ -1,5 +1,6 @@
 // A duel as one seat sees it. The screen that draws this says what becomes of each move.
 import ../../share/bedtime { Bedtime, Offer, Side }
+import ../../share/cast { Cast }
 import ../../share/name { Name }
 import ../../share/seat { Seat }
 import ../../share/secrets { all_sleep_points, treats_to_win }
@@ -12,15 +13,9 @@ import ./secret_views { Forecast, SecretCard }
 import ./shelves { Shelves }
 import ./treat_views { TreatLabel }
 
-pub data Names { parent: Name, toddler: Name }
-
-pub fn Names.for_side(self, side: Side) -> Name {
-  if side is :parent { @parent } else { @toddler }
-}
-
 // `children` is drawn once the duel has ended.
 pub view Board(
-  names: Names,
+  cast: Cast,
   bedtime: Bedtime,
   seat: Seat,
   sleep_points: [Int] = all_sleep_points,
@@ -56,15 +51,15 @@ pub view Board(
         class.own={seat.is_to_move(bedtime)}
         class.sr-only={bedtime.ending is not none}
       >
-        {turn_text(names, bedtime, seat, may_give_up)}
+        {turn_text(cast, bedtime, seat, may_give_up)}
       </p>
       if bedtime.ending is none {
-        <Vetoes names={names} bedtime={bedtime}/>
+        <Vetoes cast={cast} bedtime={bedtime}/>
       } else {
-        <Finale names={names} bedtime={bedtime}>children()</Finale>
+        <Finale cast={cast} bedtime={bedtime}>children()</Finale>
       }
       if bedtime.open_offer() is some(offer) {
-        <OpenOffer offer={offer} maker={names.for_side(bedtime.turn().other())} seat={seat}>
+        <OpenOffer offer={offer} maker={cast.player(bedtime.turn().other()).name} seat={seat}>
           <Forecast
             bedtime={bedtime}
             seat={seat}
@@ -91,7 +86,7 @@ pub view Board(
         <IdleShelves bedtime={bedtime} seat={seat}/>
       }
     </div>
-    <History names={names} bedtime={bedtime}/>
+    <History cast={cast} bedtime={bedtime}/>
   </div>
 }
 
@@ -108,9 +103,9 @@ fn mood(bedtime: Bedtime, seat: Seat) -> Mood {
   }
 }
 
-fn turn_text(names: Names, bedtime: Bedtime, seat: Seat, may_give_up: Bool) -> Text {
+fn turn_text(cast: Cast, bedtime: Bedtime, seat: Seat, may_give_up: Bool) -> Text {
   if bedtime.ending is not none { return "The duel is over." }
-  mover = names.for_side(bedtime.turn())
+  mover = cast.player(bedtime.turn()).name
   match (seat.is_to_move(bedtime), bedtime.open_offer() is not none) {
     (false, true) => "Waiting for {mover} to answer."
     (false, false) if bedtime.offers.is_empty() => "Waiting for {mover} to make an offer."
@@ -124,12 +119,12 @@ fn turn_text(names: Names, bedtime: Bedtime, seat: Seat, may_give_up: Bool) -> T
   }
 }
 
-view Vetoes(names: Names, bedtime: Bedtime) {
+view Vetoes(cast: Cast, bedtime: Bedtime) {
   <ul class="vetoes" aria-label="Vetoes">
     for side in [Side.parent, Side.toddler] {
       left = bedtime.vetoes_left(side)
       <li>
-        <span class="name">{names.for_side(side)}</span>
+        <span class="name">{cast.player(side).name}</span>
         <span class="badge" class.warning={left == 0}>
           if left == 0 { "No vetoes" } else { {left.with_noun("veto", "vetoes")} }
         </span>

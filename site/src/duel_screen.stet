@@ -4,11 +4,12 @@ import router
 import tab
 import widgets/dialog
 import ../../share/bedtime { Offer, hours_to_wait }
+import ../../share/cast { Cast }
 import ../../share/name { Name }
-import ../../src/duels { Cast }
+import ../../src/duels
 import ../../src/hosting { Rematch }
 import ../../src/moves
-import ./board { Board, Names }
+import ./board { Board }
 import ./claim_warning { warning_text }
 import ./host_form { start_duel }
 import ./layout { Shell }
@@ -19,9 +20,8 @@ view DuelScreen(id: Text) at "/duels/{id}" in Shell {
   live duel = await Server.duels.show(id)
   live exits = await Server.duels.exits(id)
   live rematch = await Server.hosting.rematch(id)
-  live names = Names { parent: @duel.cast.parent.name, toddler: @duel.cast.toddler.name }
-  live heading = "{@names.parent} puts {@names.toddler} to bed"
-  live opponent = @duel.seat.side().map(side => @names.for_side(side.other()))
+  live heading = @duel.cast.title()
+  live opponent = @duel.seat.side().map(side => @duel.cast.player(side.other()).name)
 
   // The layout stops following changes while the tab is hidden, when the title is all that shows.
   task keep_title_fresh {
@@ -114,7 +114,7 @@ view DuelScreen(id: Text) at "/duels/{id}" in Shell {
       }
     </header>
     <Board
-      names={@names}
+      cast={@duel.cast}
       bedtime={@duel.bedtime}
       seat={@duel.seat}
       may_give_up={@exits.may_give_up}
@@ -122,7 +122,7 @@ view DuelScreen(id: Text) at "/duels/{id}" in Shell {
       on.accept={await Server.moves.accept(id, value)}
     >
       if @duel.called_off_by is some(name) { <p>"{name} called it off."</p> }
-      if retry.of(@names, @duel.bedtime, @duel.seat) is some(origin) {
+      if retry.of(@duel.cast, @duel.bedtime, @duel.seat) is some(origin) {
         <button
           on.click={
             try_again(origin)

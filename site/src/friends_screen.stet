@@ -5,7 +5,7 @@ import icons { Icon }
 import router
 import widgets/dialog
 import widgets/toasts
-import ../../src/account { Member }
+import ../../share/member { Member }
 import ../../src/friends
 import ./layout { Shell }
 

@@ -1,8 +1,8 @@
 // Every offer that has been answered, newest first.
 import ../../share/bedtime { Bedtime, Offer, maker_of }
-import ./board { Names }
+import ../../share/cast { Cast }
 
-pub view History(names: Names, bedtime: Bedtime) {
+pub view History(cast: Cast, bedtime: Bedtime) {
   live settled = if bedtime.open_offer() is none {
     bedtime.offers.size
   } else {
@@ -18,7 +18,7 @@ pub view History(names: Names, bedtime: Bedtime) {
       for i in reverse 0..@settled {
         (offer, side) = (bedtime.offers[i], maker_of(i + 1))
         <li class={side.name} class.accepted={offer.is_accepted}>
-          <small>"{names.for_side(side)}'s offer · {fate(bedtime, i)}"</small>
+          <small>"{cast.player(side).name}'s offer · {fate(bedtime, i)}"</small>
           <Treats offer={offer} skipped_from={skipped_from(bedtime, i)}/>
           if not offer.remark.is_empty() { <q>{offer.remark}</q> }
         </li>

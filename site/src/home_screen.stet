@@ -51,8 +51,6 @@ view HomeScreen() at "/" in Shell {
 }
 
 view DuelCard(duel: Summary) {
-  live cast = duel.cast
-
   <li>
     <a class="card duel" class.own-move={duel.is_own_move} href="/duels/{duel.id}">
       <Bedroom mood={:lively} points={duel.points} minutes={duel.minutes}/>
@@ -62,10 +60,10 @@ view DuelCard(duel: Summary) {
         } else {
           <span class="badge">"Waiting for the {duel.turn.name}"</span>
         }
-        <h2>"{@cast.parent.name} puts {@cast.toddler.name} to bed"</h2>
+        <h2>{duel.cast.title()}</h2>
         <p>"{duel.points} of {treats_to_win} treats in {minutes_text(duel.minutes)}"</p>
-        if duel.claim_warning is some(start) {
-          opponent = if duel.side is some(:parent) { @cast.toddler } else { @cast.parent }
+        if duel.claim_warning is some(start) and duel.side is some(side) {
+          opponent = duel.cast.player(side.other())
           <p class="warning">{warning_text(start, duel.is_own_move, opponent.name)}</p>
         }
         <small class="muted">

@@ -1,7 +1,7 @@
 // The form in which a host chooses a parent and a toddler.
 import router
 import widgets/toasts
-import ../../src/account { Member }
+import ../../share/member { Member }
 import ../../src/hosting
 
 // Starts a duel and goes to it.

@@ -1,6 +1,9 @@
 // A duel against Teddy. It's played in the page by the same rules as the server's, and isn't saved.
 import random { Rng }
 import ../../share/bedtime { Bedtime, Offer, Side }
+import ../../share/cast { Cast }
+import ../../share/member { Member }
+import ../../share/name { Name }
 import ../../share/seat { Seat }
 import ../../share/secrets { Secrets, all_sleep_points }
 import ./composer { stock_lines }
@@ -26,6 +29,15 @@ pub fn Practice.from(origin: Retry) -> Practice {
     bedtime: origin.start,
     origin,
     sleep_points: origin.sleep_points(),
+  }
+}
+
+// The person is the host too. Teddy has no account and they may have none, so the ids are made up.
+pub fn Practice.cast(self, name: Name) -> Cast {
+  (person, bear) = (Member { id: "person", name }, Member { id: "teddy", name: "Teddy" })
+  match @side {
+    :parent => Cast { host: person, parent: person, toddler: bear }
+    :toddler => Cast { host: person, parent: bear, toddler: person }
   }
 }
 

@@ -1,7 +1,6 @@
 import ../../share/bedtime { agree }
 import ../../share/secrets { sample }
 import ../../share/treats { Treat }
-import ./board { Names }
 
 // The person counters whenever they may.
 fn finish(edit game: Practice, edit rng: Rng) {
@@ -29,7 +28,9 @@ test "someone who counters whenever they may still gets to a verdict within 16 o
 }
 
 fn try_again(night: Bedtime, seat: Seat) -> Practice {
-  Practice.from(retry.of(Names { parent: "Pat", toddler: "Tod" }, night, seat) else never)
+  [host, parent, toddler] =
+    ["Hana", "Pat", "Tod"].map(id => Member { id, name: Name(id) }) else never
+  Practice.from(retry.of(Cast { host, parent, toddler }, night, seat) else never)
 }
 
 test "a try keeps the player's seat, starts on their move, and plays to a verdict" (

@@ -6,7 +6,7 @@ import ../../share/name { Name }
 import ../../share/secrets
 import ../../src/account
 import ./bedroom { Bedroom }
-import ./board { Board, Names }
+import ./board { Board }
 import ./layout { Shell }
 import ./practice { Practice }
 import ./retry { Retry }
@@ -74,26 +74,23 @@ view SideChooser() {
 }
 
 view PracticeDuel(shown: Practice, name: Name) {
-  live names = match shown.side {
-    :parent => Names { parent: name, toddler: "Teddy" }
-    :toddler => Names { parent: "Teddy", toddler: name }
-  }
+  live cast = shown.cast(name)
 
   <header class="duel-header">
     <hgroup>
-      <h1>"{@names.parent} puts {@names.toddler} to bed"</h1>
+      <h1>{@cast.title()}</h1>
       <p>"You're the {shown.side.name}. This is only practice."</p>
     </hgroup>
     <button class="ghost" on.click={@game = none}>"Start over"</button>
     if shown.origin is some(origin) {
       <small class="muted origin">
-        "From {origin.names.parent} and {origin.names.toddler}'s duel. "
+        "From {origin.cast.parent.name} and {origin.cast.toddler.name}'s duel. "
         "The numbers that you can't see are dealt again, to fit that night."
       </small>
     }
   </header>
   <Board
-    names={@names}
+    cast={@cast}
     bedtime={shown.bedtime}
     seat={shown.seat_of(shown.side)}
     sleep_points={shown.sleep_points}

@@ -1,14 +1,14 @@
 // Trying a real duel's ending again. This has only what a player's screen of that duel shows.
 import ../../share/bedtime { Bedtime, Side }
+import ../../share/cast { Cast }
 import ../../share/rewind
 import ../../share/seat { Seat }
 import ../../share/secrets { Drowsiness, Secrets, all_sleep_points, least_patience, most_patience }
 import ../../share/treats { minutes_for }
-import ./board { Names }
 
 // `night` is the real duel as it ended, and `start` is where each try picks it up.
 pub type Retry {
-  pub readonly names: Names,
+  pub readonly cast: Cast,
   pub readonly side: Side,
   pub readonly start: Bedtime,
   seat: Seat,
@@ -16,7 +16,7 @@ pub type Retry {
 }
 
 // Only a player has one, and only of a duel that was won or lost.
-pub fn of(names: Names, night: Bedtime, seat: Seat) -> Retry? {
+pub fn of(cast: Cast, night: Bedtime, seat: Seat) -> Retry? {
   // The store's rules say that a duel is only won or lost once it's under way.
   spec is_scored = night.ending is some(:decided(_) | :given_up(_) | :abandoned(_))
   claim if is_scored and seat is not :host {
@@ -34,7 +34,7 @@ pub fn of(names: Names, night: Bedtime, seat: Seat) -> Retry? {
 
   if night.ending is none | some(:called_off) { return none }
   side = try seat.side()
-  Retry { names, side, start: try rewind.before_last_move(night, side), seat, night }
+  Retry { cast, side, start: try rewind.before_last_move(night, side), seat, night }
 }
 
 // The real secrets fit, so at least one deal in 2,808 does. The chance that all of these miss is

@@ -79,10 +79,9 @@ pub fn PastRow.new(duel: PastDuel) -> PastRow {
     :called_off => "Called off"
   }
 
-  players = "{cast.parent.name} put {cast.toddler.name} to bed"
   PastRow {
     id,
-    players,
+    players: cast.title(verb: "put"),
     outcome,
     is_meltdown: ending is :decided(:meltdown),
     points,
