@@ -30,7 +30,20 @@ pub type Remark = Text where it.char_count() <= 80, "Keep it to 80 characters."
 pub data Offer { treats: Bundle, remark: Remark, is_accepted: Bool = false }
 pub Offer is Json
 
+// A duel is `decided` only by its treats. It's `abandoned` by the player from whom the other has
+// claimed the win.
 pub type Ending = decided(Verdict) | called_off | given_up(by: Side) | abandoned(by: Side)
+
+// Whether the duel was won or lost, and so counts in the scores and can be tried again.
+pub fn Ending.is_scored(self) -> Bool { self is not :called_off }
+
+// Nobody wins a meltdown, or a duel that was called off.
+pub table Ending.winner(self) -> Side? {
+  :decided(:asleep)                     => :parent
+  :decided(:still_awake)                => :toddler
+  :given_up(loser) or :abandoned(loser) => loser.other()
+  :decided(:meltdown) or :called_off    => none
+}
 
 // Offers are numbered from 1, in the order that they were made.
 pub data Bedtime { offers: List<Offer> = [], given: List<Treat> = [], ending: Ending? = none }

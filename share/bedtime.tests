@@ -115,3 +115,20 @@ test "an older duel's counter-offers count, and its open offer stands whatever i
   bedtime.accept(bedtime.turn(), bedtime.offers.size, sample())
   expect bedtime.given == large.treats
 }
+
+test "each ending has its winner or none, and only calling off isn't scored" {
+  endings: List<(Ending, Side?, Bool)> = [
+    (:decided(:asleep), :parent, true),
+    (:decided(:still_awake), :toddler, true),
+    (:decided(:meltdown), none, true),
+    (:given_up(:parent), :toddler, true),
+    (:given_up(:toddler), :parent, true),
+    (:abandoned(:parent), :toddler, true),
+    (:abandoned(:toddler), :parent, true),
+    (:called_off, none, false),
+  ]
+
+  for (ending, winner, is_scored) in endings {
+    expect ending.winner() == winner and ending.is_scored() == is_scored
+  }
+}

@@ -123,10 +123,10 @@ pub fn ended_duels(db: State, user: User, limit: Size) -> Map<Text, Duel> {
 }
 
 // The same, without those that were called off.
-pub fn decided_duels(db: State, user: User, limit: Size) -> Map<Text, Duel> {
+pub fn scored_duels(db: State, user: User, limit: Size) -> Map<Text, Duel> {
   claim every _, found in result { is_in_duel(found, user.id) }
 
-  db.duels.all_by(it => it.decided).under(user.id).reversed().limit(limit).to_map()
+  db.duels.all_by(it => it.scored).under(user.id).reversed().limit(limit).to_map()
 }
 
 // ## Secrets

@@ -39,7 +39,7 @@ export query recent(user: User, db: State) -> Scores { scores_of(db, user, duels
 // Any friend can put the user in duels and call them off, so those mustn't push wins off the chart.
 fn scores_of(db: State, user: User, limit: Size) -> Scores {
   Scores {
-    standings: standings(past_duels(db, access.decided_duels(db, user, limit))),
+    standings: standings(past_duels(db, access.scored_duels(db, user, limit))),
     past: past_duels(db, access.ended_duels(db, user, limit)),
   }
 }
@@ -60,10 +60,9 @@ fn past_duels(db: State, ended: Map<Text, Duel>) -> List<PastDuel> {
   })
 }
 
-// A duel that was called off counts for nothing.
-fn standings(past: [PastDuel]) -> List<Standing> {
+fn standings(scored: [PastDuel]) -> List<Standing> {
   var by_player = Map<Text, Standing>()
-  for duel in past.filter(it => it.ending is not :called_off) {
+  for duel in scored {
     for side in Side.all {
       player = duel.cast.player(side)
       by_player.get_or_insert(player.id, Standing { player }).add(duel, side)
@@ -77,10 +76,6 @@ fn standings(past: [PastDuel]) -> List<Standing> {
 fn Standing.add(edit self, duel: PastDuel, side: Side) {
   @played += 1
   if side is :toddler { @points += duel.points }
-  match (duel.ending, side) {
-    (:decided(:asleep), :parent) | (:decided(:still_awake), :toddler) => @wins += 1
-    (:given_up(loser) | :abandoned(loser), _) if loser != side => @wins += 1
-    (:decided(:meltdown), _) => @meltdowns += 1
-    else => {}
-  }
+  if duel.ending.winner() == side { @wins += 1 }
+  if duel.ending is :decided(:meltdown) { @meltdowns += 1 }
 }

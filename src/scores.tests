@@ -1,8 +1,8 @@
 import test_tabs { css }
 import server/scenarios { kill, start, wait }
 import ../share/bedtime { Bedtime }
-import ../share/name { Name }
 import ../share/secrets { Verdict }
+import ../share/treats { Treat }
 import ./account { joined }
 import ./helpers/duel_steps {
   chart_rows, duel_that_ends, friend_id, haggle, offer, start_duel, strike_deal, trio, trio_named,
@@ -12,42 +12,38 @@ import ./hosting
 import ./main { play }
 import ./moves
 import ./scores
-import ./state { People, empty_state }
+import ./state { People, UserName, empty_state }
 
-fn past(parent: Str, toddler: Str, ending: Ending, points: Int) -> PastDuel {
-  [host, as_parent, as_toddler] =
-    ["host", parent, toddler].map(id => Member { id, name: Name(id) }) else never
-  cast = Cast { host, parent: as_parent, toddler: as_toddler }
-  PastDuel { id: "", cast, ending, points, minutes: 20, ended_at: Moment.epoch() }
+// Saves a duel that Hana hosted, an hour after the last one.
+fn add_duel(edit db: State, parent_id: Str, toddler_id: Str, ending: Ending?, treats: Size = 1) {
+  count = db.duels.size()
+  db.duels.put("{count}", Duel {
+    people: People { host_id: "hana", parent_id, toddler_id },
+    bedtime: Bedtime { given: List.filled(treats, Treat.cup), ending },
+    moved_at: Moment.epoch() + 1h * count,
+  })
 }
 
-// Hana has hosted a duel with each of these endings, an hour apart.
 fn with_duels(parent_id: Str, toddler_id: Str, endings: [Ending?]) -> State {
   var db = empty_state()
-  for i, ending in endings {
-    db.duels.put("{i}", Duel {
-      people: People { host_id: "hana", parent_id, toddler_id },
-      bedtime: Bedtime { given: [:cup], ending },
-      moved_at: Moment.epoch() + 1h * i,
-    })
-  }
-
+  for ending in endings { add_duel(edit db, parent_id, toddler_id, ending) }
   db
 }
 
 test "players are ranked by wins, then by fewest meltdowns, then by points" {
-  chart = standings([
-    past("ann", "bo", :decided(:asleep), 7),
-    past("cy", "bo", :decided(:still_awake), 10),
-    past("ann", "cy", :decided(:still_awake), 10),
-    past("di", "bo", :decided(:meltdown), 8),
-    past("ed", "ann", :called_off, 9),
-  ])
+  var db = empty_state()
+  for id in ["ann", "bo", "cy", "di", "ed"] { db.names.put(id, UserName.of(id) else never) }
+  add_duel(edit db, "ann", "bo", :decided(:asleep), treats: 8)
+  add_duel(edit db, "cy", "bo", :decided(:still_awake), treats: 10)
+  add_duel(edit db, "ann", "cy", :decided(:still_awake), treats: 10)
+  add_duel(edit db, "di", "bo", :decided(:meltdown), treats: 9)
+  add_duel(edit db, "ed", "ann", :called_off, treats: 9)
 
+  chart = recent(backend.fake_user("hana"), db).standings
   expect chart_rows(chart) == ["cy 1 0 10 2", "ann 1 0 0 2", "bo 1 1 25 3", "di 0 1 0 1"]
 }
 
-test "the chart counts the latest duels that were decided, and the list has the latest of any kind" (
+test "the chart counts the latest duels that were won or lost, and the list has the latest of any kind" (
   endings: List<Ending?>,
   is_ann_the_parent: Bool,
 ) {
@@ -169,7 +165,7 @@ test "players who are level are listed by name, whatever its case" with scenario
   })
 }
 
-test "a win counts until 200 later duels have been decided" {
+test "a win counts until 200 later duels have been won or lost" {
   (later, wins) = each((199, 1), (200, 0))
   endings: List<Ending?> =
     [some(Ending.decided(:asleep))] + List.filled(later, some(Ending.decided(:meltdown)))

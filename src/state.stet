@@ -41,7 +41,7 @@ pub data DuelIndexes {
   // Each person's duels that are going on, and the rest by when they ended.
   running: store.Index<Text>,
   ended: store.Index<(Text, Moment)>,
-  decided: store.Index<(Text, Moment)>,  // those in `ended` that weren't called off
+  scored: store.Index<(Text, Moment)>,  // those in `ended` that were won or lost
 
   // Each host's duels, by the day in UTC of their start or their latest move.
   hosted: store.Index<(Text, time.Date)>,
@@ -59,15 +59,9 @@ pub DuelIndexes is store.Indexes<Text, Duel> {
 }
 
 fn DuelIndexes.add_for(edit self, user_id: Text, duel: Duel) {
-  if duel.bedtime.ending is none {
-    @running.add(user_id)
-  } else {
-    @ended.add((user_id, duel.moved_at))
-  }
-
-  if duel.bedtime.ending is some(:decided(_) | :given_up(_) | :abandoned(_)) {
-    @decided.add((user_id, duel.moved_at))
-  }
+  ending = duel.bedtime.ending else return @running.add(user_id)
+  @ended.add((user_id, duel.moved_at))
+  if ending.is_scored() { @scored.add((user_id, duel.moved_at)) }
 }
 
 // The owner of a secret that no user may see.

@@ -53,10 +53,10 @@ pub view Board(
       >
         {turn_text(cast, bedtime, seat, may_give_up)}
       </p>
-      if bedtime.ending is none {
-        <Vetoes cast={cast} bedtime={bedtime}/>
+      if bedtime.ending is some(ending) {
+        <Finale cast={cast} bedtime={bedtime} ending={ending}>children()</Finale>
       } else {
-        <Finale cast={cast} bedtime={bedtime}>children()</Finale>
+        <Vetoes cast={cast} bedtime={bedtime}/>
       }
       if bedtime.open_offer() is some(offer) {
         <OpenOffer offer={offer} maker={cast.player(bedtime.turn().other()).name} seat={seat}>
@@ -97,7 +97,7 @@ fn mood(bedtime: Bedtime, seat: Seat) -> Mood {
   match (bedtime.ending, seat) {
     (some(:decided(:asleep)), _) => :asleep
     (some(:decided(:meltdown)), _) => :wailing
-    (some(:decided(:still_awake) | :given_up(:parent) | :abandoned(:parent)), _) => :gleeful
+    (some(ending), _) if ending.winner() is some(:toddler) => :gleeful
     (_, :toddler(drowsiness)) if drowsiness.after(bedtime.given) >= visible_yawns => :drowsy
     else => :lively
   }

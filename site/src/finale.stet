@@ -1,22 +1,17 @@
 // How a duel ended.
-import ../../share/bedtime { Bedtime }
+import ../../share/bedtime { Bedtime, Ending }
 import ../../share/cast { Cast }
 import ../../share/secrets { Verdict }
 import ./treat_views { TreatIcon, minutes_text }
 
 // `children` is what the screen has to add, such as a button for another duel.
-pub view Finale(cast: Cast, bedtime: Bedtime, children: view()) {
+pub view Finale(cast: Cast, bedtime: Bedtime, ending: Ending, children: view()) {
   <div class="card stack finale">
-    if bedtime.ending is some(:decided(verdict)) {
-      <h2>{headline(cast, verdict)}</h2>
-      <p>{explanation(cast, bedtime, verdict)}</p>
-    } else if bedtime.ending is some(:given_up(loser)) {
-      <h2>"{cast.player(loser).name} gave up. {cast.player(loser.other()).name} wins!"</h2>
-    } else if bedtime.ending is some(:abandoned(loser)) {
-      <h2>"{cast.player(loser).name} never came back. {cast.player(loser.other()).name} wins!"</h2>
-    } else {
-      <h2>"Called off"</h2>
-      <p>"Nobody wins, and nobody loses."</p>
+    <h2>{headline(cast, ending)}</h2>
+    match ending {
+      :decided(verdict) => <p>{explanation(cast, bedtime, verdict)}</p>
+      :called_off => <p>"Nobody wins, and nobody loses."</p>
+      :given_up(_) | :abandoned(_) => {}
     }
     <ol aria-label="The treats that were given">
       for i, treat in bedtime.given key i {
@@ -29,12 +24,17 @@ pub view Finale(cast: Cast, bedtime: Bedtime, children: view()) {
   </div>
 }
 
-fn headline(cast: Cast, verdict: Verdict) -> Text {
-  match verdict {
-    :meltdown => "Meltdown! Both lose"
-    :asleep => "Fast asleep. {cast.parent.name} wins!"
-    :still_awake => "Still awake! {cast.toddler.name} wins!"
+fn headline(cast: Cast, ending: Ending) -> Text {
+  how: Text = match ending {
+    :decided(:meltdown) => "Meltdown! Both lose"
+    :decided(:asleep) => "Fast asleep."
+    :decided(:still_awake) => "Still awake!"
+    :given_up(loser) => "{cast.player(loser).name} gave up."
+    :abandoned(loser) => "{cast.player(loser).name} never came back."
+    :called_off => "Called off"
   }
+
+  if ending.winner() is some(winner) { "{how} {cast.player(winner).name} wins!" } else { how }
 }
 
 fn explanation(cast: Cast, bedtime: Bedtime, verdict: Verdict) -> Text {

@@ -32,7 +32,7 @@ pub fn of(cast: Cast, night: Bedtime, seat: Seat) -> Retry? {
       and it.start == rewind.before_last_move(night, it.side)
   }
 
-  if night.ending is none | some(:called_off) { return none }
+  if night.ending?.is_scored() != true { return none }
   side = try seat.side()
   Retry { cast, side, start: try rewind.before_last_move(night, side), seat, night }
 }

@@ -3,6 +3,8 @@ import avatar { Avatar }
 import fields { Fields }
 import extra/data_table { column }
 import widgets/relative_time { RelativeTime }
+import ../../share/bedtime { Ending }
+import ../../share/cast { Cast }
 import ../../src/scores { PastDuel, Standing }
 import ./layout { Shell }
 
@@ -68,25 +70,24 @@ pub PastRow is Fields
 
 pub fn PastRow.new(duel: PastDuel) -> PastRow {
   PastDuel { id, cast, ending, points, minutes, ended_at } = duel
-  outcome = match ending {
-    :decided(:asleep) => "{cast.parent.name} won"
-    :decided(:still_awake) => "{cast.toddler.name} won"
-    :decided(:meltdown) => "Both lost"
-    :given_up(:parent) => "{cast.parent.name} gave up"
-    :given_up(:toddler) => "{cast.toddler.name} gave up"
-    :abandoned(:parent) => "{cast.parent.name} never came back"
-    :abandoned(:toddler) => "{cast.toddler.name} never came back"
-    :called_off => "Called off"
-  }
-
   PastRow {
     id,
     players: cast.title(verb: "put"),
-    outcome,
+    outcome: outcome_text(cast, ending),
     is_meltdown: ending is :decided(:meltdown),
     points,
     minutes,
     ended_at,
+  }
+}
+
+fn outcome_text(cast: Cast, ending: Ending) -> Text {
+  match (ending, ending.winner()) {
+    (:decided(_), some(winner)) => "{cast.player(winner).name} won"
+    (:decided(_), none) => "Both lost"
+    (:given_up(loser), _) => "{cast.player(loser).name} gave up"
+    (:abandoned(loser), _) => "{cast.player(loser).name} never came back"
+    (:called_off, _) => "Called off"
   }
 }
 
