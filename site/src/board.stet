@@ -3,7 +3,7 @@ import ../../share/bedtime { Bedtime, Offer, Side }
 import ../../share/cast { Cast }
 import ../../share/name { Name }
 import ../../share/seat { Seat }
-import ../../share/secrets { all_sleep_points, treats_to_win }
+import ../../share/secrets { treats_to_win }
 import ../../share/treats { Treat }
 import ./bedroom { Bedroom, Mood }
 import ./composer { Composer }
@@ -12,20 +12,18 @@ import ./history { History }
 import ./secret_views { Forecast, SecretCard }
 import ./shelves { Shelves }
 import ./treat_views { TreatLabel }
+import ./viewpoint { Viewpoint }
 
 // `children` is drawn once the duel has ended.
 pub view Board(
-  cast: Cast,
-  bedtime: Bedtime,
-  seat: Seat,
-  sleep_points: [Int] = all_sleep_points,
+  duel: Viewpoint,
   may_give_up: Bool = false,
   on.propose: Offer,
   on.accept: Int,
   children: view(),
 ) {
-  live may_offer = seat.is_to_move(bedtime) and not bedtime.is_forced()
-  live may_accept = seat.is_to_move(bedtime) and bedtime.open_offer() is not none
+  live may_offer = duel.is_own_move() and not duel.bedtime.is_forced()
+  live may_accept = duel.is_own_move() and duel.bedtime.open_offer() is not none
 
   // On a phone, an answer may come while the person is still down among the shelves.
   task show_offer {
@@ -37,56 +35,52 @@ pub view Board(
 
   <div class="board" tabindex="-1">
     <div class="state stack">
-      <Bedroom mood={mood(bedtime, seat)} points={bedtime.points()} minutes={bedtime.minutes()}/>
+      <Bedroom
+        mood={mood(duel.bedtime, duel.seat)}
+        points={duel.bedtime.points()}
+        minutes={duel.bedtime.minutes()}
+      />
       <dl class="score">
-        <div><dt>"Treats collected"</dt><dd>"{bedtime.points()} of {treats_to_win}"</dd></div>
-        <div><dt>"Minutes used"</dt><dd>{bedtime.minutes()}</dd></div>
+        <div><dt>"Treats collected"</dt><dd>"{duel.bedtime.points()} of {treats_to_win}"</dd></div>
+        <div><dt>"Minutes used"</dt><dd>{duel.bedtime.minutes()}</dd></div>
       </dl>
-      <SecretCard bedtime={bedtime} seat={seat} sleep_points={sleep_points}/>
+      <SecretCard duel={duel}/>
     </div>
     <div class="bargaining">
       <p
         role="status"
         class="turn"
-        class.own={seat.is_to_move(bedtime)}
-        class.sr-only={bedtime.ending is not none}
+        class.own={duel.is_own_move()}
+        class.sr-only={duel.bedtime.ending is not none}
       >
-        {turn_text(cast, bedtime, seat, may_give_up)}
+        {turn_text(duel, may_give_up)}
       </p>
-      if bedtime.ending is some(ending) {
-        <Finale cast={cast} bedtime={bedtime} ending={ending}>children()</Finale>
+      if duel.bedtime.ending is some(ending) {
+        <Finale cast={duel.cast} bedtime={duel.bedtime} ending={ending}>children()</Finale>
       } else {
-        <Vetoes cast={cast} bedtime={bedtime}/>
+        <Vetoes cast={duel.cast} bedtime={duel.bedtime}/>
       }
-      if bedtime.open_offer() is some(offer) {
-        <OpenOffer offer={offer} maker={cast.player(bedtime.turn().other()).name} seat={seat}>
-          <Forecast
-            bedtime={bedtime}
-            seat={seat}
-            sleep_points={sleep_points}
-            bundle={offer.treats}
-          />
-          if seat.is_to_move(bedtime) {
-            <button class="primary end" on.click={await on.accept(bedtime.offers.size)}>
+      if duel.bedtime.open_offer() is some(offer) {
+        <OpenOffer
+          offer={offer}
+          maker={duel.cast.player(duel.bedtime.turn().other()).name}
+          seat={duel.seat}
+        >
+          <Forecast duel={duel} bundle={offer.treats}/>
+          if duel.is_own_move() {
+            <button class="primary end" on.click={await on.accept(duel.bedtime.offers.size)}>
               "Accept"
             </button>
           }
         </OpenOffer>
       }
       if @may_offer {
-        <Composer
-          key={bedtime.move_count()}
-          bedtime={bedtime}
-          seat={seat}
-          sleep_points={sleep_points}
-          side={bedtime.turn()}
-          on.propose={await on.propose(value)}
-        />
+        <Composer key={duel.bedtime.move_count()} duel={duel} on.propose={await on.propose(value)}/>
       } else {
-        <IdleShelves bedtime={bedtime} seat={seat}/>
+        <IdleShelves bedtime={duel.bedtime} seat={duel.seat}/>
       }
     </div>
-    <History cast={cast} bedtime={bedtime}/>
+    <History cast={duel.cast} bedtime={duel.bedtime}/>
   </div>
 }
 
@@ -103,10 +97,11 @@ fn mood(bedtime: Bedtime, seat: Seat) -> Mood {
   }
 }
 
-fn turn_text(cast: Cast, bedtime: Bedtime, seat: Seat, may_give_up: Bool) -> Text {
+fn turn_text(duel: Viewpoint, may_give_up: Bool) -> Text {
+  Viewpoint { cast, bedtime, .. } = duel
   if bedtime.ending is not none { return "The duel is over." }
   mover = cast.player(bedtime.turn()).name
-  match (seat.is_to_move(bedtime), bedtime.open_offer() is not none) {
+  match (duel.is_own_move(), bedtime.open_offer() is not none) {
     (false, true) => "Waiting for {mover} to answer."
     (false, false) if bedtime.offers.is_empty() => "Waiting for {mover} to make an offer."
     (false, false) => "It's a deal! Waiting for {mover}'s next offer."

@@ -2,28 +2,24 @@
 import browser { window }
 import calls
 import extra/sortable
-import ../../share/bedtime { Bedtime, Bundle, Offer, Remark, Side }
-import ../../share/seat { Seat }
+import ../../share/bedtime { Bundle, Offer, Remark, Side }
 import ../../share/treats { Treat }
 import ./secret_views { Forecast }
 import ./shelves { Shelves }
 import ./treat_views { TreatIcon }
+import ./viewpoint { Viewpoint }
 
 pub table stock_lines(side: Side) -> List<Remark> {
   :toddler => ["Pleeease?", "I'm not even tired.", "Just ONE more.", "Not that one!"]
   :parent  => ["This is the last one.", "I've got all night.", "I'm counting to three."]
 }
 
-pub view Composer(
-  bedtime: Bedtime,
-  seat: Seat,
-  sleep_points: [Int],
-  side: Side,
-  on.propose: Offer,
-) {
+// This is only drawn on the person's own move.
+pub view Composer(duel: Viewpoint, on.propose: Offer) {
   var bundle: List<Treat> = []
   var remark = ""
-  live is_counter = bedtime.open_offer() is not none
+  live side = duel.bedtime.turn()
+  live is_counter = duel.bedtime.open_offer() is not none
   live tray = sortable.board(
     [@bundle],
     treat => Int(treat),
@@ -50,14 +46,14 @@ pub view Composer(
     <h2>
       if @is_counter { "Or make a counter-offer" } else { "Make an offer" }
     </h2>
-    if not bedtime.can_next_be_vetoed() {
+    if not duel.bedtime.can_next_be_vetoed() {
       <p class="muted">"They have no vetoes left, so your offer can't be turned down."</p>
     }
-    <Shelves bedtime={bedtime} seat={seat} may_pick={true} bundle={edit @bundle}/>
+    <Shelves bedtime={duel.bedtime} seat={duel.seat} may_pick={true} bundle={edit @bundle}/>
     <div class="tray">
       if @bundle.is_empty() {
         <p class="muted">
-          if bedtime.can_next_be_vetoed() {
+          if duel.bedtime.can_next_be_vetoed() {
             "Pick up to four treats. "
           } else {
             "Pick one or two treats. "
@@ -70,12 +66,12 @@ pub view Composer(
             <span class="picked"><TreatIcon treat={treat}/>{treat.title}</span>
           }
         </sortable.Column>
-        <Forecast bedtime={bedtime} seat={seat} sleep_points={sleep_points} bundle={@as_shown}/>
+        <Forecast duel={duel} bundle={@as_shown}/>
       }
     </div>
     <div class="row send">
       if @is_counter {
-        <small class="cost">{cost_text(bedtime.vetoes_left(side))}</small>
+        <small class="cost">{cost_text(duel.bedtime.vetoes_left(@side))}</small>
       }
       <input
         aria-label="Say something"
@@ -86,7 +82,7 @@ pub view Composer(
       <button class="primary" disabled={@bundle.is_empty()}>"Send offer"</button>
     </div>
     <div class="row lines">
-      for line in stock_lines(side) {
+      for line in stock_lines(@side) {
         <button type="button" class="small ghost" on.click={@remark = line}>"“{line}”"</button>
       }
     </div>

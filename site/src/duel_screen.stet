@@ -15,13 +15,15 @@ import ./host_form { start_duel }
 import ./layout { Shell }
 import ./practice_screen { try_again }
 import ./retry
+import ./viewpoint { Viewpoint }
 
 view DuelScreen(id: Text) at "/duels/{id}" in Shell {
   live duel = await Server.duels.show(id)
   live exits = await Server.duels.exits(id)
   live rematch = await Server.hosting.rematch(id)
   live heading = @duel.cast.title()
-  live opponent = @duel.seat.side().map(side => @duel.cast.player(side.other()).name)
+  live viewpoint = Viewpoint { cast: @duel.cast, bedtime: @duel.bedtime, seat: @duel.seat }
+  live opponent = @viewpoint.opponent()
 
   // The layout stops following changes while the tab is hidden, when the title is all that shows.
   task keep_title_fresh {
@@ -79,7 +81,7 @@ view DuelScreen(id: Text) at "/duels/{id}" in Shell {
   }
 
   <title>
-    {if @duel.seat.is_to_move(@duel.bedtime) { "Your move · {@heading}" } else { @heading }}
+    {if @viewpoint.is_own_move() { "Your move · {@heading}" } else { @heading }}
   </title>
   <main class="flow">
     <header class="duel-header">
@@ -106,7 +108,7 @@ view DuelScreen(id: Text) at "/duels/{id}" in Shell {
       }
       if @exits.claim_warning is some(start) and @opponent is some(opponent) {
         <div class="alert warning claim-warning" role="status">
-          <p>{warning_text(start, @duel.seat.is_to_move(@duel.bedtime), opponent)}</p>
+          <p>{warning_text(start, @viewpoint.is_own_move(), opponent)}</p>
           if @exits.may_claim_win {
             <button class="primary" on.click={await claim_win(opponent)}>"Claim the win"</button>
           }
@@ -114,9 +116,7 @@ view DuelScreen(id: Text) at "/duels/{id}" in Shell {
       }
     </header>
     <Board
-      cast={@duel.cast}
-      bedtime={@duel.bedtime}
-      seat={@duel.seat}
+      duel={@viewpoint}
       may_give_up={@exits.may_give_up}
       on.propose={await propose(value)}
       on.accept={await Server.moves.accept(id, value)}

@@ -9,6 +9,7 @@ import ../../share/secrets { Secrets, all_sleep_points }
 import ./composer { stock_lines }
 import ./retry { Retry }
 import ./teddy
+import ./viewpoint { Viewpoint }
 
 // `side` is the person's. `origin` is the real duel whose ending is being tried again, if any.
 // `sleep_points` are those that the person is told might be the one that was dealt.
@@ -24,7 +25,7 @@ pub fn Practice.from(origin: Retry) -> Practice {
   claim result.sleep_points.has(result.dealt.sleep_point)
 
   Practice {
-    side: origin.side,
+    side: origin.side(),
     dealt: origin.deal(),
     bedtime: origin.start,
     origin,
@@ -32,13 +33,16 @@ pub fn Practice.from(origin: Retry) -> Practice {
   }
 }
 
-// The person is the host too. Teddy has no account and they may have none, so the ids are made up.
-pub fn Practice.cast(self, name: Name) -> Cast {
+// What the person, who has this name, is shown.
+pub fn Practice.viewpoint(self, name: Name) -> Viewpoint {
+  // Teddy has no account and the person may have none, so the ids are made up.
   (person, bear) = (Member { id: "person", name }, Member { id: "teddy", name: "Teddy" })
-  match @side {
+  cast = match @side {
     :parent => Cast { host: person, parent: person, toddler: bear }
     :toddler => Cast { host: person, parent: bear, toddler: person }
   }
+
+  Viewpoint { cast, bedtime: @bedtime, seat: @seat_of(@side), sleep_points: @sleep_points }
 }
 
 pub fn Practice.seat_of(self, side: Side) -> Seat {

@@ -74,11 +74,11 @@ view SideChooser() {
 }
 
 view PracticeDuel(shown: Practice, name: Name) {
-  live cast = shown.cast(name)
+  live duel = shown.viewpoint(name)
 
   <header class="duel-header">
     <hgroup>
-      <h1>{@cast.title()}</h1>
+      <h1>{@duel.cast.title()}</h1>
       <p>"You're the {shown.side.name}. This is only practice."</p>
     </hgroup>
     <button class="ghost" on.click={@game = none}>"Start over"</button>
@@ -90,10 +90,7 @@ view PracticeDuel(shown: Practice, name: Name) {
     }
   </header>
   <Board
-    cast={@cast}
-    bedtime={shown.bedtime}
-    seat={shown.seat_of(shown.side)}
-    sleep_points={shown.sleep_points}
+    duel={@duel}
     on.propose={if edit @game is some(game) { game.propose(value) }}
     on.accept={if edit @game is some(game) { game.accept(value) }}
   >

@@ -7,12 +7,13 @@ import ../../share/secrets { Drowsiness, Secrets, all_sleep_points, least_patien
 import ../../share/treats { minutes_for }
 
 // `night` is the real duel as it ended, and `start` is where each try picks it up.
-pub type Retry {
-  pub readonly cast: Cast,
-  pub readonly side: Side,
-  pub readonly start: Bedtime,
-  seat: Seat,
-  night: Bedtime,
+pub type Retry { pub readonly cast: Cast, pub readonly start: Bedtime, seat: Seat, night: Bedtime }
+  claim @seat is not :host
+
+pub fn Retry.side(self) -> Side {
+  claim result == @seat.side()
+
+  @seat.side() else never
 }
 
 // Only a player has one, and only of a duel that was won or lost.
@@ -28,13 +29,13 @@ pub fn of(cast: Cast, night: Bedtime, seat: Seat) -> Retry? {
   claim if result is some(it) {
     it.seat == seat
       and it.night == night
-      and it.side == seat.side()
-      and it.start == rewind.before_last_move(night, it.side)
+      and it.side() == seat.side()
+      and it.start == rewind.before_last_move(night, it.side())
   }
 
   if night.ending?.is_scored() != true { return none }
-  side = try seat.side()
-  Retry { cast, side, start: try rewind.before_last_move(night, side), seat, night }
+  start = try rewind.before_last_move(night, try seat.side())
+  Retry { cast, start, seat, night }
 }
 
 // The real secrets fit, so at least one deal in 2,808 does. The chance that all of these miss is

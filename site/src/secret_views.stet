@@ -1,6 +1,5 @@
 // What only one player is shown: their own number, and what it means for a bundle.
 import icons { Icon }
-import ../../share/bedtime { Bedtime }
 import ../../share/forecast
 import ../../share/seat { Seat }
 import ../../share/secrets {
@@ -8,33 +7,34 @@ import ../../share/secrets {
 }
 import ../../share/treats { Treat, minutes_for }
 import ./treat_views { minutes_text, yawns_text }
+import ./viewpoint { Viewpoint }
 
 pub const patience_range = "{least_patience} to {most_patience} minutes"
 pub const sleep_range = "{least_sleep_point} to {most_sleep_point} yawns"
 
-pub view SecretCard(bedtime: Bedtime, seat: Seat, sleep_points: [Int]) {
-  live earliest = sleep_points.min() else panic("the one that was dealt is among them")
-  live latest = sleep_points.max() else panic("the one that was dealt is among them")
+pub view SecretCard(duel: Viewpoint) {
+  live earliest = duel.sleep_points.min() else panic("the one that was dealt is among them")
+  live latest = duel.sleep_points.max() else panic("the one that was dealt is among them")
 
   <div class="card stack secret">
-    if seat is not :host {
+    if duel.seat is not :host {
       <small class="private"><Icon name={icons.lock}/>"Only you can see this"</small>
     }
-    match seat {
+    match duel.seat {
       :toddler(drowsiness) => {
-        yawns = drowsiness.after(bedtime.given)
+        yawns = drowsiness.after(duel.bedtime.given)
         <h2>"{yawns_text(yawns)} so far"</h2>
         <Gauge amount={yawns} full={@latest} risky_from={@earliest}/>
       }
       :parent(patience) => {
-        left = max(0, patience - bedtime.minutes())
+        left = max(0, patience - duel.bedtime.minutes())
         <h2>"{left} of {patience} minutes of patience left"</h2>
         <Gauge amount={left} full={patience}/>
       }
       :host => <h2>"You're listening at the door"</h2>
     }
-    if bedtime.ending is none or seat is :host {
-      <p class="muted">{hint(seat, @earliest, @latest)}</p>
+    if duel.bedtime.ending is none or duel.seat is :host {
+      <p class="muted">{hint(duel.seat, @earliest, @latest)}</p>
     }
   </div>
 }
@@ -63,17 +63,17 @@ view Gauge(amount: Int, full: Int, risky_from: Int? = none) {
   </div>
 }
 
-pub view Forecast(bedtime: Bedtime, seat: Seat, sleep_points: [Int], bundle: [Treat]) {
-  live given = forecast.given_after(bedtime, bundle)
+pub view Forecast(duel: Viewpoint, bundle: [Treat]) {
+  live given = forecast.given_after(duel.bedtime, bundle)
   live minutes = minutes_for(@given)
 
   <p class="forecast">
-    <span class="badge">"Takes {minutes_text(@minutes - bedtime.minutes())}"</span>
+    <span class="badge">"Takes {minutes_text(@minutes - duel.bedtime.minutes())}"</span>
     <span class="badge">"Makes {@given.size} of {treats_to_win}"</span>
-    match seat {
+    match duel.seat {
       :toddler(drowsiness) => <SleepForecast
-        sleep_points={sleep_points}
-        from={drowsiness.after(bedtime.given)}
+        sleep_points={duel.sleep_points}
+        from={drowsiness.after(duel.bedtime.given)}
         to={drowsiness.after(@given)}
       />
       :parent(patience) => <PatienceForecast left={patience - @minutes}/>
