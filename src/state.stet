@@ -7,8 +7,8 @@ import server/saved_state
 import server/store
 import ../share/bedtime { Bedtime }
 import ../share/secrets { Drowsiness, Secrets }
-import ./fair_play
 import ./roles { Role }
+import ./store_rules
 
 // A form shows the message that follows each `where`.
 pub type UserName = Text
@@ -156,163 +156,29 @@ pub State is saved_state.Stored {
   // This runs after every change, whichever mutation, job or sign-up made it. If a rule is broken,
   // nothing is saved.
   fn rules(before: State, after: State, edit tx: saved_state.Tx) {
-    // A new table won't compile until it's listed here. Give it a rule, or write `name: _`.
-    State { names, friendships, links, duels, drowsiness, patience, sleep_points } = after
+    // A new table won't compile until it's listed here, as a reminder to give it rules.
+    State {
+      names,
+      friendships: _,
+      links: _,
+      duels: _,
+      drowsiness: _,
+      patience: _,
+      sleep_points: _,
+    } = after
 
-    only_own_name = names.all_changes(before.names, (member_id, _, _) => member_id == tx.user_id)
-    kept_names = tx.keeps_rule(
+    kept = tx.keeps_rule(
       "only staff can set someone else's name",
-      only_own_name or tx.role >= Role.staff.rank(),
+      names.all_changes(before.names, (member_id, _, _) => member_id == tx.user_id)
+        or tx.role >= Role.staff.rank(),
     )
-    proved require kept_names
+    proved require kept
 
-    own_friendships = friendships.all_changes(before.friendships, (pair, _, _) => {
-      pair.0 == tx.user_id or pair.1 == tx.user_id
-    })
-
-    kept_friendships = tx.keeps_rule("nobody makes or ends others' friendships", own_friendships)
-    proved require kept_friendships
-
-    // A rule can't see which code was sent. `friends.add` claims that it was that link's.
-    by_link = friendships.all_changes(before.friendships, (pair, _, since) => {
-      since is none or (pair.0 != pair.1 and (pair.0 == tx.user_id or before.links.has(pair.0)))
-    })
-
-    kept_by_link = tx.keeps_rule("a new friend is someone else, who has a link", by_link)
-    proved require kept_by_link
-
-    are_enabled = friendships.all_changes(before.friendships, (pair, _, since) => {
-      since is none or pair.0 == tx.user_id or tx.members.get(pair.0)?.disabled != true
-    })
-
-    kept_enabled = tx.keeps_rule("nobody befriends a disabled member", are_enabled)
-    proved require kept_enabled
-
-    ends_link = friendships.all_changes(before.friendships, (_, _, since) => {
-      since is not none or not links.has(tx.user_id)
-    })
-
-    kept_ends_link = tx.keeps_rule("removing a friend ends one's link", ends_link)
-    proved require kept_ends_link
-
-    own_link = links.all_changes(before.links, (owner_id, _, _) => owner_id == tx.user_id)
-    kept_links = tx.keeps_rule("only its owner can change a link", own_link)
-    proved require kept_links
-
-    pairs_friends = duels.all_changes(before.duels, (_, old_duel, new_duel) => {
-      people = new_duel?.people else return false
-      if old_duel is some(earlier) { return people == earlier.people }
-      people.host_id == tx.user_id
-        and before.may_seat(people.host_id, people.parent_id)
-        and before.may_seat(people.host_id, people.toddler_id)
-    })
-
-    kept_pairs = tx.keeps_rule("a host pairs their own friends, who then stay", pairs_friends)
-    proved require kept_pairs
-
-    // A duel is never removed, so this is what keeps one member from filling the server.
-    within_quota = duels.all_changes(before.duels, (_, old_duel, new_duel) => {
-      duel = new_duel else return true
-      today = (duel.people.host_id, time.date(tx.now))
-      duel.moved_at == tx.now
-        and (old_duel is not none or duels.count_by(it => it.hosted, today) <= 500)
-    })
-
-    kept_quota = tx.keeps_rule("a host starts at most 500 duels in a day", within_quota)
-    proved require kept_quota
-
-    right_owners = drowsiness.all_changes(before.drowsiness, (id, _, row) => {
-      row?.owner == duels.get(id)?.people.toddler_id
-    })
-      and patience.all_changes(before.patience, (id, _, row) => {
-        row?.owner == duels.get(id)?.people.parent_id
-      })
-      and sleep_points.all_new_values(before.sleep_points, row => row.owner, id => id == nobody)
-    kept_owners = tx.keeps_rule("each secret is dealt to the right player", right_owners)
-    proved require kept_owners
-
-    are_fixed = drowsiness.all_old_rows(before.drowsiness, _ => false)
-      and patience.all_old_rows(before.patience, _ => false)
-      and sleep_points.all_old_rows(before.sleep_points, _ => false)
-    kept_fixed = tx.keeps_rule("a duel's secrets never change", are_fixed)
-    proved require kept_fixed
-
-    stays_ended = all_moves(before, after, fair_play.stays_ended)
-    kept_ended = tx.keeps_rule("a duel that has ended never changes", stays_ended)
-    proved require kept_ended
-
-    by_its_people = all_moves(before, after, (duel, _) => fair_play.is_in_duel(duel, tx.user_id))
-    kept_people = tx.keeps_rule("only its host and its players change a duel", by_its_people)
-    proved require kept_people
-
-    is_named = all_moves(before, after, (a, b) => fair_play.names_who_called_off(a, b, tx.user_id))
-    kept_named = tx.keeps_rule("a duel names whoever called it off", is_named)
-    proved require kept_named
-
-    in_turn = all_moves(before, after, (a, b) => fair_play.offers_in_turn(a, b, tx.user_id))
-    kept_turns = tx.keeps_rule("the players take turns to make offers", in_turn)
-    proved require kept_turns
-
-    within_limits = all_moves(before, after, fair_play.offers_within_limits)
-    kept_limits = tx.keeps_rule("an offer keeps to the limits", within_limits)
-    proved require kept_limits
-
-    has_veto = all_moves(before, after, fair_play.counters_only_with_a_veto)
-    kept_vetoes = tx.keeps_rule("nobody counters without a veto", has_veto)
-    proved require kept_vetoes
-
-    is_small = all_moves(before, after, fair_play.forces_at_most_two_treats)
-    kept_small = tx.keeps_rule("an offer that can't be vetoed has one or two treats", is_small)
-    proved require kept_small
-
-    keeps_offers = all_moves(before, after, fair_play.keeps_offers)
-    kept_offers = tx.keeps_rule("nobody changes or withdraws an offer", keeps_offers)
-    proved require kept_offers
-
-    is_latest = all_moves(before, after, (a, b) => fair_play.accepts_only_latest(a, b, tx.user_id))
-    kept_latest = tx.keeps_rule("only the latest offer is accepted, by the other player", is_latest)
-    proved require kept_latest
-
-    as_agreed = all_moves(before, after, fair_play.gives_only_what_was_accepted)
-    kept_agreed = tx.keeps_rule("only an accepted offer gives treats or decides a duel", as_agreed)
-    proved require kept_agreed
-
-    is_judged = duels.all_changes(before.duels, (id, old_duel, new_duel) => {
-      (some(earlier), some(later)) = (old_duel, new_duel) else return true
-      if later.bedtime.given == earlier.bedtime.given { return true }
-      before.open_secrets(id) is some(hidden) and fair_play.is_judged_by(hidden, earlier, later)
-    })
-
-    kept_judged = tx.keeps_rule("a duel's own secrets decide when and how it ends", is_judged)
-    proved require kept_judged
-
-    is_own_side = all_moves(before, after, (a, b) => fair_play.gives_up_own_side(a, b, tx.user_id))
-    kept_own_side = tx.keeps_rule("a player gives up only for themselves", is_own_side)
-    proved require kept_own_side
-
-    both_moved = all_moves(before, after, fair_play.scores_only_if_both_moved)
-    kept_moved = tx.keeps_rule("nobody wins or loses without having moved", both_moved)
-    proved require kept_moved
-
-    is_absent =
-      all_moves(before, after, (a, b) => fair_play.claims_win_fairly(a, b, tx.user_id, tx.now))
-    kept_absent =
-      tx.keeps_rule("a win is only claimed from a player who is 72 hours late", is_absent)
-    proved require kept_absent
-
-    stays_in =
-      all_moves(before, after, (a, b) => fair_play.stays_or_loses(a, b, tx.user_id, tx.now))
-    kept_stays = tx.keeps_rule("a player can't walk out without losing", stays_in)
-    proved require kept_stays
-
-    may_end =
-      all_moves(before, after, (a, b) => fair_play.calls_off_fairly(a, b, tx.user_id, tx.now))
-    kept_may_end = tx.keeps_rule("a duel is only called off when that's allowed", may_end)
-    proved require kept_may_end
-
-    keeps_time = all_moves(before, after, fair_play.is_dated_by_last_move)
-    kept_time = tx.keeps_rule("only a move starts a player's wait again", keeps_time)
-    proved require kept_time
+    store_rules.for_friends(before, after, edit tx)
+    store_rules.for_hosting(before, after, edit tx)
+    store_rules.for_secrets(before, after, edit tx)
+    store_rules.for_moves(before, after, edit tx)
+    store_rules.for_leaving(before, after, edit tx)
   }
 
   fn invariants(before: State, after: State, edit checks: saved_state.Checks) {
@@ -334,12 +200,4 @@ pub State is saved_state.Stored {
     kept_dealt = checks.keeps_rule("every duel has its three secrets", are_dealt)
     proved require kept_dealt
   }
-}
-
-// Tests each duel that has changed. A new one is compared with one in which nothing has happened.
-fn all_moves(before: State, after: State, is_fair: fn(Duel, Duel) -> Bool) -> Bool {
-  after.duels.all_changes(before.duels, (_, old_duel, new_duel) => {
-    later = new_duel else return true
-    is_fair(old_duel else Duel { people: later.people, moved_at: later.moved_at }, later)
-  })
 }
