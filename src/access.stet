@@ -4,10 +4,11 @@ import calls
 import server/backend { User }
 import server/members { Members }
 import server/private_rows { Private }
-import ../share/bedtime { Side, hours_to_claim, hours_to_wait }
+import ../share/bedtime { Side }
 import ../share/seat { Seat }
 import ./fair_play { is_in_duel }
 import ./state { Duel, People, State, holds }
+import ./waiting { Wait }
 
 // ## Friends
 
@@ -61,53 +62,6 @@ pub fn side_of(people: People, user_id: Str) -> Side {
   fail calls.forbidden("You're hosting this duel, so you can only watch.")
 }
 
-pub fn may_give_up(duel: Duel, user_id: Str) -> Bool {
-  duel.people.has_player(user_id) and duel.bedtime.ending is none and duel.bedtime.is_under_way()
-}
-
-pub fn may_call_off(duel: Duel, user_id: Str, now: Moment) -> Bool {
-  if duel.bedtime.ending is not none or not duel.people.has(user_id) { return false }
-  if not duel.people.has_player(user_id) { return true }
-
-  // A host who plays could otherwise deal again until they liked their secret.
-  if user_id != duel.people.host_id and not duel.bedtime.is_under_way() { return true }
-  end_of_wait(duel, user_id) is some(end) and now >= end
-}
-
-// When this player will have been kept waiting for a day. It's none unless it's the other's move.
-pub fn end_of_wait(duel: Duel, user_id: Str) -> Moment? {
-  if is_waiting(duel, user_id) { duel.moved_at + 1h * hours_to_wait } else { none }
-}
-
-fn is_waiting(duel: Duel, user_id: Str) -> Bool {
-  People { parent_id, toddler_id, .. } = duel.people
-  waiting_id = if duel.bedtime.turn() is :toddler { parent_id } else { toddler_id }
-  duel.bedtime.ending is none and user_id == waiting_id
-}
-
-pub fn may_claim_win(duel: Duel, user_id: Str, now: Moment) -> Bool {
-  is_waiting(duel, user_id) and claimable_from(duel) is some(start) and now >= start
-}
-
-// From when the win can be claimed. Both players are told that once a day has passed.
-pub fn claim_warning(duel: Duel, user_id: Str, now: Moment) -> Moment? {
-  is_due = duel.people.has_player(user_id) and now >= duel.moved_at + 1h * hours_to_wait
-  if is_due { claimable_from(duel) } else { none }
-}
-
-// How long until time alone may change what the duel's people are told, or may do.
-pub fn time_to_next_deadline(duel: Duel, now: Moment) -> Duration? {
-  if duel.bedtime.ending is not none { return none }
-  left = [hours_to_wait, hours_to_claim].map(hours => duel.moved_at + 1h * hours - now)
-  left.first_where(it => it > 0s)
-}
-
-// When the waiting player may claim the win, unless the other moves first.
-fn claimable_from(duel: Duel) -> Moment? {
-  if duel.bedtime.ending is not none or not duel.bedtime.is_under_way() { return none }
-  duel.moved_at + 1h * hours_to_claim
-}
-
 // By id.
 pub fn running_duels(db: State, user: User) -> Map<Text, Duel> {
   claim every _, found in result { is_in_duel(found, user.id) }
@@ -127,6 +81,36 @@ pub fn scored_duels(db: State, user: User, limit: Size) -> Map<Text, Duel> {
   claim every _, found in result { is_in_duel(found, user.id) }
 
   db.duels.all_by(it => it.scored).under(user.id).reversed().limit(limit).to_map()
+}
+
+// ## Leaving a duel
+
+pub fn may_give_up(duel: Duel, user_id: Str) -> Bool {
+  duel.people.has_player(user_id) and duel.bedtime.ending is none and duel.bedtime.is_under_way()
+}
+
+pub fn may_call_off(duel: Duel, user_id: Str, now: Moment) -> Bool {
+  if duel.bedtime.ending is not none or not duel.people.has(user_id) { return false }
+  if not duel.people.has_player(user_id) { return true }
+
+  // A host who plays could otherwise deal again until they liked their secret.
+  if user_id != duel.people.host_id and not duel.bedtime.is_under_way() { return true }
+  is_waiting(duel, user_id) and now >= waiting.first_deadline(duel)
+}
+
+pub fn may_claim_win(duel: Duel, user_id: Str, now: Moment) -> Bool {
+  is_waiting(duel, user_id) and duel.bedtime.is_under_way() and now >= waiting.last_deadline(duel)
+}
+
+// Whether they play in a duel that's going on, and it's the other's move.
+pub fn is_waiting(duel: Duel, user_id: Str) -> Bool {
+  People { parent_id, toddler_id, .. } = duel.people
+  waiting_id = if duel.bedtime.turn() is :toddler { parent_id } else { toddler_id }
+  duel.bedtime.ending is none and user_id == waiting_id
+}
+
+pub fn wait_for(duel: Duel, user_id: Str, now: Moment) -> Wait {
+  Wait(duel, now, duel.people.has_player(user_id))
 }
 
 // ## Secrets

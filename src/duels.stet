@@ -1,5 +1,5 @@
 // One duel, as the people in it see it.
-import time
+import format { Flat }
 import server/backend { Now, User }
 import ../share/bedtime { Bedtime }
 import ../share/cast { Cast }
@@ -11,6 +11,7 @@ import ./fair_play {
   allows_calling_off, allows_claiming, allows_giving_up, have_both_moved, is_in_duel,
 }
 import ./state { People, State }
+import ./waiting { Wait }
 
 pub data ShownDuel { id: Text, cast: Cast, bedtime: Bedtime, seat: Seat, called_off_by: Name? }
 
@@ -40,10 +41,7 @@ pub data Exits {
   may_call_off: Bool,
   may_claim_win: Bool,
   call_off_from: Moment?,
-  claim_warning: Moment?,
-
-  // The page counts this down, since its own clock may be wrong.
-  changes_in: time.Milliseconds?,
+  wait: Flat<Wait>,
 }
 
 export query exits(user: User, db: State, now: Now, id: Text) -> Exits {
@@ -63,17 +61,18 @@ export query exits(user: User, db: State, now: Now, id: Text) -> Exits {
       and have_both_moved(it)
       and (user.id == it.people.parent_id or user.id == it.people.toddler_id)
       and now >= it.moved_at + 24h
-    if is_due { result.claim_warning == it.moved_at + 72h } else { result.claim_warning is none }
+    warning = result.wait.value.claim_warning
+    if is_due { warning == it.moved_at + 72h } else { warning is none }
   }
 
   duel = access.duel(db, user.id, id)
   may_call_off = access.may_call_off(duel, user.id, now)
+  must_wait = access.is_waiting(duel, user.id) and not may_call_off
   Exits {
     may_give_up: access.may_give_up(duel, user.id),
     may_call_off,
     may_claim_win: access.may_claim_win(duel, user.id, now),
-    call_off_from: if may_call_off { none } else { access.end_of_wait(duel, user.id) },
-    claim_warning: access.claim_warning(duel, user.id, now),
-    changes_in: access.time_to_next_deadline(duel, now),
+    call_off_from: if must_wait { waiting.first_deadline(duel) } else { none },
+    wait: Flat(access.wait_for(duel, user.id, now)),
   }
 }

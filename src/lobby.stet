@@ -1,11 +1,12 @@
 // The duels that a member is in, in brief.
-import time
+import format { Flat }
 import server/backend { Now, User }
 import ../share/bedtime { Side }
 import ../share/cast { Cast }
 import ./access
 import ./duels
 import ./state { State }
+import ./waiting { Wait }
 
 // `side` is the user's own, or none if they only host.
 pub data Summary {
@@ -17,10 +18,7 @@ pub data Summary {
   points: Int,
   minutes: Int,
   moved_at: Moment,
-
-  // These are as in `duels.Exits`.
-  claim_warning: Moment?,
-  changes_in: time.Milliseconds?,
+  wait: Flat<Wait>,
 }
 
 // Those that are waiting for the user come first, and then those with the latest moves.
@@ -36,8 +34,7 @@ export query running(user: User, db: State, now: Now) -> List<Summary> {
       points: duel.bedtime.points(),
       minutes: duel.bedtime.minutes(),
       moved_at: duel.moved_at,
-      claim_warning: access.claim_warning(duel, user.id, now),
-      changes_in: access.time_to_next_deadline(duel, now),
+      wait: Flat(access.wait_for(duel, user.id, now)),
     }
   })
 

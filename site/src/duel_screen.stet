@@ -10,12 +10,12 @@ import ../../src/duels
 import ../../src/hosting { Rematch }
 import ../../src/moves
 import ./board { Board }
-import ./claim_warning { warning_text }
 import ./host_form { start_duel }
 import ./layout { Shell }
 import ./practice_screen { try_again }
 import ./retry
 import ./viewpoint { Viewpoint }
+import ./wait_views { RefreshAtDeadline, warning_text }
 
 view DuelScreen(id: Text) at "/duels/{id}" in Shell {
   live duel = await Server.duels.show(id)
@@ -33,15 +33,6 @@ view DuelScreen(id: Text) at "/duels/{id}" in Shell {
       await sleep(30s)
       Server.refresh()
     }
-  }
-
-  // Nothing is saved when a wait ends, so nothing else would bring the warning or a button.
-  task refresh_after_wait {
-    restart on @exits
-
-    wait = @exits.changes_in else return
-    await sleep(wait)
-    Server.refresh()
   }
 
   fn propose(offer: Offer) {
@@ -83,6 +74,7 @@ view DuelScreen(id: Text) at "/duels/{id}" in Shell {
   <title>
     {if @viewpoint.is_own_move() { "Your move · {@heading}" } else { @heading }}
   </title>
+  <RefreshAtDeadline waits={[@exits.wait.value]}/>
   <main class="flow">
     <header class="duel-header">
       <hgroup>
@@ -106,7 +98,7 @@ view DuelScreen(id: Text) at "/duels/{id}" in Shell {
       if @duel.bedtime.ending is none and not @exits.may_call_off and not @exits.may_give_up {
         <NoExitYet call_off_from={@exits.call_off_from}/>
       }
-      if @exits.claim_warning is some(start) and @opponent is some(opponent) {
+      if @exits.wait.value.claim_warning is some(start) and @opponent is some(opponent) {
         <div class="alert warning claim-warning" role="status">
           <p>{warning_text(start, @viewpoint.is_own_move(), opponent)}</p>
           if @exits.may_claim_win {

@@ -6,26 +6,18 @@ import ../../src/hosting
 import ../../src/lobby { Summary }
 import ../../src/scores { PastDuel }
 import ./bedroom { Bedroom }
-import ./claim_warning { warning_text }
 import ./host_form { HostForm }
 import ./layout { Shell }
 import ./scores_screen { PastRow }
 import ./treat_views { minutes_text }
+import ./wait_views { RefreshAtDeadline, warning_text }
 
 view HomeScreen() at "/" in Shell {
   live duels = await Server.lobby.running()
   live results = await Server.scores.latest_results()
   live candidates = await Server.hosting.candidates()
 
-  // Nothing is saved when a wait ends, so nothing else would bring a warning.
-  task refresh_after_wait {
-    restart on @duels
-
-    wait = @duels.filter_map(duel => duel.changes_in).min() else return
-    await sleep(wait)
-    Server.refresh()
-  }
-
+  <RefreshAtDeadline waits={@duels.map(duel => duel.wait.value)}/>
   <main class="flow">
     <hgroup>
       <h1>"Tonight's duels"</h1>
@@ -62,7 +54,7 @@ view DuelCard(duel: Summary) {
         }
         <h2>{duel.cast.title()}</h2>
         <p>"{duel.points} of {treats_to_win} treats in {minutes_text(duel.minutes)}"</p>
-        if duel.claim_warning is some(start) and duel.side is some(side) {
+        if duel.wait.value.claim_warning is some(start) and duel.side is some(side) {
           opponent = duel.cast.player(side.other())
           <p class="warning">{warning_text(start, duel.is_own_move, opponent.name)}</p>
         }
