@@ -25,7 +25,9 @@ pub table Side.other(self) -> Side {
 }
 
 pub type Bundle = List<Treat> where 1 <= it.size <= max_bundle_size, "Offer one to four treats."
-pub type Remark = Text where it.char_count() <= 80, "Keep it to 80 characters."
+
+pub const max_remark_length = 80
+pub type Remark = Text where it.char_count() <= max_remark_length, "Keep it to 80 characters."
 
 pub data Offer { treats: Bundle, remark: Remark, is_accepted: Bool = false }
 pub Offer is Json
@@ -60,6 +62,8 @@ pub table Refusal   | message: Str {
   used_up           | "One of those treats has been had twice already tonight."
   not_under_way     | "You can't give up until each player has made a move."
   too_soon_to_claim | "You can't claim the win until each player has made a move."
+  cant_call_off     | "You can't call this duel off now, so it goes on."
+  cant_claim        | "You can't claim the win now, so the duel goes on."
 }
 
 pub fn maker_of(offer_number: Int) -> Side {
@@ -240,9 +244,9 @@ pub fn Bedtime.give_up(edit self, side: Side) {
   @ending = :given_up(side)
 }
 
-// The player to move loses. A Bedtime has no clock, so the caller checks how long they've been
-// away.
-pub fn Bedtime.abandon(edit self) {
+// The player who is waiting wins. A Bedtime has no clock, so the caller checks how long the other
+// has been away.
+pub fn Bedtime.claim_win(edit self) {
   claim succeeds == (old @ending is none and old @is_under_way())
   claim if fails { identical(self, old self) }
 

@@ -57,14 +57,14 @@ test "nothing can be done once it's over" {
   match each(1, 2, 3) {
     1 => bedtime.call_off()
     2 => bedtime.give_up(:toddler)
-    else => bedtime.abandon()
+    else => bedtime.claim_win()
   }
 
   expect bedtime.accept(:parent, 3, sample()) fails Refusal.over
   expect bedtime.propose(:parent, [:cup], "") fails Refusal.over
   expect bedtime.call_off() fails Refusal.over
   expect bedtime.give_up(:parent) fails Refusal.over
-  expect bedtime.abandon() fails Refusal.over
+  expect bedtime.claim_win() fails Refusal.over
 }
 
 test "either side may give up once the parent has accepted or countered, and not before" {

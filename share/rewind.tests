@@ -11,7 +11,7 @@ test "each side goes back to the very point at which they last moved" (seed: u32
     treats = Bundle.of(rng.sample(Treat.all, 1 + rng.below(4))) else never
     match rng.below(30) {
       0 => night.give_up(if rng.below(2) == 0 { :toddler } else { :parent })
-      1 => night.abandon()
+      1 => night.claim_win()
       2..=12 => night.accept(side, night.offers.size, dealt)
       else => night.propose(side, treats, "Offer {night.offers.size}")
     } catch _ {

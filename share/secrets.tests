@@ -1,5 +1,6 @@
-// In the order of the treats: dragon, rocket, bunny, bus, boat, twinkle, glass, cup and drop.
-pub fn sample(patience: Int = 39, sleep_point: Int = 48) -> Secrets {
+// By default, the duel lasts as long as any deal lets it. The yawns are in the order of the treats:
+// dragon, rocket, bunny, bus, boat, twinkle, glass, cup and drop.
+pub fn sample(patience: Int = most_patience, sleep_point: Int = most_sleep_point) -> Secrets {
   Secrets { drowsiness: Drowsiness { yawns: [9, 3, 6, 2, 7, 4, 5, 1, 3] }, patience, sleep_point }
 }
 

@@ -4,7 +4,7 @@ import calls
 import server/backend { User }
 import server/members { Members }
 import server/private_rows { Private }
-import ../share/bedtime { Side }
+import ../share/bedtime { Refusal, Side }
 import ../share/seat { Seat }
 import ./fair_play { is_in_duel }
 import ./state { Duel, People, State, holds }
@@ -89,17 +89,25 @@ pub fn may_give_up(duel: Duel, user_id: Str) -> Bool {
   duel.people.has_player(user_id) and duel.bedtime.ending is none and duel.bedtime.is_under_way()
 }
 
-pub fn may_call_off(duel: Duel, user_id: Str, now: Moment) -> Bool {
-  if duel.bedtime.ending is not none or not duel.people.has(user_id) { return false }
-  if not duel.people.has_player(user_id) { return true }
+// Returns none if they may. That the duel is over comes first, since the other reason says that it
+// goes on.
+pub fn why_not_call_off(duel: Duel, user_id: Str, now: Moment) -> Refusal? {
+  if duel.bedtime.ending is not none { return :over }
+  (is_host, plays) = (user_id == duel.people.host_id, duel.people.has_player(user_id))
+  if is_host and not plays { return none }
 
   // A host who plays could otherwise deal again until they liked their secret.
-  if user_id != duel.people.host_id and not duel.bedtime.is_under_way() { return true }
-  is_waiting(duel, user_id) and now >= waiting.first_deadline(duel)
+  if plays and not is_host and not duel.bedtime.is_under_way() { return none }
+  if is_waiting(duel, user_id) and now >= waiting.first_deadline(duel) { return none }
+  :cant_call_off
 }
 
-pub fn may_claim_win(duel: Duel, user_id: Str, now: Moment) -> Bool {
-  is_waiting(duel, user_id) and duel.bedtime.is_under_way() and now >= waiting.last_deadline(duel)
+// Returns none if they may. The reasons that no wait would mend come first.
+pub fn why_not_claim_win(duel: Duel, user_id: Str, now: Moment) -> Refusal? {
+  if duel.bedtime.ending is not none { return :over }
+  if not duel.bedtime.is_under_way() { return :too_soon_to_claim }
+  if is_waiting(duel, user_id) and now >= waiting.last_deadline(duel) { return none }
+  :cant_claim
 }
 
 // Whether they play in a duel that's going on, and it's the other's move.

@@ -66,12 +66,12 @@ export query exits(user: User, db: State, now: Now, id: Text) -> Exits {
   }
 
   duel = access.duel(db, user.id, id)
-  may_call_off = access.may_call_off(duel, user.id, now)
+  may_call_off = access.why_not_call_off(duel, user.id, now) is none
   must_wait = access.is_waiting(duel, user.id) and not may_call_off
   Exits {
     may_give_up: access.may_give_up(duel, user.id),
     may_call_off,
-    may_claim_win: access.may_claim_win(duel, user.id, now),
+    may_claim_win: access.why_not_claim_win(duel, user.id, now) is none,
     call_off_from: if must_wait { waiting.first_deadline(duel) } else { none },
     wait: Flat(access.wait_for(duel, user.id, now)),
   }

@@ -34,6 +34,19 @@ test "an offer is countered and the counter accepted, while the host watches" {
   })
 }
 
+test "a remark is trimmed, and its field stops at 80 characters" {
+  play(() => {
+    group = trio()
+    id = start_duel(group)
+    tod = group.tod.open_tab("/duels/{id}")
+    (typed, saved) = each((Text("  Please "), Text("Please")), ("W".repeat(81), "W".repeat(80)))
+    pick(tod, [:cup])
+    tod.type("Say something", typed)
+    tod.click("Send offer")
+    expect bedtime_of(group, id).offers[0].remark == saved
+  })
+}
+
 test "only the toddler's shelves say how drowsy each treat makes them" {
   play(() => {
     group = trio()

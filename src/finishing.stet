@@ -8,7 +8,7 @@ pub type Attempt =
   | propose(Side, Bundle, Remark)
   | accept(Side, Int)
   | give_up(Side)
-  | abandon
+  | claim_win
   | call_off
 
 // A new duel, after anyone has tried any moves in any order.
@@ -34,7 +34,7 @@ pub fn make(edit bedtime: Bedtime, attempt: Attempt, hidden: Secrets) {
     :propose(side, treats, remark) => bedtime.propose(side, treats, remark)
     :accept(side, number) => bedtime.accept(side, number, hidden)
     :give_up(side) => bedtime.give_up(side)
-    :abandon => bedtime.abandon()
+    :claim_win => bedtime.claim_win()
     :call_off => bedtime.call_off()
   }
 }

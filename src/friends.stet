@@ -19,10 +19,10 @@ export query list(user: User, db: State) -> List<Member> {
 
 // The first Sam stays "Sam". Later ones are "Sam (2)" and so on, skipping anyone's real name.
 fn number_namesakes(take members: List<Member>) -> List<Member> {
-  real_names = Set.of(members.map(member => as_shown(member.name)))
+  real_names = Set.of(members.map(member => namesake_key(member.name)))
   var last_numbers = Map<Text, Int>()
   for edit member in members {
-    name = as_shown(member.name)
+    name = namesake_key(member.name)
     edit number = last_numbers.get_or_insert(name, 0)
     number += 1
     if number == 1 { continue }
@@ -33,8 +33,8 @@ fn number_namesakes(take members: List<Member>) -> List<Member> {
   members
 }
 
-// Names are saved as they were typed, but a page shows "Sam " just as it shows "Sam".
-fn as_shown(name: Name) -> Text { unicode.nfc(unicode.words(Str(name)).join(" ")) }
+// Names are compared by this. "Sam " looks just like "Sam", so it counts as a namesake.
+fn namesake_key(name: Name) -> Text { unicode.nfc(unicode.words(Str(name)).join(" ")) }
 
 export query my_link(user: User, db: State) -> Text? {
   claim succeeds and result == db.links.row(user.id)

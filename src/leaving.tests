@@ -314,3 +314,19 @@ test "the toddler bounces with glee if the parent gives up, and not if it's left
     }
   })
 }
+
+test "the question about calling off goes with its button, if the other moves meanwhile"
+    with test_tabs {
+  play(() => {
+    group = trio()
+    id = start_duel(group)
+    offer(group.tod, id, [:cup])
+    tod = group.tod.open_tab("/duels/{id}")
+    tod.click("Call off")
+    expect tod.is_visible("Call off this duel?")
+    offer(group.pat, id, [:bus])
+    wait(2s)
+    expect tod.is_visible("This page changed before you could answer “Call off this duel?”")
+    expect exits_on(tod) == ["Give up"] and bedtime_of(group, id).ending is none
+  })
+}

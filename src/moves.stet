@@ -1,4 +1,5 @@
-// What people do in a duel. share/bedtime.stet decides whether each move is allowed.
+// What people do in a duel. share/bedtime.stet decides whether each move is allowed, and
+// access.stet who may leave, and when.
 import calls
 import server/backend { Tx }
 import ../share/bedtime { Bundle, Offer, Refusal, Remark }
@@ -65,12 +66,8 @@ export mutation call_off(edit db: State, edit tx: Tx, id: Text) {
   claim if succeeds { db.duels.row(id)?.bedtime.ending == some(:called_off) }
 
   var duel = access.duel(db, tx.user_id, id)
-  is_allowed = access.may_call_off(duel, tx.user_id, tx.now)
+  if access.why_not_call_off(duel, tx.user_id, tx.now) is some(refusal) { refuse(refusal) }
   duel.bedtime.call_off() catch refusal { refuse(refusal) }
-  if not is_allowed {
-    fail calls.invalid("You can't call this duel off now, so it goes on.")
-  }
-
   duel.called_off_by = tx.user_id
   save(edit db, tx, id, duel)
 }
@@ -102,12 +99,8 @@ export mutation claim_win(edit db: State, edit tx: Tx, id: Text) {
   }
 
   var duel = access.duel(db, tx.user_id, id)
-  is_allowed = access.may_claim_win(duel, tx.user_id, tx.now)
-  duel.bedtime.abandon() catch refusal { refuse(refusal) }
-  if not is_allowed {
-    fail calls.invalid("You can't claim the win now, so the duel goes on.")
-  }
-
+  if access.why_not_claim_win(duel, tx.user_id, tx.now) is some(refusal) { refuse(refusal) }
+  duel.bedtime.claim_win() catch refusal { refuse(refusal) }
   save(edit db, tx, id, duel)
 }
 

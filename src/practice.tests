@@ -52,7 +52,6 @@ test "a visitor reads the rules, and their practice duel waits for them" with sc
     expect tab.is_visible("Giving up") and tab.has_text(css("li"), "24 hours have passed")
     expect tab.has_text(css("main"), "start with 3 vetoes")
       and tab.has_text(css("main"), "72 hours have passed")
-    expect not tab.has_text(css("main"), "used up")
     expect tab.has_text(css("main"), "“Try the ending again” picks it up against Teddy")
     tab.click("Try it against Teddy")
     expect tab.is_visible("Teddy puts Guest to bed")

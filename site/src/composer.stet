@@ -2,7 +2,7 @@
 import browser { window }
 import calls
 import extra/sortable
-import ../../share/bedtime { Bundle, Offer, Remark, Side }
+import ../../share/bedtime { Bundle, Offer, Remark, Side, max_remark_length }
 import ../../share/treats { Treat }
 import ./secret_views { Forecast }
 import ./shelves { Shelves }
@@ -17,7 +17,7 @@ pub table stock_lines(side: Side) -> List<Remark> {
 // This is only drawn on the person's own move.
 pub view Composer(duel: Viewpoint, on.propose: Offer) {
   var bundle: List<Treat> = []
-  var remark = ""
+  var remark: Remark = ""  // Its type keeps the form from sending one that's too long.
   live side = duel.bedtime.turn()
   live is_counter = duel.bedtime.open_offer() is not none
   live tray = sortable.board(
@@ -38,7 +38,7 @@ pub view Composer(duel: Viewpoint, on.propose: Offer) {
   fn composed() -> Offer {
     Offer {
       treats: Bundle.of(@as_shown) else fail calls.invalid("Pick at least one treat."),
-      remark: Remark.of(@remark.trim()) else fail calls.invalid("Keep it to 80 characters."),
+      remark: Remark.of(@remark.trim()) else panic("trimming never lengthens a remark"),
     }
   }
 
@@ -76,7 +76,7 @@ pub view Composer(duel: Viewpoint, on.propose: Offer) {
       <input
         aria-label="Say something"
         placeholder="Say something (optional)"
-        maxlength="80"
+        maxlength={max_remark_length}
         value={edit @remark}
       />
       <button class="primary" disabled={@bundle.is_empty()}>"Send offer"</button>
