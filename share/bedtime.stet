@@ -51,6 +51,7 @@ pub table Ending.winner(self) -> Side? {
 pub data Bedtime { offers: List<Offer> = [], given: List<Treat> = [], ending: Ending? = none }
 pub Bedtime is Json
 
+// The last two depend on who is asking and when, so they come from src/access.stet.
 pub table Refusal   | message: Str {
   over              | "This duel is over."
   not_your_turn     | "It isn't your turn. Wait for an answer to your offer."
